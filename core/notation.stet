@@ -1,0 +1,193 @@
+// Reads a coach's shorthand, such as "3x(4x400 @68, jog 200)".
+
+import scan { Scanner }
+import ./plan { Count, Item, Kind, Step }
+import ./units { Distance, Range, Seconds, Time }
+
+const letters = ascii_set_where(byte => byte is 'a'..='z')
+const numerals = ascii_set("0123456789:.")
+
+// Anything shorter is a slip that would otherwise pass for meters, as in "3x1,200" or "jog 2m".
+const shortest_distance: Distance = 10
+
+// No sprinter reaches this pace. A faster target is a slip, as in "1000 @68" for a lap's time.
+const impossible_kilometer: Time = 80
+
+type Amount = distance(Distance) | time(Time)
+
+pub fn parse(shorthand: Str) -> List<Item> fails scan.ParseError {
+  lowered = shorthand.lower_ascii()
+  var input = scan.new(lowered)
+  items = parse_items(edit input) catch TooDeep(_) {
+    fail input.error("repeats are nested too deeply")
+  }
+
+  if input.skip_to_token() is not none { fail input.error("expected a comma") }
+  items
+}
+
+fn parse_items(edit input: Scanner) -> List<Item> {
+  var items = parse_item(edit input)
+  while input.eat_token(",") or input.eat_token("+") { items.append(parse_item(edit input)) }
+  items
+}
+
+// Returns a list, since brackets may hold several items.
+fn parse_item(edit input: Scanner) -> List<Item> {
+  max_depth 64  // This keeps a hostile message from overflowing the host's stack.
+
+  if input.eat_token("(") {
+    items = parse_items(edit input)
+    if not input.eat_token(")") { fail input.error("expected a comma or )") }
+    return items
+  }
+
+  if parse_count(edit input) is some(count) { return [:repeat(count, parse_item(edit input))] }
+  [:step(parse_step(edit input))]
+}
+
+// Consumes the "4x" of "4x400", if that's what comes next.
+fn parse_count(edit input: Scanner) -> Count? {
+  var ahead = input
+  start = token_start(edit ahead)
+  number = ahead.eat_word(numerals)
+  if not (ahead.eat_token("x") or ahead.eat_token("×") or ahead.eat_token("*")) { return none }
+
+  count = Count.of(number.to_int() else 0)
+    else fail input.error_at(start, "expected a whole number of repeats, from 1 up")
+  input = ahead
+  count
+}
+
+fn parse_step(edit input: Scanner) -> Step {
+  start = token_start(edit input)
+  leading_kind = parse_recovery_word(edit input)
+  amount_start = token_start(edit input)
+  number = input.eat_word(numerals)
+  if number.is_empty() {
+    fail input.error("expected a distance, a repeat or a recovery")
+  }
+
+  unit = parse_unit(edit input)
+  kind = leading_kind else parse_recovery_word(edit input) else Kind.effort
+  amount = read_amount(number, unit else usual_unit(kind, number))
+    else fail input.error_at(amount_start, "{number} isn't an exact distance or time")
+
+  match amount {
+    :time(length) => {
+      if kind == :effort { fail input.error_at(start, "an effort needs a distance") }
+      Step { kind, distance: none, target: Range { fastest: length, slowest: length } }
+    }
+    :distance(distance) => {
+      if distance < shortest_distance {
+        fail input.error_at(
+          amount_start,
+          "{units.meters_text(distance)} m is too short to be meant",
+        )
+      }
+
+      Step { kind, distance, target: parse_target(edit input, distance) }
+    }
+  }
+}
+
+fn parse_recovery_word(edit input: Scanner) -> Kind? {
+  var ahead = input
+  kind = try recovery_named(ahead.eat_word(letters))
+  input = ahead
+  kind
+}
+
+pub table recovery_named(word: Str) -> Kind? {
+  "jog" or "easy"    => :jog
+  "walk"             => :walk
+  "rest" or "rec"    => :rest
+  "warmup" or "wu"   => :warmup
+  "cooldown" or "cd" => :cooldown
+  else               => none
+}
+
+// Consumes a word such as "km" or "min", and returns one of that unit.
+fn parse_unit(edit input: Scanner) -> Amount? {
+  var ahead = input
+  unit = try unit_named(ahead.eat_word(letters))
+  input = ahead
+  unit
+}
+
+table unit_named(word: Str) -> Amount? {
+  "m"                       => :distance(1)
+  "k" or "km"               => :distance(units.kilometer)
+  "mi" or "mile" or "miles" => :distance(units.mile)
+  "s" or "sec" or "secs"    => :time(1)
+  "min" or "mins"           => :time(60)
+  else                      => none
+}
+
+fn usual_unit(kind: Kind, number: Str) -> Amount {
+  if kind == :rest or number.has(':') { :time(1) } else { :distance(1) }
+}
+
+fn read_amount(number: Str, unit: Amount) -> Amount? {
+  match unit {
+    :distance(one) => :distance(try units.read_distance(number, one))
+    :time(one) => {
+      // "1:30 min" is a minute and a half, and not ninety minutes.
+      seconds_each = if number.has(':') { 1 } else { one.to_int(:down) }
+      length = try Time.of(try units.read_time(number) * seconds_each)
+      if length > 0 { :time(length) } else { none }
+    }
+  }
+}
+
+// Consumes "@68", "@66-70" or a pace such as "@3:00/km", and returns the times for `distance`.
+fn parse_target(edit input: Scanner, distance: Distance) -> Range? {
+  if not input.eat_token("@") { return none }
+
+  start = token_start(edit input)
+  first = parse_time(edit input)
+  last = if input.eat_token("-") or input.eat_token("–") { parse_time(edit input) } else { first }
+  per = if input.eat_token("/") { parse_pace_distance(edit input) } else { distance }
+
+  (fastest, slowest) = (min(first, last), max(first, last))
+  if fastest.units * units.kilometer.units < impossible_kilometer.units * per.units {
+    fail input.error_at(
+      start,
+      "nobody runs that fast; write a target as @2:50, or a pace as @68/400",
+    )
+  }
+
+  scale(Range { fastest, slowest }, per, distance)
+    else fail input.error_at(start, "that target is too slow")
+}
+
+fn parse_time(edit input: Scanner) -> Time {
+  start = token_start(edit input)
+  time = units.read_time(input.eat_word(numerals))
+    else fail input.error_at(start, "expected a time, such as 68 or 2:15")
+  _ = input.eat_keyword("s", letters)
+  time
+}
+
+// Consumes the "km" of "@3:00/km", or the "400" of "@68/400".
+fn parse_pace_distance(edit input: Scanner) -> Distance {
+  start = token_start(edit input)
+  number = input.eat_word(numerals)
+  unit = parse_unit(edit input)
+  amount = if number.is_empty() { unit } else { read_amount(number, unit else :distance(1)) }
+  some(:distance(distance)) =
+    amount else fail input.error_at(start, "expected a distance, such as km or 400")
+  distance
+}
+
+// Returns the times for `distance` at a pace of `times` for each `per`.
+fn scale(times: Range, per: Distance, distance: Distance) -> Range? {
+  fastest = try Time.of(try Seconds(times.fastest).mul_div(distance.units, per.units, :floor))
+  slowest = try Time.of(try Seconds(times.slowest).mul_div(distance.units, per.units, :ceiling))
+  Range { fastest, slowest }
+}
+
+fn token_start(edit input: Scanner) -> Size {
+  _ = input.skip_to_token()
+  input.offset()
+}
