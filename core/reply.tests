@@ -1,0 +1,44 @@
+fn written(face: Time, form: Form) -> Written? { Written { face, form } }
+
+fn times(reply: Str) -> List<Written?> { parse(reply).map(entry => entry.time) }
+
+test "the spec's reply has whole times, last digits and a missed time" {
+  expect times("67, 8, 9, missed, 1:10") == [
+    written(67, :whole),
+    written(8, :last_digit),
+    written(9, :last_digit),
+    none,
+    written(70, :whole),
+  ]
+}
+
+expect times("8.5 08") == [written(8.5, :last_digit), written(8, :seconds)]
+expect times("59.99 60") == [written(59.99, :seconds), written(60, :whole)]
+expect times("0:45 104") == [written(45, :whole), written(104, :whole)]
+expect times("Missed miss X - ?") == [none, none, none, none, none]
+expect times(" \n").is_empty()
+expect parse("67,8 ,\r\n9\t70,").map(entry => entry.text) == ["67", "8", "9", "70"]
+
+test "a label marks a recovery's time" {
+  entries = parse("67, Jog 1:10, rest missed")
+  expect entries.map(entry => entry.text) == ["67", "Jog 1:10", "rest missed"]
+  expect entries.map(entry => entry.is_recovery) == [false, true, true]
+}
+
+test "a word that isn't a time is refused where it stands" {
+  reply = each(
+    "67, , 69",
+    "67, 6o",
+    "67, -5",
+    "67, 1:75",
+    "67, jog",
+    "67, jog, 70",
+    "67, 68;69",
+    "67, ６８",
+  )
+  expect parse(reply) fails scan.ParseError { column: 5, .. }
+}
+
+test "no reply makes the parser panic" (reply: Text) {
+  _ = parse(reply) catch _ {}
+}
