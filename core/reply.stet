@@ -10,6 +10,7 @@ pub type Form = whole | seconds | last_digit
 
 // `face` is the time if nothing was left out.
 pub data Written { face: Time, form: Form }
+  where (form != :seconds or face < 60) and (form != :last_digit or face < 10)
 
 // `time` is none if the runner missed it. `is_recovery` is set by a label, as in "jog 1:10".
 pub data Entry { text: Text, time: Written?, is_recovery: Bool }

@@ -71,6 +71,6 @@ pub fn clock_text(time: Seconds) -> Text {
 pub fn meters_text(meters: Meters) -> Text { meters.text().without_trailing_zeros() }
 
 // The times from `fastest` to `slowest`, including both.
-pub data Range { fastest: Time, slowest: Time } where fastest <= slowest
+pub data Range { fastest: Time, slowest: Time } where 0 < fastest <= slowest
 
 pub fn Range.has(self, time: Seconds) -> Bool { @fastest <= time <= @slowest }

@@ -1,0 +1,95 @@
+// Works out which time a runner meant, when they may have left out its leading digits.
+
+import ./reply { Written }
+import ./units { Range, Seconds, Time }
+
+// What's known of a step's time. A step has a time only if it's `written` or `restored`.
+pub type Outcome =
+  | unreported      // The reply has nothing for this step.
+  | missed          // The runner said that they have no time.
+  | written(Time)   // It's taken just as the runner wrote it.
+  | restored(Time)  // Its leading digits were filled in.
+  | ambiguous       // More than one reading fits the allowed range.
+  | unfit           // No reading does.
+
+pub fn Outcome.time(self) -> Time? {
+  match self {
+    :written(time) | :restored(time) => time
+    :unreported | :missed | :ambiguous | :unfit => none
+  }
+}
+
+// Whether a runner whose watch showed `time` might have written it this way.
+pub spec fn is_reading(written: Written, time: Time) -> Bool {
+  match written.form {
+    :whole => time == written.face
+    :seconds => time.units % 60_00 == written.face.units
+    :last_digit => time.units % 10_00 == written.face.units
+  }
+}
+
+pub spec fn fits(written: Written, time: Time, allowed: Range) -> Bool {
+  is_reading(written, time) and allowed.fastest <= time <= allowed.slowest
+}
+
+pub spec fn is_only_fit(written: Written, time: Time, allowed: Range) -> Bool {
+  fits(written, time, allowed)
+    and every other: Time { other == time or not fits(written, other, allowed) }
+}
+
+pub fn read(written: Written, allowed: Range) -> Outcome {
+  // Digits are restored only when one reading fits, and always when one does.
+  claim if result is :restored(time) { is_only_fit(written, time, allowed) }
+  claim every time: Time {
+    if is_only_fit(written, time, allowed) { result.time() == time }
+  }
+
+  // What the runner wrote is never contradicted, or taken for zero.
+  claim if result is :written(time) { time == written.face }
+  claim if written.form == :whole and written.face > 0 { result == :written(written.face) }
+  claim if result.time() is some(time) { time > 0 }
+
+  if allowed.has(written.face) { return :written(written.face) }
+
+  match fitting(written, allowed) {
+    :one(time) => :restored(time)
+    :several(_, _) => :ambiguous
+    :nothing => if stands_alone(written, allowed) { :written(written.face) } else { :unfit }
+  }
+}
+
+// Whether a time that's outside the range can still be taken as it is. A runner may be as slow as
+// they like, but a short time that's over a quarter too fast has probably lost some digits.
+fn stands_alone(written: Written, allowed: Range) -> Bool {
+  if written.form == :whole { return written.face > 0 }
+  written.face * 4 >= allowed.fastest * 3
+}
+
+// `several` holds two of them.
+pub type Fitting = nothing | one(Time) | several(Time, Time)
+
+// Finds the readings that lie in a range.
+pub fn fitting(written: Written, range: Range) -> Fitting {
+  claim match result {
+    :nothing => every time: Time { not fits(written, time, range) }
+    :one(time) => is_only_fit(written, time, range)
+    :several(a, b) => a != b and fits(written, a, range) and fits(written, b, range)
+  }
+
+  match written.form {
+    :whole => if range.has(written.face) { :one(written.face) } else { :nothing }
+    :seconds => fitting_every(60, written.face, range)
+    :last_digit => fitting_every(10, written.face, range)
+  }
+}
+
+// The readings are `face`, `face + period`, `face + period * 2` and so on.
+fn fitting_every(period: Time, face: Time, range: Range) -> Fitting {
+  require face < period
+
+  var first: Seconds = range.fastest - range.fastest % period + face
+  if first < range.fastest { first += period }
+
+  if first > range.slowest { return :nothing }
+  if first + period > range.slowest { :one(first) } else { :several(first, first + period) }
+}
