@@ -1,7 +1,7 @@
 // Works out which time a runner meant, when they may have left out its leading digits.
 
 import ./reply { Written }
-import ./units { Range, Seconds, Time }
+import ./units { Face, Range, Seconds, Time }
 
 // What's known of a step's time. A step has a time only if it's `written` or `restored`.
 pub type Outcome =
@@ -44,10 +44,9 @@ pub fn read(written: Written, allowed: Range) -> Outcome {
     if is_only_fit(written, time, allowed) { result.time() == time }
   }
 
-  // What the runner wrote is never contradicted, or taken for zero.
+  // What the runner wrote is never contradicted.
   claim if result is :written(time) { time == written.face }
-  claim if written.form == :whole and written.face > 0 { result == :written(written.face) }
-  claim if result.time() is some(time) { time > 0 }
+  claim if written.form == :whole and written.face > 0 { result is :written(_) }
 
   if allowed.has(written.face) { return :written(written.face) }
 
@@ -84,7 +83,7 @@ pub fn fitting(written: Written, range: Range) -> Fitting {
 }
 
 // The readings are `face`, `face + period`, `face + period * 2` and so on.
-fn fitting_every(period: Time, face: Time, range: Range) -> Fitting {
+fn fitting_every(period: Time, face: Face, range: Range) -> Fitting {
   require face < period
 
   var first: Seconds = range.fastest - range.fastest % period + face

@@ -134,8 +134,7 @@ fn read_amount(number: Str, unit: Amount) -> Amount? {
     :time(one) => {
       // "1:30 min" is a minute and a half, and not ninety minutes.
       seconds_each = if number.has(':') { 1 } else { one.to_int(:down) }
-      length = try Time.of(try units.read_time(number) * seconds_each)
-      if length > 0 { :time(length) } else { none }
+      :time(try Time.of(try units.read_time(number) * seconds_each))
     }
   }
 }
@@ -163,11 +162,13 @@ fn parse_target(edit input: Scanner, distance: Distance) -> Range? {
 
 fn parse_time(edit input: Scanner) -> Time {
   start = token_start(edit input)
-  time = units.read_time(input.eat_word(numerals))
+  time = read_target_time(input.eat_word(numerals))
     else fail input.error_at(start, "expected a time, such as 68 or 2:15")
   _ = input.eat_keyword("s", letters)
   time
 }
+
+fn read_target_time(number: Str) -> Time? { Time.of(try units.read_time(number)) }
 
 // Consumes the "km" of "@3:00/km", or the "400" of "@68/400".
 fn parse_pace_distance(edit input: Scanner) -> Distance {

@@ -52,12 +52,13 @@ expect refusal("rest 0") == "6: 0 isn't an exact distance or time"
 expect refusal("3x1,200") == "3: 1 m is too short to be meant"
 expect refusal("jog 2m") == "5: 2 m is too short to be meant"
 expect refusal("400 @fast") == "6: expected a time, such as 68 or 2:15"
+expect refusal("400 @0") == "6: expected a time, such as 68 or 2:15"
 expect refusal("400 @68/min") == "9: expected a distance, such as km or 400"
 expect refusal("1000k @99999/400") == "8: that target is too slow"
 expect refusal("(".repeat(10_000)) == "65: repeats are nested too deeply"
 
 test "a target that nobody could run is refused" {
-  shorthand = each("1000 @68", "800 @2.15", "400 @66-8", "400 @0")
+  shorthand = each("1000 @68", "800 @2.15", "400 @66-8")
   expect refusal(shorthand).contains("nobody runs that fast")
 }
 

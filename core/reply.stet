@@ -2,14 +2,14 @@
 
 import scan { Scanner }
 import ./notation
-import ./units { Time }
+import ./units { Face }
 
 // How much of a time was written: all of it, perhaps just its seconds, as in "08" for 1:08, or
 // perhaps just its last digit, as in "8" for 68. Any fraction comes along with the digits.
 pub type Form = whole | seconds | last_digit
 
 // `face` is the time if nothing was left out.
-pub data Written { face: Time, form: Form }
+pub data Written { face: Face, form: Form }
   where (form != :seconds or face < 60) and (form != :last_digit or face < 10)
 
 // `time` is none if the runner missed it. `is_recovery` is set by a label, as in "jog 1:10".

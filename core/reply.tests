@@ -1,4 +1,4 @@
-fn written(face: Time, form: Form) -> Written? { Written { face, form } }
+fn written(face: Face, form: Form) -> Written? { Written { face, form } }
 
 fn times(reply: Str) -> List<Written?> { parse(reply).map(entry => entry.time) }
 

@@ -6,10 +6,16 @@ pub type Seconds = Decimal(2)
 // Three places hold a mile exactly.
 pub type Meters = Decimal(3)
 
-// One time and one distance, as opposed to a total. The bounds are far beyond any session, and keep
-// the product of the two inside an Int.
-pub type Time = Seconds where 0 <= it <= 1_000_000
-pub type Distance = Meters where 0 < it <= 1_000_000
+// These are far beyond any session, and keep the product of the two inside an Int.
+pub const longest_time: Seconds = 1_000_000
+const longest_distance: Meters = 1_000_000
+
+// One time and one distance, as opposed to a total. Neither is ever zero.
+pub type Time = Seconds where 0 < it <= longest_time
+pub type Distance = Meters where 0 < it <= longest_distance
+
+// A time at face value. It may be zero, as when "0" is written for 70.
+pub type Face = Seconds where 0 <= it <= longest_time
 
 pub const kilometer: Distance = 1000
 pub const mile: Distance = 1609.344
@@ -17,18 +23,18 @@ pub const mile: Distance = 1609.344
 const digits = ascii_set("0123456789")
 
 // Reads "68", "68.5", "1:08.5" or "1:02:03".
-pub fn read_time(text: Str) -> Time? {
+pub fn read_time(text: Str) -> Face? {
   (clock, fraction) = text.cut('.')
   var seconds = Seconds(0)
   for place, field in clock.split(':').list() {
     if place > 2 { return none }
-    number = try Time.of(try read_number<Seconds>(field))
+    number = try Face.of(try read_number<Seconds>(field))
     if place > 0 and (field.size != 2 or number >= 60) { return none }
-    seconds = try Time.of(seconds * 60 + number)
+    seconds = try Face.of(seconds * 60 + number)
   }
 
-  decimals = fraction else return Time.of(seconds)
-  Time.of(seconds + try read_number<Seconds>("0.{decimals}"))
+  decimals = fraction else return Face.of(seconds)
+  Face.of(seconds + try read_number<Seconds>("0.{decimals}"))
 }
 
 // Reads a number of units, such as the "1.5" of "1.5 miles". It returns none rather than round.
@@ -71,6 +77,6 @@ pub fn clock_text(time: Seconds) -> Text {
 pub fn meters_text(meters: Meters) -> Text { meters.text().without_trailing_zeros() }
 
 // The times from `fastest` to `slowest`, including both.
-pub data Range { fastest: Time, slowest: Time } where 0 < fastest <= slowest
+pub data Range { fastest: Time, slowest: Time } where fastest <= slowest
 
 pub fn Range.has(self, time: Seconds) -> Bool { @fastest <= time <= @slowest }
