@@ -15,7 +15,7 @@ pub type Count = Int where it >= 1
 pub type Item = step(Step) | repeat(Count, List<Item>)
 
 // Aligning a reply takes time and memory in proportion to the square of the steps.
-pub type StepLimit = Int where 1 <= it <= 10_000
+pub type StepLimit = Int where 1 <= it <= 5000
 pub data TooManySteps {}
 
 // The millimeters that a step adds to the total for efforts, or to the one for recoveries.

@@ -1,0 +1,130 @@
+import ./notation
+
+// Writes the entry that each step gets, or "_" for none. A guess is followed by "~".
+fn aligned(shorthand: Str, answer: Str) -> Text {
+  steps = plan.expand(notation.parse(shorthand), 100)
+  entries = reply.parse(answer)
+  words = align(steps, entries, Paces {}).map(placement => match placement {
+    none => "_"
+    some(placed) => "{entries[placed.entry].text}{if placed.is_guess { "~" } else { "" }}"
+  })
+
+  words.join(" ")
+}
+
+const two_sets = "2x(2x400 @68, jog 200)"
+
+// The number of times shows whether the jogs were timed, even when they're as quick as a lap.
+expect aligned(two_sets, "67, 8, 1:10, 9") == "67 8 _ 1:10 9 _"
+expect aligned(two_sets, "67, 8, 1:10, 9, 7, 1:11") == "67 8 1:10 9 7 1:11"
+expect aligned(two_sets, "67, missed, 1:10, missed, 7, missed") == "67 missed 1:10 missed 7 missed"
+
+// In a short reply, a time that suits both goes to the effort, unless it's labeled.
+expect aligned("3x(2x400 @68, jog 200)", "67, 8, 1:10") == "67 8 _ 1:10~ _ _ _ _ _"
+expect aligned(two_sets, "67, 8, jog 1:10") == "67 8 jog 1:10 _ _ _"
+expect aligned(two_sets, "67, 8, 1:45") == "67 8 1:45 _ _ _"
+
+// With one time too few, any of the laps could be the one that was forgotten.
+expect aligned(two_sets, "67, 8, 1:10") == "67~ 8~ _ 1:10~ _ _"
+
+// With one time too many for the efforts, the slow one is the jog.
+expect aligned(two_sets, "67, 8, 80, 9, 7") == "67 8 80~ 9~ 7~ _"
+
+// A slow lap or a typo keeps its place, so the times after it don't shift.
+expect aligned("3x(400 @68, jog 200)", "67, 78, 69") == "67 _ 78 _ 69 _"
+expect aligned("4x400 @68", "67, 680, 69, 68") == "67 680 69 68"
+
+// A forgotten lap doesn't pull a 200 into its place, though nobody can say which lap it was.
+expect aligned("3x400 @68, 2x200 @31", "67, 69, 31, 30") == "67~ 69~ _ 31 30"
+
+// Times that the plan has no step for.
+expect aligned("2x400 @68", "67, 8, 9") == "67 8"
+expect aligned("3x400 @68", "67, 2:00, 68, jog 70, 69") == "67 68 69"
+expect aligned("wu 2k, 2x400 @68, cd 2k", "67, 8") == "_ 67 8 _"
+expect aligned("wu 2k, 2x400 @68, cd 2k", "10:30, 67, 8") == "10:30 67 8 _"
+
+expect aligned("4x400 @68", "67, 8") == "67 8 _ _"
+expect aligned(two_sets, "") == "_ _ _ _ _ _"
+
+// A slow model, which lists every alignment. It has its own table of which times suit which steps.
+
+table Run  | shorthand: Str | on_pace: List<Said>                              | near: List<Said> {
+  lap      | "400 @68"      | [:even, :digit]                                  | [:slow]
+  half_lap | "200 @31"      | [:sprint]                                        | [:digit]
+  jog      | "jog 200"      | [:even, :digit, :slow, :sprint, :long, :labeled] | []
+  rest     | "rest 2:00"    | [:digit, :long]                                  | [:sprint]
+}
+
+table Said | text: Str {
+  even     | "67"
+  digit    | "8"
+  slow     | "80"
+  sprint   | "31"
+  long     | "2:00"
+  labeled  | "jog 70"
+  missed   | "missed"
+}
+
+// `fates` has the step of each entry so far, if it has one.
+data Walk { fates: List<Int?> = [], surprises: Int = 0, unreported: Int = 0, off_pace: Int = 0 }
+
+fn is_effort(run: Run) -> Bool { run is :lap | :half_lap }
+
+fn every_walk(runs: [Run], said: [Said], step: Int, walk: Walk) -> List<Walk> {
+  word = said.get(walk.fates.size) else {
+    efforts = runs[step..].count(is_effort)
+    return [
+      Walk {
+        ..walk,
+        surprises: walk.surprises + min(efforts, 1),
+        unreported: walk.unreported + efforts,
+      },
+    ]
+  }
+
+  left_out = Walk { ..walk, fates: walk.fates + [none], surprises: walk.surprises + 1 }
+  run = runs.get(step) else return every_walk(runs, said, step, left_out)
+
+  lost = Int(is_effort(run))
+  passed = Walk { ..walk, surprises: walk.surprises + lost, unreported: walk.unreported + lost }
+  var walks = every_walk(runs, said, step + 1, passed)
+
+  is_on_pace = word == :missed or run.on_pace.has(word)
+  suits = is_on_pace or run.near.has(word)
+  if is_effort(run) and not suits { walks += every_walk(runs, said, step, left_out) }
+  if is_effort(run) and word == :labeled { return walks }
+
+  placed = Walk {
+    ..walk,
+    fates: walk.fates + [step],
+    surprises: walk.surprises + Int(not suits),
+    off_pace: walk.off_pace + Int(not is_on_pace),
+  }
+
+  walks + every_walk(runs, said, step + 1, placed)
+}
+
+type Few<T> = List<T> where it.size <= 6
+
+test "the alignment is one of the best, and knows when it's a guess" (
+  runs: Few<Run>,
+  said: Few<Said>,
+) {
+  steps = runs.flat_map(run => plan.expand(notation.parse(run.shorthand), 1))
+  placements = align(steps, said.flat_map(word => reply.parse(word.text)), Paces {})
+  fates: List<Int?> =
+    List.filled_by(said.size, entry => placements.find_where(placed => placed?.entry == entry))
+
+  walks = every_walk(runs, said, 0, Walk {})
+  costs = walks.map(walk => (walk.surprises, walk.unreported, walk.off_pace))
+  lowest = costs.min() else panic("there's always a walk")
+  expect walks.any(
+    walk => walk.fates == fates and (walk.surprises, walk.unreported, walk.off_pace) == lowest
+  )
+
+  rivals = walks.filter(walk => walk.surprises == lowest.0)
+  for placement in placements {
+    placed = placement else continue
+    expect placed.is_guess == rivals.any(walk => walk.fates[placed.entry] != fates[placed.entry])
+  }
+}
