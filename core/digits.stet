@@ -37,16 +37,19 @@ pub spec fn is_only_fit(written: Written, time: Time, allowed: Range) -> Bool {
     and every other: Time { other == time or not fits(written, other, allowed) }
 }
 
-pub fn read(written: Written, allowed: Range) -> Outcome {
+pub spec fn is_fair(outcome: Outcome, written: Written, allowed: Range) -> Bool {
   // Digits are restored only when one reading fits, and always when one does.
-  claim if result is :restored(time) { is_only_fit(written, time, allowed) }
-  claim every time: Time {
-    if is_only_fit(written, time, allowed) { result.time() == time }
-  }
+  (if outcome is :restored(time) { is_only_fit(written, time, allowed) })
+    and (every time: Time {
+      if is_only_fit(written, time, allowed) { outcome.time() == time }
+    })
+    // What the runner wrote is never contradicted.
+    and (if outcome is :written(time) { time == written.face })
+    and (if written.form == :whole and written.face > 0 { outcome is :written(_) })
+}
 
-  // What the runner wrote is never contradicted.
-  claim if result is :written(time) { time == written.face }
-  claim if written.form == :whole and written.face > 0 { result is :written(_) }
+pub fn read(written: Written, allowed: Range) -> Outcome {
+  claim is_fair(result, written, allowed)
 
   if allowed.has(written.face) { return :written(written.face) }
 

@@ -1,0 +1,126 @@
+// Gives each step its time.
+
+import ./align { Placement }
+import ./digits { Outcome }
+import ./pace { Paces }
+import ./plan { Step }
+import ./reply { Entry }
+import ./units { Range, Time }
+
+// An entry as the runner wrote it, and its position in the reply, counting from 0.
+pub data Report { position: Size, text: Text }
+
+// A step, with what the reply says about it.
+pub data Split {
+  step: Step,
+  report: Report?,
+  outcome: Outcome,
+
+  // The range in which omitted digits were looked for.
+  allowed: Range,
+
+  // The time is outside the tolerance of the target, or the usual paces if there's no target.
+  is_off_pace: Bool,
+
+  // The report could as well belong to another step.
+  is_guess: Bool,
+}
+
+pub fn Split.uses(self, position: Size) -> Bool { @report?.position == position }
+
+// No entry is used twice, and the entries are in the order that they were sent.
+pub spec fn is_in_order(splits: [Split]) -> Bool {
+  every at, split in splits {
+    every before in 0..at {
+      if split.report is some(later) and splits[before].report is some(earlier) {
+        earlier.position < later.position
+      }
+    }
+  }
+}
+
+// A split has a time only if the runner reported one, and then it's a fair reading of that entry.
+pub spec fn is_faithful(split: Split, entries: [Entry]) -> Bool {
+  report = split.report else return split.outcome == :unreported
+  entry = entries.get(report.position) else return false
+  report.text == entry.text and match entry.time {
+    none => split.outcome == :missed
+    some(written) => digits.is_fair(split.outcome, written, split.allowed)
+  }
+}
+
+pub fn fill(steps: [Step], entries: [Entry], paces: Paces) -> List<Split> {
+  claim result.map(split => split.step) == steps
+  claim is_in_order(result)
+  claim every split in result { is_faithful(split, entries) }
+
+  placements = align.align(steps, entries, paces)
+  var splits = List<Split>(), last_times = Map<Step, Time>()
+  for at, step in steps {
+    invariant splits.size == at
+    invariant every done, split in splits {
+      split.step == steps[done] and split.report?.position == placements[done]?.entry
+    }
+
+    invariant every split in splits { is_faithful(split, entries) }
+
+    split = split_for(step, placements[at], entries, paces, last_times.get(step))
+    if split.outcome.time() is some(time) { last_times[step] = time }
+    splits.push(split)
+  }
+
+  splits
+}
+
+fn split_for(
+  step: Step,
+  placement: Placement?,
+  entries: [Entry],
+  paces: Paces,
+  last: Time?,
+) -> Split {
+  claim result.step == step and result.report?.position == placement?.entry
+  claim is_faithful(result, entries)
+
+  allowed = paces.allowed(step, last)
+  placed = placement else return Split {
+    step,
+    report: none,
+    outcome: :unreported,
+    allowed,
+    is_off_pace: false,
+    is_guess: false,
+  }
+
+  entry = entries[placed.entry]
+  outcome: Outcome = if entry.time is some(written) {
+    digits.read(written, allowed)
+  } else {
+    :missed
+  }
+
+  Split {
+    step,
+    report: Report { position: placed.entry, text: entry.text },
+    outcome,
+    allowed,
+    is_off_pace: outcome.time() is some(time) and not paces.expected(step).has(time),
+    is_guess: placed.is_guess,
+  }
+}
+
+// The leftovers are exactly the entries that no split uses.
+pub spec fn is_all_accounted_for(splits: [Split], leftovers: [Report], entries: [Entry]) -> Bool {
+  every position, entry in entries {
+    leftovers.has(Report { position, text: entry.text })
+      == not splits.any(split => split.uses(position))
+  }
+}
+
+pub fn leftovers(splits: [Split], entries: [Entry]) -> List<Report> {
+  claim is_all_accounted_for(splits, result, entries)
+
+  reports =
+    List.filled_by(entries.size, position => Report { position, text: entries[position].text })
+  reports.filter(report => not splits.any(split => split.uses(report.position)))
+}
