@@ -1,0 +1,118 @@
+// Adds up a set or a whole session.
+
+import ./plan
+import ./splits { Split }
+import ./units { Distance, Meters, Seconds, Time }
+
+pub data Totals {
+  // The distances of the plan, whether or not they were timed.
+  effort_meters: Meters,
+  recovery_meters: Meters,
+
+  // Recoveries such as "jog 2min", which cover a distance that nobody knows. Rests aren't counted.
+  unmeasured: Size,
+  efforts: Size,
+
+  // This is none if no effort has a time.
+  timed: Timed?,
+}
+
+// Figures for just the efforts that have a time. The mean and the pace are to the nearest
+// hundredth.
+pub data Timed {
+  efforts: Size,
+  meters: Meters,
+  time: Seconds,
+
+  // This is none if the efforts are of different distances.
+  mean: Seconds?,
+  per_kilometer: Seconds,
+}
+
+// An effort that has a time.
+pub data Run { distance: Distance, time: Time }
+
+pub spec fn counts_as_timed(split: Split) -> Bool {
+  split.step.kind == :effort and split.outcome is :written(_) | :restored(_)
+}
+
+// What a split adds to the time of the efforts, and to the distance that they're judged over.
+pub spec fn timed_hundredths(split: Split) -> Int {
+  if split.step.kind == :effort and split.outcome is :written(time) | :restored(time) {
+    time.units
+  } else {
+    0
+  }
+}
+
+pub spec fn timed_millimeters(split: Split) -> Int {
+  if counts_as_timed(split) { plan.millimeters(split.step, true) } else { 0 }
+}
+
+// Whether `quotient` is `dividend / divisor`, to the nearest whole number.
+pub spec fn is_nearest(quotient: Int, dividend: Int, divisor: Int) -> Bool {
+  -divisor <= 2 * (quotient * divisor - dividend) <= divisor
+}
+
+// A split with no time is left out of every figure, including those that are divided by.
+pub spec fn is_from_known_times(timed: Timed?, splits: [Split]) -> Bool {
+  figures = timed else return splits.count(counts_as_timed) == 0
+  figures.efforts > 0
+    and figures.efforts == splits.count(counts_as_timed)
+    and figures.time.units == splits.sum(timed_hundredths)
+    and figures.meters.units == splits.sum(timed_millimeters)
+    and is_nearest(
+      figures.per_kilometer.units,
+      figures.time.units * 1_000_000,
+      figures.meters.units,
+    )
+    and if figures.mean is some(mean) {
+      is_nearest(mean.units, figures.time.units, figures.efforts)
+    }
+}
+
+pub fn add_up(splits: [Split]) -> Totals {
+  claim result.effort_meters.units == splits.sum(split => plan.millimeters(split.step, true))
+  claim result.recovery_meters.units == splits.sum(split => plan.millimeters(split.step, false))
+  claim is_from_known_times(result.timed, splits)
+
+  var effort_meters = Meters(0), recovery_meters = Meters(0), runs = List<Run>()
+  for at, split in splits {
+    invariant effort_meters.units == splits[..at].sum(done => plan.millimeters(done.step, true))
+    invariant recovery_meters.units == splits[..at].sum(done => plan.millimeters(done.step, false))
+    invariant runs.size == splits[..at].count(counts_as_timed)
+    invariant runs.sum(run => run.time.units) == splits[..at].sum(timed_hundredths)
+    invariant runs.sum(run => run.distance.units) == splits[..at].sum(timed_millimeters)
+
+    distance = split.step.distance else continue
+    if split.step.is_effort() {
+      effort_meters += distance
+      if split.outcome.time() is some(time) { runs.push(Run { distance, time }) }
+    } else {
+      recovery_meters += distance
+    }
+  }
+
+  Totals {
+    effort_meters,
+    recovery_meters,
+    unmeasured: splits.count(split => split.step.distance is none and split.step.kind != :rest),
+    efforts: splits.count(split => split.step.is_effort()),
+    timed: if runs.is_empty() { none } else { time_runs(runs) },
+  }
+}
+
+fn time_runs(runs: [Run]) -> Timed {
+  require not runs.is_empty()
+
+  time = Seconds.units(runs.sum(run => run.time.units))
+  meters = Meters.units(runs.sum(run => run.distance.units))
+  are_alike = runs.all(run => run.distance == runs[0].distance)
+  Timed {
+    efforts: runs.size,
+    meters,
+    time,
+    mean: if are_alike { time.div(runs.size, :half_up) } else { none },
+    per_kilometer: (time * units.kilometer.units).div(meters.units, :half_up),
+  }
+}
