@@ -1,1 +1,136 @@
 // Completes a track session from a coach's shorthand and a runner's reply.
+
+import scan
+import ./core/notation
+import ./core/pace { Paces }
+import ./core/plan { Item, StepLimit }
+import ./core/reply { Entry }
+import ./core/splits { Report, Split }
+import ./core/summary
+import ./core/totals { Totals }
+
+pub data Options {
+  paces: Paces = Paces {},
+
+  // The most steps that a session may expand to, and the most entries in a reply.
+  max_steps: StepLimit = 1000,
+}
+
+pub data Session {
+  // Every effort and recovery, in the order that they're run.
+  splits: List<Split>,
+  sets: List<SessionSet>,
+  totals: Totals,
+
+  // The entries of the reply that have no step.
+  leftovers: List<Report>,
+
+  // A line for each set, one for the total, and then the questions.
+  summary: Text,
+
+  // What to ask the runner about. It's empty if nothing was guessed, unreadable or left over.
+  questions: List<Text>,
+}
+
+// A set is the session's splits from `start` up to, but not including, `end`.
+pub data SessionSet { start: Size, end: Size, totals: Totals, summary: Text }
+
+// Whose message has to be sent again.
+pub type Source = shorthand | reply
+
+// The message says what's wrong and where, in words for whoever wrote it.
+pub data Problem { source: Source, message: Text }
+
+Problem is Shown {
+  fn text(self) -> Text { "{@source}: {@message}" }
+}
+
+export fn default_options() -> Options { Options {} }
+
+// With an empty reply, this checks the shorthand and returns the session as it's planned.
+export fn complete(shorthand: Str, reply_text: Str, options: Options) -> Session fails Problem {
+  claim if succeeds {
+    has_planned_distance(result.totals, notation.parse(shorthand))
+  }
+
+  claim if succeeds { uses_reply_fairly(result, reply.parse(reply_text)) }
+  claim if succeeds { is_added_up(result) }
+
+  items = notation.parse(shorthand) catch e { fail unreadable(:shorthand, e) }
+  steps = plan.expand(items, options.max_steps) catch _ {
+    fail too_long(:shorthand, "steps", options)
+  }
+
+  entries = reply.parse(reply_text) catch e { fail unreadable(:reply, e) }
+  if entries.size > options.max_steps { fail too_long(:reply, "entries", options) }
+
+  filled = splits.fill(steps, entries, options.paces)
+  leftovers = splits.leftovers(filled, entries)
+  sets = divide(filled, plan.set_numbers(items, steps))
+  sums = totals.add_up(filled)
+  questions = questions_about(filled, sets, leftovers)
+  lines = sets.map(set => set.summary) + ["Total: {summary.total_line(sums)}"] + questions
+  Session { splits: filled, sets, totals: sums, leftovers, summary: lines.join("\n"), questions }
+}
+
+spec fn has_planned_distance(sums: Totals, items: [Item]) -> Bool {
+  sums.effort_meters.units == plan.planned_millimeters(items, true)
+    and sums.recovery_meters.units == plan.planned_millimeters(items, false)
+}
+
+spec fn uses_reply_fairly(session: Session, entries: [Entry]) -> Bool {
+  splits.is_in_order(session.splits)
+    and splits.is_all_accounted_for(session.splits, session.leftovers, entries)
+    and every split in session.splits { splits.is_faithful(split, entries) }
+}
+
+spec fn is_added_up(session: Session) -> Bool {
+  totals.is_right(session.totals, session.splits) and are_sets_of(session.sets, session.splits)
+}
+
+// Each split is in just one set, and each set's totals are those of its own splits.
+spec fn are_sets_of(sets: [SessionSet], filled: [Split]) -> Bool {
+  (sets.last()?.end else 0) == filled.size and every at, set in sets {
+    set.start == (if at == 0 { 0 } else { sets[at - 1].end })
+      and set.start < set.end <= filled.size
+      and totals.is_right(set.totals, filled[set.start..set.end])
+  }
+}
+
+fn divide(filled: [Split], set_numbers: [Int]) -> List<SessionSet> {
+  require set_numbers.size == filled.size
+  claim are_sets_of(result, filled)
+
+  var sets = List<SessionSet>(), start = 0
+  for at, number in set_numbers {
+    end = at + 1
+    if set_numbers.get(end) == number { continue }
+
+    sums = totals.add_up(filled[start..end])
+    line = "Set {number}: {summary.set_line(filled[start..end], sums)}"
+    sets.push(SessionSet { start, end, totals: sums, summary: line })
+    start = end
+  }
+
+  sets
+}
+
+fn questions_about(filled: [Split], sets: [SessionSet], leftovers: [Report]) -> List<Text> {
+  var questions = List<Text>()
+  for at, set in sets {
+    questions += summary.reading_questions(at + 1, filled[set.start..set.end])
+  }
+
+  questions + summary.placing_questions(filled, leftovers)
+}
+
+fn unreadable(source: Source, error: scan.ParseError) -> Problem {
+  Problem { source, message: "line {error.line}, column {error.column}: {error.message}" }
+}
+
+fn too_long(source: Source, things: Str, options: Options) -> Problem {
+  Problem {
+    source,
+    message: "more than {options.max_steps} {things}, which is the max_steps option",
+  }
+}

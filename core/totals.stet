@@ -71,10 +71,14 @@ pub spec fn is_from_known_times(timed: Timed?, splits: [Split]) -> Bool {
     }
 }
 
+pub spec fn is_right(totals: Totals, splits: [Split]) -> Bool {
+  totals.effort_meters.units == splits.sum(split => plan.millimeters(split.step, true))
+    and totals.recovery_meters.units == splits.sum(split => plan.millimeters(split.step, false))
+    and is_from_known_times(totals.timed, splits)
+}
+
 pub fn add_up(splits: [Split]) -> Totals {
-  claim result.effort_meters.units == splits.sum(split => plan.millimeters(split.step, true))
-  claim result.recovery_meters.units == splits.sum(split => plan.millimeters(split.step, false))
-  claim is_from_known_times(result.timed, splits)
+  claim is_right(result, splits)
 
   var effort_meters = Meters(0), recovery_meters = Meters(0), runs = List<Run>()
   for at, split in splits {

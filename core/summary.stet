@@ -1,0 +1,124 @@
+// Writes a session in a few lines that fit a text message.
+
+import ./plan { Step }
+import ./splits { Report, Split }
+import ./totals { Totals }
+import ./units { Range, clock_text, meters_text, time_text }
+
+// As in "4x400 @68: 67 68 69 missed (jog 80); avg 68, 3 of 4 timed; 1800 m".
+pub fn set_line(set: [Split], sums: Totals) -> Text {
+  times = if set.all(split => split.report is none) {
+    "no times"
+  } else {
+    set.filter_map(split_text).join(" ")
+  }
+
+  var parts: List<Text> = ["{heading(set)}: {times}"]
+  if sums.timed is not none { parts.push(timing(sums)) }
+  parts.push(distance_text(sums))
+  parts.join("; ")
+}
+
+// As in "5400 m, with 4800 m of efforts; avg 68.5, 4 of 12 timed".
+pub fn total_line(sums: Totals) -> Text {
+  "{distance_text(sums)}, with {meters_text(sums.effort_meters)} m of efforts; {timing(sums)}"
+}
+
+// Names a set's efforts, as in "1000 + 2x200 @31".
+fn heading(set: [Split]) -> Text {
+  efforts = set.map(split => split.step).filter(step => step.is_effort())
+  if efforts.is_empty() { return "recovery" }
+
+  var names = List<Text>()
+  for alike in efforts.chunks_by(step => step) {
+    names.push(
+      if alike.size == 1 { effort_name(alike[0]) } else { "{alike.size}x{effort_name(alike[0])}" }
+    )
+  }
+
+  names.join(" + ")
+}
+
+fn effort_name(effort: Step) -> Text {
+  meters = meters_text(effort.distance else panic("an effort has a distance"))
+  target = effort.target else return meters
+  "{meters} @{range_text(target)}"
+}
+
+fn range_text(range: Range) -> Text {
+  if range.fastest == range.slowest { return time_text(range.fastest) }
+  "{time_text(range.fastest)}-{time_text(range.slowest)}"
+}
+
+// Returns none for a recovery that wasn't reported.
+fn split_text(split: Split) -> Text? {
+  text: Text = match split.outcome {
+    :unreported => return if split.step.is_effort() { "-" } else { none }
+    :missed => "missed"
+    :written(time) | :restored(time) =>
+      "{time_text(time)}{if split.is_off_pace { "!" } else { "" }}"
+    :ambiguous | :unfit => "?"
+  }
+
+  if split.step.is_effort() { text } else { "({split.step.kind} {text})" }
+}
+
+fn timing(sums: Totals) -> Text {
+  timed = sums.timed else return "0 of {sums.efforts} timed"
+  average = if timed.mean is some(mean) {
+    time_text(mean)
+  } else {
+    "{clock_text(timed.per_kilometer)}/km"
+  }
+
+  if timed.efforts == sums.efforts { return "avg {average}" }
+  "avg {average}, {timed.efforts} of {sums.efforts} timed"
+}
+
+fn distance_text(sums: Totals) -> Text {
+  meters = "{meters_text(sums.effort_meters + sums.recovery_meters)} m"
+  if sums.unmeasured == 0 { return meters }
+  "{meters} and {sums.unmeasured.with_noun("recovery", "recoveries")} by time"
+}
+
+// Asks about each of a set's entries that couldn't be read.
+pub fn reading_questions(set_number: Int, set: [Split]) -> List<Text> {
+  var questions = List<Text>(), efforts = 0
+  for split in set {
+    efforts += Int(split.step.is_effort())
+    report = split.report else continue
+    readings = match split.outcome {
+      :ambiguous => "More than one reading"
+      :unfit => "No reading"
+      :unreported | :missed | :written(_) | :restored(_) => continue
+    }
+
+    step = if split.step.is_effort() { "effort {efforts}" } else { "{split.step.kind}" }
+    questions.push(
+      "Set {set_number}, {step}: what is {quoted(report)} in full? {readings} fits {range_text(split.allowed)}."
+    )
+  }
+
+  questions
+}
+
+// Asks about the entries whose step is a guess, and those that have none.
+pub fn placing_questions(session: [Split], leftovers: [Report]) -> List<Text> {
+  var questions = List<Text>()
+  guesses = session.filter_map(split => if split.is_guess { split.report } else { none })
+  if not guesses.is_empty() {
+    questions.push(
+      "Is this the right step for {guesses.map(quoted).join(", ")}? "
+        + `Write "missed" for an effort with no time, and "jog" before a recovery's.`
+    )
+  }
+
+  if not leftovers.is_empty() {
+    questions.push("Which step is {leftovers.map(quoted).join(", ")} for? It isn't counted.")
+  }
+
+  questions
+}
+
+// A label may have been followed by a line break, which would split the question.
+fn quoted(report: Report) -> Text { "\"{report.text.words().list().join(" ")}\"" }

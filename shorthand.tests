@@ -1,0 +1,56 @@
+fn summarized(shorthand: Str, answer: Str) -> Text {
+  complete(shorthand, answer, default_options()).summary
+}
+
+fn refusal(shorthand: Str, answer: Str) -> Text {
+  _ = complete(shorthand, answer, Options { max_steps: 3 }) catch e { return "{e}" }
+  "accepted"
+}
+
+test "the spec's example" {
+  expect summarized("3x(4x400 @68, jog 200)", "67, 8, 9, missed, 1:10") == """
+    Set 1: 4x400 @68: 67 68 69 missed; avg 68, 3 of 4 timed; 1800 m
+    Set 2: 4x400 @68: 70 - - -; avg 70, 1 of 4 timed; 1800 m
+    Set 3: 4x400 @68: no times; 1800 m
+    Total: 5400 m, with 4800 m of efforts; avg 68.5, 4 of 12 timed
+    Is this the right step for "1:10"? Write "missed" for an effort with no time, and "jog" before a recovery's.
+    """
+}
+
+test "a full reply with its jogs leaves nothing to ask" {
+  expect summarized("2x(2x400 @66-68, jog 200)", "67 8.5 1:10 6 75 missed") == """
+    Set 1: 2x400 @66-68: 67 68.5 (jog 70); avg 67.75; 1000 m
+    Set 2: 2x400 @66-68: 66 75! (jog missed); avg 70.5; 1000 m
+    Total: 2000 m, with 1600 m of efforts; avg 69.13
+    """
+}
+
+test "a mixed session is averaged by pace" {
+  expect summarized("wu 15min, 2x(1mi @5:00, 2x200, rest 3min), cd 2k", "4:58 31 0 02 29 9") == """
+    Set 1: 1609.344 @5:00 + 2x200: 4:58 31 30; avg 2:58.67/km; 2009.344 m and 1 recovery by time
+    Set 2: 1609.344 @5:00 + 2x200: 5:02 29 29; avg 2:59.16/km; 4009.344 m
+    Total: 6018.688 m and 1 recovery by time, with 4018.688 m of efforts; avg 2:58.91/km
+    """
+}
+
+test "the runner is asked about whatever wasn't used" {
+  expect summarized("3x400 @68, jog 200", "74, 5, 20, jog\n5, 70") == """
+    Set 1: 3x400 @68: 74! ? ? (jog ?); avg 74, 1 of 3 timed; 1400 m
+    Total: 1400 m, with 1200 m of efforts; avg 74, 1 of 3 timed
+    Set 1, effort 2: what is "5" in full? More than one reading fits 63.24-79.18.
+    Set 1, effort 3: what is "20" in full? No reading fits 63.24-79.18.
+    Set 1, jog: what is "jog 5" in full? More than one reading fits 42-4:00.
+    Which step is "70" for? It isn't counted.
+    """
+}
+
+expect summarized("jog 5k", "25:00") == """
+  Set 1: recovery: (jog 25:00); 5000 m
+  Total: 5000 m, with 0 m of efforts; 0 of 0 timed
+  """
+
+expect refusal("3x400", "67 68 69") == "accepted"
+expect refusal("3x(400", "67") == "shorthand: line 1, column 7: expected a comma or )"
+expect refusal("3x400", "67\nslow") == `reply: line 2, column 1: expected a time, or "missed"`
+expect refusal("4x400", "") == "shorthand: more than 3 steps, which is the max_steps option"
+expect refusal("400", "1 2 3 4") == "reply: more than 3 entries, which is the max_steps option"
