@@ -1,0 +1,3 @@
+module shorthand
+
+go 1.22

@@ -1,0 +1,2 @@
+#include "lib/shorthand_rt.c"
+#include "lib/shorthand_try.c"

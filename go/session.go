@@ -1,0 +1,114 @@
+package shorthand
+
+import (
+	"fmt"
+	"strings"
+	"time"
+)
+
+// Distance is an exact distance. It counts millimeters, so that miles add up without rounding.
+type Distance int64
+
+// Meter is the unit to compare and scale a Distance by, as in 400 * Meter.
+const Meter Distance = 1000
+
+func (d Distance) String() string {
+	meters := fmt.Sprintf("%d.%03d", d/Meter, d%Meter)
+	return strings.TrimSuffix(strings.TrimRight(meters, "0"), ".") + " m"
+}
+
+// Range is the times from Fastest to Slowest, including both.
+type Range struct{ Fastest, Slowest time.Duration }
+
+// Kind says whether a step is an effort, or which sort of recovery it is.
+type Kind string
+
+const (
+	Effort   Kind = "effort"
+	Jog      Kind = "jog"
+	Walk     Kind = "walk"
+	Rest     Kind = "rest"
+	Warmup   Kind = "warmup"
+	Cooldown Kind = "cooldown"
+)
+
+// Outcome is what's known of a step's time.
+type Outcome string
+
+const (
+	Unreported Outcome = "unreported" // The reply has nothing for this step.
+	Missed     Outcome = "missed"     // The runner said that they have no time.
+	Written    Outcome = "written"    // It's taken just as the runner wrote it.
+	Restored   Outcome = "restored"   // Its leading digits were filled in.
+	Ambiguous  Outcome = "ambiguous"  // More than one reading fits the allowed range.
+	Unfit      Outcome = "unfit"      // No reading does.
+)
+
+// Report is an entry as the runner wrote it, and its position in the reply, counting from 0.
+type Report struct {
+	Position int
+	Text     string
+}
+
+// Split is a step of the plan, with what the reply says about it.
+type Split struct {
+	Kind      Kind
+	Distance  *Distance // It's nil for a recovery that goes by the clock.
+	Target    *Range
+	Report    *Report
+	Outcome   Outcome
+	Time      *time.Duration // It's nil unless the outcome is Written or Restored.
+	Allowed   Range          // The range in which omitted digits were looked for.
+	IsOffPace bool
+	IsGuess   bool // The report could as well belong to another step.
+}
+
+// Totals adds up a set or a session. Its distances are the plan's, whether or not they were timed.
+type Totals struct {
+	EffortDistance   Distance
+	RecoveryDistance Distance
+	Unmeasured       int // Recoveries such as "jog 2min", whose distance nobody knows.
+	Efforts          int
+	Timed            *Timed // It's nil if no effort has a time.
+}
+
+// Timed has the figures for just the efforts that have a time.
+type Timed struct {
+	Efforts      int
+	Distance     Distance
+	Time         time.Duration
+	Mean         *time.Duration // It's nil if the efforts are of different distances.
+	PerKilometer time.Duration
+}
+
+// Set is one set of a session.
+type Set struct {
+	Splits  []Split
+	Totals  Totals
+	Summary string
+}
+
+// Session is a plan that's been completed with a runner's times.
+type Session struct {
+	Sets      []Set
+	Totals    Totals
+	Leftovers []Report // The entries of the reply that have no step.
+	Summary   string   // A line for each set, one for the total, and then the questions.
+	Questions []string // It's empty if nothing was guessed, unreadable or left over.
+}
+
+// Source says whose message has to be sent again.
+type Source string
+
+const (
+	FromShorthand Source = "shorthand"
+	FromReply     Source = "reply"
+)
+
+// Problem is the error for a message that can't be read. Its Message is for whoever wrote it.
+type Problem struct {
+	Source  Source
+	Message string
+}
+
+func (p *Problem) Error() string { return string(p.Source) + ": " + p.Message }

@@ -1,0 +1,144 @@
+package shorthand
+
+import (
+	"errors"
+	"fmt"
+	"reflect"
+	"strings"
+	"sync"
+	"testing"
+	"time"
+)
+
+const second = time.Second
+
+func ref[T any](value T) *T { return &value }
+
+func complete(t *testing.T, plan, reply string, options Options) *Session {
+	t.Helper()
+	session, err := Complete(plan, reply, options)
+	if err != nil {
+		t.Fatal(err)
+	}
+	return session
+}
+
+func expect[T any](t *testing.T, got, want T) {
+	t.Helper()
+	if !reflect.DeepEqual(got, want) {
+		t.Errorf("got %+v, want %+v", got, want)
+	}
+}
+
+func TestTheSpecsExample(t *testing.T) {
+	session := complete(t, "3x(4x400 @68, jog 200)", "67, 8, 9, missed, 1:10", DefaultOptions())
+	expect(t, len(session.Sets), 3)
+	expect(t, session.Sets[0].Summary, "Set 1: 4x400 @68: 67 68 69 missed; avg 68, 3 of 4 timed; 1800 m")
+	expect(t, session.Sets[0].Splits[1], Split{
+		Kind:     Effort,
+		Distance: ref(400 * Meter),
+		Target:   &Range{68 * second, 68 * second},
+		Report:   &Report{1, "8"},
+		Outcome:  Restored,
+		Time:     ref(68 * second),
+		Allowed:  Range{6231 * hundredth, 7276 * hundredth},
+	})
+	expect(t, session.Sets[1].Splits[0].IsGuess, true)
+	expect(t, session.Sets[2].Totals, Totals{1600 * Meter, 200 * Meter, 0, 4, nil})
+	expect(t, session.Totals, Totals{4800 * Meter, 600 * Meter, 0, 12,
+		&Timed{4, 1600 * Meter, 274 * second, ref(6850 * hundredth), 17125 * hundredth}})
+	expect(t, len(session.Questions), 1)
+}
+
+func TestOnlyAKnownTimeHasAValue(t *testing.T) {
+	splits := complete(t, "7x400 @68", "74 5 20 missed 2", DefaultOptions()).Sets[0].Splits
+	for at, want := range []Outcome{Written, Ambiguous, Unfit, Missed, Restored, Unreported} {
+		expect(t, splits[at].Outcome, want)
+		expect(t, splits[at].Time != nil, want == Written || want == Restored)
+		expect(t, splits[at].IsOffPace, at == 0)
+	}
+}
+
+func TestEveryKindOfStep(t *testing.T) {
+	session := complete(t, "wu 10min, 1mi, jog 200, walk 100, rest 60, cd 1k", "", DefaultOptions())
+	for at, want := range []Kind{Warmup, Effort, Jog, Walk, Rest, Cooldown} {
+		expect(t, session.Sets[0].Splits[at].Kind, want)
+	}
+	expect(t, session.Sets[0].Splits[0].Distance, nil)
+	expect(t, session.Totals.Unmeasured, 1)
+	expect(t, fmt.Sprint(session.Totals.EffortDistance, session.Totals.RecoveryDistance), "1609.344 m 1300 m")
+}
+
+func TestLeftoversAreHandedBack(t *testing.T) {
+	expect(t, complete(t, "400", "67 68", DefaultOptions()).Leftovers, []Report{{1, "68"}})
+}
+
+func TestOptionsSetTheAllowedRange(t *testing.T) {
+	options := DefaultOptions()
+	options.TolerancePercent = 50
+	options.EffortPace = Range{160 * second, 180 * second}
+	options.RecoveryPace = Range{300 * second, 400 * second}
+	splits := complete(t, "400, jog 200, 200 @30", "", options).Sets[0].Splits
+	expect(t, splits[0].Allowed, Range{64 * second, 72 * second})
+	expect(t, splits[1].Allowed, Range{60 * second, 80 * second})
+	expect(t, splits[2].Allowed, Range{15 * second, 45 * second})
+}
+
+func TestBadOptionsAreNobodysMessage(t *testing.T) {
+	var problem *Problem
+	if _, err := Complete("400", "67", Options{}); err == nil || errors.As(err, &problem) {
+		t.Errorf("got %v", err)
+	}
+}
+
+func TestAProblemSaysWhoseMessageItIs(t *testing.T) {
+	for _, each := range []struct {
+		plan, reply string
+		want        error
+	}{
+		{"", "", &Problem{FromShorthand, "line 1, column 1: expected a distance, a repeat or a recovery"}},
+		{"400", "67, tired", &Problem{FromReply, `line 1, column 5: expected a time, or "missed"`}},
+		{"400\xff", "", &Problem{FromShorthand, "the text isn't UTF-8"}},
+		{"400", "\xff", &Problem{FromReply, "the text isn't UTF-8"}},
+		{"999x999x400", "", &Problem{FromShorthand, "more than 1000 steps, which is the max_steps option"}},
+		{strings.Repeat("(", 1<<20), "", &Problem{FromShorthand, "line 1, column 65: repeats are nested too deeply"}},
+	} {
+		_, err := Complete(each.plan, each.reply, DefaultOptions())
+		expect(t, err, each.want)
+	}
+}
+
+func TestManyAthletesAtOnce(t *testing.T) {
+	var group sync.WaitGroup
+	for athlete := range 32 {
+		group.Add(1)
+		go func() {
+			defer group.Done()
+			for range 200 {
+				session, err := Complete("4x400", fmt.Sprint(60+athlete), DefaultOptions())
+				if err != nil || session.Totals.Timed.Time != time.Duration(60+athlete)*second {
+					t.Errorf("athlete %d got %+v, %v", athlete, session, err)
+				}
+			}
+		}()
+	}
+	group.Wait()
+}
+
+func TestTheLargestSession(t *testing.T) {
+	options := DefaultOptions()
+	options.MaxSteps = 5000
+	session := complete(t, "1000x(4x400 @68, jog 200)", strings.Repeat("67 8 9 8 1:10 ", 1000), options)
+	expect(t, session.Totals.Timed.Time, 272_000*second)
+	expect(t, session.Questions, nil)
+
+	session = complete(t, "5000x1000k", strings.Repeat("1000000 ", 5000), options)
+	expect(t, session.Totals.EffortDistance, 5_000_000_000*Meter)
+	expect(t, session.Totals.Timed.Time, 5_000_000_000*second)
+}
+
+func BenchmarkTheSpecsExample(b *testing.B) {
+	for range b.N {
+		Complete("3x(4x400 @68, jog 200)", "67, 8, 9, missed, 1:10", DefaultOptions())
+	}
+}
