@@ -1,0 +1,96 @@
+// Camp is a small stand-in for the messaging service. It keeps the athletes' diaries in memory,
+// reads messages such as "Faith: 67, 8, 9" from standard input, and prints its answers.
+package main
+
+import (
+	"bufio"
+	"fmt"
+	"io"
+	"log"
+	"maps"
+	"os"
+	"slices"
+	"strings"
+
+	"shorthand"
+)
+
+type camp struct {
+	// The sessions that the coach has set, oldest first. Replies are to the last.
+	plans []string
+
+	// Each athlete's completed sessions, by their position in plans.
+	diaries map[string]map[int]*shorthand.Session
+}
+
+func main() {
+	if err := serve(os.Stdin, os.Stdout); err != nil {
+		log.Fatal(err)
+	}
+}
+
+func serve(in io.Reader, out io.Writer) error {
+	state := camp{diaries: map[string]map[int]*shorthand.Session{}}
+	lines := bufio.NewScanner(in)
+	for lines.Scan() {
+		if _, err := fmt.Fprintln(out, state.answer(lines.Text())); err != nil {
+			return err
+		}
+	}
+	return lines.Err()
+}
+
+func (c *camp) answer(message string) string {
+	sender, text, _ := strings.Cut(message, ": ")
+	text = strings.TrimSpace(text)
+	switch {
+	case text == "":
+		return `Write "coach: SESSION", "NAME: TIMES" or "NAME: diary".`
+	case sender == "coach":
+		return c.setPlan(text)
+	case text == "diary":
+		return c.diary(sender)
+	default:
+		return c.record(sender, text)
+	}
+}
+
+func (c *camp) setPlan(plan string) string {
+	session, err := shorthand.Complete(plan, "", shorthand.DefaultOptions())
+	if err != nil {
+		return fmt.Sprintf("Not sent. %v", err)
+	}
+	c.plans = append(c.plans, plan)
+	return fmt.Sprintf("Sent, with %v of efforts.", session.Totals.EffortDistance)
+}
+
+// A second reply to the same session replaces the first, so that an athlete can answer a question.
+func (c *camp) record(athlete, reply string) string {
+	if len(c.plans) == 0 {
+		return "The coach hasn't set a session yet."
+	}
+	latest := len(c.plans) - 1
+	session, err := shorthand.Complete(c.plans[latest], reply, shorthand.DefaultOptions())
+	if err != nil {
+		return fmt.Sprintf("Not saved. %v", err)
+	}
+	if c.diaries[athlete] == nil {
+		c.diaries[athlete] = map[int]*shorthand.Session{}
+	}
+	c.diaries[athlete][latest] = session
+	return session.Summary
+}
+
+func (c *camp) diary(athlete string) string {
+	var pages strings.Builder
+	var distance shorthand.Distance
+	for _, plan := range slices.Sorted(maps.Keys(c.diaries[athlete])) {
+		session := c.diaries[athlete][plan]
+		fmt.Fprintln(&pages, c.plans[plan])
+		for _, set := range session.Sets {
+			fmt.Fprintln(&pages, "  "+set.Summary)
+		}
+		distance += session.Totals.EffortDistance
+	}
+	return fmt.Sprintf("%s%s has %v of efforts.", &pages, athlete, distance)
+}

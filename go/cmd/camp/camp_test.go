@@ -1,0 +1,56 @@
+package main
+
+import (
+	"strings"
+	"testing"
+)
+
+// Lines that begin with "> " are messages, and the rest are the answers.
+const conversation = `> Faith: 67
+The coach hasn't set a session yet.
+> coach: 2x(400 @68
+Not sent. shorthand: line 1, column 11: expected a comma or )
+> coach: 2x400 @68
+Sent, with 800 m of efforts.
+> Faith: 74, 5
+Set 1: 2x400 @68: 74! ?; avg 74, 1 of 2 timed; 800 m
+Total: 800 m, with 800 m of efforts; avg 74, 1 of 2 timed
+Set 1, effort 2: what is "5" in full? More than one reading fits 63.24-79.18.
+> Faith: 74, 75
+Set 1: 2x400 @68: 74! 75!; avg 74.5; 800 m
+Total: 800 m, with 800 m of efforts; avg 74.5
+> Faith: so tired
+Not saved. reply: line 1, column 1: expected a time, or "missed"
+> coach: 1mi
+Sent, with 1609.344 m of efforts.
+> Faith: 4:40
+Set 1: 1609.344: 4:40; avg 4:40; 1609.344 m
+Total: 1609.344 m, with 1609.344 m of efforts; avg 4:40
+> Faith: diary
+2x400 @68
+  Set 1: 2x400 @68: 74! 75!; avg 74.5; 800 m
+1mi
+  Set 1: 1609.344: 4:40; avg 4:40; 1609.344 m
+Faith has 2409.344 m of efforts.
+> Kip: diary
+Kip has 0 m of efforts.
+> hello
+Write "coach: SESSION", "NAME: TIMES" or "NAME: diary".
+`
+
+func TestAConversation(t *testing.T) {
+	var messages, want, got strings.Builder
+	for _, line := range strings.SplitAfter(conversation, "\n") {
+		if message, isMessage := strings.CutPrefix(line, "> "); isMessage {
+			messages.WriteString(message)
+		} else {
+			want.WriteString(line)
+		}
+	}
+	if err := serve(strings.NewReader(messages.String()), &got); err != nil {
+		t.Fatal(err)
+	}
+	if got.String() != want.String() {
+		t.Errorf("got:\n%s\nwant:\n%s", &got, &want)
+	}
+}
