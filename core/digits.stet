@@ -25,6 +25,8 @@ pub spec fn is_reading(written: Written, time: Time) -> Bool {
     :whole => time == written.face
     :seconds => time.units % 60_00 == written.face.units
     :last_digit => time.units % 10_00 == written.face.units
+    :dotted => time == written.face
+      or time.units == written.face.units / 100 * 60_00 + written.face.units % 100 * 1_00
   }
 }
 
@@ -82,6 +84,21 @@ pub fn fitting(written: Written, range: Range) -> Fitting {
     :whole => if range.has(written.face) { :one(written.face) } else { :nothing }
     :seconds => fitting_every(60, written.face, range)
     :last_digit => fitting_every(10, written.face, range)
+    :dotted => fitting_either(written.face, dot_as_colon(written.face), range)
+  }
+}
+
+fn dot_as_colon(face: Face) -> Seconds {
+  fraction = face % Seconds(1)
+  (face - fraction) * 60 + fraction * 100
+}
+
+fn fitting_either(first: Seconds, second: Seconds, range: Range) -> Fitting {
+  match (range.has(first), range.has(second)) {
+    (true, true) => :several(first, second)
+    (true, false) => :one(first)
+    (false, true) => :one(second)
+    (false, false) => :nothing
   }
 }
 

@@ -29,6 +29,12 @@ expect outcome("45", 28, 32) == :written(45)
 expect outcome("48", 64, 72) == :written(48)
 expect outcome("47.99", 64, 72) == :unfit
 
+// A dot may stand for a colon, so these mustn't be taken for 71.07 and 71.2.
+expect outcome("1.07", 64, 72) == :restored(67)
+expect outcome("1.20", 64, 72) == :unfit
+expect outcome("14.30", 810, 930) == :restored(870)
+expect outcome("12.34", 11, 13) == :written(12.34)
+
 // A watch that was never started.
 expect outcome("0:00", 64, 72) == :unfit
 

@@ -2,15 +2,16 @@
 
 import scan { Scanner }
 import ./notation
-import ./units { Face }
+import ./units { Face, Seconds }
 
 // How much of a time was written: all of it, perhaps just its seconds, as in "08" for 1:08, or
 // perhaps just its last digit, as in "8" for 68. Any fraction comes along with the digits.
-pub type Form = whole | seconds | last_digit
+// A time such as "2.15" is `dotted`, since many runners write 2:15 that way.
+pub type Form = whole | seconds | last_digit | dotted
 
 // `face` is the time if nothing was left out.
 pub data Written { face: Face, form: Form }
-  where (form != :seconds or face < 60) and (form != :last_digit or face < 10)
+  where (form == :whole or face < 60) and (form != :last_digit or face < 10)
 
 // `time` is none if the runner missed it. `is_recovery` is set by a label, as in "jog 1:10".
 pub data Entry { text: Text, time: Written?, is_recovery: Bool }
@@ -49,11 +50,15 @@ fn parse_entry(edit input: Scanner) -> Entry {
 
 fn read_written(word: Str) -> Written? {
   face = try units.read_time(word)
-  (digits, _) = word.cut('.')
-  form: Form = match digits.size {
-    1 => :last_digit
-    2 if face < 60 => :seconds
-    else => :whole
+  (digits, decimals) = word.cut('.')
+  form: Form = if digits.size > 2 or face >= 60 {
+    :whole
+  } else if decimals?.size == 2 and face % Seconds(1) < 0.6 {
+    :dotted
+  } else if digits.size == 2 {
+    :seconds
+  } else {
+    :last_digit
   }
 
   Written { face, form }

@@ -14,6 +14,8 @@ test "the spec's reply has whole times, last digits and a missed time" {
 
 expect times("8.5 08") == [written(8.5, :last_digit), written(8, :seconds)]
 expect times("59.99 60") == [written(59.99, :seconds), written(60, :whole)]
+expect times("2.15 14.59") == [written(2.15, :dotted), written(14.59, :dotted)]
+expect times("2.60 68.15") == [written(2.6, :last_digit), written(68.15, :whole)]
 expect times("0:45 104") == [written(45, :whole), written(104, :whole)]
 expect times("Missed miss X - ?") == [none, none, none, none, none]
 expect times(" \n").is_empty()
