@@ -9,8 +9,8 @@ import ./plan { Step }
 import ./reply { Entry }
 import ./units { Range }
 
-// `entry` is a position in the reply. It's a guess if another alignment with as few surprises would
-// do something else with that entry.
+// `entry` is a position in the reply. It's a guess if an alignment that's just as good would do
+// something else with that entry, or if one would that doesn't favor efforts over recoveries.
 pub data Placement { entry: Size, is_guess: Bool }
 
 // Each field only matters when those before it are tied.
@@ -21,6 +21,8 @@ data Cost {
 
   // Efforts that get no entry. This gives an effort any time that would also suit a recovery.
   unreported: Int = 0,
+
+  // Times that can't be read as on pace for their steps.
   off_pace: Int = 0,
 }
 
@@ -34,11 +36,12 @@ fn Cost.plus(self, other: Cost) -> Cost {
   }
 }
 
-// Give the next entry to the next step, leave that step without one, or leave that entry out.
-type Move = place | pass | set_aside
+// The moves from some step and entry that lead to the lowest cost. A walk can give the entry to the
+// step, pass the step by, or set the entry aside.
+data Choice { may_place: Bool, may_pass: Bool, may_set_aside: Bool }
 
-// The best move from some step and entry, and which moves lead to as few surprises as it does.
-data Choice { best: Move, may_place: Bool, may_pass: Bool, may_set_aside: Bool }
+// In a tie, an effort takes the entry, and a recovery leaves it for a later step.
+fn Choice.places(self, slot: Slot) -> Bool { @may_place and (slot.is_effort or not @may_pass) }
 
 // A step, with the ranges that every entry is tried against.
 data Slot { is_effort: Bool, expected: Range, plausible: Range }
@@ -54,16 +57,23 @@ pub fn align(steps: [Step], entries: [Entry], paces: Paces) -> List<Placement?> 
     plausible: paces.plausible(step),
   })
 
-  choices = choose_moves(slots, entries)
-  guesses = find_guesses(choices, entries.size)
+  by_pace_alone = agreed_steps(choose_moves(slots, entries, favors_efforts: false), entries.size)
+  choices = choose_moves(slots, entries, favors_efforts: true)
+  agreed = agreed_steps(choices, entries.size)
 
   var placements = List<Placement?>(), entry = 0
-  for at in 0..steps.size {
+  for at, slot in slots {
     row = choices[at]
-    while entry < entries.size and row[entry].best == :set_aside { entry += 1 }
+    while entry < entries.size and row[entry].may_set_aside and not row[entry].places(slot) {
+      entry += 1
+    }
 
-    if entry < entries.size and row[entry].best == :place {
-      placements.push(Placement { entry, is_guess: guesses[entry] })
+    if entry < entries.size and row[entry].places(slot) {
+      placements.push(Placement {
+        entry,
+        is_guess: agreed[entry] != at or by_pace_alone[entry] != at,
+      })
+
       entry += 1
     } else {
       placements.push(none)
@@ -85,20 +95,38 @@ pub spec fn is_in_order(placements: [Placement?], entry_count: Int) -> Bool {
 }
 
 // Returns a Choice for each step and entry, working back from the end of the session.
-fn choose_moves(slots: [Slot], entries: [Entry]) -> List<List<Choice>> {
+fn choose_moves(slots: [Slot], entries: [Entry], favors_efforts: Bool) -> List<List<Choice>> {
   // For each entry, the lowest cost of aligning the entries from it on with the later steps.
   var later = List.filled_by(entries.size + 1, entry => Cost { surprises: entries.size - entry })
-  var choices = List<List<Choice>>(), efforts_left = 0
+  var choices = List<List<Choice>>(), stopping = Cost {}
 
   for slot in slots.reversed() {
-    efforts_left += Int(slot.is_effort)
-    stop_early = Cost { surprises: Int(efforts_left > 0), unreported: efforts_left }
+    passing = if slot.is_effort {
+      Cost { surprises: 1, unreported: Int(favors_efforts) }
+    } else {
+      Cost {}
+    }
 
-    var costs = List.filled(entries.size + 1, stop_early), row = List<Choice>()
+    // Stopping early is one surprise, however many efforts are left.
+    if slot.is_effort { stopping = Cost { ..stopping.plus(passing), surprises: 1 } }
+
+    var costs = List.filled(entries.size + 1, stopping), row = List<Choice>()
     for at, entry in reverse entries {
-      (cost, choice) = choose(slot, entry, later[at + 1], later[at], costs[at + 1])
-      costs[at] = cost
-      row.push(choice)
+      pass = later[at].plus(passing)
+      place = cost_to_place(slot, entry).map(cost => later[at + 1].plus(cost))
+      set_aside = cost_to_set_aside(slot, entry).map(cost => costs[at + 1].plus(cost))
+
+      var lowest = pass
+      for move in [place, set_aside] {
+        if move is some(cost) and cost < lowest { lowest = cost }
+      }
+
+      costs[at] = lowest
+      row.push(Choice {
+        may_place: place == lowest,
+        may_pass: pass == lowest,
+        may_set_aside: set_aside == lowest,
+      })
     }
 
     row.reverse()
@@ -110,78 +138,55 @@ fn choose_moves(slots: [Slot], entries: [Entry]) -> List<List<Choice>> {
   choices
 }
 
-// Weighs the three moves, given the lowest cost of what's left after each.
-fn choose(
-  slot: Slot,
-  entry: Entry,
-  after_place: Cost,
-  after_pass: Cost,
-  after_set_aside: Cost,
-) -> (Cost, Choice) {
-  is_barred = entry.is_recovery and slot.is_effort
-  suits = not is_barred and may_be_in(entry, slot.plausible)
-  placing = Cost { surprises: Int(not suits), off_pace: Int(not may_be_in(entry, slot.expected)) }
-  passing = Cost { surprises: Int(slot.is_effort), unreported: Int(slot.is_effort) }
+// Returns none for a recovery's time on an effort.
+fn cost_to_place(slot: Slot, entry: Entry) -> Cost? {
+  if entry.is_recovery and slot.is_effort { return none }
+  Cost { surprises: Int(not suits(slot, entry)), off_pace: Int(not is_on_pace(slot, entry)) }
+}
 
-  pass = after_pass.plus(passing)
-  place: Cost? = if is_barred { none } else { after_place.plus(placing) }
-
-  // A time that suits the next effort is never left out, or a slow one could be hidden.
-  set_aside: Cost? = if slot.is_effort and not suits {
-    after_set_aside.plus(Cost { surprises: 1 })
+// An entry is only left out if it doesn't suit the next effort, or a slow lap could be hidden.
+fn cost_to_set_aside(slot: Slot, entry: Entry) -> Cost? {
+  if slot.is_effort and (entry.is_recovery or not suits(slot, entry)) {
+    Cost { surprises: 1 }
   } else {
     none
   }
-
-  // In a tie, an effort takes the entry, and a recovery leaves it for a later step.
-  var best = Move.pass, lowest = pass
-  if set_aside is some(cost) and cost <= lowest {
-    best = :set_aside
-    lowest = cost
-  }
-
-  if place is some(cost) and (cost < lowest or (cost == lowest and slot.is_effort)) {
-    best = :place
-    lowest = cost
-  }
-
-  choice = Choice {
-    best,
-    may_place: place?.surprises == lowest.surprises,
-    may_pass: pass.surprises == lowest.surprises,
-    may_set_aside: set_aside?.surprises == lowest.surprises,
-  }
-
-  (lowest, choice)
 }
 
-fn may_be_in(entry: Entry, range: Range) -> Bool {
+fn suits(slot: Slot, entry: Entry) -> Bool {
   written = entry.time else return true
-  digits.fitting(written, range) is not :nothing
+  digits.fitting(written, slot.plausible) is not :nothing
 }
 
-// Follows every alignment that has the fewest surprises, and returns whether they disagree about
-// each entry.
-fn find_guesses(choices: [List<Choice>], entry_count: Size) -> List<Bool> {
-  var places = List.filled(entry_count, 0), is_left_out = List.filled(entry_count, false)
+// A digit or two fit a jog's wide range in many ways, which is no sign that they belong to it.
+fn is_on_pace(slot: Slot, entry: Entry) -> Bool {
+  written = entry.time else return true
+  slot.expected.has(written.face) or digits.fitting(written, slot.expected) is :one(_)
+}
 
-  // Which entries could be next when the walk gets to a step.
+// Follows every walk that has the lowest cost, and returns each entry's step if they all agree on
+// it.
+fn agreed_steps(choices: [List<Choice>], entry_count: Size) -> List<Int?> {
+  var steps: List<Int?> = List.filled(entry_count, none)
+  var is_in_doubt = List.filled(entry_count, false)
+
+  // Which entries could be next when a walk gets to the step.
   var reached = List.filled(entry_count + 1, false)
   reached[0] = true
 
-  for row in choices {
+  for step, row in choices {
     var next = List.filled(entry_count + 1, false)
     for at, choice in row {
       if not reached[at] { continue }
       if choice.may_pass { next[at] = true }
       if choice.may_place {
         next[at + 1] = true
-        places[at] += 1
+        if steps[at] is none { steps[at] = step } else { is_in_doubt[at] = true }
       }
 
       if choice.may_set_aside {
         reached[at + 1] = true
-        is_left_out[at] = true
+        is_in_doubt[at] = true
       }
     }
 
@@ -189,9 +194,10 @@ fn find_guesses(choices: [List<Choice>], entry_count: Size) -> List<Bool> {
   }
 
   // A walk that runs out of steps leaves out all the entries that it hasn't come to.
-  if reached.find(true) is some(first) {
-    for edit left_out in is_left_out[first..] { left_out = true }
-  }
-
-  List.filled_by(entry_count, at => places[at] + Int(is_left_out[at]) > 1)
+  first_left_over = reached.find(true) else entry_count
+  List.filled_by(entry_count, at => if is_in_doubt[at] or at >= first_left_over {
+    none
+  } else {
+    steps[at]
+  })
 }

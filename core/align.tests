@@ -28,7 +28,14 @@ expect aligned(two_sets, "67, 8, 1:45") == "67 8 1:45 _ _ _"
 expect aligned(two_sets, "67, 8, 1:10") == "67~ 8~ _ 1:10~ _ _"
 
 // With one time too many for the efforts, the slow one is the jog.
-expect aligned(two_sets, "67, 8, 80, 9, 7") == "67 8 80~ 9~ 7~ _"
+expect aligned(two_sets, "67, 8, 80, 9, 7") == "67 8 80 9 7 _"
+
+// Nothing is a guess if every other alignment has more times off pace.
+expect aligned("2x(1k @3:00, jog 400)", "2:58, 2:30, 59") == "2:58 2:30 59 _"
+expect aligned("4x(200 @30, jog 200)", "31, 9") == "31 _ 9 _ _ _ _ _"
+
+// A slow lap in a short reply stays a lap, but it would be on pace as the jog.
+expect aligned("4x(400 @68, jog 200)", "67, 78") == "67 _ 78~ _ _ _ _ _"
 
 // A slow lap or a typo keeps its place, so the times after it don't shift.
 expect aligned("3x(400 @68, jog 200)", "67, 78, 69") == "67 _ 78 _ 69 _"
@@ -48,11 +55,11 @@ expect aligned(two_sets, "") == "_ _ _ _ _ _"
 
 // A slow model, which lists every alignment. It has its own table of which times suit which steps.
 
-table Run  | shorthand: Str | on_pace: List<Said>                              | near: List<Said> {
-  lap      | "400 @68"      | [:even, :digit]                                  | [:slow]
-  half_lap | "200 @31"      | [:sprint]                                        | [:digit]
-  jog      | "jog 200"      | [:even, :digit, :slow, :sprint, :long, :labeled] | []
-  rest     | "rest 2:00"    | [:digit, :long]                                  | [:sprint]
+table Run  | shorthand: Str | on_pace: List<Said>             | near: List<Said> {
+  lap      | "400 @68"      | [:even, :digit]                 | [:slow]
+  half_lap | "200 @31"      | [:sprint]                       | [:digit]
+  jog      | "jog 200"      | [:even, :slow, :long, :labeled] | [:digit, :sprint]
+  rest     | "rest 2:00"    | [:long]                         | [:digit, :sprint]
 }
 
 table Said | text: Str {
@@ -122,7 +129,11 @@ test "the alignment is one of the best, and knows when it's a guess" (
     walk => walk.fates == fates and (walk.surprises, walk.unreported, walk.off_pace) == lowest
   )
 
-  rivals = walks.filter(walk => walk.surprises == lowest.0)
+  lowest_by_pace = walks.map(walk => (walk.surprises, walk.off_pace)).min()
+  rivals = walks.filter(
+    walk => (walk.surprises, walk.unreported, walk.off_pace) == lowest
+      or (walk.surprises, walk.off_pace) == lowest_by_pace
+  )
   for placement in placements {
     placed = placement else continue
     expect placed.is_guess == rivals.any(walk => walk.fates[placed.entry] != fates[placed.entry])
