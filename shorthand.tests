@@ -1,3 +1,5 @@
+import ./core/units
+
 fn summarized(shorthand: Str, answer: Str) -> Text {
   complete(shorthand, answer, default_options()).summary
 }
@@ -49,8 +51,68 @@ expect summarized("jog 5k", "25:00") == """
   Total: 5000 m, with 0 m of efforts; 0 of 0 timed
   """
 
+expect complete("2x400 @68", "65, 1", default_options()).splits[1].outcome == :ambiguous
+
 expect refusal("3x400", "67 68 69") == "accepted"
 expect refusal("3x(400", "67") == "shorthand: line 1, column 7: expected a comma or )"
 expect refusal("3x400", "67\nslow") == `reply: line 2, column 1: expected a time, or "missed"`
 expect refusal("4x400", "") == "shorthand: more than 3 steps, which is the max_steps option"
 expect refusal("400", "1 2 3 4") == "reply: more than 3 entries, which is the max_steps option"
+
+type Few = Int where 1 <= it <= 4
+type LapTime = Int where 65 <= it <= 71
+type Style = in_seconds | with_minutes | with_a_dot | seconds_only | last_digit | forgotten
+data Lap { time: LapTime, style: Style }
+
+fn Lap.word(self) -> Text {
+  match @style {
+    :in_seconds => "{@time}"
+    :with_minutes => "1:{(@time - 60).zero_pad(2)}"
+    :with_a_dot => "1.{(@time - 60).zero_pad(2)}"
+    :seconds_only => (@time - 60).zero_pad(2)
+    :last_digit => "{@time % 10}"
+    :forgotten => "missed"
+  }
+}
+
+test "a runner who's on pace gets their own times back, however they write them" (
+  sets: Few,
+  laps: [Lap; 16],
+  repeats: Few,
+  jog_time: LapTime?,
+) {
+  var words = List<Text>(), expected = List<Int?>(), last: Int? = none, doubts = 0
+  for set in 0..sets {
+    for lap in laps[set * repeats..(set + 1) * repeats] {
+      words.push(lap.word())
+
+      // After a 65, "1" could be 61, and after a 71, "5" could be 75.
+      is_in_doubt =
+        lap.style == :last_digit and last is some(before) and (before - lap.time).abs() == 6
+      doubts += Int(is_in_doubt)
+      if lap.style == :forgotten or is_in_doubt {
+        expected.push(none)
+      } else {
+        expected.push(lap.time)
+        last = lap.time
+      }
+    }
+
+    if jog_time is some(time) { words.push("{time}") }
+    expected.push(jog_time.map(time => Int(time)))
+  }
+
+  session = complete("{sets}x({repeats}x400 @68, jog 200)", words.join(", "), default_options())
+  expect session.splits.map(split => split.outcome.time()?.to_int(:down)) == expected
+  expect session.questions.size == doubts
+  expect session.totals.effort_meters.units == sets * repeats * 400_000
+  expect session.totals.recovery_meters.units == sets * 200_000
+}
+
+test "no options or extreme times cause a panic" (paces: Paces, times: List<units.Face>) {
+  shorthand = each("3x(10 @0.8, rest 0.01)", "3x(1000k, jog 10)", "3x(1mi @1000000, walk 1000k)")
+  session =
+    complete(shorthand, times.map(time => units.time_text(time)).join(" "), Options { paces })
+  expect session.splits.count(split => split.report is not none) + session.leftovers.size
+    == times.size
+}
