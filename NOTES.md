@@ -1,7 +1,8 @@
 # Notes
 
 ## Open questions
-- **Whose is the `1:10` in the spec's example?** After `67, 8, 9, missed` it suits both the 200 m jog and the next 400. It goes to the 400, since runners time efforts far more often than jogs. A runner who means the jog writes `jog 1:10`.
+- **Whose is the `1:10` in the spec's example?** After `67, 8, 9, missed` it suits both the 200 m jog and the next 400. It goes to the 400, since runners time efforts far more often than jogs. The runner is asked to confirm it, and one who means the jog writes `jog 1:10`.
+- **Is the jog in `4x400, jog 200` after each lap, or after all four?** It's after all four. For one after each lap, the coach writes `4x(400, jog 200)`.
 - **What is the allowed pace range?** The spec doesn't say. It's 7% either side of the coach's target, stretched to take in 7% either side of the runner's last time for the same step. The caller can change the percentage.
 - **Does `missed` mean that the effort wasn't run, or only that it wasn't timed?** It's taken as not timed. Distance totals are those of the plan, and the distance that has times is given beside them.
 
@@ -11,3 +12,15 @@
 3. A time that I wrote in full is never changed.
 4. The distance totals are exactly what the coach wrote, in meters.
 5. A time that's missing never counts as zero, so it never makes me look faster.
+
+## Other rules
+- Repeats of one effort are one set, and so is a ladder such as `200, 400, 800`. In a repeat of several efforts, each round is a set. A recovery belongs to the set before it, and a warm-up to the first.
+- A short time that fits the allowed range as it stands is taken as written, even if a longer reading would fit too. If no reading fits, it's still taken as written, unless it's over a quarter faster than the range.
+- `0:00` isn't a time, and the runner is asked about it.
+- A time with two decimals below .60, such as `2.15`, is either 2.15 seconds or 2:15. It's never the end of a longer time.
+- A comma always separates entries, so `67,5` is two. Two commas in a row, or any word that isn't a time, refuses the whole reply.
+- A time whose step is a guess counts in the averages. One that's left over doesn't.
+- An effort needs a distance, so `10x1min` is refused. A recovery that goes by the clock adds no meters, and the summary says how many there were, apart from rests.
+- `m` always means meters. A bare number does too, except after `rest`, where it's seconds.
+- These are refused as slips: a distance under 10 m (`3x1,200`), a target faster than 1:20 per km (`1000 @68`), and a distance that isn't a whole number of millimeters (`0.1mi`).
+- A step is at most 1,000 km, a time at most 1,000,000 seconds, and brackets and repeats nest at most 63 deep.
