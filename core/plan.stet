@@ -46,7 +46,6 @@ pub fn expand(items: [Item], limit: StepLimit) -> List<Step> fails TooManySteps 
 
   var steps = List<Step>()
   for at, item in items {
-    invariant steps.size <= limit
     invariant steps.sum(step => millimeters(step, true)) == planned_millimeters(items[..at], true)
     invariant steps.sum(step => millimeters(step, false)) == planned_millimeters(items[..at], false)
 

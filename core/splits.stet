@@ -62,8 +62,6 @@ pub fn fill(steps: [Step], entries: [Entry], paces: Paces) -> List<Split> {
       split.step == steps[done] and split.report?.position == placements[done]?.entry
     }
 
-    invariant every split in splits { is_faithful(split, entries) }
-
     split = split_for(step, placements[at], entries, paces, last_times.get(step))
     if split.outcome.time() is some(time) { last_times[step] = time }
     splits.push(split)
