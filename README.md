@@ -57,7 +57,7 @@ go/session.go has the result's types, and go/cmd/camp is a small caller that kee
 
 ## How it decides
 1. **Steps.** Times go to the steps in order, and recoveries needn't be timed. The alignment with the fewest surprises wins. A surprise is a time that's over 25% from its target, an effort that's passed over, a time with no step, or a reply that stops early. Then efforts come before recoveries, and then the most times on pace. If another alignment is as good, the runner is asked.
-2. **Digits.** The allowed range is 7% either side of the target, stretched to take in 7% either side of the runner's last time for the same step. With no target it's just the latter, or before there is a last time, 1:40 to 6:00 per km for an effort and 3:30 to 20:00 for a recovery. If several readings fit, or none, the step gets no time and the runner is asked.
+2. **Digits.** The allowed range is 7% either side of the target, stretched to take in 7% either side of the runner's last time for the same step. With no target it's just the latter, or before there is a last time, 1:40 to 6:00 per km for an effort and 3:30 to 20:00 for a recovery. A time that makes sense as it stands is left alone. Otherwise, if several readings fit, or none, the step gets no time and the runner is asked.
 
 ## What's proved, and what's tested
 These are proved of every session that the library returns, given how the two messages were parsed:
