@@ -1,11 +1,5 @@
 # Notes
 
-## Open questions
-- **Whose is the `1:10` in the spec's example?** After `67, 8, 9, missed` it suits both the 200 m jog and the next 400. It goes to the 400, since runners time efforts far more often than jogs. The runner is asked to confirm it, and one who means the jog writes `jog 1:10`.
-- **Is the jog in `4x400, jog 200` after each lap, or after all four?** It's after all four. For one after each lap, the coach writes `4x(400, jog 200)`.
-- **What is the allowed pace range?** The spec doesn't say. It's 7% either side of the coach's target, stretched to take in 7% either side of the runner's last time for the same step. The caller can change the percentage.
-- **Does `missed` mean that the effort wasn't run, or only that it wasn't timed?** It's taken as not timed. Distance totals are those of the plan, and the distance that has times is given beside them.
-
 ## Rules that must always hold
 1. Each time that I report is used at most once, and my times stay in the order I sent them. None vanishes: one that has no step is handed back.
 2. Digits that I left out are filled in only when exactly one reading fits the allowed pace range.
@@ -14,6 +8,10 @@
 5. A time that's missing never counts as zero, so it never makes me look faster.
 
 ## Other rules
+- In a short reply, a time that suits both a jog and the next effort goes to the effort, and the runner is asked to confirm it. So the `1:10` in the spec's example is a 400. A runner who means the jog writes `jog 1:10`.
+- The jog in `4x400, jog 200` comes once, after all four. For one after each lap, the coach writes `4x(400, jog 200)`.
+- The allowed pace range is 7% either side of the coach's target, stretched to take in 7% either side of the runner's last time for the same step. The caller can change the percentage.
+- `missed` means that the step was run but not timed. Distance totals are those of the plan, and the distance that has times is given beside them.
 - Repeats of one effort are one set, and so is a ladder such as `200, 400, 800`. In a repeat of several efforts, each round is a set. A recovery belongs to the set before it, and a warm-up to the first.
 - A short time that fits the allowed range as it stands is taken as written, even if a longer reading would fit too. If no reading fits, it's still taken as written, unless it's over a quarter faster than the range.
 - `0:00` isn't a time, and the runner is asked about it.
