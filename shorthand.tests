@@ -46,6 +46,34 @@ test "the runner is asked about whatever wasn't used" {
     """
 }
 
+test "a slow runner keeps every effort" {
+  expect summarized("4x(800 @2:15, jog 400)", "2:55, 2:56, 2:54, 2:57") == """
+    Set 1: 4x800 @2:15: 2:55! 2:56! 2:54! 2:57!; avg 2:55.5; 4800 m
+    Total: 4800 m, with 3200 m of efforts; avg 2:55.5
+    Is this the right step for "2:56", "2:54", "2:57"? Write "missed" for an effort with no time, and "jog" before a recovery's.
+    """
+}
+
+test "a runner who stops halfway has to label their jogs" {
+  expect summarized("4x(400 @68, jog 200)", "67, 1:30, 68, 1:32") == """
+    Set 1: 4x400 @68: 67 90! 68 92!; avg 79.25; 2400 m
+    Total: 2400 m, with 1600 m of efforts; avg 79.25
+    Is this the right step for "1:30", "68", "1:32"? Write "missed" for an effort with no time, and "jog" before a recovery's.
+    """
+
+  expect summarized("4x(400 @68, jog 200)", "67, jog 1:30, 68, jog 1:32") == """
+    Set 1: 4x400 @68: 67 (jog 90) 68 (jog 92) - -; avg 67.5, 2 of 4 timed; 2400 m
+    Total: 2400 m, with 1600 m of efforts; avg 67.5, 2 of 4 timed
+    """
+}
+
+test "a time beyond one for each effort can be the warm-up's" {
+  expect summarized("wu 2k, 2x(400 @68, jog 200)", "10:00, 67, 68") == """
+    Set 1: 2x400 @68: (warmup 10:00) 67 68; avg 67.5; 3200 m
+    Total: 3200 m, with 800 m of efforts; avg 67.5
+    """
+}
+
 expect summarized("jog 5k", "25:00") == """
   Set 1: recovery: (jog 25:00); 5000 m
   Total: 5000 m, with 0 m of efforts; 0 of 0 timed
