@@ -54,6 +54,10 @@ export fn complete(shorthand: Str, reply_text: Str, options: Options) -> Session
   }
 
   claim if succeeds { uses_reply_fairly(result, reply.parse(reply_text)) }
+  claim if succeeds {
+    splits.gives_efforts_their_own(result.splits, reply.parse(reply_text))
+  }
+
   claim if succeeds { is_added_up(result) }
 
   items = notation.parse(shorthand) catch e { fail unreadable(:shorthand, e) }

@@ -55,11 +55,11 @@ expect aligned(two_sets, "") == "_ _ _ _ _ _"
 
 // A slow model, which lists every alignment. It has its own table of which times suit which steps.
 
-table Run  | shorthand: Str | on_pace: List<Said>             | near: List<Said> {
-  lap      | "400 @68"      | [:even, :digit]                 | [:slow]
-  half_lap | "200 @31"      | [:sprint]                       | [:digit]
-  jog      | "jog 200"      | [:even, :slow, :long, :labeled] | [:digit, :sprint]
-  rest     | "rest 2:00"    | [:long]                         | [:digit, :sprint]
+table Run  | shorthand: Str | on_pace: List<Said>                     | near: List<Said> {
+  lap      | "400 @68"      | [:even, :digit]                         | [:slow]
+  half_lap | "200 @31"      | [:sprint]                               | [:digit]
+  jog      | "jog 200"      | [:even, :slow, :long, :jogged, :rested] | [:digit, :sprint]
+  rest     | "rest 2:00"    | [:long, :rested]                        | [:digit, :sprint]
 }
 
 table Said | text: Str {
@@ -68,7 +68,8 @@ table Said | text: Str {
   slow     | "80"
   sprint   | "31"
   long     | "2:00"
-  labeled  | "jog 70"
+  jogged   | "jog 70"
+  rested   | "rest 2:00"
   missed   | "missed"
 }
 
@@ -76,6 +77,10 @@ table Said | text: Str {
 data Walk { fates: List<Int?> = [], surprises: Int = 0, unreported: Int = 0, off_pace: Int = 0 }
 
 fn is_effort(run: Run) -> Bool { run is :lap | :half_lap }
+
+fn is_labeled(word: Said) -> Bool { word is :jogged | :rested }
+
+fn Walk.cost(self) -> (Int, Int, Int) { (@surprises, @unreported, @off_pace) }
 
 fn every_walk(runs: [Run], said: [Said], step: Int, walk: Walk) -> List<Walk> {
   word = said.get(walk.fates.size) else {
@@ -99,7 +104,7 @@ fn every_walk(runs: [Run], said: [Said], step: Int, walk: Walk) -> List<Walk> {
   is_on_pace = word == :missed or run.on_pace.has(word)
   suits = is_on_pace or run.near.has(word)
   if is_effort(run) and not suits { walks += every_walk(runs, said, step, left_out) }
-  if is_effort(run) and word == :labeled { return walks }
+  if is_effort(run) and is_labeled(word) { return walks }
 
   placed = Walk {
     ..walk,
@@ -109,6 +114,23 @@ fn every_walk(runs: [Run], said: [Said], step: Int, walk: Walk) -> List<Walk> {
   }
 
   walks + every_walk(runs, said, step + 1, placed)
+}
+
+fn cheapest(walks: [Walk]) -> List<Walk> {
+  lowest = walks.map(walk => walk.cost()).min()
+  walks.filter(walk => walk.cost() == lowest)
+}
+
+// With an unlabeled entry for each effort, the efforts get those, and as few as possible of the
+// labeled ones are handed back. Otherwise any walk will do.
+fn permitted(walks: [Walk], runs: [Run], said: [Said]) -> List<Walk> {
+  efforts = List.filled_by(runs.size, step => step).filter(step => is_effort(runs[step]))
+  unlabeled = List.filled_by(said.size, entry => entry).filter(entry => not is_labeled(said[entry]))
+  if unlabeled.size != efforts.size { return copy walks }
+
+  counted = walks.filter(walk => unlabeled.filter_map(entry => walk.fates[entry]) == efforts)
+  fewest = counted.map(walk => walk.fates.count(fate => fate is none)).min()
+  counted.filter(walk => walk.fates.count(fate => fate is none) == fewest)
 }
 
 type Few<T> = List<T> where it.size <= 6
@@ -123,17 +145,10 @@ test "the alignment is one of the best, and knows when it's a guess" (
     List.filled_by(said.size, entry => placements.find_where(placed => placed?.entry == entry))
 
   walks = every_walk(runs, said, 0, Walk {})
-  costs = walks.map(walk => (walk.surprises, walk.unreported, walk.off_pace))
-  lowest = costs.min() else panic("there's always a walk")
-  expect walks.any(
-    walk => walk.fates == fates and (walk.surprises, walk.unreported, walk.off_pace) == lowest
-  )
+  expect cheapest(permitted(walks, runs, said)).any(walk => walk.fates == fates)
 
   lowest_by_pace = walks.map(walk => (walk.surprises, walk.off_pace)).min()
-  rivals = walks.filter(
-    walk => (walk.surprises, walk.unreported, walk.off_pace) == lowest
-      or (walk.surprises, walk.off_pace) == lowest_by_pace
-  )
+  rivals = cheapest(walks) + walks.filter(walk => (walk.surprises, walk.off_pace) == lowest_by_pace)
   for placement in placements {
     placed = placement else continue
     expect placed.is_guess == rivals.any(walk => walk.fates[placed.entry] != fates[placed.entry])

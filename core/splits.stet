@@ -49,6 +49,23 @@ pub spec fn is_faithful(split: Split, entries: [Entry]) -> Bool {
   }
 }
 
+// If there's one unlabeled entry for each effort, the first effort has the first of them, the
+// second has the second, and so on.
+pub spec fn gives_efforts_their_own(splits: [Split], entries: [Entry]) -> Bool {
+  if entries.count(entry => not entry.is_recovery)
+      == splits.count(split => split.step.is_effort()) {
+    every at, split in splits {
+      if split.step.is_effort() {
+        split.report is some(report)
+          and report.position < entries.size
+          and not entries[report.position].is_recovery
+          and entries[..report.position].count(entry => not entry.is_recovery)
+            == splits[..at].count(before => before.step.is_effort())
+      }
+    }
+  }
+}
+
 pub fn fill(steps: [Step], entries: [Entry], paces: Paces) -> List<Split> {
   claim result.map(split => split.step) == steps
   claim is_in_order(result)
