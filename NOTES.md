@@ -6,12 +6,14 @@
 3. A time that I wrote in full is never changed.
 4. The distance totals are exactly what the coach wrote, in meters.
 5. A time that's missing never counts as zero, so it never makes me look faster.
+6. If I send one entry for each effort, each effort gets its own, in order.
 
 ## Other rules
 - In a short reply, a time that suits both a jog and the next effort goes to the effort, and the runner is asked to confirm it. So the `1:10` in the spec's example is a 400. A runner who means the jog writes `jog 1:10`.
 - The jog in `4x400, jog 200` comes once, after all four. For one after each lap, the coach writes `4x(400, jog 200)`.
 - The allowed pace range is 7% either side of the coach's target, stretched to take in 7% either side of the runner's last time for the same step. The caller can change the percentage.
 - `missed` means that the step was run but not timed. Distance totals are those of the plan, and the distance that has times is given beside them.
+- A label says that an entry is a recovery's, but not which kind. When there's one entry for each effort and several recoveries are free for a labeled one, the paces choose. When too few are free, the last labeled entries are handed back.
 - Repeats of one effort are one set, and so is a ladder such as `200, 400, 800`. In a repeat of several efforts, each round is a set. A recovery belongs to the set before it, and a warm-up to the first.
 - A short time that fits the allowed range as it stands is taken as written, even if a longer reading would fit too. If no reading fits, it's still taken as written, unless it's over a quarter faster than the range.
 - `0:00` isn't a time, and the runner is asked about it.

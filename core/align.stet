@@ -1,7 +1,8 @@
 // Decides which entry of a reply belongs to which step.
 //
 // An alignment walks through the steps and the entries together, so it can't reuse or reorder an
-// entry. Of all such walks, this finds the one with the lowest Cost.
+// entry. Of all such walks, this finds the one with the lowest Cost. But if the reply has one
+// unlabeled entry for each effort, the efforts get those whatever it costs.
 
 import ./digits
 import ./pace { Paces }
@@ -9,8 +10,8 @@ import ./plan { Step }
 import ./reply { Entry }
 import ./units { Range }
 
-// `entry` is a position in the reply. It's a guess if an alignment that's just as good would do
-// something else with that entry, or if one would that doesn't favor efforts over recoveries.
+// `entry` is a position in the reply. It's a guess if any alignment with the lowest cost would do
+// something else with that entry, whether or not that cost favors efforts over recoveries.
 pub data Placement { entry: Size, is_guess: Bool }
 
 // Each field only matters when those before it are tied.
@@ -49,7 +50,10 @@ data Slot { is_effort: Bool, expected: Range, plausible: Range }
 // Returns what's placed on each step.
 pub fn align(steps: [Step], entries: [Entry], paces: Paces) -> List<Placement?> {
   claim result.size == steps.size
-  claim is_in_order(result, entries.size)
+  claim is_in_order(result.map(placement => placement?.entry), entries.size)
+  claim if has_entry_for_each_effort(steps, entries) {
+    is_by_count(result.map(placement => placement?.entry), steps, entries)
+  }
 
   slots = steps.map(step => Slot {
     is_effort: step.is_effort(),
@@ -61,43 +65,135 @@ pub fn align(steps: [Step], entries: [Entry], paces: Paces) -> List<Placement?> 
   choices = choose_moves(slots, entries, favors_efforts: true)
   agreed = agreed_steps(choices, entries.size)
 
-  var placements = List<Placement?>(), entry = 0
-  for at, slot in slots {
-    row = choices[at]
-    while entry < entries.size and row[entry].may_set_aside and not row[entry].places(slot) {
-      entry += 1
-    }
-
-    if entry < entries.size and row[entry].places(slot) {
-      placements.push(Placement {
-        entry,
-        is_guess: agreed[entry] != at or by_pace_alone[entry] != at,
-      })
-
-      entry += 1
-    } else {
-      placements.push(none)
-    }
+  positions = if has_entry_for_each_effort(steps, entries) {
+    place_by_count(steps, slots, entries)
+  } else {
+    follow(slots, choices, entries.size)
   }
 
-  placements
+  List.filled_by(steps.size, at => positions[at].map(entry => Placement {
+    entry,
+    is_guess: agreed[entry] != at or by_pace_alone[entry] != at,
+  }))
 }
 
-// Each placement is of one of the entries, and of a later one than any placement before it.
-pub spec fn is_in_order(placements: [Placement?], entry_count: Int) -> Bool {
-  every at, placement in placements {
-    if placement is some(later) {
-      later.entry < entry_count and every before in 0..at {
-        if placements[before] is some(earlier) { earlier.entry < later.entry }
+// Each position is that of one of the entries, and of a later one than any position before it.
+pub spec fn is_in_order(positions: [Size?], entry_count: Int) -> Bool {
+  every at, position in positions {
+    if position is some(later) {
+      later < entry_count and every before in 0..at {
+        if positions[before] is some(earlier) { earlier < later }
       }
     }
   }
 }
 
-// Returns a Choice for each step and entry, working back from the end of the session.
-fn choose_moves(slots: [Slot], entries: [Entry], favors_efforts: Bool) -> List<List<Choice>> {
+// Each effort has an unlabeled entry, with as many of those before it as there are efforts before.
+pub spec fn is_by_count(positions: [Size?], steps: [Step], entries: [Entry]) -> Bool {
+  positions.size <= steps.size and every at, position in positions {
+    if steps[at].is_effort() {
+      position is some(own)
+        and own < entries.size
+        and not entries[own].is_recovery
+        and entries[..own].count(entry => not entry.is_recovery)
+          == steps[..at].count(step => step.is_effort())
+    }
+  }
+}
+
+pub fn has_entry_for_each_effort(steps: [Step], entries: [Entry]) -> Bool {
+  entries.count(entry => not entry.is_recovery) == steps.count(step => step.is_effort())
+}
+
+// Gives the unlabeled entries to the efforts, and the labeled ones between them to the recoveries
+// between those efforts. Returns the position of each step's entry.
+fn place_by_count(steps: [Step], slots: [Slot], entries: [Entry]) -> List<Size?> {
+  require slots.size == steps.size
+  claim result.size == steps.size
+  claim is_in_order(result, entries.size)
+  claim is_by_count(result, steps, entries)
+
+  var positions = List<Size?>(), next = 0
+  for at, step in steps {
+    invariant positions.size <= at and 0 <= next <= entries.size
+    invariant every between in positions.size..at { not steps[between].is_effort() }
+    invariant entries[..next].count(entry => not entry.is_recovery)
+      == steps[..at].count(done => done.is_effort())
+    invariant is_in_order(positions, next)
+    invariant is_by_count(positions, steps, entries)
+
+    if not step.is_effort() { continue }
+
+    var own = next
+    while entries[own].is_recovery {
+      invariant next <= own and own <= entries.size
+      invariant entries[..own].count(entry => not entry.is_recovery)
+        == entries[..next].count(entry => not entry.is_recovery)
+
+      own += 1
+    }
+
+    positions += place_labeled(slots[positions.size..at], entries[..own], next)
+    positions.push(own)
+    next = own + 1
+  }
+
+  positions + place_labeled(slots[positions.size..], entries, next)
+}
+
+// Places as many of the entries from `start` on as there are recoveries for. The paces only choose
+// which recoveries go without.
+fn place_labeled(recoveries: [Slot], entries: [Entry], start: Size) -> List<Size?> {
+  claim result.size == recoveries.size
+  claim is_in_order(result, entries.size)
+  claim every position in result {
+    if position is some(entry) { entry >= start }
+  }
+
+  labeled = entries[start..]
+
+  // Leaving one entry out costs more than putting them all on steps that they don't suit.
+  choices =
+    choose_moves(recoveries, labeled, favors_efforts: false, leftover_surprises: labeled.size + 1)
+  follow(recoveries, choices, labeled.size).map(position => position.map(entry => start + entry))
+}
+
+// Takes one walk through the choices, and returns the position of each step's entry.
+fn follow(slots: [Slot], choices: [List<Choice>], entry_count: Size) -> List<Size?> {
+  claim result.size == slots.size
+  claim is_in_order(result, entry_count)
+
+  var positions = List<Size?>(), entry = 0
+  for at, slot in slots {
+    row = choices[at]
+    while entry < entry_count and row[entry].may_set_aside and not row[entry].places(slot) {
+      entry += 1
+    }
+
+    if entry < entry_count and row[entry].places(slot) {
+      positions.push(entry)
+      entry += 1
+    } else {
+      positions.push(none)
+    }
+  }
+
+  positions
+}
+
+// Returns a Choice for each step and entry, working back from the end of the session. Each entry
+// that's left after the last step counts as `leftover_surprises`.
+fn choose_moves(
+  slots: [Slot],
+  entries: [Entry],
+  favors_efforts: Bool,
+  leftover_surprises: Int = 1,
+) -> List<List<Choice>> {
   // For each entry, the lowest cost of aligning the entries from it on with the later steps.
-  var later = List.filled_by(entries.size + 1, entry => Cost { surprises: entries.size - entry })
+  var later = List.filled_by(entries.size + 1, entry => Cost {
+    surprises: (entries.size - entry) * leftover_surprises,
+  })
+
   var choices = List<List<Choice>>(), stopping = Cost {}
 
   for slot in slots.reversed() {

@@ -44,6 +44,19 @@ expect aligned("4x400 @68", "67, 680, 69, 68") == "67 680 69 68"
 // A forgotten lap doesn't pull a 200 into its place, though nobody can say which lap it was.
 expect aligned("3x400 @68, 2x200 @31", "67, 69, 31, 30") == "67~ 69~ _ 31 30"
 
+// With one entry for each effort, the efforts get them, and those that look like jogs are guesses.
+expect aligned("3x(400 @68, jog 200)", "missed, 1:45, 67") == "missed~ _ 1:45~ _ 67~ _"
+expect aligned("wu 2k, 2x400 @68", "10:30, 67") == "_ 10:30~ 67~"
+
+// A labeled entry among them takes a free recovery, however badly it suits, or is handed back.
+expect aligned("2x(400 @68, jog 200)", "67, jog 10:00, 68") == "67 jog 10:00~ 68 _"
+expect aligned("2x(400 @68, jog 200)", "67, jog 90, jog 95, 68") == "67 jog 90 68 _"
+expect aligned("2x(400 @68, jog 200)", "jog 90, 67, 68") == "67~ _ 68~ _"
+
+// If several recoveries are free, the paces choose.
+expect aligned("400 @68, jog 100, rest 3:00", "67, jog 45") == "67 jog 45 _"
+expect aligned("400 @68, jog 100, rest 3:00", "67, rest 3:00") == "67 _ rest 3:00"
+
 // Times that the plan has no step for.
 expect aligned("2x400 @68", "67, 8, 9") == "67 8"
 expect aligned("3x400 @68", "67, 2:00, 68, jog 70, 69") == "67 68 69"

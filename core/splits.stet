@@ -70,6 +70,7 @@ pub fn fill(steps: [Step], entries: [Entry], paces: Paces) -> List<Split> {
   claim result.map(split => split.step) == steps
   claim is_in_order(result)
   claim every split in result { is_faithful(split, entries) }
+  claim gives_efforts_their_own(result, entries)
 
   placements = align.align(steps, entries, paces)
   var splits = List<Split>(), last_times = Map<Step, Time>()
