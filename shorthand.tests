@@ -74,6 +74,25 @@ test "a time beyond one for each effort can be the warm-up's" {
     """
 }
 
+test "efforts and jogs aren't swapped when the last jog isn't timed" {
+  expect summarized("4x(400, jog 200)", "70, 1:20, 71, 1:22, 70, 1:25, 69") == """
+    Set 1: 4x400: 70 (jog 80) 71 (jog 82) 70 (jog 85) 69; avg 70; 2400 m
+    Total: 2400 m, with 1600 m of efforts; avg 70
+    Is this the right step for "1:20", "71", "1:22", "70", "1:25", "69"? Write "missed" for an effort with no time, and "jog" before a recovery's.
+    """
+}
+
+test "sets don't shift when the last jog isn't timed" {
+  expect summarized("3x(4x400 @68, jog 200)", "67 68 69 68 1:10 67 68 69 68 1:12 67 68 69 66")
+    == """
+      Set 1: 4x400 @68: 67 68 69 68 (jog 70); avg 68; 1800 m
+      Set 2: 4x400 @68: 67 68 69 68 (jog 72); avg 68; 1800 m
+      Set 3: 4x400 @68: 67 68 69 66; avg 67.5; 1800 m
+      Total: 5400 m, with 4800 m of efforts; avg 67.83
+      Is this the right step for "1:10", "67", "68", "69", "68", "1:12", "67", "68", "69", "66"? Write "missed" for an effort with no time, and "jog" before a recovery's.
+      """
+}
+
 expect summarized("jog 5k", "25:00") == """
   Set 1: recovery: (jog 25:00); 5000 m
   Total: 5000 m, with 0 m of efforts; 0 of 0 timed
