@@ -156,6 +156,26 @@ test "a runner who's on pace gets their own times back, however they write them"
   expect session.totals.recovery_meters.units == sets * 200_000
 }
 
+test "a runner who times every step from the first effort to the last gets their own times back" (
+  sets: Few,
+  repeats: Few,
+  times: [LapTime; 24],
+) {
+  warmup = each("", "wu 400, ")
+  effort = each("400", "400 @68")
+  recoveries = each("jog 200", "rest 68, jog 200")
+  shorthand = "{warmup}{sets}x({repeats}x{effort}, {recoveries})"
+
+  planned = complete(shorthand, "", default_options()).splits
+  first = planned.find_where(split => split.step.is_effort()) else panic("there's an effort")
+  last = planned.find_last_where(split => split.step.is_effort()) else panic("there's an effort")
+  sent = times[..last + 1 - first].map(time => Int(time))
+
+  session = complete(shorthand, sent.map(time => "{time}").join(" "), default_options())
+  expect session.splits[first..last + 1].filter_map(split => split.outcome.time()?.to_int(:down))
+    == sent
+}
+
 test "no options or extreme times cause a panic" (paces: Paces, times: List<units.Face>) {
   shorthand = each("3x(10 @0.8, rest 0.01)", "3x(1000k, jog 10)", "3x(1mi @1000000, walk 1000k)")
   session =

@@ -95,6 +95,8 @@ fn is_labeled(word: Said) -> Bool { word is :jogged | :rested }
 
 fn Walk.cost(self) -> (Int, Int, Int) { (@surprises, @unreported, @off_pace) }
 
+// Lists the walks in order of preference. An effort would rather take an entry than leave it out,
+// and would rather do either than be passed. A recovery would rather be passed.
 fn every_walk(runs: [Run], said: [Said], step: Int, walk: Walk) -> List<Walk> {
   word = said.get(walk.fates.size) else {
     efforts = runs[step..].count(is_effort)
@@ -112,13 +114,10 @@ fn every_walk(runs: [Run], said: [Said], step: Int, walk: Walk) -> List<Walk> {
 
   lost = Int(is_effort(run))
   passed = Walk { ..walk, surprises: walk.surprises + lost, unreported: walk.unreported + lost }
-  var walks = every_walk(runs, said, step + 1, passed)
+  passing = every_walk(runs, said, step + 1, passed)
 
   is_on_pace = word == :missed or run.on_pace.has(word)
   suits = is_on_pace or run.near.has(word)
-  if is_effort(run) and not suits { walks += every_walk(runs, said, step, left_out) }
-  if is_effort(run) and is_labeled(word) { return walks }
-
   placed = Walk {
     ..walk,
     fates: walk.fates + [step],
@@ -126,7 +125,12 @@ fn every_walk(runs: [Run], said: [Said], step: Int, walk: Walk) -> List<Walk> {
     off_pace: walk.off_pace + Int(not is_on_pace),
   }
 
-  walks + every_walk(runs, said, step + 1, placed)
+  if not is_effort(run) { return passing + every_walk(runs, said, step + 1, placed) }
+
+  var walks = List<Walk>()
+  if not is_labeled(word) { walks += every_walk(runs, said, step + 1, placed) }
+  if not suits { walks += every_walk(runs, said, step, left_out) }
+  walks + passing
 }
 
 fn cheapest(walks: [Walk]) -> List<Walk> {
@@ -146,19 +150,26 @@ fn permitted(walks: [Walk], runs: [Run], said: [Said]) -> List<Walk> {
   counted.filter(walk => walk.fates.count(fate => fate is none) == fewest)
 }
 
-type Few<T> = List<T> where it.size <= 6
+// Whether every step from the first effort to the last has an entry.
+fn Walk.is_unbroken(self, runs: [Run]) -> Bool {
+  for step in 0..runs.size {
+    is_inside = runs[..step + 1].any(is_effort) and runs[step..].any(is_effort)
+    if is_inside and not @fates.has(step) { return false }
+  }
 
-test "the alignment is one of the best, and knows when it's a guess" (
-  runs: Few<Run>,
-  said: Few<Said>,
-) {
+  true
+}
+
+fn compare_with_model(runs: [Run], said: [Said]) {
   steps = runs.flat_map(run => plan.expand(notation.parse(run.shorthand), 1))
   placements = align(steps, said.flat_map(word => reply.parse(word.text)), Paces {})
   fates: List<Int?> =
     List.filled_by(said.size, entry => placements.find_where(placed => placed?.entry == entry))
 
   walks = every_walk(runs, said, 0, Walk {})
-  expect cheapest(permitted(walks, runs, said)).any(walk => walk.fates == fates)
+  best = cheapest(permitted(walks, runs, said))
+  chosen = best.first_where(walk => walk.is_unbroken(runs)) else best[0]
+  expect fates == chosen.fates
 
   lowest_by_pace = walks.map(walk => (walk.surprises, walk.off_pace)).min()
   rivals = cheapest(walks) + walks.filter(walk => (walk.surprises, walk.off_pace) == lowest_by_pace)
@@ -166,4 +177,16 @@ test "the alignment is one of the best, and knows when it's a guess" (
     placed = placement else continue
     expect placed.is_guess == rivals.any(walk => walk.fates[placed.entry] != fates[placed.entry])
   }
+}
+
+type Few<T> = List<T> where it.size <= 6
+
+test "the alignment is the model's, and knows when it's a guess" (runs: Few<Run>, said: Few<Said>) {
+  compare_with_model(runs, said)
+}
+
+// Drawn steps seldom tie, but laps with jogs between them often do.
+test "ties are broken as in the model" (said: Few<Said>, has_warmup: Bool) {
+  runs: List<Run> = [:jog, :lap, :jog, :lap, :jog, :lap, :jog]
+  compare_with_model(runs[Int(not has_warmup)..], said)
 }
