@@ -68,7 +68,7 @@ pub fn align(steps: [Step], entries: [Entry], paces: Paces) -> List<Placement?> 
   positions = if has_entry_for_each_effort(steps, entries) {
     place_by_count(steps, slots, entries)
   } else {
-    follow(slots, choices, entries.size)
+    place_by_cost(slots, choices, entries.size)
   }
 
   List.filled_by(steps.size, at => positions[at].map(entry => Placement {
@@ -156,6 +156,49 @@ fn place_labeled(recoveries: [Slot], entries: [Entry], start: Size) -> List<Size
   choices =
     choose_moves(recoveries, labeled, favors_efforts: false, leftover_surprises: labeled.size + 1)
   follow(recoveries, choices, labeled.size).map(position => position.map(entry => start + entry))
+}
+
+// Of the walks with the lowest cost, takes one that gives an entry to every step from the first
+// effort to the last, if any does. Most runners who time their jogs leave out only the last one.
+fn place_by_cost(
+  slots: [Slot],
+  take choices: List<List<Choice>>,
+  entry_count: Size,
+) -> List<Size?> {
+  claim result.size == slots.size
+  claim is_in_order(result, entry_count)
+
+  otherwise = follow(slots, choices, entry_count)
+  if keep_unbroken(slots, edit choices, entry_count) {
+    follow(slots, choices, entry_count)
+  } else {
+    otherwise
+  }
+}
+
+// Removes each move after which some step from the first effort to the last must go without an
+// entry. Returns whether any walk is left.
+fn keep_unbroken(slots: [Slot], edit choices: List<List<Choice>>, entry_count: Size) -> Bool {
+  first = slots.find_where(slot => slot.is_effort) else return true
+  last = slots.find_last_where(slot => slot.is_effort) else return true
+
+  // For each entry, whether a walk is left that gets to the next step with it.
+  var later = List.filled(entry_count + 1, true)
+  for step in reverse 0..last + 1 {
+    var is_open = List.filled(entry_count + 1, false)
+    edit row = choices[step]
+    for at in reverse 0..entry_count {
+      edit choice = row[at]
+      choice.may_place = choice.may_place and later[at + 1]
+      choice.may_pass = choice.may_pass and step < first and later[at]
+      choice.may_set_aside = choice.may_set_aside and is_open[at + 1]
+      is_open[at] = choice.may_place or choice.may_pass or choice.may_set_aside
+    }
+
+    later = is_open
+  }
+
+  later[0]
 }
 
 // Takes one walk through the choices, and returns the position of each step's entry.

@@ -30,6 +30,14 @@ expect aligned(two_sets, "67, 8, 1:10") == "67~ 8~ _ 1:10~ _ _"
 // With one time too many for the efforts, the slow one is the jog.
 expect aligned(two_sets, "67, 8, 80, 9, 7") == "67 8 80 9 7 _"
 
+// A tie goes to the alignment with no gap between its efforts, but it's still a guess.
+expect aligned(two_sets, "67, 68, 1:10, 69, 67") == "67 68 1:10~ 69~ 67~ _"
+expect aligned("wu 400, 2x(400, jog 200)", "90, 70, 80, 71") == "_ 90~ 70~ 80~ 71~"
+
+// That's only for a tie, and an alignment isn't preferred just for having fewer gaps.
+expect aligned(two_sets, "67, 8, 9, 7, 1:45") == "67 8 _ 9 7 1:45"
+expect aligned("3x(400, jog 200)", "70, 71, 72, 73") == "70 _ 71~ _ 72~ 73~"
+
 // Nothing is a guess if every other alignment has more times off pace.
 expect aligned("2x(1k @3:00, jog 400)", "2:58, 2:30, 59") == "2:58 2:30 59 _"
 expect aligned("4x(200 @30, jog 200)", "31, 9") == "31 _ 9 _ _ _ _ _"
