@@ -93,6 +93,38 @@ test "sets don't shift when the last jog isn't timed" {
       """
 }
 
+test "a time without its colon is restored" {
+  session = complete("4x(800 @2:15, jog 400)", "215, 216, 217.5, 214", default_options())
+  expect session.summary == """
+    Set 1: 4x800 @2:15: 2:15 2:16 2:17.5 2:14; avg 2:15.63; 4800 m
+    Total: 4800 m, with 3200 m of efforts; avg 2:15.63
+    """
+
+  expect session.splits.count(split => split.outcome is :restored(_)) == 4
+}
+
+test "a number is asked about if neither of its readings fits" {
+  expect summarized("3x1000 @3:00", "181, 302, 345") == """
+    Set 1: 3x1000 @3:00: 3:01 3:02 ?; avg 3:01.5, 2 of 3 timed; 3000 m
+    Total: 3000 m, with 3000 m of efforts; avg 3:01.5, 2 of 3 timed
+    Set 1, effort 3: what is "345" in full? No reading fits 2:47.4-3:14.74.
+    """
+}
+
+test "a number is asked about if both of its readings fit" {
+  expect summarized("2x1000", "305, 3:06") == """
+    Set 1: 2x1000: ? 3:06; avg 3:06, 1 of 2 timed; 2000 m
+    Total: 2000 m, with 2000 m of efforts; avg 3:06, 1 of 2 timed
+    Set 1, effort 1: what is "305" in full? More than one reading fits 1:40-6:00.
+    """
+}
+
+test "one reply can have both seconds and a time without its colon" {
+  session = complete("2x600 @1:42", "102, 143", default_options())
+  expect session.splits.map(split => split.outcome) == [:written(102), :restored(103)]
+  expect session.questions.is_empty()
+}
+
 expect summarized("jog 5k", "25:00") == """
   Set 1: recovery: (jog 25:00); 5000 m
   Total: 5000 m, with 0 m of efforts; 0 of 0 timed
