@@ -1,4 +1,5 @@
-import ./core/units
+import ./core/digits { Outcome }
+import ./core/units { Range, Seconds }
 
 fn summarized(shorthand: Str, answer: Str) -> Text {
   complete(shorthand, answer, default_options()).summary
@@ -140,7 +141,16 @@ expect refusal("400", "1 2 3 4") == "reply: more than 3 entries, which is the ma
 
 type Few = Int where 1 <= it <= 4
 type LapTime = Int where 65 <= it <= 71
-type Style = in_seconds | with_minutes | with_a_dot | seconds_only | last_digit | forgotten
+
+type Style =
+  | in_seconds
+  | with_minutes
+  | with_a_dot
+  | no_colon
+  | seconds_only
+  | last_digit
+  | forgotten
+
 data Lap { time: LapTime, style: Style }
 
 fn Lap.word(self) -> Text {
@@ -148,6 +158,7 @@ fn Lap.word(self) -> Text {
     :in_seconds => "{@time}"
     :with_minutes => "1:{(@time - 60).zero_pad(2)}"
     :with_a_dot => "1.{(@time - 60).zero_pad(2)}"
+    :no_colon => "1{(@time - 60).zero_pad(2)}"
     :seconds_only => (@time - 60).zero_pad(2)
     :last_digit => "{@time % 10}"
     :forgotten => "missed"
@@ -206,6 +217,41 @@ test "a runner who times every step from the first effort to the last gets their
   session = complete(shorthand, sent.map(time => "{time}").join(" "), default_options())
   expect session.splits[first..last + 1].filter_map(split => split.outcome.time()?.to_int(:down))
     == sent
+}
+
+type Hundreds = Int where 1 <= it <= 101
+type TwoDigits = Int where 0 <= it <= 99
+
+// This starts from the runner's text, since the claims take the parser's word for its readings.
+test "a number that could mean two times is counted only when exactly one fits" (
+  hundreds: Hundreds,
+  rest: TwoDigits,
+  decimals: TwoDigits?,
+) {
+  fraction = decimals.map(digits => ".{digits.zero_pad(2)}") else ""
+  in_seconds = Seconds(hundreds * 100 + rest) + Seconds.units(decimals else 0)
+  on_the_clock = in_seconds - Seconds(hundreds * 40)
+
+  // Each end of the allowed range is on one of the readings, or just beside it.
+  ends = [on_the_clock, in_seconds].flat_map(time => [time - 0.01, time, time + 0.01])
+  (one_end, other_end) = (each(ends), each(ends))
+  allowed = Range { fastest: min(one_end, other_end), slowest: max(one_end, other_end) }
+
+  options = Options { paces: Paces { efforts: allowed } }
+  session = complete("1000", "{hundreds}{rest.zero_pad(2)}{fraction}", options)
+  expected: Outcome = if hundreds > 99 or rest > 59 {
+    :written(in_seconds)
+  } else {
+    match (allowed.has(in_seconds), allowed.has(on_the_clock)) {
+      (true, false) => :written(in_seconds)
+      (false, true) => :restored(on_the_clock)
+      (true, true) => :ambiguous
+      (false, false) => :unfit
+    }
+  }
+
+  expect session.splits[0].outcome == expected
+  expect session.questions.size == Int(expected.time() is none)
 }
 
 test "no options or extreme times cause a panic" (paces: Paces, times: List<units.Face>) {

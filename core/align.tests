@@ -76,11 +76,11 @@ expect aligned(two_sets, "") == "_ _ _ _ _ _"
 
 // A slow model, which lists every alignment. It has its own table of which times suit which steps.
 
-table Run  | shorthand: Str | on_pace: List<Said>                     | near: List<Said> {
-  lap      | "400 @68"      | [:even, :digit]                         | [:slow]
-  half_lap | "200 @31"      | [:sprint]                               | [:digit]
-  jog      | "jog 200"      | [:even, :slow, :long, :jogged, :rested] | [:digit, :sprint]
-  rest     | "rest 2:00"    | [:long, :rested]                        | [:digit, :sprint]
+table Run  | shorthand: Str | on_pace: List<Said>        | near: List<Said> {
+  lap      | "400 @68"      | [:even, :digit, :no_colon] | [:slow]
+  half_lap | "200 @31"      | [:sprint]                  | [:digit]
+  jog      | "jog 200"      | [:even, :slow, :long, :no_colon, :jogged, :rested] | [:digit, :sprint]
+  rest     | "rest 2:00"    | [:long, :rested]           | [:digit, :sprint, :no_colon]
 }
 
 table Said | text: Str {
@@ -89,6 +89,7 @@ table Said | text: Str {
   slow     | "80"
   sprint   | "31"
   long     | "2:00"
+  no_colon | "108"
   jogged   | "jog 70"
   rested   | "rest 2:00"
   missed   | "missed"
