@@ -1,12 +1,16 @@
 # Notes
 
+## Open questions
+- **Should rule 7 cover short and dotted times too?** `58` could also mean 1:58, and `14.30` could mean 14:30. They're read as today, by the lines on short times below, since numbers other than those like `215` were to stay as they are. So one can be counted as written when both of its readings fit, or neither.
+
 ## Rules that must always hold
 1. Each time that I report is used at most once, and my times stay in the order I sent them. None vanishes: one that has no step is handed back.
 2. Digits that I left out are filled in only when exactly one reading fits the allowed pace range.
-3. A time that I wrote in full is never changed.
+3. A time that I wrote in full is never changed. A number such as `215` isn't in full.
 4. The distance totals are exactly what the coach wrote, in meters.
 5. A time that's missing never counts as zero, so it never makes me look faster.
 6. If I send one entry for each effort, each effort gets its own, in order.
+7. A number that could mean two times, as `215` could mean 215 seconds or 2:15, is counted only when exactly one of them fits my pace.
 
 ## Other rules
 - In a short reply, a time that suits both a jog and the next effort goes to the effort, and the runner is asked to confirm it. So the `1:10` in the spec's example is a 400. A runner who means the jog writes `jog 1:10`.

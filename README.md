@@ -51,6 +51,7 @@ go/session.go has the result's types, and go/cmd/camp is a small caller that kee
 | The runner, with commas or spaces between | |
 |-|-|
 | A whole time | `67`, `67.5`, `1:07`, `1.07` |
+| Without its colon | `107`, `215.5` |
 | Its last digit, or its seconds | `8`, `8.5`, `08` |
 | No time | `missed`, `x`, `-`, `?` |
 | A recovery's time | `1:10`, or `jog 1:10` to leave no doubt |
@@ -58,7 +59,8 @@ go/session.go has the result's types, and go/cmd/camp is a small caller that kee
 ## How it decides
 1. **One entry for each effort.** If the entries with no recovery label are exactly as many as the efforts, they go to the efforts in order, whatever their pace. `missed` counts as an entry. A labeled entry goes to a recovery at its place in that order, or is handed back if none is free. If the paces would have put an entry elsewhere, or can't settle it, the runner is asked.
 2. **Any other reply.** Times go to the steps in order, and recoveries needn't be timed. The alignment with the fewest surprises wins. A surprise is a time that's over 25% from its target, an effort that's passed over, a time with no step, or a reply that stops early. Then efforts come before recoveries, and then the most times on pace. If several alignments are equally good, the runner is asked, and one that gives an entry to every step from the first effort to the last is chosen if there is one. So the last jog needn't be timed.
-3. **Digits.** The allowed range is 7% either side of the target, stretched to take in 7% either side of the runner's last time for the same step. With no target it's just the latter, or before there is a last time, 1:40 to 6:00 per km for an effort and 3:30 to 20:00 for a recovery. A time that makes sense as it stands is left alone. Otherwise, if several readings fit, or none, the step gets no time and the runner is asked.
+3. **Digits.** The allowed range is 7% either side of the target, stretched to take in 7% either side of the runner's last time for the same step. With no target it's just the latter, or before there is a last time, 1:40 to 6:00 per km for an effort and 3:30 to 20:00 for a recovery. A short time that makes sense as it stands is left alone. Otherwise, if several readings fit, or none, the step gets no time and the runner is asked.
+4. **A missing colon.** A runner's number from 100 to 9959 whose last two whole digits are below 60 has two readings: `215` is 215 seconds or 2:15. Any decimals go with both, and either can make it suit a step. If exactly one fits the allowed range, it's taken, as written if it's the seconds and as restored if it's the other. If both fit, or neither, the step gets no time and the runner is asked. A number such as `181` is just seconds, and a coach's numbers never have a second reading.
 
 The times alone can't always say what a runner meant. **A runner who stops early and also times the jogs should label them.** To `4x(400 @68, jog 200)`, the reply `67, 1:30, 68, 1:32` is four 400s, with a question, and `67, jog 1:30, 68, jog 1:32` is two.
 
@@ -67,9 +69,10 @@ These are proved of every session that the library returns, given how the two me
 - Each entry of the reply is used at most once, and in order. Any that isn't used is handed back.
 - If there's one unlabeled entry for each effort, each effort gets its own, in order.
 - Digits are restored only when exactly one reading fits the step's allowed range, and that reading is then always taken. A time above zero that's written in full is kept as it is.
+- A number that may lack its colon is counted when exactly one of its two readings fits that range, and never otherwise.
 - The session's distances are exactly the plan's, multiplied out. Each step is in just one set, and each set's distances are those of its steps.
 - A step has a time only if the runner gave one. Total times, averages and paces count only the efforts that have a time, and are absent if none has.
 
-These are only tested: parsing the messages and which are refused, working out the allowed range, choosing the step of any other entry and which steps are guesses (against a model that tries every alignment), where sets begin, the summary's wording, and the Go wrapper. Indexes and sums are checked at run time, where a failure becomes a Go error.
+These are only tested: parsing the messages (including which numbers may lack a colon) and which are refused, working out the allowed range, choosing the step of any other entry and which steps are guesses (against a model that tries every alignment), where sets begin, the summary's wording and questions, and the Go wrapper. Indexes and sums are checked at run time, where a failure becomes a Go error.
 
 The library's entry point is shorthand.stet, and its parts are in core/. test/hosts.sh builds it and runs the Go tests.

@@ -120,6 +120,10 @@ test "a number is asked about if both of its readings fit" {
     """
 }
 
+// The coach's numbers have only one reading.
+expect summarized("800 @215, rest 130", "3:35, 2:10")
+  .starts_with("Set 1: 800 @3:35: 3:35 (rest 2:10);")
+
 test "one reply can have both seconds and a time without its colon" {
   session = complete("2x600 @1:42", "102, 143", default_options())
   expect session.splits.map(split => split.outcome) == [:written(102), :restored(103)]

@@ -1,4 +1,4 @@
-// Works out which time a runner meant, when they may have left out its leading digits.
+// Works out which time a runner meant, when they may have left out its leading digits or its colon.
 
 import ./reply { Written }
 import ./units { Face, Range, Seconds, Time }
@@ -8,7 +8,7 @@ pub type Outcome =
   | unreported      // The reply has nothing for this step.
   | missed          // The runner said that they have no time.
   | written(Time)   // It's taken just as the runner wrote it.
-  | restored(Time)  // Its leading digits were filled in.
+  | restored(Time)  // Its leading digits or its colon were filled in.
   | ambiguous       // More than one reading fits the allowed range.
   | unfit           // No reading does.
 
@@ -27,6 +27,8 @@ pub spec fn is_reading(written: Written, time: Time) -> Bool {
     :last_digit => time.units % 10_00 == written.face.units
     :dotted => time == written.face
       or time.units == written.face.units / 100 * 60_00 + written.face.units % 100 * 1_00
+    :no_colon => time == written.face
+      or time.units == written.face.units / 100_00 * 60_00 + written.face.units % 100_00
   }
 }
 
@@ -48,15 +50,19 @@ pub spec fn is_fair(outcome: Outcome, written: Written, allowed: Range) -> Bool 
     // What the runner wrote is never contradicted.
     and (if outcome is :written(time) { time == written.face })
     and (if written.form == :whole and written.face > 0 { outcome is :written(_) })
+    // A number that may lack its colon is only counted when one reading fits, even at face value.
+    and (if written.form == :no_colon and outcome.time() is some(time) {
+      is_only_fit(written, time, allowed) and (outcome is :written(_)) == (time == written.face)
+    })
 }
 
 pub fn read(written: Written, allowed: Range) -> Outcome {
   claim is_fair(result, written, allowed)
 
-  if allowed.has(written.face) { return :written(written.face) }
+  if written.form != :no_colon and allowed.has(written.face) { return :written(written.face) }
 
   match fitting(written, allowed) {
-    :one(time) => :restored(time)
+    :one(time) => if time == written.face { :written(time) } else { :restored(time) }
     :several(_, _) => :ambiguous
     :nothing => if stands_alone(written, allowed) { :written(written.face) } else { :unfit }
   }
@@ -65,8 +71,11 @@ pub fn read(written: Written, allowed: Range) -> Outcome {
 // Whether a time that's outside the range can still be taken as it is. A runner may be as slow as
 // they like, but a short time that's over a quarter too fast has probably lost some digits.
 fn stands_alone(written: Written, allowed: Range) -> Bool {
-  if written.form == :whole { return written.face > 0 }
-  written.face * 4 >= allowed.fastest * 3
+  match written.form {
+    :whole => written.face > 0
+    :seconds | :last_digit | :dotted => written.face * 4 >= allowed.fastest * 3
+    :no_colon => false
+  }
 }
 
 // `several` holds two of them.
@@ -85,12 +94,17 @@ pub fn fitting(written: Written, range: Range) -> Fitting {
     :seconds => fitting_every(60, written.face, range)
     :last_digit => fitting_every(10, written.face, range)
     :dotted => fitting_either(written.face, dot_as_colon(written.face), range)
+    :no_colon => fitting_either(written.face, with_colon(written.face), range)
   }
 }
 
 fn dot_as_colon(face: Face) -> Seconds {
   fraction = face % Seconds(1)
   (face - fraction) * 60 + fraction * 100
+}
+
+fn with_colon(face: Face) -> Seconds {
+  Seconds(face.to_int(:down) / 100 * 60) + face % Seconds(100)
 }
 
 fn fitting_either(first: Seconds, second: Seconds, range: Range) -> Fitting {

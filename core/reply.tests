@@ -16,7 +16,13 @@ expect times("8.5 08") == [written(8.5, :last_digit), written(8, :seconds)]
 expect times("59.99 60") == [written(59.99, :seconds), written(60, :whole)]
 expect times("2.15 14.59") == [written(2.15, :dotted), written(14.59, :dotted)]
 expect times("2.60 68.15") == [written(2.6, :last_digit), written(68.15, :whole)]
-expect times("0:45 104") == [written(45, :whole), written(104, :whole)]
+expect times("0:45 1:44") == [written(45, :whole), written(104, :whole)]
+
+expect times("100 104 0215")
+  == [written(100, :no_colon), written(104, :no_colon), written(215, :no_colon)]
+
+expect times("9959.99 10000") == [written(9959.99, :no_colon), written(10_000, :whole)]
+expect times("059 160 9960") == [written(59, :whole), written(160, :whole), written(9960, :whole)]
 expect times("Missed miss X - ?") == [none, none, none, none, none]
 expect times(" \n").is_empty()
 expect parse("67,8 ,\r\n9\t70,").map(entry => entry.text) == ["67", "8", "9", "70"]

@@ -39,7 +39,7 @@ const (
 	Unreported Outcome = "unreported" // The reply has nothing for this step.
 	Missed     Outcome = "missed"     // The runner said that they have no time.
 	Written    Outcome = "written"    // It's taken just as the runner wrote it.
-	Restored   Outcome = "restored"   // Its leading digits were filled in.
+	Restored   Outcome = "restored"   // Its leading digits or its colon were filled in.
 	Ambiguous  Outcome = "ambiguous"  // More than one reading fits the allowed range.
 	Unfit      Outcome = "unfit"      // No reading does.
 )
