@@ -137,6 +137,25 @@ func TestTheLargestSession(t *testing.T) {
 	expect(t, session.Totals.Timed.Time, 5_000_000_000*second)
 }
 
+func TestTheLargestCompleteReplies(t *testing.T) {
+	options := DefaultOptions()
+	options.MaxSteps = 5000
+
+	// A slow runner, who labels the jogs.
+	session := complete(t, "2500x(800 @2:15, jog 400)", strings.Repeat("2:55 jog 2:10 ", 2500), options)
+	expect(t, session.Totals.Timed.Time, 2500*175*second)
+
+	// Any one of the jogs could be the one that wasn't timed.
+	session = complete(t, "2500x(400, jog 200)", strings.Repeat("70 1:20 ", 2499)+"70", options)
+	expect(t, session.Totals.Timed.Time, 2500*70*second)
+	expect(t, len(session.Questions), 1)
+
+	// The paces have to choose among all the recoveries.
+	session = complete(t, "400, 4999x(jog 200)", "70"+strings.Repeat(" jog 10:00", 4998), options)
+	expect(t, session.Totals.Timed.Time, 70*second)
+	expect(t, session.Leftovers, nil)
+}
+
 func BenchmarkTheSpecsExample(b *testing.B) {
 	for range b.N {
 		Complete("3x(4x400 @68, jog 200)", "67, 8, 9, missed, 1:10", DefaultOptions())
