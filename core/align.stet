@@ -67,8 +67,10 @@ pub fn align(steps: [Step], entries: [Entry], paces: Paces) -> List<Placement?> 
 
   positions = if has_entry_for_each_effort(steps, entries) {
     place_by_count(steps, slots, entries)
+  } else if agreed.has(none) {
+    break_tie(slots, choices, entries.size)
   } else {
-    place_by_cost(slots, choices, entries.size)
+    follow(slots, choices, entries.size)
   }
 
   List.filled_by(steps.size, at => positions[at].map(entry => Placement {
@@ -160,11 +162,7 @@ fn place_labeled(recoveries: [Slot], entries: [Entry], start: Size) -> List<Size
 
 // Of the walks with the lowest cost, takes one that gives an entry to every step from the first
 // effort to the last, if any does. Most runners who time their jogs leave out only the last one.
-fn place_by_cost(
-  slots: [Slot],
-  take choices: List<List<Choice>>,
-  entry_count: Size,
-) -> List<Size?> {
+fn break_tie(slots: [Slot], take choices: List<List<Choice>>, entry_count: Size) -> List<Size?> {
   claim result.size == slots.size
   claim is_in_order(result, entry_count)
 
@@ -251,9 +249,10 @@ fn choose_moves(
 
     var costs = List.filled(entries.size + 1, stopping), row = List<Choice>()
     for at, entry in reverse entries {
+      is_suited = suits(slot, entry)
       pass = later[at].plus(passing)
-      place = cost_to_place(slot, entry).map(cost => later[at + 1].plus(cost))
-      set_aside = cost_to_set_aside(slot, entry).map(cost => costs[at + 1].plus(cost))
+      place = cost_to_place(slot, entry, is_suited).map(cost => later[at + 1].plus(cost))
+      set_aside = cost_to_set_aside(slot, entry, is_suited).map(cost => costs[at + 1].plus(cost))
 
       var lowest = pass
       for move in [place, set_aside] {
@@ -278,18 +277,14 @@ fn choose_moves(
 }
 
 // Returns none for a recovery's time on an effort.
-fn cost_to_place(slot: Slot, entry: Entry) -> Cost? {
+fn cost_to_place(slot: Slot, entry: Entry, is_suited: Bool) -> Cost? {
   if entry.is_recovery and slot.is_effort { return none }
-  Cost { surprises: Int(not suits(slot, entry)), off_pace: Int(not is_on_pace(slot, entry)) }
+  Cost { surprises: Int(not is_suited), off_pace: Int(not is_on_pace(slot, entry)) }
 }
 
 // An entry is only left out if it doesn't suit the next effort, or a slow lap could be hidden.
-fn cost_to_set_aside(slot: Slot, entry: Entry) -> Cost? {
-  if slot.is_effort and (entry.is_recovery or not suits(slot, entry)) {
-    Cost { surprises: 1 }
-  } else {
-    none
-  }
+fn cost_to_set_aside(slot: Slot, entry: Entry, is_suited: Bool) -> Cost? {
+  if slot.is_effort and (entry.is_recovery or not is_suited) { Cost { surprises: 1 } } else { none }
 }
 
 fn suits(slot: Slot, entry: Entry) -> Bool {
