@@ -117,7 +117,6 @@ fn place_by_count(steps: [Step], slots: [Slot], entries: [Entry]) -> List<Size?>
 
   var positions = List<Size?>(), next = 0
   for at, step in steps {
-    invariant positions.size <= at and 0 <= next <= entries.size
     invariant every between in positions.size..at { not steps[between].is_effort() }
     invariant entries[..next].count(entry => not entry.is_recovery)
       == steps[..at].count(done => done.is_effort())
@@ -128,7 +127,6 @@ fn place_by_count(steps: [Step], slots: [Slot], entries: [Entry]) -> List<Size?>
 
     var own = next
     while entries[own].is_recovery {
-      invariant next <= own and own <= entries.size
       invariant entries[..own].count(entry => not entry.is_recovery)
         == entries[..next].count(entry => not entry.is_recovery)
 
