@@ -1,7 +1,7 @@
 # Notes
 
 ## Open questions
-- **Should rule 7 cover short and dotted times too?** `58` could also mean 1:58, and `14.30` could mean 14:30. They're read as today, by the lines on short times below, since numbers other than those like `215` were to stay as they are. So one can be counted as written when both of its readings fit, or neither.
+- **Should rule 7 cover short and dotted times too?** `58` could also mean 1:58, and `14.30` could mean 14:30. Rule 7 is taken to cover only numbers like `215`, since the owner asked for all others to be left alone. So a short or dotted time can be counted as written when several of its readings fit, or none.
 
 ## Rules that must always hold
 1. Each time that I report is used at most once, and my times stay in the order I sent them. None vanishes: one that has no step is handed back.
@@ -21,6 +21,7 @@
 - A label says that an entry is a recovery's, but not which kind. When there's one entry for each effort and several recoveries are free for a labeled one, the paces choose. When too few are free, the last labeled entries are handed back.
 - Repeats of one effort are one set, and so is a ladder such as `200, 400, 800`. In a repeat of several efforts, each round is a set. A recovery belongs to the set before it, and a warm-up to the first.
 - A short time that fits the allowed range as it stands is taken as written, even if a longer reading would fit too. If no reading fits, it's still taken as written, unless it's over a quarter faster than the range.
+- A runner who's outside the allowed range and writes `255` is asked for it in full, though `2:55` would have been counted and marked off pace.
 - `0:00` isn't a time, and the runner is asked about it.
 - A time with two decimals below .60, such as `2.15`, is either 2.15 seconds or 2:15. It's never the end of a longer time.
 - A comma always separates entries, so `67,5` is two. Two commas in a row, or any word that isn't a time, refuses the whole reply.

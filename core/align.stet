@@ -68,6 +68,7 @@ pub fn align(steps: [Step], entries: [Entry], paces: Paces) -> List<Placement?> 
   positions = if has_entry_for_each_effort(steps, entries) {
     place_by_count(steps, slots, entries)
   } else if agreed.has(none) {
+    // If every entry's step is agreed, there's no tie, and this would only take longer.
     break_tie(slots, choices, entries.size)
   } else {
     follow(slots, choices, entries.size)
@@ -91,7 +92,7 @@ pub spec fn is_in_order(positions: [Size?], entry_count: Int) -> Bool {
 }
 
 // Each effort has an unlabeled entry, with as many of those before it as there are efforts before.
-pub spec fn is_by_count(positions: [Size?], steps: [Step], entries: [Entry]) -> Bool {
+spec fn is_by_count(positions: [Size?], steps: [Step], entries: [Entry]) -> Bool {
   positions.size <= steps.size and every at, position in positions {
     if steps[at].is_effort() {
       position is some(own)
@@ -103,7 +104,7 @@ pub spec fn is_by_count(positions: [Size?], steps: [Step], entries: [Entry]) -> 
   }
 }
 
-pub fn has_entry_for_each_effort(steps: [Step], entries: [Entry]) -> Bool {
+fn has_entry_for_each_effort(steps: [Step], entries: [Entry]) -> Bool {
   entries.count(entry => not entry.is_recovery) == steps.count(step => step.is_effort())
 }
 
