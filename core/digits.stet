@@ -41,6 +41,19 @@ pub spec fn is_only_fit(written: Written, time: Time, allowed: Range) -> Bool {
     and every other: Time { other == time or not fits(written, other, allowed) }
 }
 
+pub spec fn has_no_fit(written: Written, allowed: Range) -> Bool {
+  every time: Time { not fits(written, time, allowed) }
+}
+
+pub spec fn is_short(written: Written) -> Bool { written.form is :seconds | :last_digit | :dotted }
+
+// A short time is left alone if it's in the range as it stands. It also is if no reading fits and
+// it's at most a quarter faster than the range.
+pub spec fn makes_sense_as_it_stands(written: Written, allowed: Range) -> Bool {
+  allowed.fastest <= written.face <= allowed.slowest
+    or (has_no_fit(written, allowed) and written.face.units * 100 >= allowed.fastest.units * 75)
+}
+
 pub spec fn is_fair(outcome: Outcome, written: Written, allowed: Range) -> Bool {
   // Digits are restored only when one reading fits, and always when one does.
   (if outcome is :restored(time) { is_only_fit(written, time, allowed) })
@@ -54,10 +67,27 @@ pub spec fn is_fair(outcome: Outcome, written: Written, allowed: Range) -> Bool 
     and (if written.form == :no_colon and outcome.time() is some(time) {
       is_only_fit(written, time, allowed) and (outcome is :written(_)) == (time == written.face)
     })
+    // A short time is counted at face value just when it makes sense that way.
+    and (if is_short(written) {
+      (outcome is :written(_)) == makes_sense_as_it_stands(written, allowed)
+    })
+    // A time that the runner gave is only dropped for the reason that they're told.
+    and match outcome {
+      :unreported | :missed => false
+      :ambiguous => not has_no_fit(written, allowed)
+      :unfit => has_no_fit(written, allowed)
+      :restored(time) => time != written.face
+      :written(_) => true
+    }
 }
 
 pub fn read(written: Written, allowed: Range) -> Outcome {
   claim is_fair(result, written, allowed)
+
+  // Nobody is credited with an absurd time that they didn't write in full, such as 8 for a 400.
+  claim if written.form != :whole and result.time() is some(time) {
+    time.units * 100 >= allowed.fastest.units * 75
+  }
 
   if written.form != :no_colon and allowed.has(written.face) { return :written(written.face) }
 
@@ -84,7 +114,7 @@ pub type Fitting = nothing | one(Time) | several(Time, Time)
 // Finds the readings that lie in a range.
 pub fn fitting(written: Written, range: Range) -> Fitting {
   claim match result {
-    :nothing => every time: Time { not fits(written, time, range) }
+    :nothing => has_no_fit(written, range)
     :one(time) => is_only_fit(written, time, range)
     :several(a, b) => a != b and fits(written, a, range) and fits(written, b, range)
   }

@@ -59,7 +59,11 @@ test "a shortened time is restored if no other time in the range ends the same w
     expect result == :written(Seconds(face))
   } else {
     match alike {
-      [] => expect result is :unfit | :written(_)
+      [] => if word.to_int() is some(face) and face * 4 >= fastest * 3 {
+        expect result == :written(Seconds(face))
+      } else {
+        expect result == :unfit
+      }
       [only] => expect result == :restored(Seconds(only))
       else => expect result == :ambiguous
     }
