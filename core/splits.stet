@@ -66,11 +66,34 @@ pub spec fn gives_efforts_their_own(splits: [Split], entries: [Entry]) -> Bool {
   }
 }
 
+// The runner's latest time for a step with the same kind, distance and target.
+pub spec fn last_time(splits: [Split], step: Step) -> Time? {
+  latest = splits.last() else return none
+  if latest.step == step and latest.outcome is :written(time) | :restored(time) { return time }
+  last_time(splits[..splits.size - 1], step)
+}
+
+// A split's allowed range comes from its step and the runner's last time. Only its step decides
+// whether it's off pace.
+pub spec fn is_judged_by(split: Split, paces: Paces, last: Time?) -> Bool {
+  on_pace = pace.on_pace_ends(paces, split.step)
+  pace.has_ends(split.allowed, pace.allowed_ends(paces, split.step, last))
+    and split.is_off_pace
+      == (split.outcome is :written(time) | :restored(time) and pace.is_outside(time, on_pace))
+}
+
+pub spec fn are_judged_by(splits: [Split], paces: Paces) -> Bool {
+  every at, split in splits {
+    is_judged_by(split, paces, last_time(splits[..at], split.step))
+  }
+}
+
 pub fn fill(steps: [Step], entries: [Entry], paces: Paces) -> List<Split> {
   claim result.map(split => split.step) == steps
   claim is_in_order(result)
   claim every split in result { is_faithful(split, entries) }
   claim gives_efforts_their_own(result, entries)
+  claim are_judged_by(result, paces)
 
   placements = align.align(steps, entries, paces)
   var splits = List<Split>(), last_times = Map<Step, Time>()
@@ -79,6 +102,9 @@ pub fn fill(steps: [Step], entries: [Entry], paces: Paces) -> List<Split> {
     invariant every done, split in splits {
       split.step == steps[done] and split.report?.position == placements[done]?.entry
     }
+
+    invariant every other: Step { last_times.get(other) == last_time(splits, other) }
+    invariant are_judged_by(splits, paces)
 
     split = split_for(step, placements[at], entries, paces, last_times.get(step))
     if split.outcome.time() is some(time) { last_times[step] = time }
@@ -97,6 +123,7 @@ fn split_for(
 ) -> Split {
   claim result.step == step and result.report?.position == placement?.entry
   claim is_faithful(result, entries)
+  claim is_judged_by(result, paces, last)
 
   allowed = paces.allowed(step, last)
   placed = placement else return Split {
