@@ -50,6 +50,10 @@ export fn default_options() -> Options { Options {} }
 // With an empty reply, this checks the shorthand and returns the session as it's planned.
 export fn complete(shorthand: Str, reply_text: Str, options: Options) -> Session fails Problem {
   claim if succeeds {
+    result.splits.map(split => split.step) == plan.planned_steps(notation.parse(shorthand))
+  }
+
+  claim if succeeds {
     has_planned_distance(result.totals, notation.parse(shorthand))
   }
 
@@ -60,6 +64,11 @@ export fn complete(shorthand: Str, reply_text: Str, options: Options) -> Session
 
   claim if succeeds { splits.are_judged_by(result.splits, options.paces) }
   claim if succeeds { is_added_up(result) }
+
+  // Two messages that can be read are only refused for their length.
+  claim if notation.parse(shorthand) returns planned and reply.parse(reply_text) returns sent {
+    fails == (max(plan.planned_steps(planned).size, sent.size) > options.max_steps)
+  }
 
   items = notation.parse(shorthand) catch e { fail unreadable(:shorthand, e) }
   steps = plan.expand(items, options.max_steps) catch _ {

@@ -33,8 +33,25 @@ pub spec fn planned_millimeters(items: [Item], of_efforts: Bool) -> Int {
   }
 }
 
+// The steps in the order that they're run: each item in turn, and a repeat's round after round.
+pub spec fn planned_steps(items: [Item]) -> List<Step> {
+  last = items.last() else return []
+  planned_steps(items[..items.size - 1]) + match last {
+    :step(step) => [step]
+    :repeat(count, body) => rounds(planned_steps(body), count)
+  }
+}
+
+spec fn rounds(round: [Step], count: Int) -> List<Step> {
+  claim result.size == max(count, 0) * round.size
+
+  if count <= 0 { [] } else { rounds(round, count - 1) + round }
+}
+
 // Writes out every repeat, in the order that the steps are run.
 pub fn expand(items: [Item], limit: StepLimit) -> List<Step> fails TooManySteps {
+  claim fails == (planned_steps(items).size > limit)
+  claim if succeeds { result == planned_steps(items) }
   claim if succeeds { result.size <= limit }
   claim if succeeds {
     result.sum(step => millimeters(step, true)) == planned_millimeters(items, true)
@@ -46,6 +63,7 @@ pub fn expand(items: [Item], limit: StepLimit) -> List<Step> fails TooManySteps 
 
   var steps = List<Step>()
   for at, item in items {
+    invariant steps == planned_steps(items[..at])
     invariant steps.sum(step => millimeters(step, true)) == planned_millimeters(items[..at], true)
     invariant steps.sum(step => millimeters(step, false)) == planned_millimeters(items[..at], false)
 
@@ -64,6 +82,7 @@ pub fn expand(items: [Item], limit: StepLimit) -> List<Step> fails TooManySteps 
 fn repeated(round: [Step], count: Count, room: Size) -> List<Step> fails TooManySteps {
   claim fails == (count * round.size > room)
   claim if succeeds { result.size == count * round.size }
+  claim if succeeds { result == rounds(round, count) }
   claim if succeeds {
     result.sum(step => millimeters(step, true))
       == count * round.sum(step => millimeters(step, true))
