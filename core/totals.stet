@@ -71,14 +71,41 @@ pub spec fn is_from_known_times(timed: Timed?, splits: [Split]) -> Bool {
     }
 }
 
+// Whether the efforts that have a time are all of one distance.
+pub spec fn are_alike(splits: [Split]) -> Bool {
+  every one in splits {
+    every other in splits {
+      if counts_as_timed(one) and counts_as_timed(other) {
+        one.step.distance == other.step.distance
+      }
+    }
+  }
+}
+
 pub spec fn is_right(totals: Totals, splits: [Split]) -> Bool {
   totals.effort_meters.units == splits.sum(split => plan.millimeters(split.step, true))
     and totals.recovery_meters.units == splits.sum(split => plan.millimeters(split.step, false))
+    and totals.efforts == splits.count(split => split.step.kind == :effort)
+    and totals.unmeasured
+      == splits.count(split => split.step.distance is none and split.step.kind != :rest)
     and is_from_known_times(totals.timed, splits)
+    and if totals.timed is some(figures) { (figures.mean is not none) == are_alike(splits) }
+}
+
+spec fn run_of(split: Split) -> Run? {
+  if not counts_as_timed(split) { return none }
+  Run { distance: try split.step.distance, time: try split.outcome.time() }
 }
 
 pub fn add_up(splits: [Split]) -> Totals {
   claim is_right(result, splits)
+
+  // No average is faster than all the times that the runner has.
+  claim if result.timed?.mean is some(mean) {
+    any split in splits {
+      counts_as_timed(split) and timed_hundredths(split) <= mean.units
+    }
+  }
 
   var effort_meters = Meters(0), recovery_meters = Meters(0), runs = List<Run>()
   for at, split in splits {
@@ -87,6 +114,7 @@ pub fn add_up(splits: [Split]) -> Totals {
     invariant runs.size == splits[..at].count(counts_as_timed)
     invariant runs.sum(run => run.time.units) == splits[..at].sum(timed_hundredths)
     invariant runs.sum(run => run.distance.units) == splits[..at].sum(timed_millimeters)
+    invariant runs == splits[..at].filter_map(run_of)
 
     distance = split.step.distance else continue
     if split.step.is_effort() {
@@ -108,15 +136,16 @@ pub fn add_up(splits: [Split]) -> Totals {
 
 fn time_runs(runs: [Run]) -> Timed {
   require not runs.is_empty()
+  claim if result.mean is some(mean) { runs.any(run => run.time <= mean) }
 
   time = Seconds.units(runs.sum(run => run.time.units))
   meters = Meters.units(runs.sum(run => run.distance.units))
-  are_alike = runs.all(run => run.distance == runs[0].distance)
+  have_one_distance = runs.all(run => run.distance == runs[0].distance)
   Timed {
     efforts: runs.size,
     meters,
     time,
-    mean: if are_alike { time.div(runs.size, :half_up) } else { none },
+    mean: if have_one_distance { time.div(runs.size, :half_up) } else { none },
     per_kilometer: (time * units.kilometer.units).div(meters.units, :half_up),
   }
 }
