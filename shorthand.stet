@@ -95,6 +95,7 @@ spec fn has_planned_distance(sums: Totals, items: [Item]) -> Bool {
 spec fn uses_reply_fairly(session: Session, entries: [Entry]) -> Bool {
   splits.is_in_order(session.splits)
     and splits.is_all_accounted_for(session.splits, session.leftovers, entries)
+    and splits.keeps_labels_off_efforts(session.splits, entries)
     and every split in session.splits { splits.is_faithful(split, entries) }
 }
 

@@ -51,6 +51,10 @@ data Slot { is_effort: Bool, expected: Range, plausible: Range }
 pub fn align(steps: [Step], entries: [Entry], paces: Paces) -> List<Placement?> {
   claim result.size == steps.size
   claim is_in_order(result.map(placement => placement?.entry), entries.size)
+  claim every at, placement in result {
+    if steps[at].is_effort() and placement is some(placed) { not entries[placed.entry].is_recovery }
+  }
+
   claim if has_entry_for_each_effort(steps, entries) {
     is_by_count(result.map(placement => placement?.entry), steps, entries)
   }
@@ -69,9 +73,9 @@ pub fn align(steps: [Step], entries: [Entry], paces: Paces) -> List<Placement?> 
     place_by_count(steps, slots, entries)
   } else if agreed.has(none) {
     // If every entry's step is agreed, there's no tie, and this would only take longer.
-    break_tie(slots, choices, entries.size)
+    break_tie(slots, choices, entries)
   } else {
-    follow(slots, choices, entries.size)
+    follow(slots, choices, entries)
   }
 
   List.filled_by(steps.size, at => positions[at].map(entry => Placement {
@@ -101,6 +105,39 @@ spec fn is_by_count(positions: [Size?], steps: [Step], entries: [Entry]) -> Bool
         and entries[..own].count(entry => not entry.is_recovery)
           == steps[..at].count(step => step.is_effort())
     }
+  }
+}
+
+spec fn has_no_label_on_effort(positions: [Size?], slots: [Slot], entries: [Entry]) -> Bool {
+  positions.size <= slots.size and every at, position in positions {
+    if slots[at].is_effort and position is some(own) {
+      own < entries.size and not entries[own].is_recovery
+    }
+  }
+}
+
+// There's a Choice for each step and entry, and none of them gives a labeled entry to an effort.
+spec fn heed_labels(choices: [List<Choice>], slots: [Slot], entries: [Entry]) -> Bool {
+  choices.size == slots.size
+    and every step, row in choices { heeds_labels(row, slots[step], entries) }
+}
+
+spec fn heeds_labels(row: [Choice], slot: Slot, entries: [Entry]) -> Bool {
+  row.size == entries.size and every at, choice in row {
+    not (choice.may_place and slot.is_effort and entries[at].is_recovery)
+  }
+}
+
+// Whether `fewer` has only moves that `choices` has.
+spec fn are_among(fewer: [List<Choice>], choices: [List<Choice>]) -> Bool {
+  fewer.size == choices.size and every step, row in fewer { is_among(row, choices[step]) }
+}
+
+spec fn is_among(fewer: [Choice], row: [Choice]) -> Bool {
+  fewer.size == row.size and every at, choice in fewer {
+    (row[at].may_place or not choice.may_place)
+      and (row[at].may_pass or not choice.may_pass)
+      and (row[at].may_set_aside or not choice.may_set_aside)
   }
 }
 
@@ -156,18 +193,20 @@ fn place_labeled(recoveries: [Slot], entries: [Entry], start: Size) -> List<Size
   // Leaving one entry out costs more than putting them all on steps that they don't suit.
   choices =
     choose_moves(recoveries, labeled, favors_efforts: false, leftover_surprises: labeled.size + 1)
-  follow(recoveries, choices, labeled.size).map(position => position.map(entry => start + entry))
+  follow(recoveries, choices, labeled).map(position => position.map(entry => start + entry))
 }
 
 // Of the walks with the lowest cost, takes one that gives an entry to every step from the first
 // effort to the last, if any does. Most runners who time their jogs leave out only the last one.
-fn break_tie(slots: [Slot], take choices: List<List<Choice>>, entry_count: Size) -> List<Size?> {
+fn break_tie(slots: [Slot], take choices: List<List<Choice>>, entries: [Entry]) -> List<Size?> {
+  proved require heed_labels(choices, slots, entries)
   claim result.size == slots.size
-  claim is_in_order(result, entry_count)
+  claim is_in_order(result, entries.size)
+  claim has_no_label_on_effort(result, slots, entries)
 
-  otherwise = follow(slots, choices, entry_count)
-  if keep_unbroken(slots, edit choices, entry_count) {
-    follow(slots, choices, entry_count)
+  otherwise = follow(slots, choices, entries)
+  if keep_unbroken(slots, edit choices, entries.size) {
+    follow(slots, choices, entries)
   } else {
     otherwise
   }
@@ -176,15 +215,21 @@ fn break_tie(slots: [Slot], take choices: List<List<Choice>>, entry_count: Size)
 // Removes each move after which some step from the first effort to the last must go without an
 // entry. Returns whether any walk is left.
 fn keep_unbroken(slots: [Slot], edit choices: List<List<Choice>>, entry_count: Size) -> Bool {
+  claim are_among(choices, old choices)
+
   first = slots.find_where(slot => slot.is_effort) else return true
   last = slots.find_last_where(slot => slot.is_effort) else return true
 
   // For each entry, whether a walk is left that gets to the next step with it.
   var later = List.filled(entry_count + 1, true)
   for step in reverse 0..last + 1 {
+    invariant are_among(choices, old choices)
+
     var is_open = List.filled(entry_count + 1, false)
     edit row = choices[step]
     for at in reverse 0..entry_count {
+      invariant is_among(row, (old choices)[step])
+
       edit choice = row[at]
       choice.may_place = choice.may_place and later[at + 1]
       choice.may_pass = choice.may_pass and step < first and later[at]
@@ -199,18 +244,20 @@ fn keep_unbroken(slots: [Slot], edit choices: List<List<Choice>>, entry_count: S
 }
 
 // Takes one walk through the choices, and returns the position of each step's entry.
-fn follow(slots: [Slot], choices: [List<Choice>], entry_count: Size) -> List<Size?> {
+fn follow(slots: [Slot], choices: [List<Choice>], entries: [Entry]) -> List<Size?> {
+  proved require heed_labels(choices, slots, entries)
   claim result.size == slots.size
-  claim is_in_order(result, entry_count)
+  claim is_in_order(result, entries.size)
+  claim has_no_label_on_effort(result, slots, entries)
 
   var positions = List<Size?>(), entry = 0
   for at, slot in slots {
     row = choices[at]
-    while entry < entry_count and row[entry].may_set_aside and not row[entry].places(slot) {
+    while entry < entries.size and row[entry].may_set_aside and not row[entry].places(slot) {
       entry += 1
     }
 
-    if entry < entry_count and row[entry].places(slot) {
+    if entry < entries.size and row[entry].places(slot) {
       positions.push(entry)
       entry += 1
     } else {
@@ -229,6 +276,8 @@ fn choose_moves(
   favors_efforts: Bool,
   leftover_surprises: Int = 1,
 ) -> List<List<Choice>> {
+  claim heed_labels(result, slots, entries)
+
   // For each entry, the lowest cost of aligning the entries from it on with the later steps.
   var later = List.filled_by(entries.size + 1, entry => Cost {
     surprises: (entries.size - entry) * leftover_surprises,
@@ -236,7 +285,12 @@ fn choose_moves(
 
   var choices = List<List<Choice>>(), stopping = Cost {}
 
-  for slot in slots.reversed() {
+  for step, slot in reverse slots {
+    invariant choices.size == slots.size - step
+    invariant every back, done in choices {
+      heeds_labels(done, slots[slots.size - 1 - back], entries)
+    }
+
     passing = if slot.is_effort {
       Cost { surprises: 1, unreported: Int(favors_efforts) }
     } else {
@@ -248,6 +302,11 @@ fn choose_moves(
 
     var costs = List.filled(entries.size + 1, stopping), row = List<Choice>()
     for at, entry in reverse entries {
+      invariant row.size == entries.size - at
+      invariant every back, choice in row {
+        not (choice.may_place and slot.is_effort and entries[entries.size - 1 - back].is_recovery)
+      }
+
       is_suited = suits(slot, entry)
       pass = later[at].plus(passing)
       place = cost_to_place(slot, entry, is_suited).map(cost => later[at + 1].plus(cost))

@@ -49,6 +49,15 @@ pub spec fn is_faithful(split: Split, entries: [Entry]) -> Bool {
   }
 }
 
+// An entry such as "jog 1:10" is never taken for an effort's.
+pub spec fn keeps_labels_off_efforts(splits: [Split], entries: [Entry]) -> Bool {
+  every split in splits {
+    if split.step.kind == :effort and split.report is some(report) {
+      report.position < entries.size and not entries[report.position].is_recovery
+    }
+  }
+}
+
 // If there's one unlabeled entry for each effort, the first effort has the first of them, the
 // second has the second, and so on.
 pub spec fn gives_efforts_their_own(splits: [Split], entries: [Entry]) -> Bool {
@@ -92,6 +101,7 @@ pub fn fill(steps: [Step], entries: [Entry], paces: Paces) -> List<Split> {
   claim result.map(split => split.step) == steps
   claim is_in_order(result)
   claim every split in result { is_faithful(split, entries) }
+  claim keeps_labels_off_efforts(result, entries)
   claim gives_efforts_their_own(result, entries)
   claim are_judged_by(result, paces)
 
@@ -152,12 +162,16 @@ fn split_for(
   }
 }
 
-// The leftovers are exactly the entries that no split uses.
+// The leftovers are exactly the entries that no split uses, once each and in the reply's order.
 pub spec fn is_all_accounted_for(splits: [Split], leftovers: [Report], entries: [Entry]) -> Bool {
-  every position, entry in entries {
+  (every position, entry in entries {
     leftovers.has(Report { position, text: entry.text })
       == not splits.any(split => split.uses(position))
-  }
+  })
+    and every at, leftover in leftovers {
+      entries.get(leftover.position)?.text == leftover.text
+        and every earlier in leftovers[..at] { earlier.position < leftover.position }
+    }
 }
 
 pub fn leftovers(splits: [Split], entries: [Entry]) -> List<Report> {
