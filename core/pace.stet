@@ -17,53 +17,48 @@ pub data Paces {
 // A runner who's further than this from a target was probably running some other step.
 const bad_day: Percent = 25
 
-// The ends of a range as the README gives them, in hundredths of a second.
-pub spec data Ends { fastest: Int, slowest: Int }
+// The times between two numbers of hundredths, as far as they're times that a runner can report.
+spec fn between(one: Int, other: Int) -> Range {
+  Range { fastest: reportable(min(one, other)), slowest: reportable(max(one, other)) }
+}
 
-// A percentage is rounded toward the time that it's of, so the range is never wider than asked.
-spec fn either_side(fastest: Time, slowest: Time, percent: Int) -> Ends {
-  Ends {
-    fastest: (fastest.units * (100 - percent)).ceil_div(100),
-    slowest: slowest.units * (100 + percent) / 100,
-  }
+spec fn reportable(hundredths: Int) -> Time { Seconds.units(min(max(hundredths, 1), 1_000_000_00)) }
+
+// Both ends are rounded inward, so the range is never wider than the percentage.
+spec fn either_side(fastest: Time, slowest: Time, percent: Int) -> Range {
+  between((fastest.units * (100 - percent)).ceil_div(100), slowest.units * (100 + percent) / 100)
 }
 
 // The tolerance either side of the target, or with no target, the usual paces over the distance.
-pub spec fn on_pace_ends(paces: Paces, step: Step) -> Ends {
+pub spec fn on_pace_range(paces: Paces, step: Step) -> Range {
   if step.target is some(target) {
     return either_side(target.fastest, target.slowest, paces.tolerance)
   }
 
   usual = if step.kind == :effort { paces.efforts } else { paces.recoveries }
   millimeters = step.distance?.units else 0
-  Ends {
-    fastest: (usual.fastest.units * millimeters + 500_000) / 1_000_000,
-    slowest: (usual.slowest.units * millimeters + 500_000) / 1_000_000,
-  }
+  between(
+    (usual.fastest.units * millimeters + 500_000) / 1_000_000,
+    (usual.slowest.units * millimeters + 500_000) / 1_000_000,
+  )
+}
+
+// A quarter either side of the target, or the tolerance if that's more.
+pub spec fn suited_range(paces: Paces, step: Step) -> Range {
+  target = step.target else return on_pace_range(paces, step)
+  either_side(target.fastest, target.slowest, max(paces.tolerance, 25))
 }
 
 // The tolerance either side of the runner's last time, and of the target if there is one.
-pub spec fn allowed_ends(paces: Paces, step: Step, last: Time?) -> Ends {
-  latest = last else return on_pace_ends(paces, step)
+pub spec fn allowed_range(paces: Paces, step: Step, last: Time?) -> Range {
+  latest = last else return on_pace_range(paces, step)
   target = step.target else return either_side(latest, latest, paces.tolerance)
   either_side(min(target.fastest, latest), max(target.slowest, latest), paces.tolerance)
 }
 
-// An end goes no further than the times that a runner can report.
-spec fn reportable(hundredths: Int) -> Int { min(max(hundredths, 1), 1_000_000_00) }
-
-pub spec fn has_ends(range: Range, ends: Ends) -> Bool {
-  range.fastest.units == reportable(ends.fastest)
-    and range.slowest.units == reportable(ends.slowest)
-}
-
-pub spec fn is_outside(time: Time, ends: Ends) -> Bool {
-  time.units < reportable(ends.fastest) or time.units > reportable(ends.slowest)
-}
-
 // The times that are on pace.
 pub fn Paces.expected(self, step: Step) -> Range {
-  claim has_ends(result, on_pace_ends(self, step))
+  claim result == on_pace_range(self, step)
 
   if step.target is some(target) { return widened(target, @tolerance) }
 
@@ -77,6 +72,8 @@ pub fn Paces.expected(self, step: Step) -> Range {
 
 // The times that suit a step well enough to be placed on it.
 pub fn Paces.plausible(self, step: Step) -> Range {
+  claim result == suited_range(self, step)
+
   target = step.target else return @expected(step)
   widened(target, max(bad_day, @tolerance))
 }
@@ -85,7 +82,7 @@ pub fn Paces.plausible(self, step: Step) -> Range {
 // for a step like this one. With a target, the range spans both, so that the "5" of "74, 5" isn't
 // taken for 65 just because the coach asked for 68.
 pub fn Paces.allowed(self, step: Step, last: Time?) -> Range {
-  claim has_ends(result, allowed_ends(self, step, last))
+  claim result == allowed_range(self, step, last)
 
   // Running to the coach's target, or as fast as last time, never puts a runner outside the range.
   claim if step.target is some(target) { result.has(target.fastest) and result.has(target.slowest) }
@@ -103,7 +100,7 @@ pub fn Paces.allowed(self, step: Step, last: Time?) -> Range {
 }
 
 fn widened(range: Range, percent: Percent) -> Range {
-  claim has_ends(result, either_side(range.fastest, range.slowest, percent))
+  claim result == either_side(range.fastest, range.slowest, percent)
 
   Range {
     fastest: nearest_time(range.fastest - (range.fastest * percent).div(100, :down)),

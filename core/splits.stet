@@ -85,10 +85,11 @@ pub spec fn last_time(splits: [Split], step: Step) -> Time? {
 // A split's allowed range comes from its step and the runner's last time. Only its step decides
 // whether it's off pace.
 pub spec fn is_judged_by(split: Split, paces: Paces, last: Time?) -> Bool {
-  on_pace = pace.on_pace_ends(paces, split.step)
-  pace.has_ends(split.allowed, pace.allowed_ends(paces, split.step, last))
+  on_pace = pace.on_pace_range(paces, split.step)
+  split.allowed == pace.allowed_range(paces, split.step, last)
     and split.is_off_pace
-      == (split.outcome is :written(time) | :restored(time) and pace.is_outside(time, on_pace))
+      == (split.outcome is :written(time) | :restored(time)
+        and (time < on_pace.fastest or time > on_pace.slowest))
 }
 
 pub spec fn are_judged_by(splits: [Split], paces: Paces) -> Bool {
