@@ -4,10 +4,13 @@
 // entry. Of all such walks, this finds the one with the lowest Cost. But if the reply has one
 // unlabeled entry for each effort, the efforts get those whatever it costs.
 
+part align_proofs
+
 import ./digits
 import ./pace { Paces }
 import ./plan { Step }
 import ./reply { Entry }
+import ./surprises { fewest }
 import ./units { Range }
 
 // `entry` is a position in the reply. It's a guess if any alignment with the lowest cost would do
@@ -45,7 +48,7 @@ data Choice { may_place: Bool, may_pass: Bool, may_set_aside: Bool }
 fn Choice.places(self, slot: Slot) -> Bool { @may_place and (slot.is_effort or not @may_pass) }
 
 // A step, with the ranges that every entry is tried against.
-data Slot { is_effort: Bool, expected: Range, plausible: Range }
+pub data Slot { is_effort: Bool, expected: Range, plausible: Range }
 
 // Returns what's placed on each step.
 pub fn align(steps: [Step], entries: [Entry], paces: Paces) -> List<Placement?> {
@@ -57,6 +60,12 @@ pub fn align(steps: [Step], entries: [Entry], paces: Paces) -> List<Placement?> 
 
   claim if has_entry_for_each_effort(steps, entries) {
     is_by_count(result.map(placement => placement?.entry), steps, entries)
+  } else {
+    surprises.are_fewest(
+      result.map(placement => placement?.entry),
+      surprises.slots_for(steps, paces),
+      entries,
+    )
   }
 
   slots = steps.map(step => Slot {
@@ -105,39 +114,6 @@ spec fn is_by_count(positions: [Size?], steps: [Step], entries: [Entry]) -> Bool
         and entries[..own].count(entry => not entry.is_recovery)
           == steps[..at].count(step => step.is_effort())
     }
-  }
-}
-
-spec fn has_no_label_on_effort(positions: [Size?], slots: [Slot], entries: [Entry]) -> Bool {
-  positions.size <= slots.size and every at, position in positions {
-    if slots[at].is_effort and position is some(own) {
-      own < entries.size and not entries[own].is_recovery
-    }
-  }
-}
-
-// There's a Choice for each step and entry, and none of them gives a labeled entry to an effort.
-spec fn heed_labels(choices: [List<Choice>], slots: [Slot], entries: [Entry]) -> Bool {
-  choices.size == slots.size
-    and every step, row in choices { heeds_labels(row, slots[step], entries) }
-}
-
-spec fn heeds_labels(row: [Choice], slot: Slot, entries: [Entry]) -> Bool {
-  row.size == entries.size and every at, choice in row {
-    not (choice.may_place and slot.is_effort and entries[at].is_recovery)
-  }
-}
-
-// Whether `fewer` has only moves that `choices` has.
-spec fn are_among(fewer: [List<Choice>], choices: [List<Choice>]) -> Bool {
-  fewer.size == choices.size and every step, row in fewer { is_among(row, choices[step]) }
-}
-
-spec fn is_among(fewer: [Choice], row: [Choice]) -> Bool {
-  fewer.size == row.size and every at, choice in fewer {
-    (row[at].may_place or not choice.may_place)
-      and (row[at].may_pass or not choice.may_pass)
-      and (row[at].may_set_aside or not choice.may_set_aside)
   }
 }
 
@@ -203,6 +179,9 @@ fn break_tie(slots: [Slot], take choices: List<List<Choice>>, entries: [Entry]) 
   claim result.size == slots.size
   claim is_in_order(result, entries.size)
   claim has_no_label_on_effort(result, slots, entries)
+  claim if are_best(old choices, slots, entries) and all_have_moves(old choices) {
+    surprises.are_fewest(result, slots, entries)
+  }
 
   otherwise = follow(slots, choices, entries)
   if keep_unbroken(slots, edit choices, entries.size) {
@@ -215,7 +194,9 @@ fn break_tie(slots: [Slot], take choices: List<List<Choice>>, entries: [Entry]) 
 // Removes each move after which some step from the first effort to the last must go without an
 // entry. Returns whether any walk is left.
 fn keep_unbroken(slots: [Slot], edit choices: List<List<Choice>>, entry_count: Size) -> Bool {
+  proved require choices.size == slots.size and every row in choices { row.size == entry_count }
   claim are_among(choices, old choices)
+  claim if result and all_have_moves(old choices) { has_no_dead_end(choices) }
 
   first = slots.find_where(slot => slot.is_effort) else return true
   last = slots.find_last_where(slot => slot.is_effort) else return true
@@ -224,11 +205,31 @@ fn keep_unbroken(slots: [Slot], edit choices: List<List<Choice>>, entry_count: S
   var later = List.filled(entry_count + 1, true)
   for step in reverse 0..last + 1 {
     invariant are_among(choices, old choices)
+    invariant later.size == entry_count + 1
+    invariant every earlier in 0..step { choices[earlier] == (old choices)[earlier] }
+    invariant if all_have_moves(old choices) {
+      every at in 0..entry_count + 1 {
+        if later[at] { can_go_on(choices, step, at) }
+      }
+    }
+
+    invariant if all_have_moves(old choices) {
+      every done in step..choices.size {
+        every at in 0..entry_count { leads_on(choices, done, at) }
+      }
+    }
 
     var is_open = List.filled(entry_count + 1, false)
     edit row = choices[step]
     for at in reverse 0..entry_count {
       invariant is_among(row, (old choices)[step])
+      invariant is_open.size == entry_count + 1
+      invariant every done in at..entry_count {
+        is_open[done] == has_move(row[done])
+          and (if row[done].may_place { later[done + 1] })
+          and (if row[done].may_pass { later[done] })
+          and (if row[done].may_set_aside { is_open[done + 1] })
+      }
 
       edit choice = row[at]
       choice.may_place = choice.may_place and later[at + 1]
@@ -249,11 +250,23 @@ fn follow(slots: [Slot], choices: [List<Choice>], entries: [Entry]) -> List<Size
   claim result.size == slots.size
   claim is_in_order(result, entries.size)
   claim has_no_label_on_effort(result, slots, entries)
+  spec is_sound = are_best(choices, slots, entries) and has_no_dead_end(choices)
+  claim if is_sound { surprises.are_fewest(result, slots, entries) }
 
   var positions = List<Size?>(), entry = 0
   for at, slot in slots {
+    invariant positions.size == at and entry <= entries.size
+    invariant if is_sound {
+      can_go_on(choices, at, entry) and is_on_course(positions, slots, entries, entry)
+    }
+
     row = choices[at]
     while entry < entries.size and row[entry].may_set_aside and not row[entry].places(slot) {
+      invariant entry <= entries.size
+      invariant if is_sound {
+        can_go_on(choices, at, entry) and is_on_course(positions, slots, entries, entry)
+      }
+
       entry += 1
     }
 
@@ -265,6 +278,7 @@ fn follow(slots: [Slot], choices: [List<Choice>], entries: [Entry]) -> List<Size
     }
   }
 
+  proof stopping_counts_once(positions, slots, entries)
   positions
 }
 
@@ -277,6 +291,8 @@ fn choose_moves(
   leftover_surprises: Int = 1,
 ) -> List<List<Choice>> {
   claim heed_labels(result, slots, entries)
+  claim all_have_moves(result)
+  claim if leftover_surprises == 1 { are_best(result, slots, entries) }
 
   // For each entry, the lowest cost of aligning the entries from it on with the later steps.
   var later = List.filled_by(entries.size + 1, entry => Cost {
@@ -289,6 +305,19 @@ fn choose_moves(
     invariant choices.size == slots.size - step
     invariant every back, done in choices {
       heeds_labels(done, slots[slots.size - 1 - back], entries)
+    }
+
+    invariant all_have_moves(choices)
+    invariant later.size == entries.size + 1
+    invariant stopping.surprises == Int(surprises.has_effort_from(slots, step))
+    invariant if leftover_surprises == 1 {
+      every at, cost in later { cost.surprises == fewest(slots, entries, step, at) }
+    }
+
+    invariant if leftover_surprises == 1 {
+      every back, done in choices {
+        every at, choice in done { is_best(choice, slots, entries, slots.size - 1 - back, at) }
+      }
     }
 
     passing = if slot.is_effort {
@@ -307,15 +336,28 @@ fn choose_moves(
         not (choice.may_place and slot.is_effort and entries[entries.size - 1 - back].is_recovery)
       }
 
+      invariant every choice in row { has_move(choice) }
+      invariant costs.size == entries.size + 1
+      invariant if leftover_surprises == 1 {
+        every done in at..entries.size + 1 {
+          costs[done].surprises == fewest(slots, entries, step, done)
+        }
+      }
+
+      invariant if leftover_surprises == 1 {
+        every back, choice in row {
+          is_best(choice, slots, entries, step, entries.size - 1 - back)
+        }
+      }
+
       is_suited = suits(slot, entry)
       pass = later[at].plus(passing)
       place = cost_to_place(slot, entry, is_suited).map(cost => later[at + 1].plus(cost))
       set_aside = cost_to_set_aside(slot, entry, is_suited).map(cost => costs[at + 1].plus(cost))
 
       var lowest = pass
-      for move in [place, set_aside] {
-        if move is some(cost) and cost < lowest { lowest = cost }
-      }
+      if place is some(cost) and cost < lowest { lowest = cost }
+      if set_aside is some(cost) and cost < lowest { lowest = cost }
 
       costs[at] = lowest
       row.push(Choice {
@@ -346,6 +388,8 @@ fn cost_to_set_aside(slot: Slot, entry: Entry, is_suited: Bool) -> Cost? {
 }
 
 fn suits(slot: Slot, entry: Entry) -> Bool {
+  claim result == surprises.is_suited(slot, entry)
+
   written = entry.time else return true
   digits.fitting(written, slot.plausible) is not :nothing
 }

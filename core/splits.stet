@@ -5,6 +5,7 @@ import ./digits { Outcome }
 import ./pace { Paces }
 import ./plan { Step }
 import ./reply { Entry }
+import ./surprises
 import ./units { Range, Time }
 
 // An entry as the runner wrote it, and its position in the reply, counting from 0.
@@ -58,11 +59,14 @@ pub spec fn keeps_labels_off_efforts(splits: [Split], entries: [Entry]) -> Bool 
   }
 }
 
+pub spec fn has_entry_for_each_effort(splits: [Split], entries: [Entry]) -> Bool {
+  entries.count(entry => not entry.is_recovery) == splits.count(split => split.step.is_effort())
+}
+
 // If there's one unlabeled entry for each effort, the first effort has the first of them, the
 // second has the second, and so on.
 pub spec fn gives_efforts_their_own(splits: [Split], entries: [Entry]) -> Bool {
-  if entries.count(entry => not entry.is_recovery)
-      == splits.count(split => split.step.is_effort()) {
+  if has_entry_for_each_effort(splits, entries) {
     every at, split in splits {
       if split.step.is_effort() {
         split.report is some(report)
@@ -73,6 +77,14 @@ pub spec fn gives_efforts_their_own(splits: [Split], entries: [Entry]) -> Bool {
       }
     }
   }
+}
+
+// Any other reply is aligned with as few surprises as it can be. Each entry that's handed back is
+// one of those.
+pub spec fn has_fewest_surprises(splits: [Split], entries: [Entry], paces: Paces) -> Bool {
+  positions = splits.map(split => split.report?.position)
+  slots = surprises.slots_for(splits.map(split => split.step), paces)
+  has_entry_for_each_effort(splits, entries) or surprises.are_fewest(positions, slots, entries)
 }
 
 // The runner's latest time for a step with the same kind, distance and target.
@@ -104,6 +116,7 @@ pub fn fill(steps: [Step], entries: [Entry], paces: Paces) -> List<Split> {
   claim every split in result { is_faithful(split, entries) }
   claim keeps_labels_off_efforts(result, entries)
   claim gives_efforts_their_own(result, entries)
+  claim has_fewest_surprises(result, entries, paces)
   claim are_judged_by(result, paces)
 
   placements = align.align(steps, entries, paces)
@@ -122,6 +135,7 @@ pub fn fill(steps: [Step], entries: [Entry], paces: Paces) -> List<Split> {
     splits.push(split)
   }
 
+  prove splits.map(split => split.report?.position) == placements.map(placement => placement?.entry)
   splits
 }
 

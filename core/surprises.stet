@@ -1,0 +1,87 @@
+// Says how good an alignment has to be. Only claims use this, so it can be slow and plain.
+
+import ./align { Slot }
+import ./digits
+import ./pace { Paces }
+import ./plan { Step }
+import ./reply { Entry }
+
+pub spec fn slots_for(steps: [Step], paces: Paces) -> List<Slot> {
+  steps.map(step => Slot {
+    is_effort: step.kind == :effort,
+    expected: pace.on_pace_range(paces, step),
+    plausible: pace.suited_range(paces, step),
+  })
+}
+
+// A missed time suits any step.
+pub spec fn is_suited(slot: Slot, entry: Entry) -> Bool {
+  written = entry.time else return true
+  not digits.has_no_fit(written, slot.plausible)
+}
+
+// The surprises in an alignment, given the position of each step's entry.
+pub spec fn count(positions: [Size?], slots: [Slot], entries: [Entry]) -> Int {
+  end = end_of(positions)
+  handed_back = entries.size - positions.count(position => position is not none)
+  stops_early = has_effort_from(slots, end)
+  handed_back + count_before(positions, slots, entries, end) + Int(stops_early)
+}
+
+// Where the last step that has an entry ends.
+pub spec fn end_of(positions: [Size?]) -> Int {
+  claim 0 <= result <= positions.size
+  claim every step in result..positions.size { positions[step] is none }
+
+  if positions.size == 0 or positions[positions.size - 1] is not none { return positions.size }
+  end_of(positions[..positions.size - 1])
+}
+
+pub spec fn has_effort_from(slots: [Slot], start: Int) -> Bool {
+  any step, slot in slots { step >= start and slot.is_effort }
+}
+
+// Counts the steps before `end` that have an entry which doesn't suit them, or are efforts with
+// none.
+pub spec fn count_before(positions: [Size?], slots: [Slot], entries: [Entry], end: Int) -> Int {
+  range_list(0, end).count(step => is_surprising(positions, slots, entries, step))
+}
+
+pub spec fn is_surprising(positions: [Size?], slots: [Slot], entries: [Entry], step: Int) -> Bool {
+  slot = slots.get(step) else return false
+  some(some(position)) = positions.get(step) else return slot.is_effort
+  entries.get(position) is some(entry) and not is_suited(slot, entry)
+}
+
+// The fewest surprises that any alignment has, of the entries from `at` on with the steps from
+// `step` on. This tries them all.
+pub spec fn fewest(slots: [Slot], entries: [Entry], step: Int, at: Int) -> Int {
+  decreases slots.size - step + entries.size - at
+
+  slot = slots.get(step) else return entries.size - at
+  entry = entries.get(at) else return Int(has_effort_from(slots, step))
+
+  var lowest = Int(slot.is_effort) + fewest(slots, entries, step + 1, at)
+  if can_place(slot, entry) {
+    lowest = min(lowest, Int(not is_suited(slot, entry)) + fewest(slots, entries, step + 1, at + 1))
+  }
+
+  if can_set_aside(slot, entry) {
+    lowest = min(lowest, 1 + fewest(slots, entries, step, at + 1))
+  }
+
+  lowest
+}
+
+pub spec fn can_place(slot: Slot, entry: Entry) -> Bool {
+  not (slot.is_effort and entry.is_recovery)
+}
+
+// While steps remain, an entry is only handed back if the next effort can't use it.
+pub spec fn can_set_aside(slot: Slot, entry: Entry) -> Bool {
+  slot.is_effort and (entry.is_recovery or not is_suited(slot, entry))
+}
+
+pub spec fn are_fewest(positions: [Size?], slots: [Slot], entries: [Entry]) -> Bool {
+  count(positions, slots, entries) <= fewest(slots, entries, 0, 0)
+}
