@@ -66,6 +66,10 @@ export fn complete(shorthand: Str, reply_text: Str, options: Options) -> Session
     splits.has_fewest_surprises(result.splits, reply.parse(reply_text), options.paces)
   }
 
+  claim if succeeds {
+    splits.keeps_suited_entries(result.splits, reply.parse(reply_text), options.paces)
+  }
+
   claim if succeeds { splits.are_judged_by(result.splits, options.paces) }
   claim if succeeds { is_added_up(result) }
 

@@ -87,6 +87,15 @@ pub spec fn has_fewest_surprises(splits: [Split], entries: [Entry], paces: Paces
   has_entry_for_each_effort(splits, entries) or surprises.are_fewest(positions, slots, entries)
 }
 
+// A runner whose times suit the efforts in turn has them all filed, up to the number of efforts.
+pub spec fn keeps_suited_entries(splits: [Split], entries: [Entry], paces: Paces) -> Bool {
+  slots = surprises.slots_for(splits.map(split => split.step), paces)
+  if surprises.suit_in_turn(slots, entries) {
+    splits.count(split => split.report is not none)
+      >= min(entries.size, splits.count(split => split.step.is_effort()))
+  }
+}
+
 // The runner's latest time for a step with the same kind, distance and target.
 pub spec fn last_time(splits: [Split], step: Step) -> Time? {
   latest = splits.last() else return none
@@ -117,6 +126,7 @@ pub fn fill(steps: [Step], entries: [Entry], paces: Paces) -> List<Split> {
   claim keeps_labels_off_efforts(result, entries)
   claim gives_efforts_their_own(result, entries)
   claim has_fewest_surprises(result, entries, paces)
+  claim keeps_suited_entries(result, entries, paces)
   claim are_judged_by(result, paces)
 
   placements = align.align(steps, entries, paces)
@@ -136,6 +146,12 @@ pub fn fill(steps: [Step], entries: [Entry], paces: Paces) -> List<Split> {
   }
 
   prove splits.map(split => split.report?.position) == placements.map(placement => placement?.entry)
+  proof surprises.suited_entries_are_kept(
+    splits.map(split => split.report?.position),
+    surprises.slots_for(steps, paces),
+    entries,
+  )
+
   splits
 }
 

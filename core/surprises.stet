@@ -85,3 +85,64 @@ pub spec fn can_set_aside(slot: Slot, entry: Entry) -> Bool {
 pub spec fn are_fewest(positions: [Size?], slots: [Slot], entries: [Entry]) -> Bool {
   count(positions, slots, entries) <= fewest(slots, entries, 0, 0)
 }
+
+// Whether the first entry could be the first effort's, the second the second's, and so on until
+// either runs out.
+pub spec fn suit_in_turn(slots: [Slot], entries: [Entry]) -> Bool {
+  every step, slot in slots {
+    if slot.is_effort and entries.get(efforts_before(slots, step)) is some(entry) {
+      not entry.is_recovery and is_suited(slot, entry)
+    }
+  }
+}
+
+spec fn efforts_before(slots: [Slot], step: Int) -> Int {
+  require 0 <= step <= slots.size
+
+  slots[..step].count(slot => slot.is_effort)
+}
+
+// Such a reply can only have entries handed back if it has more than there are efforts.
+pub proof fn suited_entries_are_kept(positions: [Size?], slots: [Slot], entries: [Entry]) {
+  require positions.size == slots.size
+
+  spec efforts = slots.count(slot => slot.is_effort)
+  spec kept = positions.count(position => position is not none)
+  claim if suit_in_turn(slots, entries) and are_fewest(positions, slots, entries) {
+    kept >= min(entries.size, efforts)
+  }
+
+  if suit_in_turn(slots, entries) { taking_turns(slots, entries, 0) }
+  efforts_need_entries(positions, slots)
+  prove every step in 0..slots.size {
+    if slots[step].is_effort and positions[step] is none {
+      count(positions, slots, entries) > entries.size - kept
+    }
+  } by {
+    if step < end_of(positions) {
+      prove is_surprising(positions, slots, entries, range_list(0, end_of(positions))[step])
+    }
+  }
+}
+
+proof fn efforts_need_entries(positions: [Size?], slots: [Slot]) {
+  require positions.size == slots.size
+  claim if every step, slot in slots { not slot.is_effort or positions[step] is not none } {
+    positions.count(position => position is not none) >= slots.count(slot => slot.is_effort)
+  }
+}
+
+// Giving the entries to the efforts in turn has no surprises until one of them runs out.
+proof fn taking_turns(slots: [Slot], entries: [Entry], step: Int) {
+  require 0 <= step <= slots.size, suit_in_turn(slots, entries)
+  require efforts_before(slots, step) <= entries.size
+  decreases slots.size - step
+
+  spec efforts = slots.count(slot => slot.is_effort)
+  claim fewest(slots, entries, step, efforts_before(slots, step))
+    <= if entries.size < efforts { 1 } else { entries.size - efforts }
+
+  if step < slots.size and efforts_before(slots, step) < entries.size {
+    taking_turns(slots, entries, step + 1)
+  }
+}
