@@ -72,6 +72,13 @@ export fn complete(shorthand: Str, reply_text: Str, options: Options) -> Session
 
   claim if succeeds { splits.are_judged_by(result.splits, options.paces) }
   claim if succeeds { is_added_up(result) }
+  claim if succeeds {
+    are_questions_about(result.questions, result.splits, result.leftovers)
+  }
+
+  claim if succeeds {
+    every question in result.questions { result.summary.contains(question) }
+  }
 
   // Two messages that can be read are only refused for their length.
   claim if notation.parse(shorthand) returns planned and reply.parse(reply_text) returns sent {
@@ -91,8 +98,8 @@ export fn complete(shorthand: Str, reply_text: Str, options: Options) -> Session
   sets = divide(filled, plan.set_numbers(items, steps))
   sums = totals.add_up(filled)
   questions = questions_about(filled, sets, leftovers)
-  lines = sets.map(set => set.summary) + ["Total: {summary.total_line(sums)}"] + questions
-  Session { splits: filled, sets, totals: sums, leftovers, summary: lines.join("\n"), questions }
+  text = whole_summary(sets, sums, questions)
+  Session { splits: filled, sets, totals: sums, leftovers, summary: text, questions }
 }
 
 spec fn has_planned_distance(sums: Totals, items: [Item]) -> Bool {
@@ -138,13 +145,41 @@ fn divide(filled: [Split], set_numbers: [Int]) -> List<SessionSet> {
   sets
 }
 
+// Each entry that's unread, guessed or left over is quoted in a question that says which it is.
+// There's one for each unread entry, one for the guesses, one for the leftovers, and no other.
+spec fn are_questions_about(questions: [Text], filled: [Split], leftovers: [Report]) -> Bool {
+  summary.asks_for_unread(questions, filled)
+    and summary.asks_for_steps(questions, filled, leftovers)
+    and questions.size
+      == filled.count(summary.is_unread)
+        + Int(filled.any(summary.is_guessed))
+        + Int(leftovers.size > 0)
+}
+
 fn questions_about(filled: [Split], sets: [SessionSet], leftovers: [Report]) -> List<Text> {
+  proved require are_sets_of(sets, filled)
+  claim are_questions_about(result, filled, leftovers)
+
   var questions = List<Text>()
   for at, set in sets {
+    spec done = filled[..if at == 0 { 0 } else { sets[at - 1].end }]
+
+    invariant summary.asks_for_unread(questions, done)
+    invariant questions.size == done.count(summary.is_unread)
+
     questions += summary.reading_questions(at + 1, filled[set.start..set.end])
   }
 
   questions + summary.placing_questions(filled, leftovers)
+}
+
+fn whole_summary(sets: [SessionSet], sums: Totals, questions: [Text]) -> Text {
+  claim every question in questions { result.contains(question) }
+
+  lines = sets.map(set => set.summary) + ["Total: {summary.total_line(sums)}"] + questions
+  prove every at, question in questions { lines[sets.size + 1 + at] == question }
+  prove every line in lines { lines.join("\n").contains(line) }
+  lines.join("\n")
 }
 
 fn unreadable(source: Source, error: scan.ParseError) -> Problem {

@@ -81,10 +81,44 @@ fn distance_text(sums: Totals) -> Text {
   "{meters} and {sums.unmeasured.with_noun("recovery", "recoveries")} by time"
 }
 
+// An entry's words in quotes, on one line.
+spec fn quotation(report: Report) -> [u8] { "\"" + report.text.word_list().join(" ") + "\"" }
+
+// Whether one question has both those words and the entry.
+pub spec fn asks(questions: [Text], words: [u8], report: Report) -> Bool {
+  any question in questions {
+    question.contains(words) and question.contains(quotation(report))
+  }
+}
+
+pub spec fn is_unread(split: Split) -> Bool {
+  split.report is not none and split.outcome is :ambiguous | :unfit
+}
+
+pub spec fn asks_for_unread(questions: [Text], splits: [Split]) -> Bool {
+  every split in splits {
+    if is_unread(split) and split.report is some(report) { asks(questions, "in full?", report) }
+  }
+}
+
+pub spec fn is_guessed(split: Split) -> Bool { split.report is not none and split.is_guess }
+
+pub spec fn asks_for_steps(questions: [Text], splits: [Split], leftovers: [Report]) -> Bool {
+  (every split in splits {
+    if split.is_guess and split.report is some(report) { asks(questions, "right step", report) }
+  }) and every leftover in leftovers { asks(questions, "isn't counted", leftover) }
+}
+
 // Asks about each of a set's entries that couldn't be read.
 pub fn reading_questions(set_number: Int, set: [Split]) -> List<Text> {
+  claim asks_for_unread(result, set)
+  claim result.size == set.count(is_unread)
+
   var questions = List<Text>(), efforts = 0
-  for split in set {
+  for at, split in set {
+    invariant asks_for_unread(questions, set[..at])
+    invariant questions.size == set[..at].count(is_unread)
+
     efforts += Int(split.step.is_effort())
     report = split.report else continue
     readings = match split.outcome {
@@ -104,21 +138,34 @@ pub fn reading_questions(set_number: Int, set: [Split]) -> List<Text> {
 
 // Asks about the entries whose step is a guess, and those that have none.
 pub fn placing_questions(session: [Split], leftovers: [Report]) -> List<Text> {
+  claim asks_for_steps(result, session, leftovers)
+  claim result.size == Int(session.any(is_guessed)) + Int(leftovers.size > 0)
+
   var questions = List<Text>()
   guesses = session.filter_map(split => if split.is_guess { split.report } else { none })
   if not guesses.is_empty() {
     questions.push(
-      "Is this the right step for {guesses.map(quoted).join(", ")}? "
+      "Is this the right step for {all_quoted(guesses)}? "
         + `Write "missed" for an effort with no time, and "jog" before a recovery's.`
     )
   }
 
   if not leftovers.is_empty() {
-    questions.push("Which step is {leftovers.map(quoted).join(", ")} for? It isn't counted.")
+    questions.push("Which step is {all_quoted(leftovers)} for? It isn't counted.")
   }
 
   questions
 }
 
+fn all_quoted(reports: [Report]) -> Text {
+  claim every report in reports { result.contains(quotation(report)) }
+
+  reports.map(quoted).join(", ")
+}
+
 // A label may have been followed by a line break, which would split the question.
-fn quoted(report: Report) -> Text { "\"{report.text.words().list().join(" ")}\"" }
+fn quoted(report: Report) -> Text {
+  claim result == quotation(report)
+
+  "\"{report.text.words().list().join(" ")}\""
+}
