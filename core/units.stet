@@ -22,11 +22,71 @@ pub const mile: Distance = 1609.344
 
 const digits = ascii_set("0123456789")
 
+spec fn is_numeral(text: [u8]) -> Bool {
+  text.size > 0 and every byte in text { '0' <= byte <= '9' }
+}
+
+// Digits with an optional fraction. The rest is what it takes to pass them to Decimal's `read`.
+spec fn is_number(text: [u8]) -> Bool {
+  (whole, fraction) = text.cut('.')
+  is_numeral(whole) and is_numeral(fraction else "0") and text.size <= 1 << 48 and is_utf8(text)
+}
+
+// What a number is worth is left to the standard library, which never rounds.
+spec fn hundredths(text: [u8]) -> Int? {
+  if is_number(text) and Seconds.read(text) is some(value) and value >= 0 {
+    value.units
+  } else {
+    none
+  }
+}
+
+spec fn thousandths(text: [u8]) -> Int? {
+  if is_number(text) { Meters.read(text)?.units } else { none }
+}
+
+// A number of minutes or seconds that follows a colon, in hundredths.
+spec fn sixtieths(field: [u8]) -> Int? {
+  value = try hundredths(field)
+  if field.size == 2 and value < 60_00 { value } else { none }
+}
+
+spec fn clock_hundredths(fields: [List<u8>]) -> Int? {
+  match fields {
+    [seconds] => hundredths(seconds)
+    [minutes, seconds] => (try hundredths(minutes)) * 60 + (try sixtieths(seconds))
+    [hours, minutes, seconds] =>
+      (try hundredths(hours)) * 3600 + (try sixtieths(minutes)) * 60 + (try sixtieths(seconds))
+    else => none
+  }
+}
+
+// The hundredths of a second that a text stands for, if it's a time.
+pub spec fn spelled_time(text: [u8]) -> Int? {
+  (clock, fraction) = text.cut('.')
+  part = if fraction is some(decimals) { try hundredths("0." + decimals) } else { 0 }
+  time = (try clock_hundredths(clock.parts(':'))) + part
+  if 0 <= time <= 1_000_000_00 { time } else { none }
+}
+
+// Whether a number of units comes to exactly that many millimeters.
+pub spec fn spells_distance(text: [u8], unit_millimeters: Int, millimeters: Int) -> Bool {
+  thousandths(text) is some(count) and count * unit_millimeters == millimeters * 1000
+}
+
 // Reads "68", "68.5", "1:08.5" or "1:02:03".
 pub fn read_time(text: Str) -> Face? {
+  claim result?.units == spelled_time(text)
+
   (clock, fraction) = text.cut('.')
   var seconds = Seconds(0)
   for place, field in clock.split(':').list() {
+    invariant if place == 0 {
+      seconds == 0
+    } else {
+      clock_hundredths(clock.parts(':')[..place]) == seconds.units
+    }
+
     if place > 2 { return none }
     number = try Face.of(try read_number<Seconds>(field))
     if place > 0 and (field.size != 2 or number >= 60) { return none }
@@ -39,6 +99,11 @@ pub fn read_time(text: Str) -> Face? {
 
 // Reads a number of units, such as the "1.5" of "1.5 miles". It returns none rather than round.
 pub fn read_distance(text: Str, unit: Distance) -> Distance? {
+  claim if result is some(distance) { spells_distance(text, unit.units, distance.units) }
+  claim every distance: Distance {
+    if unit >= 1 and spells_distance(text, unit.units, distance.units) { result == distance }
+  }
+
   count = try Distance.of(try read_number<Meters>(text))
   micrometers = count.units * unit.units
   if micrometers % 1000 != 0 { return none }
