@@ -57,6 +57,7 @@ export fn complete(shorthand: Str, reply_text: Str, options: Options) -> Session
     has_planned_distance(result.totals, notation.parse(shorthand))
   }
 
+  claim if succeeds { reply.has_entries(reply_text, reply.parse(reply_text)) }
   claim if succeeds { uses_reply_fairly(result, reply.parse(reply_text)) }
   claim if succeeds {
     splits.gives_efforts_their_own(result.splits, reply.parse(reply_text))

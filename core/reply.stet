@@ -27,11 +27,72 @@ pub data Entry { text: Text, time: Written?, is_recovery: Bool }
 
 const separators = ascii_set(", \t\r\n")
 
+// What the scanner passes over between entries, which takes in a form feed too.
+const gaps = ascii_set(", \t\r\n\u{c}")
+
+// Whether these are all of the reply's entries, in order, and each is read as it's spelled.
+pub spec fn has_entries(reply: [u8], entries: [Entry]) -> Bool {
+  end_of(reply, entries) is some(end) and reply.skip(end, gaps) == reply.size
+}
+
+// Where some entries end in the reply, if it begins with them.
+spec fn end_of(reply: [u8], entries: [Entry]) -> Int? {
+  claim if result is some(end) { 0 <= end <= reply.size }
+
+  last = entries.last() else return 0
+  entry_end(reply, reply.skip(try end_of(reply, entries[..entries.size - 1]), gaps), last)
+}
+
+// Where an entry ends, if it's what the reply has at `start`: a word, or a label and a word.
+spec fn entry_end(reply: [u8], start: Int, entry: Entry) -> Int? {
+  require 0 <= start <= reply.size
+  claim if result is some(end) { start <= end <= reply.size }
+
+  first_end = word_end(reply, start)
+  is_labeled = is_label(reply[start..first_end])
+  word_start = if is_labeled { reply.skip(first_end, gaps) } else { start }
+  end = word_end(reply, word_start)
+  is_same = entry.text == reply[start..end] and entry.is_recovery == is_labeled
+  if is_same and spells(reply[word_start..end], entry.time) { end } else { none }
+}
+
+spec fn word_end(reply: [u8], start: Int) -> Int {
+  require 0 <= start <= reply.size
+
+  start + reply[start..].find_in_or_end(separators)
+}
+
+spec fn is_label(word: [u8]) -> Bool {
+  word.map(byte => byte.lower_ascii()) is "jog" | "easy" | "walk" | "rest" | "rec" | "warmup" | "wu"
+    | "cooldown" | "cd"
+}
+
+spec fn spells(word: [u8], time: Written?) -> Bool {
+  written =
+    time else return word.map(byte => byte.lower_ascii()) is "missed" | "miss" | "x" | "-" | "?"
+  units.spelled_time(word) == written.face.units
+    and written.form == form_of(word, written.face.units)
+}
+
+spec fn form_of(word: [u8], hundredths: Int) -> Form {
+  (digits, decimals) = word.cut('.')
+  if digits.has(':') { return :whole }
+  if 100_00 <= hundredths <= 9959_99 and hundredths / 100 % 100 < 60 { return :no_colon }
+  if digits.size >= 3 or hundredths >= 60_00 { return :whole }
+  if decimals?.size == 2 and hundredths % 100 < 60 { return :dotted }
+  if digits.size == 2 { :seconds } else { :last_digit }
+}
+
 // Entries are separated by commas or spaces. Two commas in a row are refused, since they could be
 // either a slip or a missed time, and the wrong choice would shift every time after them.
 pub fn parse(reply: Str) -> List<Entry> fails scan.ParseError {
+  claim if succeeds { has_entries(reply, result) }
+
   var input = scan.new(reply), entries = List<Entry>()
   while input.skip_to_token() is not none {
+    invariant input.text == reply and input.rest == reply[input.offset()..]
+    invariant end_of(reply, entries) is some(end) and end <= input.offset() <= reply.skip(end, gaps)
+
     entries.push(parse_entry(edit input))
     _ = input.eat_token(",")
   }
@@ -58,6 +119,9 @@ fn parse_entry(edit input: Scanner) -> Entry {
 }
 
 fn read_written(word: Str) -> Written? {
+  claim if result is not none { spells(word, result) }
+  claim (result is none) == (units.spelled_time(word) is none)
+
   face = try units.read_time(word)
   (digits, decimals) = word.cut('.')
   form: Form = if not digits.has(':') and could_lack_colon(face) {
