@@ -53,10 +53,17 @@ fn parse_count(edit input: Scanner) -> Count? {
   number = ahead.eat_word(numerals)
   if not (ahead.eat_token("x") or ahead.eat_token("×") or ahead.eat_token("*")) { return none }
 
-  count = Count.of(number.to_int() else 0)
+  count = read_count(number)
     else fail input.error_at(start, "expected a whole number of repeats, from 1 up")
   input = ahead
   count
+}
+
+fn read_count(number: Str) -> Count? {
+  claim if result is some(count) { parsed_int(number) == count }
+  claim if parsed_int(number) is some(count) and 1 <= count <= Int.max_value() { result == count }
+
+  Count.of(try number.to_int())
 }
 
 fn parse_step(edit input: Scanner) -> Step {
@@ -128,7 +135,20 @@ fn usual_unit(kind: Kind, number: Str) -> Amount {
   if kind == :rest or number.has(':') { :time(1) } else { :distance(1) }
 }
 
+// Whether that many of a unit come to exactly the amount. A time with a colon needs no unit.
+spec fn spells_amount(number: [u8], unit: Amount, amount: Amount) -> Bool {
+  match (unit, amount) {
+    (:distance(one), :distance(distance)) =>
+      units.spells_distance(number, one.units, distance.units)
+    (:time(one), :time(time)) => units.spelled_time(number) is some(face)
+      and time.units == if number.has(':') { face } else { face * (one.units / 100) }
+    else => false
+  }
+}
+
 fn read_amount(number: Str, unit: Amount) -> Amount? {
+  claim if result is some(amount) { spells_amount(number, unit, amount) }
+
   match unit {
     :distance(one) => :distance(try units.read_distance(number, one))
     :time(one) => {
@@ -168,7 +188,11 @@ fn parse_time(edit input: Scanner) -> Time {
   time
 }
 
-fn read_target_time(number: Str) -> Time? { Time.of(try units.read_time(number)) }
+fn read_target_time(number: Str) -> Time? {
+  claim if result is some(time) { units.spelled_time(number) == time.units }
+
+  Time.of(try units.read_time(number))
+}
 
 // Consumes the "km" of "@3:00/km", or the "400" of "@68/400".
 fn parse_pace_distance(edit input: Scanner) -> Distance {
@@ -183,6 +207,12 @@ fn parse_pace_distance(edit input: Scanner) -> Distance {
 
 // Returns the times for `distance` at a pace of `times` for each `per`.
 fn scale(times: Range, per: Distance, distance: Distance) -> Range? {
+  // Each end is rounded outward, by less than a hundredth.
+  claim if result is some(scaled) {
+    0 <= times.fastest.units * distance.units - scaled.fastest.units * per.units < per.units
+      and 0 <= scaled.slowest.units * per.units - times.slowest.units * distance.units < per.units
+  }
+
   fastest = try Time.of(try Seconds(times.fastest).mul_div(distance.units, per.units, :floor))
   slowest = try Time.of(try Seconds(times.slowest).mul_div(distance.units, per.units, :ceiling))
   Range { fastest, slowest }
