@@ -1,3 +1,5 @@
+import sim
+
 fn only_step(shorthand: Str) -> Step {
   [:step(step)] = parse(shorthand) else panic("expected one step")
   step
@@ -92,3 +94,177 @@ test "no run of tokens makes the parser panic" (tokens: List<Token>) {
 
   _ = refusal(each("", "400 ", "400 @") + words.join(" "))
 }
+
+// A coach who writes out a drawn plan in any of the spellings. The claims say what each number is
+// worth, and this checks which number goes where. It has its own words and arithmetic.
+
+table Length | word: Str | millimeters: Int {
+  bare       | ""        | 1000
+  m          | "m"       | 1000
+  k          | "k"       | 1_000_000
+  km         | "km"      | 1_000_000
+  mi         | "mi"      | 1_609_344
+  mile       | "mile"    | 1_609_344
+  miles      | "miles"   | 1_609_344
+}
+
+table Period | seconds: Int {
+  s          | 1
+  sec        | 1
+  secs       | 1
+  min        | 60
+  mins       | 60
+}
+
+table Label | kind: Kind {
+  jog       | :jog
+  easy      | :jog
+  walk      | :walk
+  rest      | :rest
+  rec       | :rest
+  warmup    | :warmup
+  wu        | :warmup
+  cooldown  | :cooldown
+  cd        | :cooldown
+}
+
+// An eighth of any unit is a whole number of millimeters.
+type Eighths = Int where 1 <= it <= 4000
+type SecondsPerKilometer = Int where 80 <= it <= 1100
+type Hundredths = Int where 1 <= it <= 1_500_000
+
+data Far { eighths: Eighths, unit: Length }
+data Target { pace: SecondsPerKilometer, other_pace: SecondsPerKilometer?, per: Far? }
+
+type Piece =
+  | effort(Far, Target?)
+  | recovery(Label, Far, Target?)
+  | by_the_clock(Label, Hundredths, Period?)
+  | repeat(Count, Piece)
+  | brackets(Piece, Piece)
+
+// Each call may choose another spelling.
+fn any_of(spellings: [Str]) -> Text { sim.one_of(spellings) }
+
+fn spaced(text: Str) -> Text { "{any_of(["", " ", "\n"])}{text}{any_of(["", " "])}" }
+
+// A distance in meters is made long enough not to be refused as a slip.
+fn Far.thousandths(self) -> Int {
+  @eighths * 125 * if @unit.millimeters == 1000 { 81 } else { 1 }
+}
+
+fn Far.millimeters(self) -> Int { @thousandths() * @unit.millimeters / 1000 }
+
+fn Far.spelled(self) -> Text {
+  number = "{@thousandths() / 1000}.{(@thousandths() % 1000).zero_pad(3)}"
+  "{number.without_trailing_zeros()}{spaced(@unit.word)}"
+}
+
+fn in_seconds(hundredths: Int) -> Text {
+  "{hundredths / 100}.{(hundredths % 100).zero_pad(2)}".without_trailing_zeros()
+}
+
+fn with_colons(hundredths: Int) -> Text {
+  minutes = hundredths / 60_00
+  seconds = "{if hundredths % 60_00 < 10_00 { "0" } else { "" }}{in_seconds(hundredths % 60_00)}"
+  any_of(["{minutes}:{seconds}", "{minutes / 60}:{(minutes % 60).zero_pad(2)}:{seconds}"])
+}
+
+fn target_time(hundredths: Int) -> Text {
+  any_of([in_seconds(hundredths), "{in_seconds(hundredths)}s", with_colons(hundredths)])
+}
+
+// Returns the target's text, and the times that it gives for the distance.
+fn Target.spelled(self, far: Far) -> (Text, Range) {
+  per = (@per else far).millimeters()
+  first = (@pace * per).ceil_div(10_000)
+  last = ((@other_pace else @pace) * per).ceil_div(10_000)
+
+  var text = spaced("@") + target_time(first)
+  if @other_pace is not none { text += spaced(any_of(["-", "–"])) + target_time(last) }
+  if @per is some(over) { text += spaced("/") + over.spelled() }
+
+  fastest = min(first, last) * far.millimeters() / per
+  slowest = (max(first, last) * far.millimeters()).ceil_div(per)
+  (text, between(Seconds.units(fastest), Seconds.units(slowest)))
+}
+
+fn labeled(label: Label, amount: Str) -> Text {
+  any_of(["{spaced(label.name)}{amount}", "{amount} {label.name}"])
+}
+
+fn measured(amount: Str, kind: Kind, far: Far, target: Target?) -> (Text, List<Item>) {
+  aim = target.map(drawn => drawn.spelled(far))
+  step = Step { kind, distance: units.Meters.units(far.millimeters()), target: aim?.1 }
+  ("{amount}{aim?.0 else ""}", [:step(step)])
+}
+
+// Returns a piece's text, and the items that it stands for.
+fn Piece.spelled(self) -> (Text, List<Item>) {
+  match self {
+    :effort(far, target) => measured(far.spelled(), :effort, far, target)
+    :recovery(label, far, target) => {
+      // A rest's bare number would be seconds.
+      unit = if label.kind == :rest and far.unit == :bare { "m" } else { "" }
+      measured(labeled(label, far.spelled() + unit), label.kind, far, target)
+    }
+    :by_the_clock(label, hundredths, period) => {
+      amount = if period is some(unit) {
+        in_seconds(hundredths) + spaced(unit.name)
+      } else if label.kind == :rest {
+        any_of([in_seconds(hundredths), with_colons(hundredths)])
+      } else {
+        with_colons(hundredths) + any_of(["", "min"])
+      }
+
+      length = Seconds.units(hundredths * (period?.seconds else 1))
+      step = Step { kind: label.kind, distance: none, target: between(length, length) }
+      (labeled(label, amount), [:step(step)])
+    }
+    :repeat(count, body) => {
+      (text, items) = body.spelled()
+      ("{count}{spaced(any_of(["x", "×", "*"]))}{text}", [:repeat(count, items)])
+    }
+    :brackets(first, second) => {
+      (text, items) = listed([first, second])
+      (spaced("(") + text + spaced(")"), items)
+    }
+  }
+}
+
+fn Piece.depth(self) -> Int {
+  match self {
+    :repeat(_, body) => 1 + body.depth()
+    :brackets(first, second) => 1 + max(first.depth(), second.depth())
+    else => 0
+  }
+}
+
+fn listed(pieces: [Piece]) -> (Text, List<Item>) {
+  spelled = pieces.map(piece => piece.spelled())
+  (spelled.map(one => one.0).join(spaced(any_of([",", "+"]))), spelled.flat_map(one => one.1))
+}
+
+test "a plan is read as the coach meant it, however it's spelled" (
+  first: Piece,
+  more: List<Piece>,
+) {
+  (text, items) = listed([first] + more)
+  is_too_deep = ([first] + more).any(piece => piece.depth() > 63)
+  for message in [text, text.upper_ascii()] {
+    read: List<Item>? = parse(message) catch _ { none }
+    expect read == if is_too_deep { none } else { items }
+  }
+}
+
+expect only_step("400 @4:34/mi").target == between(68.1, 68.11)
+
+// Each limit's last value is accepted, and the next is refused.
+expect refusal("10, 1000k, 1000 @80, 400 @1000000, rest 1000000") == "accepted"
+expect refusal("9.999") == "1: 9.999 m is too short to be meant"
+expect refusal("1000000.001") == "1: 1000000.001 isn't an exact distance or time"
+expect refusal("rest 16667min") == "6: 16667 isn't an exact distance or time"
+expect refusal("1000 @79.99").contains("nobody runs that fast")
+expect refusal("1000 @3:00-79.99").contains("nobody runs that fast")
+expect refusal("1x".repeat(63) + "400") == "accepted"
+expect refusal("1x".repeat(64) + "400").contains("nested too deeply")
