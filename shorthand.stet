@@ -73,6 +73,12 @@ export fn complete(shorthand: Str, reply_text: Str, options: Options) -> Session
 
   claim if succeeds { splits.are_judged_by(result.splits, options.paces) }
   claim if succeeds { is_added_up(result) }
+
+  // A recovery stays with the set before it.
+  claim if succeeds {
+    every set in result.sets { set.start == 0 or result.splits[set.start].step.is_effort() }
+  }
+
   claim if succeeds {
     are_questions_about(result.questions, result.splits, result.leftovers)
   }
@@ -131,6 +137,9 @@ spec fn are_sets_of(sets: [SessionSet], filled: [Split]) -> Bool {
 fn divide(filled: [Split], set_numbers: [Int]) -> List<SessionSet> {
   require set_numbers.size == filled.size
   claim are_sets_of(result, filled)
+  claim every set in result {
+    set.start == 0 or set_numbers[set.start] != set_numbers[set.start - 1]
+  }
 
   var sets = List<SessionSet>(), start = 0
   for at, number in set_numbers {

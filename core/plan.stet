@@ -104,6 +104,7 @@ fn repeated(round: [Step], count: Count, room: Size) -> List<Step> fails TooMany
 // before it, and a warm-up is in the first. `steps` is the expansion of `items`.
 pub fn set_numbers(items: [Item], steps: [Step]) -> List<Int> {
   claim result.size == steps.size
+  claim every at in 1..steps.size { steps[at].is_effort() or result[at] == result[at - 1] }
 
   sizes = set_sizes(items)
   var numbers = List<Int>(), set = 0, efforts = 0
