@@ -50,3 +50,37 @@ test "a word that isn't a time is refused where it stands" {
 test "no reply makes the parser panic" (reply: Text) {
   _ = parse(reply) catch _ {}
 }
+
+table Label | word: Str {
+  no_label  | ""
+  jog       | "jog "
+  easy      | "Easy "
+  walk      | "WALK\n"
+  rest      | "rest  "
+  rec       | "rec\t"
+  warmup    | "warmup "
+  wu        | "wu "
+  cooldown  | "cooldown "
+  cd        | "cd "
+}
+
+table Gap | text: Str {
+  comma   | ","
+  space   | " "
+  both    | " , "
+  line    | "\r\n"
+}
+
+data Sent { label: Label, time: Face?, has_minutes: Bool, gap: Gap }
+
+fn Sent.spelled(self) -> Text {
+  time = @time else return "{@label.word}missed"
+  @label.word + if @has_minutes { units.clock_text(time) } else { time.text() }
+}
+
+// The claim on `parse` would also hold if it refused a good reply.
+test "a reply that's made of times and labels is accepted" (sent: List<Sent>) {
+  entries = parse(sent.map(one => one.spelled() + one.gap.text).join(""))
+  expect entries.map(entry => (entry.text, entry.time?.face, entry.is_recovery))
+    == sent.map(one => (one.spelled(), one.time, one.label != :no_label))
+}
