@@ -47,6 +47,14 @@ test "the runner is asked about whatever wasn't used" {
     """
 }
 
+test "a question names the set, and the effort within it" {
+  session = complete("2x(2x(400 @68, jog 200), 1k)", "20 68 3:00 68 0:00 3:00", default_options())
+  expect session.questions.filter(question => question.contains("in full")) == [
+    `Set 1, effort 1: what is "20" in full? No reading fits 63.24-72.76.`,
+    `Set 2, effort 2: what is "0:00" in full? No reading fits 63.24-72.76.`,
+  ]
+}
+
 test "a slow runner keeps every effort" {
   expect summarized("4x(800 @2:15, jog 400)", "2:55, 2:56, 2:54, 2:57") == """
     Set 1: 4x800 @2:15: 2:55! 2:56! 2:54! 2:57!; avg 2:55.5; 4800 m

@@ -42,7 +42,7 @@ pub spec fn is_in_order(splits: [Split]) -> Bool {
 
 // A split has a time only if the runner reported one, and then it's a fair reading of that entry.
 pub spec fn is_faithful(split: Split, entries: [Entry]) -> Bool {
-  report = split.report else return split.outcome == :unreported
+  report = split.report else return split.outcome == :unreported and not split.is_guess
   entry = entries.get(report.position) else return false
   report.text == entry.text and match entry.time {
     none => split.outcome == :missed

@@ -91,6 +91,26 @@ func TestBadOptionsAreNobodysMessage(t *testing.T) {
 	}
 }
 
+// The proofs take the options' limits for granted, so each one has to be checked on the way in.
+func TestEachOptionIsChecked(t *testing.T) {
+	for name, spoil := range map[string]func(*Options){
+		"a negative tolerance": func(o *Options) { o.TolerancePercent = -1 },
+		"too much tolerance":   func(o *Options) { o.TolerancePercent = 101 },
+		"no steps":             func(o *Options) { o.MaxSteps = 0 },
+		"too many steps":       func(o *Options) { o.MaxSteps = 5001 },
+		"a backward pace":      func(o *Options) { o.EffortPace = Range{200 * second, 199 * second} },
+		"a pace of zero":       func(o *Options) { o.RecoveryPace.Fastest = 0 },
+		"too slow a pace":      func(o *Options) { o.RecoveryPace.Slowest = 1_000_001 * second },
+	} {
+		options := DefaultOptions()
+		spoil(&options)
+		var problem *Problem
+		if _, err := Complete("400 @68", "67", options); err == nil || errors.As(err, &problem) {
+			t.Errorf("with %s, got %v", name, err)
+		}
+	}
+}
+
 func TestAProblemSaysWhoseMessageItIs(t *testing.T) {
 	for _, each := range []struct {
 		plan, reply string
