@@ -187,7 +187,6 @@ fn whole_summary(sets: [SessionSet], sums: Totals, questions: [Text]) -> Text {
   claim every question in questions { result.contains(question) }
 
   lines = sets.map(set => set.summary) + ["Total: {summary.total_line(sums)}"] + questions
-  prove every at, question in questions { lines[sets.size + 1 + at] == question }
   prove every line in lines { lines.join("\n").contains(line) }
   lines.join("\n")
 }

@@ -204,8 +204,6 @@ fn keep_unbroken(slots: [Slot], edit choices: List<List<Choice>>, entry_count: S
   // For each entry, whether a walk is left that gets to the next step with it.
   var later = List.filled(entry_count + 1, true)
   for step in reverse 0..last + 1 {
-    invariant are_among(choices, old choices)
-    invariant later.size == entry_count + 1
     invariant every earlier in 0..step { choices[earlier] == (old choices)[earlier] }
     invariant if all_have_moves(old choices) {
       every at in 0..entry_count + 1 {
@@ -223,7 +221,6 @@ fn keep_unbroken(slots: [Slot], edit choices: List<List<Choice>>, entry_count: S
     edit row = choices[step]
     for at in reverse 0..entry_count {
       invariant is_among(row, (old choices)[step])
-      invariant is_open.size == entry_count + 1
       invariant every done in at..entry_count {
         is_open[done] == has_move(row[done])
           and (if row[done].may_place { later[done + 1] })
@@ -307,8 +304,6 @@ fn choose_moves(
       heeds_labels(done, slots[slots.size - 1 - back], entries)
     }
 
-    invariant all_have_moves(choices)
-    invariant later.size == entries.size + 1
     invariant stopping.surprises == Int(surprises.has_effort_from(slots, step))
     invariant if leftover_surprises == 1 {
       every at, cost in later { cost.surprises == fewest(slots, entries, step, at) }
@@ -337,7 +332,6 @@ fn choose_moves(
       }
 
       invariant every choice in row { has_move(choice) }
-      invariant costs.size == entries.size + 1
       invariant if leftover_surprises == 1 {
         every done in at..entries.size + 1 {
           costs[done].surprises == fewest(slots, entries, step, done)

@@ -109,10 +109,4 @@ proof fn stopping_counts_once(positions: [Size?], slots: [Slot], entries: [Entry
 
   spec after = range_list(end, slots.size)
   prove range_list(0, slots.size) == range_list(0, end) + after
-  if slots[end..].find_where(slot => slot.is_effort) is some(at) {
-    prove surprises.is_surprising(positions, slots, entries, after[at])
-    prove after.count(step => surprises.is_surprising(positions, slots, entries, step)) >= 1
-  } else {
-    prove not surprises.has_effort_from(slots, end)
-  }
 }

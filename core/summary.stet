@@ -115,10 +115,7 @@ pub fn reading_questions(set_number: Int, set: [Split]) -> List<Text> {
   claim result.size == set.count(is_unread)
 
   var questions = List<Text>(), efforts = 0
-  for at, split in set {
-    invariant asks_for_unread(questions, set[..at])
-    invariant questions.size == set[..at].count(is_unread)
-
+  for split in set {
     efforts += Int(split.step.is_effort())
     report = split.report else continue
     readings = match split.outcome {

@@ -113,22 +113,10 @@ pub proof fn suited_entries_are_kept(positions: [Size?], slots: [Slot], entries:
   }
 
   if suit_in_turn(slots, entries) { taking_turns(slots, entries, 0) }
-  efforts_need_entries(positions, slots)
   prove every step in 0..slots.size {
     if slots[step].is_effort and positions[step] is none {
       count(positions, slots, entries) > entries.size - kept
     }
-  } by {
-    if step < end_of(positions) {
-      prove is_surprising(positions, slots, entries, range_list(0, end_of(positions))[step])
-    }
-  }
-}
-
-proof fn efforts_need_entries(positions: [Size?], slots: [Slot]) {
-  require positions.size == slots.size
-  claim if every step, slot in slots { not slot.is_effort or positions[step] is not none } {
-    positions.count(position => position is not none) >= slots.count(slot => slot.is_effort)
   }
 }
 
