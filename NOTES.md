@@ -1,6 +1,7 @@
 # Notes
 
 ## Open questions
+- **Should a time that's far off pace still stretch the allowed range?** To `4x400 @68`, the reply `67, 0:08, 8, 9` is filed as 67, 8, 8 and 9 seconds. The last three are marked off pace, but nothing is asked. The slip `0:08` pulls the range down to 7.44, so `8` and `9` fit as they stand. This follows from the range that the owner settled, so it's unchanged. If a time more than a quarter faster than the target didn't stretch the range, they'd be 68 and 69.
 - **Should rule 7 cover short and dotted times too?** `58` could also mean 1:58, and `14.30` could mean 14:30. Rule 7 is taken to cover only numbers like `215`, since the owner asked for all others to be left alone. So a short or dotted time can be counted as written when several of its readings fit, or none.
 
 ## Rules that must always hold

@@ -47,6 +47,20 @@ test "the runner is asked about whatever wasn't used" {
     """
 }
 
+test "a last digit is never a 400's whole time, unless the runner's last time was like it" {
+  shorthand = each("4x400 @68", "4x400")
+  session = complete(shorthand, "{each("", "67, ", "680, ", "missed, ")}{each(0..10)}", Options {})
+  expect session.splits.all(split => (split.outcome.time() else 60) >= 60)
+}
+
+// This follows from the rules as they stand. See the open question in NOTES.md.
+test "a slip in a full time drags the allowed range down with it" {
+  expect summarized("4x400 @68", "67, 0:08, 8, 9") == """
+    Set 1: 4x400 @68: 67 8! 8! 9!; avg 23; 1600 m
+    Total: 1600 m, with 1600 m of efforts; avg 23
+    """
+}
+
 test "a question names the set, and the effort within it" {
   session = complete("2x(2x(400 @68, jog 200), 1k)", "20 68 3:00 68 0:00 3:00", default_options())
   expect session.questions.filter(question => question.contains("in full")) == [

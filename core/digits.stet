@@ -84,7 +84,7 @@ pub spec fn is_fair(outcome: Outcome, written: Written, allowed: Range) -> Bool 
 pub fn read(written: Written, allowed: Range) -> Outcome {
   claim is_fair(result, written, allowed)
 
-  // Nobody is credited with an absurd time that they didn't write in full, such as 8 for a 400.
+  // Only a time in full is believed if it's over a quarter faster than the range.
   claim if written.form != :whole and result.time() is some(time) {
     time.units * 100 >= allowed.fastest.units * 75
   }
