@@ -58,21 +58,44 @@ go/session.go has the result's types, and go/cmd/camp is a small caller that kee
 
 ## How it decides
 1. **One entry for each effort.** If the entries with no recovery label are exactly as many as the efforts, they go to the efforts in order, whatever their pace. `missed` counts as an entry. A labeled entry goes to a recovery at its place in that order, or is handed back if none is free. If the paces would have put an entry elsewhere, or can't settle it, the runner is asked.
-2. **Any other reply.** Times go to the steps in order, and recoveries needn't be timed. The alignment with the fewest surprises wins. A surprise is a time that's over 25% from its target, an effort that's passed over, a time with no step, or a reply that stops early. Then efforts come before recoveries, and then the most times on pace. If several alignments are equally good, the runner is asked, and one that gives an entry to every step from the first effort to the last is chosen if there is one. So the last jog needn't be timed.
+2. **Any other reply.** Times go to the steps in order, and recoveries needn't be timed. The alignment with the fewest surprises wins. A surprise is a time that's over 25% from its target, an effort that's passed over, a time with no step, or a reply that stops early. Then efforts come before recoveries, and then the most times on pace. If several alignments are equally good, the runner is asked, and one that gives an entry to every step from the first effort to the last is chosen if there is one. So the last jog needn't be timed. While steps remain, an entry is only handed back if it's labeled or doesn't suit the next effort.
 3. **Digits.** The allowed range is 7% either side of the target, stretched to take in 7% either side of the runner's last time for the same step. With no target it's just the latter, or before there is a last time, 1:40 to 6:00 per km for an effort and 3:30 to 20:00 for a recovery. A short time that makes sense as it stands is left alone. Otherwise, if several readings fit, or none, the step gets no time and the runner is asked.
 4. **A missing colon.** A runner's number from 100 to 9959 whose last two whole digits are below 60 has two readings: `215` is 215 seconds or 2:15. Any decimals go with both, and either can make it suit a step. If exactly one fits the allowed range, it's taken, as written if it's the seconds and as restored if it's the other. If both fit, or neither, the step gets no time and the runner is asked. A number such as `181` is just seconds, and a coach's numbers never have a second reading.
 
 The times alone can't always say what a runner meant. **A runner who stops early and also times the jogs should label them.** To `4x(400 @68, jog 200)`, the reply `67, 1:30, 68, 1:32` is four 400s, with a question, and `67, jog 1:30, 68, jog 1:32` is two.
 
 ## What's proved, and what's tested
-These are proved of every session that the library returns, given how the two messages were parsed:
-- Each entry of the reply is used at most once, and in order. Any that isn't used is handed back.
-- If there's one unlabeled entry for each effort, each effort gets its own, in order.
-- Digits are restored only when exactly one reading fits the step's allowed range, and that reading is then always taken. A time above zero that's written in full is kept as it is.
-- A number that may lack its colon is counted when exactly one of its two readings fits that range, and never otherwise.
-- The session's distances are exactly the plan's, multiplied out. Each step is in just one set, and each set's distances are those of its steps.
-- A step has a time only if the runner gave one. Total times, averages and paces count only the efforts that have a time, and are absent if none has.
+These are proved of every session that the library returns.
 
-These are only tested: parsing the messages (including which numbers may lack a colon) and which are refused, working out the allowed range, choosing the step of any other entry and which steps are guesses (against a model that tries every alignment), where sets begin, the summary's wording and questions, and the Go wrapper. Indexes and sums are checked at run time, where a failure becomes a Go error.
+**The reply**
+- Its entries are the runner's words, all of them and in order. Each label, time and way of shortening a time is read as it's spelled.
+- Each entry is used at most once, and in order. Those that aren't used are handed back, once each, and nothing else is. No effort gets a labeled entry.
+- If there's one unlabeled entry for each effort, each effort gets its own, in order.
+- Any other reply has the fewest surprises that rule 2 allows, and each entry that's handed back is one. So if the entries suit the efforts in turn, none is handed back unless there are more than the efforts.
+
+**The times**
+- A step's allowed range is the one in rule 3, from its target, the options and the runner's last time for the same step. A time is marked off pace just when it's outside the range that its step would have with no last time.
+- Digits are restored only when exactly one reading fits that range, and that reading is then always taken. A time above zero that's written in full is kept as it is.
+- A short time is counted as it stands just when it's in the range, or when no reading fits and it's at most a quarter faster than the range. A wild last time can stretch that range a long way (see NOTES.md).
+- A number that may lack its colon is counted when exactly one of its two readings fits that range, and never otherwise.
+- A step has a time only if the runner gave one. It's missed only if they said so, and unreported only if it has no entry.
+
+**The plan and the totals,** given how the shorthand was parsed
+- The steps are the plan's, in its order, and the distances are exactly the plan's, multiplied out.
+- Each step is in just one set, and each set's distances are those of its steps. Only the first set can begin with a recovery.
+- Total times, averages and paces count only the efforts that have a time, and are absent if none has. There's a mean just when those efforts are of one distance.
+
+**The questions**
+- Each entry that couldn't be read, is marked as a guess or is handed back is quoted in a question about that. Nothing else is asked, and the summary has every question.
+
+It's also proved that two messages that can be parsed are refused only if one is over the step limit. In the shorthand, each count, distance and time is proved to be read exactly from its digits and its unit, and a pace to be scaled to within a hundredth. In both messages, the value of a single number is left to Stet's standard library.
+
+These are only tested:
+- The shorthand's grammar: which number is which, what each word and unit means, and what's refused. Drawn plans are written out in every spelling and read back.
+- That a good reply is accepted, and that one with two commas in a row is refused.
+- The choice among alignments with equally few surprises, which recovery gets a labeled entry under rule 1, and which steps are marked as guesses. These are compared with a model that tries every alignment.
+- Which effort begins a set, the default options, the rest of the summary's wording and figures, and the Go wrapper.
+
+The options' limits, indexes and sums are checked at run time, where a failure becomes a Go error.
 
 The library's entry point is shorthand.stet, and its parts are in core/. test/hosts.sh builds it and runs the Go tests.
