@@ -197,7 +197,7 @@ fn split_for(
 pub spec fn is_all_accounted_for(splits: [Split], leftovers: [Report], entries: [Entry]) -> Bool {
   (every position, entry in entries {
     leftovers.has(Report { position, text: entry.text })
-      == not splits.any(split => split.uses(position))
+      == not splits.any(split => split.report?.position == position)
   })
     and every at, leftover in leftovers {
       entries.get(leftover.position)?.text == leftover.text
