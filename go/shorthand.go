@@ -9,7 +9,6 @@ import "C"
 
 import (
 	_ "embed"
-	"encoding/binary"
 	"fmt"
 	"runtime"
 	"time"
@@ -39,8 +38,8 @@ func DefaultOptions() Options {
 	options := C.shorthand_default_options()
 	return Options{
 		TolerancePercent: int(options.paces.tolerance),
-		EffortPace:       goRange(options.paces.efforts),
-		RecoveryPace:     goRange(options.paces.recoveries),
+		EffortPace:       goRange(&options.paces.efforts),
+		RecoveryPace:     goRange(&options.paces.recoveries),
 		MaxSteps:         int(options.max_steps),
 	}
 }
@@ -71,7 +70,7 @@ func Complete(plan, reply string, options Options) (*Session, error) {
 	}
 	if result.kind == C.shorthand_SessionOrProblem_failed {
 		problem := (*C.shorthand_Problem)(unsafe.Pointer(&result.anon0))
-		return nil, &Problem{sources[problem.source], goString(problem.message)}
+		return nil, &Problem{sources[problem.source], goString(&problem.message)}
 	}
 	return goSession((*C.shorthand_Session)(unsafe.Pointer(&result.anon0))), nil
 }
@@ -123,82 +122,86 @@ func cRange(times Range) C.shorthand_Range {
 	}
 }
 
+// The functions below read C's values where they lie. An absent value's bytes may be anything, and
+// if a copy of them were in Go's memory, the collector could follow them and kill the process.
+
 func goSession(session *C.shorthand_Session) *Session {
 	splits := convert(session.splits.data, session.splits.size, goSplit)
 	return &Session{
-		Sets: convert(session.sets.data, session.sets.size, func(set C.shorthand_SessionSet) Set {
-			return Set{splits[set.start:set.end:set.end], goTotals(set.totals), goString(set.summary)}
+		Sets: convert(session.sets.data, session.sets.size, func(set *C.shorthand_SessionSet) Set {
+			return Set{splits[set.start:set.end:set.end], goTotals(&set.totals), goString(&set.summary)}
 		}),
-		Totals:    goTotals(session.totals),
+		Totals:    goTotals(&session.totals),
 		Leftovers: convert(session.leftovers.data, session.leftovers.size, goReport),
-		Summary:   goString(session.summary),
+		Summary:   goString(&session.summary),
 		Questions: convert(session.questions.data, session.questions.size, goString),
 	}
 }
 
-func goSplit(split C.shorthand_Split) Split {
-	step, outcome := split.step, outcomes[split.outcome.kind]
-	hundredths := C.shorthand_Decimal2(binary.NativeEndian.Uint64(split.outcome.anon0[:]))
+func goSplit(split *C.shorthand_Split) Split {
+	step, outcome := &split.step, outcomes[split.outcome.kind]
+	hundredths := (*C.shorthand_Decimal2)(unsafe.Pointer(&split.outcome.anon0))
 	return Split{
 		Kind:      kinds[step.kind],
-		Distance:  optional(step.distance.is_some, step.distance.value, goDistance),
-		Target:    optional(step.target.is_some, step.target.value, goRange),
-		Report:    optional(split.report.is_some, split.report.value, goReport),
+		Distance:  optional(step.distance.is_some, &step.distance.value, goDistance),
+		Target:    optional(step.target.is_some, &step.target.value, goRange),
+		Report:    optional(split.report.is_some, &split.report.value, goReport),
 		Outcome:   outcome,
 		Time:      optional(outcome == Written || outcome == Restored, hundredths, goDuration),
-		Allowed:   goRange(split.allowed),
+		Allowed:   goRange(&split.allowed),
 		IsOffPace: bool(split.is_off_pace),
 		IsGuess:   bool(split.is_guess),
 	}
 }
 
-func goTotals(totals C.shorthand_Totals) Totals {
+func goTotals(totals *C.shorthand_Totals) Totals {
 	return Totals{
-		EffortDistance:   goDistance(totals.effort_meters),
-		RecoveryDistance: goDistance(totals.recovery_meters),
+		EffortDistance:   goDistance(&totals.effort_meters),
+		RecoveryDistance: goDistance(&totals.recovery_meters),
 		Unmeasured:       int(totals.unmeasured),
 		Efforts:          int(totals.efforts),
-		Timed:            optional(totals.timed.is_some, totals.timed.value, goTimed),
+		Timed:            optional(totals.timed.is_some, &totals.timed.value, goTimed),
 	}
 }
 
-func goTimed(timed C.shorthand_Timed) Timed {
+func goTimed(timed *C.shorthand_Timed) Timed {
 	return Timed{
 		Efforts:      int(timed.efforts),
-		Distance:     goDistance(timed.meters),
-		Time:         goDuration(timed.time),
-		Mean:         optional(timed.mean.is_some, timed.mean.value, goDuration),
-		PerKilometer: goDuration(timed.per_kilometer),
+		Distance:     goDistance(&timed.meters),
+		Time:         goDuration(&timed.time),
+		Mean:         optional(timed.mean.is_some, &timed.mean.value, goDuration),
+		PerKilometer: goDuration(&timed.per_kilometer),
 	}
 }
 
-func goReport(report C.shorthand_Report) Report {
-	return Report{int(report.position), goString(report.text)}
+func goReport(report *C.shorthand_Report) Report {
+	return Report{int(report.position), goString(&report.text)}
 }
 
-func goRange(times C.shorthand_Range) Range {
-	return Range{goDuration(times.fastest), goDuration(times.slowest)}
+func goRange(times *C.shorthand_Range) Range {
+	return Range{goDuration(&times.fastest), goDuration(&times.slowest)}
 }
 
-func goDuration(seconds C.shorthand_Decimal2) time.Duration {
-	return time.Duration(seconds) * hundredth
+func goDuration(seconds *C.shorthand_Decimal2) time.Duration {
+	return time.Duration(*seconds) * hundredth
 }
 
-func goDistance(meters C.shorthand_Decimal3) Distance { return Distance(meters) }
+func goDistance(meters *C.shorthand_Decimal3) Distance { return Distance(*meters) }
 
-func goString(text C.shorthand_Text) string {
+func goString(text *C.shorthand_Text) string {
 	return string(unsafe.Slice((*byte)(unsafe.Pointer(text.data)), text.size))
 }
 
-func convert[From, To any](data *From, size C.size_t, each func(From) To) []To {
+func convert[From, To any](data *From, size C.size_t, each func(*From) To) []To {
 	var items []To
-	for _, item := range unsafe.Slice(data, size) {
-		items = append(items, each(item))
+	originals := unsafe.Slice(data, size)
+	for at := range originals {
+		items = append(items, each(&originals[at]))
 	}
 	return items
 }
 
-func optional[From, To any](isSome C.bool, value From, each func(From) To) *To {
+func optional[From, To any](isSome C.bool, value *From, each func(*From) To) *To {
 	if !isSome {
 		return nil
 	}
