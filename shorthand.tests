@@ -90,6 +90,11 @@ test "a runner who stops halfway has to label their jogs" {
     """
 }
 
+test "a runner who stops one effort early has no gap put between their efforts" {
+  expect summarized("4x(400 @68, jog 200)", "67, jog 1:30, 68, jog 1:32, 69")
+    .starts_with("Set 1: 4x400 @68: 67 (jog 90) 68 (jog 92) 69 -;")
+}
+
 test "a time beyond one for each effort can be the warm-up's" {
   expect summarized("wu 2k, 2x(400 @68, jog 200)", "10:00, 67, 68") == """
     Set 1: 2x400 @68: (warmup 10:00) 67 68; avg 67.5; 3200 m
