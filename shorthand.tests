@@ -250,6 +250,33 @@ test "a runner who times every step from the first effort to the last gets their
     == sent
 }
 
+test "a runner who stops early, and labels the recoveries that they time, has no effort skipped" (
+  sets: Few,
+  repeats: Few,
+  times: [LapTime; 25],
+  is_timed: [Bool; 25],
+) {
+  warmup = each("", "wu 200, ")
+  recoveries = each("jog 200", "rest 68, jog 200")
+  shorthand = "{warmup}{sets}x({repeats}x400 @68, {recoveries})"
+
+  // The runner may have stopped after any step.
+  var words = List<Text>(), run = List<Int?>()
+  for at, planned in complete(shorthand, "", default_options()).splits {
+    if planned.step.is_effort() {
+      words.push("{times[at]}")
+      run.push(times[at])
+    } else if is_timed[at] {
+      words.push("{planned.step.kind} {times[at]}")
+    }
+
+    session = complete(shorthand, words.join(" "), default_options())
+    efforts = session.splits.filter(split => split.step.is_effort())
+    expect efforts[..run.size].map(split => split.outcome.time()?.to_int(:down)) == run
+    expect session.leftovers.is_empty()
+  }
+}
+
 type Hundreds = Int where 1 <= it <= 101
 type TwoDigits = Int where 0 <= it <= 99
 

@@ -95,8 +95,16 @@ table Said | text: Str {
   missed   | "missed"
 }
 
-// `fates` has the step of each entry so far, if it has one.
-data Walk { fates: List<Int?> = [], surprises: Int = 0, unreported: Int = 0, off_pace: Int = 0 }
+data Walk {
+  // The step of each entry so far, if it has one.
+  fates: List<Int?> = [],
+  surprises: Int = 0,
+  unreported: Int = 0,
+  off_pace: Int = 0,
+
+  // Efforts that were passed over while there were still entries to come.
+  gaps: Int = 0,
+}
 
 fn is_effort(run: Run) -> Bool { run is :lap | :half_lap }
 
@@ -122,7 +130,13 @@ fn every_walk(runs: [Run], said: [Said], step: Int, walk: Walk) -> List<Walk> {
   run = runs.get(step) else return every_walk(runs, said, step, left_out)
 
   lost = Int(is_effort(run))
-  passed = Walk { ..walk, surprises: walk.surprises + lost, unreported: walk.unreported + lost }
+  passed = Walk {
+    ..walk,
+    surprises: walk.surprises + lost,
+    unreported: walk.unreported + lost,
+    gaps: walk.gaps + lost,
+  }
+
   passing = every_walk(runs, said, step + 1, passed)
 
   is_on_pace = word == :missed or run.on_pace.has(word)
@@ -177,7 +191,8 @@ fn compare_with_model(runs: [Run], said: [Said]) {
 
   walks = every_walk(runs, said, 0, Walk {})
   best = cheapest(permitted(walks, runs, said))
-  chosen = best.first_where(walk => walk.is_unbroken(runs)) else best[0]
+  chosen =
+    best.first_where(walk => walk.is_unbroken(runs)) else best.sorted_by(walk => walk.gaps)[0]
   expect fates == chosen.fates
 
   lowest_by_pace = walks.map(walk => (walk.surprises, walk.off_pace)).min()
