@@ -18,7 +18,7 @@
 - The jog in `4x400, jog 200` comes once, after all four. For one after each lap, the coach writes `4x(400, jog 200)`.
 - The allowed pace range is 7% either side of the coach's target, stretched to take in 7% either side of the runner's last time for the same step. The caller can change the percentage.
 - `missed` means that the step was run but not timed. Distance totals are those of the plan, and the distance that has times is given beside them.
-- If a tie remains after an alignment with no gaps has been preferred, each effort takes the earliest entry that it can, and each recovery leaves its entry for a later step.
+- If a tie remains after the README's rule 2, each effort takes the earliest entry that it can, and each recovery leaves its entry for a later step.
 - A label says that an entry is a recovery's, but not which kind. When there's one entry for each effort and several recoveries are free for a labeled one, the paces choose. When too few are free, the last labeled entries are handed back.
 - Repeats of one effort are one set, and so is a ladder such as `200, 400, 800`. In a repeat of several efforts, each round is a set. A recovery belongs to the set before it, and a warm-up to the first.
 - A short time that fits the allowed range as it stands is taken as written, even if a longer reading would fit too. If no reading fits, it's still taken as written, unless it's over a quarter faster than the range.

@@ -28,6 +28,10 @@ data Cost {
 
   // Times that can't be read as on pace for their steps.
   off_pace: Int = 0,
+
+  // Efforts that are passed over before the reply ends. This is only counted to break a tie, since
+  // it can't show that the runner didn't forget one.
+  gaps: Int = 0,
 }
 
 Cost is Ordered
@@ -37,6 +41,7 @@ fn Cost.plus(self, other: Cost) -> Cost {
     surprises: @surprises + other.surprises,
     unreported: @unreported + other.unreported,
     off_pace: @off_pace + other.off_pace,
+    gaps: @gaps + other.gaps,
   }
 }
 
@@ -82,7 +87,7 @@ pub fn align(steps: [Step], entries: [Entry], paces: Paces) -> List<Placement?> 
     place_by_count(steps, slots, entries)
   } else if agreed.has(none) {
     // If every entry's step is agreed, there's no tie, and this would only take longer.
-    break_tie(slots, choices, entries)
+    break_tie(slots, entries)
   } else {
     follow(slots, choices, entries)
   }
@@ -174,15 +179,14 @@ fn place_labeled(recoveries: [Slot], entries: [Entry], start: Size) -> List<Size
 
 // Of the walks with the lowest cost, takes one that gives an entry to every step from the first
 // effort to the last, if any does. Most runners who time their jogs leave out only the last one.
-fn break_tie(slots: [Slot], take choices: List<List<Choice>>, entries: [Entry]) -> List<Size?> {
-  proved require heed_labels(choices, slots, entries)
+// Otherwise it takes one with the fewest gaps, so a runner who stops early has no effort skipped.
+fn break_tie(slots: [Slot], entries: [Entry]) -> List<Size?> {
   claim result.size == slots.size
   claim is_in_order(result, entries.size)
   claim has_no_label_on_effort(result, slots, entries)
-  claim if are_best(old choices, slots, entries) and all_have_moves(old choices) {
-    surprises.are_fewest(result, slots, entries)
-  }
+  claim surprises.are_fewest(result, slots, entries)
 
+  var choices = choose_moves(slots, entries, favors_efforts: true, counts_gaps: true)
   otherwise = follow(slots, choices, entries)
   if keep_unbroken(slots, edit choices, entries.size) {
     follow(slots, choices, entries)
@@ -286,6 +290,7 @@ fn choose_moves(
   entries: [Entry],
   favors_efforts: Bool,
   leftover_surprises: Int = 1,
+  counts_gaps: Bool = false,
 ) -> List<List<Choice>> {
   claim heed_labels(result, slots, entries)
   claim all_have_moves(result)
@@ -316,13 +321,15 @@ fn choose_moves(
     }
 
     passing = if slot.is_effort {
-      Cost { surprises: 1, unreported: Int(favors_efforts) }
+      Cost { surprises: 1, unreported: Int(favors_efforts), gaps: Int(counts_gaps) }
     } else {
       Cost {}
     }
 
     // Stopping early is one surprise, however many efforts are left.
-    if slot.is_effort { stopping = Cost { ..stopping.plus(passing), surprises: 1 } }
+    if slot.is_effort {
+      stopping = Cost { ..stopping.plus(passing), surprises: 1, gaps: 0 }
+    }
 
     var costs = List.filled(entries.size + 1, stopping), row = List<Choice>()
     for at, entry in reverse entries {
