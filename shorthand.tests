@@ -53,12 +53,9 @@ test "a last digit is never a 400's whole time, unless the runner's last time wa
   expect session.splits.all(split => (split.outcome.time() else 60) >= 60)
 }
 
-// This follows from the rules as they stand. See the open question in NOTES.md.
-test "a slip in a full time drags the allowed range down with it" {
-  expect summarized("4x400 @68", "67, 0:08, 8, 9") == """
-    Set 1: 4x400 @68: 67 8! 8! 9!; avg 23; 1600 m
-    Total: 1600 m, with 1600 m of efforts; avg 23
-    """
+test "a time that nobody could run is kept, but isn't the context for the next ones" {
+  shorthand = each("4x400 @68", "4x400")
+  expect summarized(shorthand, "67, 0:08, 8, 9").starts_with("Set 1: {shorthand}: 67 8! 68 69;")
 }
 
 test "a question names the set, and the effort within it" {
