@@ -72,6 +72,10 @@ export fn complete(shorthand: Str, reply_text: Str, options: Options) -> Session
   }
 
   claim if succeeds { splits.are_judged_by(result.splits, options.paces) }
+  claim if succeeds {
+    every split in result.splits { splits.has_runnable_range(split, options.paces) }
+  }
+
   claim if succeeds { is_added_up(result) }
 
   // A recovery stays with the set before it.

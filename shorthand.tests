@@ -47,10 +47,26 @@ test "the runner is asked about whatever wasn't used" {
     """
 }
 
-test "a last digit is never a 400's whole time, unless the runner's last time was like it" {
+test "a last digit is never a 400's whole time" {
   shorthand = each("4x400 @68", "4x400")
   session = complete(shorthand, "{each("", "67, ", "680, ", "missed, ")}{each(0..10)}", Options {})
   expect session.splits.all(split => (split.outcome.time() else 60) >= 60)
+}
+
+type Slip = Int where 1 <= it <= 31
+type BelowAMinute = Int where 0 <= it <= 59
+
+test "the other times are read as if one that nobody could run had been missed" (
+  before: LapTime?,
+  slip: Slip,
+  after: [BelowAMinute; 3],
+) {
+  shorthand = each("5x400 @68", "5x400")
+  first = before.map(time => "{time}") else "missed"
+  rest = after.map(time => "{time}").join(" ")
+  slipped = complete(shorthand, "{first} 0:{slip.zero_pad(2)} {rest}", Options {}).splits
+  missed = complete(shorthand, "{first} missed {rest}", Options {}).splits
+  expect slipped[2..].map(split => split.outcome) == missed[2..].map(split => split.outcome)
 }
 
 test "a time that nobody could run is kept, but isn't the context for the next ones" {

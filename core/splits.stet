@@ -119,6 +119,15 @@ pub spec fn are_judged_by(splits: [Split], paces: Paces) -> Bool {
   }
 }
 
+// Whatever the runner wrote before, digits aren't looked for among times that nobody could run. The
+// range only goes below its step's own as far as the tolerance under 1:20 per km.
+pub spec fn has_runnable_range(split: Split, paces: Paces) -> Bool {
+  distance = split.step.distance else return true
+  split.allowed.fastest >= pace.on_pace_range(paces, split.step).fastest
+    or split.allowed.fastest.units * 1_000_000 * 100
+      >= 80_00 * distance.units * (100 - paces.tolerance)
+}
+
 pub fn fill(steps: [Step], entries: [Entry], paces: Paces) -> List<Split> {
   claim result.map(split => split.step) == steps
   claim is_in_order(result)
@@ -128,6 +137,7 @@ pub fn fill(steps: [Step], entries: [Entry], paces: Paces) -> List<Split> {
   claim has_fewest_surprises(result, entries, paces)
   claim keeps_suited_entries(result, entries, paces)
   claim are_judged_by(result, paces)
+  claim every split in result { has_runnable_range(split, paces) }
 
   placements = align.align(steps, entries, paces)
   var splits = List<Split>(), last_times = Map<Step, Time>()
