@@ -1,7 +1,7 @@
 # Notes
 
 ## Open questions
-- **Should a time that's far off pace still stretch the allowed range?** To `4x400 @68`, the reply `67, 0:08, 8, 9` is filed as 67, 8, 8 and 9 seconds. The last three are marked off pace, but nothing is asked. The slip `0:08` pulls the range down to 7.44, so `8` and `9` fit as they stand. This follows from the range that the owner settled, so it's unchanged. If a time more than a quarter faster than the target didn't stretch the range, they'd be 68 and 69.
+- **Should the runner be asked about a wild time?** One that's written in full is counted and marked off pace, with no question, so `0:08` for a 400 is in the average. If anyone could have run it, it also moves the allowed range: to `4x400`, the reply `67, 680, 08` ends in 11:08. Ignoring every time that's far from the target isn't safe, since `66, 7` to `2x400 @90` would then end in 87.
 - **Should rule 7 cover short and dotted times too?** `58` could also mean 1:58, and `14.30` could mean 14:30. Rule 7 is taken to cover only numbers like `215`, since the owner asked for all others to be left alone. So a short or dotted time can be counted as written when several of its readings fit, or none.
 
 ## Rules that must always hold
@@ -17,6 +17,7 @@
 - In a short reply, a time that suits both a jog and the next effort goes to the effort, and the runner is asked to confirm it. So the `1:10` in the spec's example is a 400. A runner who means the jog writes `jog 1:10`.
 - The jog in `4x400, jog 200` comes once, after all four. For one after each lap, the coach writes `4x(400, jog 200)`.
 - The allowed pace range is 7% either side of the coach's target, stretched to take in 7% either side of the runner's last time for the same step. The caller can change the percentage.
+- A time that's faster than 1:20 per km is filed, but doesn't count as the runner's last time, since nobody ran it.
 - `missed` means that the step was run but not timed. Distance totals are those of the plan, and the distance that has times is given beside them.
 - If a tie remains after the README's rule 2, each effort takes the earliest entry that it can, and each recovery leaves its entry for a later step.
 - A label says that an entry is a recovery's, but not which kind. When there's one entry for each effort and several recoveries are free for a labeled one, the paces choose. When too few are free, the last labeled entries are handed back.

@@ -10,9 +10,6 @@ const numerals = ascii_set("0123456789:.")
 // Anything shorter is a slip that would otherwise pass for meters, as in "3x1,200" or "jog 2m".
 const shortest_distance: Distance = 10
 
-// No sprinter reaches this pace. A faster target is a slip, as in "1000 @68" for a lap's time.
-const impossible_kilometer: Time = 80
-
 type Amount = distance(Distance) | time(Time)
 
 pub fn parse(shorthand: Str) -> List<Item> fails scan.ParseError {
@@ -169,7 +166,9 @@ fn parse_target(edit input: Scanner, distance: Distance) -> Range? {
   per = if input.eat_token("/") { parse_pace_distance(edit input) } else { distance }
 
   (fastest, slowest) = (min(first, last), max(first, last))
-  if fastest.units * units.kilometer.units < impossible_kilometer.units * per.units {
+
+  // This is most often a lap's time, as in "1000 @68".
+  if not units.is_runnable(fastest, per) {
     fail input.error_at(
       start,
       "nobody runs that fast; write a target as @2:50, or a pace as @68/400",

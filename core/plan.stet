@@ -1,6 +1,6 @@
 // What a coach asks for: steps, and repeats of them.
 
-import ./units { Distance, Meters, Range }
+import ./units { Distance, Meters, Range, Time }
 
 // Everything but an effort is a recovery, which a runner may or may not time.
 pub type Kind = effort | jog | walk | rest | warmup | cooldown
@@ -10,6 +10,12 @@ pub data Step { kind: Kind, distance: Distance?, target: Range? }
   where distance is not none or (kind != :effort and target is not none)
 
 pub fn Step.is_effort(self) -> Bool { @kind == :effort }
+
+// Whether anyone could do the step in that time.
+pub fn Step.could_take(self, time: Time) -> Bool {
+  distance = @distance else return true
+  units.is_runnable(time, distance)
+}
 
 pub type Count = Int where it >= 1
 pub type Item = step(Step) | repeat(Count, List<Item>)

@@ -96,10 +96,20 @@ pub spec fn keeps_suited_entries(splits: [Split], entries: [Entry], paces: Paces
   }
 }
 
-// The runner's latest time for a step with the same kind, distance and target.
+// The runner's latest time for a step with the same kind, distance and target. One that's faster
+// than 1:20 per km doesn't count.
 pub spec fn last_time(splits: [Split], step: Step) -> Time? {
+  claim if result is some(time) {
+    time.units * 1_000_000 >= 80_00 * (step.distance?.units else 0)
+  }
+
   latest = splits.last() else return none
-  if latest.step == step and latest.outcome is :written(time) | :restored(time) { return time }
+  if latest.step == step
+      and latest.outcome is :written(time) | :restored(time)
+      and time.units * 1_000_000 >= 80_00 * (step.distance?.units else 0) {
+    return time
+  }
+
   last_time(splits[..splits.size - 1], step)
 }
 
@@ -149,9 +159,10 @@ pub fn fill(steps: [Step], entries: [Entry], paces: Paces) -> List<Split> {
 
     invariant every other: Step { last_times.get(other) == last_time(splits, other) }
     invariant are_judged_by(splits, paces)
+    invariant every split in splits { has_runnable_range(split, paces) }
 
     split = split_for(step, placements[at], entries, paces, last_times.get(step))
-    if split.outcome.time() is some(time) { last_times[step] = time }
+    if split.outcome.time() is some(time) and step.could_take(time) { last_times[step] = time }
     splits.push(split)
   }
 
@@ -175,6 +186,9 @@ fn split_for(
   claim result.step == step and result.report?.position == placement?.entry
   claim is_faithful(result, entries)
   claim is_judged_by(result, paces, last)
+  claim if last is none or (last is some(time) and step.could_take(time)) {
+    has_runnable_range(result, paces)
+  }
 
   allowed = paces.allowed(step, last)
   placed = placement else return Split {

@@ -20,6 +20,11 @@ pub type Face = Seconds where 0 <= it <= longest_time
 pub const kilometer: Distance = 1000
 pub const mile: Distance = 1609.344
 
+// Nobody is faster than 1:20 per km, even in a sprint, so such a time can only be a slip.
+pub fn is_runnable(time: Time, distance: Distance) -> Bool {
+  time.units * kilometer.units >= Seconds(80).units * distance.units
+}
+
 const digits = ascii_set("0123456789")
 
 spec fn is_numeral(text: [u8]) -> Bool {
