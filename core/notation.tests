@@ -64,6 +64,11 @@ test "a target that nobody could run is refused" {
   expect refusal(shorthand).contains("nobody runs that fast")
 }
 
+test "a range's shortened end isn't taken for a much faster time" {
+  shorthand = each("4x600 @1:45-50", "400 @1:30-35", "100 @18-9")
+  expect refusal(shorthand).contains("write both ends in full")
+}
+
 type Token =
   | open
   | close
