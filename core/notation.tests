@@ -69,6 +69,26 @@ test "a range's shortened end isn't taken for a much faster time" {
   expect refusal(shorthand).contains("write both ends in full")
 }
 
+type Pace = Int where 140 <= it <= 600
+type Lengths = Int where 1 <= it <= 20
+type Percent = Int where 1 <= it <= 25
+
+test "a range with digits left off its end is read as the coach meant it, or refused" (
+  lengths: Lengths,
+  pace: Pace,
+  wider: Percent,
+) {
+  first = Seconds(pace * lengths / 10)
+  last = first + Seconds(pace * lengths * wider / 1000)
+  (start, end) = each(
+    (units.clock_text(first), units.clock_text(last)),
+    (first.text().without_trailing_zeros(), last.text().without_trailing_zeros()),
+  )
+
+  shorthand = "{lengths * 100} @{start}-{end.last_bytes(each(1, 2))}"
+  if refusal(shorthand) == "accepted" { expect only_step(shorthand).target == between(first, last) }
+}
+
 type Token =
   | open
   | close
