@@ -30,5 +30,5 @@
 - A time whose step is a guess counts in the averages. One that's left over doesn't.
 - An effort needs a distance, so `10x1min` is refused. A recovery that goes by the clock adds no meters, and the summary says how many there were, apart from rests.
 - `m` always means meters. A bare number does too, except after `rest`, where it's seconds.
-- These are refused as slips: a distance under 10 m (`3x1,200`), a target faster than 1:20 per km (`1000 @68`), and a distance that isn't a whole number of millimeters (`0.1mi`).
+- These are refused as slips: a distance under 10 m (`3x1,200`), a target faster than 1:20 per km (`1000 @68`), a range whose end looks shortened, being one or two digits and over a quarter faster than its start (`@1:45-50`), and a distance that isn't a whole number of millimeters (`0.1mi`).
 - A step is at most 1,000 km, a time at most 1,000,000 seconds, and brackets and repeats nest at most 63 deep.

@@ -162,7 +162,10 @@ fn parse_target(edit input: Scanner, distance: Distance) -> Range? {
 
   start = token_start(edit input)
   first = parse_time(edit input)
-  last = if input.eat_token("-") or input.eat_token("–") { parse_time(edit input) } else { first }
+  is_range = input.eat_token("-") or input.eat_token("–")
+  last_start = token_start(edit input)
+  last = if is_range { parse_time(edit input) } else { first }
+  may_be_short = last < 100 and not input.text_since(last_start).has(':')
   per = if input.eat_token("/") { parse_pace_distance(edit input) } else { distance }
 
   (fastest, slowest) = (min(first, last), max(first, last))
@@ -173,6 +176,11 @@ fn parse_target(edit input: Scanner, distance: Distance) -> Range? {
       start,
       "nobody runs that fast; write a target as @2:50, or a pace as @68/400",
     )
+  }
+
+  // A range may go from slow to fast, but "@1:45-50" doesn't end at 50 seconds.
+  if may_be_short and last * 4 < first * 3 {
+    fail input.error_at(last_start, "write both ends in full, the faster first, as in @1:45-1:50")
   }
 
   scale(Range { fastest, slowest }, per, distance)

@@ -206,7 +206,12 @@ fn Target.spelled(self, far: Far) -> (Text, Range) {
   last = ((@other_pace else @pace) * per).ceil_div(10_000)
 
   var text = spaced("@") + target_time(first)
-  if @other_pace is not none { text += spaced(any_of(["-", "–"])) + target_time(last) }
+  if @other_pace is not none {
+    // Without its colon, this end would be refused for looking shortened.
+    end = if last < 100_00 and last * 4 < first * 3 { with_colons(last) } else { target_time(last) }
+    text += spaced(any_of(["-", "–"])) + end
+  }
+
   if @per is some(over) { text += spaced("/") + over.spelled() }
 
   fastest = min(first, last) * far.millimeters() / per
@@ -293,3 +298,5 @@ expect refusal("1000 @79.99").contains("nobody runs that fast")
 expect refusal("1000 @3:00-79.99").contains("nobody runs that fast")
 expect refusal("1x".repeat(63) + "400") == "accepted"
 expect refusal("1x".repeat(64) + "400").contains("nested too deeply")
+expect refusal("400 @80-60, 400 @1:02-58, 400 @80-0:59, 400 @140-100") == "accepted"
+expect refusal("400 @80-59.99") == "9: write both ends in full, the faster first, as in @1:45-1:50"
