@@ -29,6 +29,7 @@ test "the same session may be spelled in several ways" {
 
 expect parse("3x4x400") == parse("3x(4x400)")
 expect only_step("2 miles").distance == 3218.688
+expect only_step("21.0975k").distance == 21_097.5
 expect only_step("400 @66-70").target == between(66, 70)
 expect only_step("400 @70–66").target == between(66, 70)
 expect only_step("1000 @68-70/400").target == between(170, 175)
