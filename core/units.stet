@@ -46,8 +46,11 @@ spec fn hundredths(text: [u8]) -> Int? {
   }
 }
 
-spec fn thousandths(text: [u8]) -> Int? {
-  if is_number(text) { Meters.read(text)?.units } else { none }
+// No exact distance needs more places than the seven of 0.0078125 miles.
+type UnitCount = Decimal(7)
+
+spec fn ten_millionths(text: [u8]) -> Int? {
+  if is_number(text) { UnitCount.read(text)?.units } else { none }
 }
 
 // A number of minutes or seconds that follows a colon, in hundredths.
@@ -76,7 +79,7 @@ pub spec fn spelled_time(text: [u8]) -> Int? {
 
 // Whether a number of units comes to exactly that many millimeters.
 pub spec fn spells_distance(text: [u8], unit_millimeters: Int, millimeters: Int) -> Bool {
-  thousandths(text) is some(count) and count * unit_millimeters == millimeters * 1000
+  ten_millionths(text) is some(count) and count * unit_millimeters == millimeters * 10_000_000
 }
 
 // Reads "68", "68.5", "1:08.5" or "1:02:03".

@@ -45,5 +45,19 @@ expect read_distance("0.1", mile) is none  // That's 160.9344 m, which would hav
 expect read_distance("0", kilometer) is none
 expect read_distance("1001", kilometer) is none
 
+// This has its own arithmetic, since the claims leave a number's value to Decimal.
+test "any distance can be written in kilometers, and in miles if its decimals end" (
+  distance: Distance,
+) {
+  millimeters = distance.units
+  in_kilometers = "{millimeters / 1_000_000}.{(millimeters % 1_000_000).zero_pad(6)}"
+  expect read_distance(in_kilometers, kilometer) == distance
+
+  // A mile is 128 of these, and no shorter part of one ends in both millimeters and miles.
+  parts = max(millimeters / 12_573, 1)
+  in_miles = "{parts / 128}.{(parts % 128 * 78_125).zero_pad(7)}"
+  expect read_distance(in_miles, mile)?.units == parts * 12_573
+}
+
 expect meters_text(400) == "400"
 expect meters_text(mile) == "1609.344"
