@@ -109,13 +109,13 @@ pub fn read_time(text: Str) -> Face? {
 pub fn read_distance(text: Str, unit: Distance) -> Distance? {
   claim if result is some(distance) { spells_distance(text, unit.units, distance.units) }
   claim every distance: Distance {
-    if unit >= 1 and spells_distance(text, unit.units, distance.units) { result == distance }
+    if spells_distance(text, unit.units, distance.units) { result == distance }
   }
 
-  count = try Distance.of(try read_number<Meters>(text))
-  micrometers = count.units * unit.units
-  if micrometers % 1000 != 0 { return none }
-  Distance.of(Meters.units(micrometers / 1000))
+  count = try read_number<UnitCount>(text)
+  product = try count.units.checked_mul(unit.units)
+  if product % 10_000_000 != 0 { return none }
+  Distance.of(Meters.units(product / 10_000_000))
 }
 
 // Reads digits with an optional fraction. Decimal's own `read` would also take a sign or an
