@@ -54,3 +54,16 @@ func TestAConversation(t *testing.T) {
 		t.Errorf("got:\n%s\nwant:\n%s", &got, &want)
 	}
 }
+
+func TestALongMessageIsOnlyRefused(t *testing.T) {
+	messages := "coach: 400\nFaith: 67\nKip: " + strings.Repeat("67 ", 30_000) + "\nFaith: diary\n"
+	var got strings.Builder
+	if err := serve(strings.NewReader(messages), &got); err != nil {
+		t.Fatal(err)
+	}
+	for _, want := range []string{"Not saved. reply: more than 1000 entries", "Faith has 400 m of efforts."} {
+		if !strings.Contains(got.String(), want) {
+			t.Errorf("no %q in:\n%s", want, &got)
+		}
+	}
+}
