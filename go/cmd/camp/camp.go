@@ -8,6 +8,7 @@ import (
 	"io"
 	"log"
 	"maps"
+	"math"
 	"os"
 	"slices"
 	"strings"
@@ -32,6 +33,7 @@ func main() {
 func serve(in io.Reader, out io.Writer) error {
 	state := camp{diaries: map[string]map[int]*shorthand.Session{}}
 	lines := bufio.NewScanner(in)
+	lines.Buffer(nil, math.MaxInt) // A line over the limit would end the scan, and lose the diaries.
 	for lines.Scan() {
 		if _, err := fmt.Fprintln(out, state.answer(lines.Text())); err != nil {
 			return err
