@@ -16,6 +16,7 @@ Sent, with 800 m of efforts.
 Set 1: 2x400 @68: 74! ?; avg 74, 1 of 2 timed; 800 m
 Total: 800 m, with 800 m of efforts; avg 74, 1 of 2 timed
 Set 1, effort 2: what is "5" in full? More than one reading fits 63.24-79.18.
+To answer, send all of your times again.
 > Faith: 74, 75
 Set 1: 2x400 @68: 74! 75!; avg 74.5; 800 m
 Total: 800 m, with 800 m of efforts; avg 74.5
