@@ -3,6 +3,8 @@ package main
 import (
 	"strings"
 	"testing"
+
+	"shorthand"
 )
 
 // Lines that begin with "> " are messages, and the rest are the answers.
@@ -65,6 +67,24 @@ func TestALongMessageIsOnlyRefused(t *testing.T) {
 	for _, want := range []string{"Not saved. reply: more than 1000 entries", "Faith has 400 m of efforts."} {
 		if !strings.Contains(got.String(), want) {
 			t.Errorf("no %q in:\n%s", want, &got)
+		}
+	}
+}
+
+// A new reply replaces the last, so any question without this could cost an athlete their times.
+func TestEveryQuestionSaysHowToAnswer(t *testing.T) {
+	const plan = "3x(400 @68, jog 200)"
+	words := []string{"", "67", "5", "20", "1:45", "missed", "jog 90"}
+	state := camp{plans: []string{plan}, diaries: map[string]map[int]*shorthand.Session{}}
+	for _, first := range words {
+		for _, second := range words {
+			for _, third := range words {
+				answer := state.answer("Faith: 74 " + first + " " + second + " " + third)
+				isAsked := len(state.diaries["Faith"][0].Questions) > 0
+				if strings.HasSuffix(answer, "send all of your times again.") != isAsked {
+					t.Fatal(answer)
+				}
+			}
 		}
 	}
 }
