@@ -20,6 +20,7 @@ Set 2: 4x400 @68: 70 - - -; avg 70, 1 of 4 timed; 1800 m
 Set 3: 4x400 @68: no times; 1800 m
 Total: 5400 m, with 4800 m of efforts; avg 68.5, 4 of 12 timed
 Is this the right step for "1:10"? Write "missed" for an effort with no time, and "jog" before a recovery's.
+To answer, send all of your times again.
 ```
 In a summary, `-` is an effort that wasn't reported, `?` is a time that couldn't be read, and `!` marks one that's off pace.
 
@@ -38,7 +39,7 @@ for _, split := range session.Sets[0].Splits {
 }
 fmt.Println(session.Summary) // It ends with session.Questions, if there's anything to ask.
 ```
-go/session.go has the result's types, and go/cmd/camp is a small caller that keeps diaries. `Options` sets the tolerance, the paces for steps with no target, and the limit of 1,000 steps.
+go/session.go has the result's types, and go/cmd/camp is a small caller that keeps diaries. A runner answers a question by sending their whole reply again, and your service has to tell them so. `Options` sets the tolerance, the paces for steps with no target, and the limit of 1,000 steps.
 
 ## What people can write
 | The coach | |

@@ -80,6 +80,9 @@ func (c *camp) record(athlete, reply string) string {
 		c.diaries[athlete] = map[int]*shorthand.Session{}
 	}
 	c.diaries[athlete][latest] = session
+	if len(session.Questions) > 0 {
+		return session.Summary + "\nTo answer, send all of your times again."
+	}
 	return session.Summary
 }
 
