@@ -94,8 +94,8 @@ It's also proved that two messages that can be parsed are refused only if one is
 These are only tested:
 - The shorthand's grammar: which number is which, what each word and unit means, and what's refused. Drawn plans are written out in every spelling and read back.
 - That a good reply is accepted, and that one with two commas in a row is refused.
-- The choice among alignments with equally few surprises, which recovery gets a labeled entry under rule 1, and which steps are marked as guesses. These are compared with a model that tries every alignment.
-- Which effort begins a set, the default options, the rest of the summary's wording and figures, and the Go wrapper.
+- The choice among alignments with equally few surprises, that an entry isn't handed back while it suits the next effort, which recovery gets a labeled entry under rule 1, and which steps are marked as guesses. These are compared with a model that tries every alignment.
+- Which effort begins a set, the default options, the rest of the summary's wording and figures, and the Go wrapper, which is also run under constant garbage collection.
 
 The options' limits, indexes and sums are checked at run time, where a failure becomes a Go error.
 
