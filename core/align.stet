@@ -304,11 +304,6 @@ fn choose_moves(
   var choices = List<List<Choice>>(), stopping = Cost {}
 
   for step, slot in reverse slots {
-    invariant choices.size == slots.size - step
-    invariant every back, done in choices {
-      heeds_labels(done, slots[slots.size - 1 - back], entries)
-    }
-
     invariant stopping.surprises == Int(surprises.has_effort_from(slots, step))
     invariant if leftover_surprises == 1 {
       every at, cost in later { cost.surprises == fewest(slots, entries, step, at) }

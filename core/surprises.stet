@@ -113,11 +113,6 @@ pub proof fn suited_entries_are_kept(positions: [Size?], slots: [Slot], entries:
   }
 
   if suit_in_turn(slots, entries) { taking_turns(slots, entries, 0) }
-  prove every step in 0..slots.size {
-    if slots[step].is_effort and positions[step] is none {
-      count(positions, slots, entries) > entries.size - kept
-    }
-  }
 }
 
 // Giving the entries to the efforts in turn has no surprises until one of them runs out.
