@@ -90,6 +90,20 @@ test "a slow runner keeps every effort" {
     """
 }
 
+test "a slow runner who stops early is asked about the times that went to jogs" {
+  session = complete("6x(800 @2:15, jog 400)", "2:55, 2:56, 2:54, 2:57", default_options())
+  expect session.sets[0].summary.contains(": 2:55! (jog 2:56) 2:54! (jog 2:57) - - - -;")
+  expect session.splits[..4].map(split => split.is_guess) == [false, true, false, true]
+  expect session.questions == [
+    `Is this the right step for "2:56", "2:57"? Write "missed" for an effort with no time, and "jog" before a recovery's.`,
+  ]
+}
+
+test "jogs aren't asked about if they're labeled, or if the efforts' times suit them" {
+  answer = each("2:55, jog 2:56, 2:54, jog 2:57", "2:15, 2:56, 2:14, 2:57")
+  expect complete("6x(800 @2:15, jog 400)", answer, default_options()).questions.is_empty()
+}
+
 test "a runner who stops halfway has to label their jogs" {
   expect summarized("4x(400 @68, jog 200)", "67, 1:30, 68, 1:32") == """
     Set 1: 4x400 @68: 67 90! 68 92!; avg 79.25; 2400 m
