@@ -71,6 +71,10 @@ export fn complete(shorthand: Str, reply_text: Str, options: Options) -> Session
     splits.keeps_suited_entries(result.splits, reply.parse(reply_text), options.paces)
   }
 
+  claim if succeeds {
+    splits.doubts_recoveries(result.splits, reply.parse(reply_text), options.paces)
+  }
+
   claim if succeeds { splits.are_judged_by(result.splits, options.paces) }
   claim if succeeds {
     every split in result.splits { splits.has_runnable_range(split, options.paces) }

@@ -304,6 +304,23 @@ test "a runner who stops early, and labels the recoveries that they time, has no
   }
 }
 
+type SlowTime = Int where 169 <= it <= 300
+
+test "no effort of a slow runner's is filed as a recovery without a question" (
+  times: [SlowTime; 6],
+) {
+  shorthand = "6x(800 @2:15, {each("jog 400", "rest 3:00", "jog 400, rest 3:00")})"
+  words = times[..each(1..=6)].map(time => units.clock_text(Seconds(time)))
+  session = complete(shorthand, words.join(", "), default_options())
+  for split in session.splits {
+    if not split.step.is_effort() and split.report is some(report) {
+      expect session.questions.any(
+        asked => asked.contains("right step") and asked.contains(report.text)
+      )
+    }
+  }
+}
+
 type Hundreds = Int where 1 <= it <= 101
 type TwoDigits = Int where 0 <= it <= 99
 

@@ -104,6 +104,9 @@ data Walk {
 
   // Efforts that were passed over while there were still entries to come.
   gaps: Int = 0,
+
+  // Some effort has an entry that doesn't suit it.
+  has_surprising_effort: Bool = false,
 }
 
 fn is_effort(run: Run) -> Bool { run is :lap | :half_lap }
@@ -146,6 +149,7 @@ fn every_walk(runs: [Run], said: [Said], step: Int, walk: Walk) -> List<Walk> {
     fates: walk.fates + [step],
     surprises: walk.surprises + Int(not suits),
     off_pace: walk.off_pace + Int(not is_on_pace),
+    has_surprising_effort: walk.has_surprising_effort or (is_effort(run) and not suits),
   }
 
   if not is_effort(run) { return passing + every_walk(runs, said, step + 1, placed) }
@@ -197,9 +201,11 @@ fn compare_with_model(runs: [Run], said: [Said]) {
 
   lowest_by_pace = walks.map(walk => (walk.surprises, walk.off_pace)).min()
   rivals = cheapest(walks) + walks.filter(walk => (walk.surprises, walk.off_pace) == lowest_by_pace)
-  for placement in placements {
+  for step, placement in placements {
     placed = placement else continue
-    expect placed.is_guess == rivals.any(walk => walk.fates[placed.entry] != fates[placed.entry])
+    has_rival = rivals.any(walk => walk.fates[placed.entry] != fates[placed.entry])
+    may_be_effort = not is_effort(runs[step]) and not is_labeled(said[placed.entry])
+    expect placed.is_guess == (has_rival or (may_be_effort and chosen.has_surprising_effort))
   }
 }
 

@@ -96,6 +96,27 @@ pub spec fn keeps_suited_entries(splits: [Split], entries: [Entry], paces: Paces
   }
 }
 
+// A runner with an effort that's far from its target may have run others like it. So none of their
+// times is taken for a recovery's without doubt, unless they labeled it.
+pub spec fn doubts_recoveries(splits: [Split], entries: [Entry], paces: Paces) -> Bool {
+  slots = surprises.slots_for(splits.map(split => split.step), paces)
+  has_surprising_effort = any at, split in splits {
+    split.step.is_effort()
+      and entry_of(split, entries) is some(entry)
+      and not surprises.is_suited(slots[at], entry)
+  }
+
+  every split in splits {
+    if has_surprising_effort and entry_of(split, entries) is some(entry) {
+      split.step.is_effort() or entry.is_recovery or split.is_guess
+    }
+  }
+}
+
+spec fn entry_of(split: Split, entries: [Entry]) -> Entry? {
+  entries.get(try split.report?.position)
+}
+
 // The runner's latest time for a step with the same kind, distance and target. One that's faster
 // than 1:20 per km doesn't count.
 pub spec fn last_time(splits: [Split], step: Step) -> Time? {
@@ -146,6 +167,7 @@ pub fn fill(steps: [Step], entries: [Entry], paces: Paces) -> List<Split> {
   claim gives_efforts_their_own(result, entries)
   claim has_fewest_surprises(result, entries, paces)
   claim keeps_suited_entries(result, entries, paces)
+  claim doubts_recoveries(result, entries, paces)
   claim are_judged_by(result, paces)
   claim every split in result { has_runnable_range(split, paces) }
 
