@@ -3,7 +3,6 @@
 ## Open questions
 - **Should the runner be asked about a wild time?** One that's written in full is counted and marked off pace, with no question, so `0:08` for a 400 is in the average. If anyone could have run it, it also moves the allowed range: to `4x400`, the reply `67, 680, 08, 09` ends in 11:08 and 11:09. Ignoring every time that's far from the target isn't safe, since `66, 7` to `2x400 @90` would then end in 87.
 - **Should rule 7 cover short and dotted times too?** `58` could also mean 1:58, and `14.30` could mean 14:30. Rule 7 is taken to cover only numbers like `215`, since the owner asked for all others to be left alone. So a short or dotted time can be counted as written when several of its readings fit, or none.
-- **Should a slow runner who stops early be asked about their jogs?** To `6x(800 @2:15, jog 400)`, the reply `2:55, 2:56, 2:54, 2:57` is filed as two 800s and two jogs, and nothing is asked, since that has the fewest surprises. It may well be four 800s. We could ask whenever an unlabeled time goes to a recovery in a reply with an effort that's over 25% off.
 - **Should a label choose the kind of recovery?** To `400 @68, jog 200, rest 2:00`, the reply `67, rest 1:20` is filed as a jog, and nothing is asked. A label could prefer its own kind, though the questions tell runners to write `jog` for any recovery.
 - **Should `8.31` be able to mean 68.31?** It's only read as 8.31 seconds or 8:31, so that `1.07` can be 1:07. A runner who shortens times in hundredths is asked about most of them, and `1.20` for 31.20 can be filed as a jog of 1:20. With all three readings, `1.07` for a 400 would be asked about instead.
 - **Should a decimal comma be read, or refused?** The reply `67,5 68,2` to `4x400 @68` is filed as 67, 65, 68 and 72, with no question. Refusing it would also refuse `67,8,9`.

@@ -59,7 +59,7 @@ go/session.go has the result's types, and go/cmd/camp is a small caller that kee
 
 ## How it decides
 1. **One entry for each effort.** If the entries with no recovery label are exactly as many as the efforts, they go to the efforts in order, whatever their pace. `missed` counts as an entry. A labeled entry goes to a recovery at its place in that order, or is handed back if none is free. If the paces would have put an entry elsewhere, or can't settle it, the runner is asked.
-2. **Any other reply.** Times go to the steps in order, and recoveries needn't be timed. The alignment with the fewest surprises wins. A surprise is a time that's over 25% from its target, an effort that's passed over, a time with no step, or a reply that stops early. Then efforts come before recoveries, and then the most times on pace. If several alignments are equally good, the runner is asked, and one that gives an entry to every step from the first effort to the last is chosen if there is one. So the last jog needn't be timed. Otherwise one that passes over the fewest efforts is chosen. While steps remain, an entry is only handed back if it's labeled or doesn't suit the next effort.
+2. **Any other reply.** Times go to the steps in order, and recoveries needn't be timed. The alignment with the fewest surprises wins. A surprise is a time that's over 25% from its target, an effort that's passed over, a time with no step, or a reply that stops early. Then efforts come before recoveries, and then the most times on pace. If several alignments are equally good, the runner is asked, and one that gives an entry to every step from the first effort to the last is chosen if there is one. So the last jog needn't be timed. Otherwise one that passes over the fewest efforts is chosen. While steps remain, an entry is only handed back if it's labeled or doesn't suit the next effort. If any entry is a surprise for the effort that it went to, the runner is also asked about every unlabeled entry that went to a recovery, since those may be efforts too.
 3. **Digits.** The allowed range is 7% either side of the target, stretched to take in 7% either side of the runner's last time for the same step. With no target it's just the latter, or before there is a last time, 1:40 to 6:00 per km for an effort and 3:30 to 20:00 for a recovery. A time that nobody could run, faster than 1:20 per km, doesn't count as a last time. A short time that makes sense as it stands is left alone. Otherwise, if several readings fit, or none, the step gets no time and the runner is asked.
 4. **A missing colon.** A runner's number from 100 to 9959 whose last two whole digits are below 60 has two readings: `215` is 215 seconds or 2:15. Any decimals go with both, and either can make it suit a step. If exactly one fits the allowed range, it's taken, as written if it's the seconds and as restored if it's the other. If both fit, or neither, the step gets no time and the runner is asked. A number such as `181` is just seconds, and a coach's numbers never have a second reading.
 
@@ -73,6 +73,7 @@ These are proved of every session that the library returns.
 - Each entry is used at most once, and in order. Those that aren't used are handed back, once each, and nothing else is. No effort gets a labeled entry.
 - If there's one unlabeled entry for each effort, each effort gets its own, in order.
 - Any other reply has the fewest surprises that rule 2 allows, and each entry that's handed back is one. So if the entries suit the efforts in turn, none is handed back unless there are more than the efforts.
+- If any entry is a surprise for the effort that it went to, every unlabeled entry that went to a recovery is marked as a guess.
 
 **The times**
 - A step's allowed range is the one in rule 3, from its target, the options and the runner's last time for the same step. A time is marked off pace just when it's outside the range that its step would have with no last time.
@@ -94,7 +95,7 @@ It's also proved that two messages that can be parsed are refused only if one is
 These are only tested:
 - The shorthand's grammar: which number is which, what each word and unit means, and what's refused. Drawn plans are written out in every spelling and read back.
 - That a good reply is accepted, and that one with two commas in a row is refused.
-- The choice among alignments with equally few surprises, that an entry isn't handed back while it suits the next effort, which recovery gets a labeled entry under rule 1, and which steps are marked as guesses. These are compared with a model that tries every alignment.
+- The choice among alignments with equally few surprises, that an entry isn't handed back while it suits the next effort, which recovery gets a labeled entry under rule 1, and which other steps are marked as guesses. These are compared with a model that tries every alignment.
 - Which effort begins a set, the default options, the rest of the summary's wording and figures, and the Go wrapper, which is also run under constant garbage collection.
 
 The options' limits, indexes and sums are checked at run time, where a failure becomes a Go error.

@@ -14,7 +14,8 @@ import ./surprises { fewest }
 import ./units { Range }
 
 // `entry` is a position in the reply. It's a guess if any alignment with the lowest cost would do
-// something else with that entry, whether or not that cost favors efforts over recoveries.
+// something else with that entry, whether or not that cost favors efforts over recoveries. So is an
+// unlabeled entry on a recovery, if any effort has an entry that doesn't suit it.
 pub data Placement { entry: Size, is_guess: Bool }
 
 // Each field only matters when those before it are tied.
@@ -73,6 +74,18 @@ pub fn align(steps: [Step], entries: [Entry], paces: Paces) -> List<Placement?> 
     )
   }
 
+  claim if surprises.has_surprising_effort(
+    result.map(placement => placement?.entry),
+    surprises.slots_for(steps, paces),
+    entries,
+  ) {
+    every at, placement in result {
+      if not steps[at].is_effort() and placement is some(placed) {
+        placed.is_guess or entries[placed.entry].is_recovery
+      }
+    }
+  }
+
   slots = steps.map(step => Slot {
     is_effort: step.is_effort(),
     expected: paces.expected(step),
@@ -92,10 +105,26 @@ pub fn align(steps: [Step], entries: [Entry], paces: Paces) -> List<Placement?> 
     follow(slots, choices, entries)
   }
 
+  // A runner who's that far off on one effort may have been on others, and those look like jogs.
+  doubts_recoveries = has_surprising_effort(positions, slots, entries)
   List.filled_by(steps.size, at => positions[at].map(entry => Placement {
     entry,
-    is_guess: agreed[entry] != at or by_pace_alone[entry] != at,
+    is_guess: agreed[entry] != at
+      or by_pace_alone[entry] != at
+      or (doubts_recoveries and not slots[at].is_effort and not entries[entry].is_recovery),
   }))
+}
+
+fn has_surprising_effort(positions: [Size?], slots: [Slot], entries: [Entry]) -> Bool {
+  claim result == surprises.has_surprising_effort(positions, slots, entries)
+
+  for at, slot in slots {
+    if slot.is_effort and positions[at] is some(entry) and not suits(slot, entries[entry]) {
+      return true
+    }
+  }
+
+  false
 }
 
 // Each position is that of one of the entries, and of a later one than any position before it.

@@ -99,22 +99,15 @@ pub spec fn keeps_suited_entries(splits: [Split], entries: [Entry], paces: Paces
 // A runner with an effort that's far from its target may have run others like it. So none of their
 // times is taken for a recovery's without doubt, unless they labeled it.
 pub spec fn doubts_recoveries(splits: [Split], entries: [Entry], paces: Paces) -> Bool {
+  positions = splits.map(split => split.report?.position)
   slots = surprises.slots_for(splits.map(split => split.step), paces)
-  has_surprising_effort = any at, split in splits {
-    split.step.is_effort()
-      and entry_of(split, entries) is some(entry)
-      and not surprises.is_suited(slots[at], entry)
-  }
-
-  every split in splits {
-    if has_surprising_effort and entry_of(split, entries) is some(entry) {
-      split.step.is_effort() or entry.is_recovery or split.is_guess
+  if surprises.has_surprising_effort(positions, slots, entries) {
+    every split in splits {
+      if not split.step.is_effort() and split.report is some(report) {
+        split.is_guess or entries.get(report.position)?.is_recovery == true
+      }
     }
   }
-}
-
-spec fn entry_of(split: Split, entries: [Entry]) -> Entry? {
-  entries.get(try split.report?.position)
 }
 
 // The runner's latest time for a step with the same kind, distance and target. One that's faster
@@ -179,6 +172,7 @@ pub fn fill(steps: [Step], entries: [Entry], paces: Paces) -> List<Split> {
       split.step == steps[done] and split.report?.position == placements[done]?.entry
     }
 
+    invariant every done, split in splits { split.is_guess == (placements[done]?.is_guess == true) }
     invariant every other: Step { last_times.get(other) == last_time(splits, other) }
     invariant are_judged_by(splits, paces)
     invariant every split in splits { has_runnable_range(split, paces) }
@@ -206,6 +200,7 @@ fn split_for(
   last: Time?,
 ) -> Split {
   claim result.step == step and result.report?.position == placement?.entry
+  claim result.is_guess == (placement?.is_guess == true)
   claim is_faithful(result, entries)
   claim is_judged_by(result, paces, last)
   claim if last is none or (last is some(time) and step.could_take(time)) {

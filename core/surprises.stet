@@ -53,6 +53,16 @@ pub spec fn is_surprising(positions: [Size?], slots: [Slot], entries: [Entry], s
   entries.get(position) is some(entry) and not is_suited(slot, entry)
 }
 
+// Whether some effort has an entry that doesn't suit it.
+pub spec fn has_surprising_effort(positions: [Size?], slots: [Slot], entries: [Entry]) -> Bool {
+  any step, slot in slots {
+    slot.is_effort
+      and positions.get(step) is some(some(position))
+      and entries.get(position) is some(entry)
+      and not is_suited(slot, entry)
+  }
+}
+
 // The fewest surprises that any alignment has, of the entries from `at` on with the steps from
 // `step` on. This tries them all.
 pub spec fn fewest(slots: [Slot], entries: [Entry], step: Int, at: Int) -> Int {
