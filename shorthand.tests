@@ -69,9 +69,35 @@ test "the other times are read as if one that nobody could run had been missed" 
   expect slipped[2..].map(split => split.outcome) == missed[2..].map(split => split.outcome)
 }
 
-test "a time that nobody could run is kept, but isn't the context for the next ones" {
+test "a time that nobody could run isn't counted, and is asked for in full" {
+  expect summarized("4x1000 @3:00", "3:01 58 1:00 3:02") == """
+    Set 1: 4x1000 @3:00: 3:01 2:58 ? 3:02; avg 3:00.33, 3 of 4 timed; 4000 m
+    Total: 4000 m, with 4000 m of efforts; avg 3:00.33, 3 of 4 timed
+    Set 1, effort 3: what is "1:00" in full? No reading fits 2:45.54-3:12.6.
+    """
+}
+
+test "a time that nobody could run isn't the context for the next ones" {
   shorthand = each("4x400 @68", "4x400")
-  expect summarized(shorthand, "67, 0:08, 8, 9").starts_with("Set 1: {shorthand}: 67 8! 68 69;")
+  session = complete(shorthand, "67, 0:08, 8, 9", default_options())
+  expect session.summary.starts_with("Set 1: {shorthand}: 67 ? 68 69; avg 68, 3 of 4 timed;")
+  expect session.questions.size == 1
+}
+
+expect complete("1000 @3:00", "1:19.99", default_options()).splits[0].outcome == :unfit
+expect complete("1000 @3:00", "1:20", default_options()).splits[0].outcome == :written(80)
+
+test "a recovery's time has to be possible too, if it has a distance" {
+  expect summarized("400 @68, jog 200, 400 @68, rest 60", "67, jog 0:15, 68, rest 0:01") == """
+    Set 1: 2x400 @68: 67 (jog ?) 68 (rest 1!); avg 67.5; 1000 m
+    Total: 1000 m, with 800 m of efforts; avg 67.5
+    Set 1, jog: what is "jog 0:15" in full? No reading fits 42-4:00.
+    """
+}
+
+// After the 60, the allowed range is 55.8 to 2:08.4, and nobody runs 750 m in under a minute.
+test "a short time that nobody could run isn't turned into a longer one" {
+  expect complete("2x750 @2:00", "60, 58", default_options()).splits[1].outcome == :unfit
 }
 
 test "a question names the set, and the effort within it" {
