@@ -76,6 +76,7 @@ export fn complete(shorthand: Str, reply_text: Str, options: Options) -> Session
   }
 
   claim if succeeds { splits.are_judged_by(result.splits, options.paces) }
+  claim if succeeds { splits.are_runnable(result.splits) }
   claim if succeeds {
     every split in result.splits { splits.has_runnable_range(split, options.paces) }
   }

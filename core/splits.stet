@@ -143,6 +143,15 @@ pub spec fn are_judged_by(splits: [Split], paces: Paces) -> Bool {
   }
 }
 
+// No step has a time that's faster than 1:20 per km.
+pub spec fn are_runnable(splits: [Split]) -> Bool {
+  every split in splits {
+    if split.outcome is :written(time) | :restored(time) {
+      time.units * 1_000_000 >= 80_00 * (split.step.distance?.units else 0)
+    }
+  }
+}
+
 // Whatever the runner wrote before, digits aren't looked for among times that nobody could run. The
 // range only goes below its step's own as far as the tolerance under 1:20 per km.
 pub spec fn has_runnable_range(split: Split, paces: Paces) -> Bool {
@@ -162,6 +171,7 @@ pub fn fill(steps: [Step], entries: [Entry], paces: Paces) -> List<Split> {
   claim keeps_suited_entries(result, entries, paces)
   claim doubts_recoveries(result, entries, paces)
   claim are_judged_by(result, paces)
+  claim are_runnable(result)
   claim every split in result { has_runnable_range(split, paces) }
 
   placements = align.align(steps, entries, paces)
