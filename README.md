@@ -60,8 +60,9 @@ go/session.go has the result's types, and go/cmd/camp is a small caller that kee
 ## How it decides
 1. **One entry for each effort.** If the entries with no recovery label are exactly as many as the efforts, they go to the efforts in order, whatever their pace. `missed` counts as an entry. A labeled entry goes to a recovery at its place in that order, or is handed back if none is free. If the paces would have put an entry elsewhere, or can't settle it, the runner is asked.
 2. **Any other reply.** Times go to the steps in order, and recoveries needn't be timed. The alignment with the fewest surprises wins. A surprise is a time that's over 25% from its target, an effort that's passed over, a time with no step, or a reply that stops early. Then efforts come before recoveries, and then the most times on pace. If several alignments are equally good, the runner is asked, and one that gives an entry to every step from the first effort to the last is chosen if there is one. So the last jog needn't be timed. Otherwise one that passes over the fewest efforts is chosen. While steps remain, an entry is only handed back if it's labeled or doesn't suit the next effort. If any entry is a surprise for the effort that it went to, the runner is also asked about every unlabeled entry that went to a recovery, since those may be efforts too.
-3. **Digits.** The allowed range is 7% either side of the target, stretched to take in 7% either side of the runner's last time for the same step. With no target it's just the latter, or before there is a last time, 1:40 to 6:00 per km for an effort and 3:30 to 20:00 for a recovery. A time that nobody could run, faster than 1:20 per km, doesn't count as a last time. A short time that makes sense as it stands is left alone. Otherwise, if several readings fit, or none, the step gets no time and the runner is asked.
+3. **Digits.** The allowed range is 7% either side of the target, stretched to take in 7% either side of the runner's last time for the same step. With no target it's just the latter, or before there is a last time, 1:40 to 6:00 per km for an effort and 3:30 to 20:00 for a recovery. A short time that makes sense as it stands is left alone. Otherwise, if several readings fit, or none, the step gets no time and the runner is asked.
 4. **A missing colon.** A runner's number from 100 to 9959 whose last two whole digits are below 60 has two readings: `215` is 215 seconds or 2:15. Any decimals go with both, and either can make it suit a step. If exactly one fits the allowed range, it's taken, as written if it's the seconds and as restored if it's the other. If both fit, or neither, the step gets no time and the runner is asked. A number such as `181` is just seconds, and a coach's numbers never have a second reading.
+5. **A time that nobody could run.** If those rules give a time that's faster than 1:20 per km over its step's distance, the entry keeps its step, the step gets no time, and the runner is asked for it in full. No other reading is tried. This goes for a recovery with a distance too.
 
 The times alone can't always say what a runner meant. **A runner who stops early and also times the jogs should label them.** To `4x(400 @68, jog 200)`, the reply `67, 1:30, 68, 1:32` is four 400s, with a question, and `67, jog 1:30, 68, jog 1:32` is two.
 
@@ -76,9 +77,10 @@ These are proved of every session that the library returns.
 - If any entry is a surprise for the effort that it went to, every unlabeled entry that went to a recovery is marked as a guess.
 
 **The times**
+- No step has a time that's faster than 1:20 per km. Where the rules below would count one, the step gets no time, and that's their only exception.
 - A step's allowed range is the one in rule 3, from its target, the options and the runner's last time for the same step. A time is marked off pace just when it's outside the range that its step would have with no last time.
 - Digits are restored only when exactly one reading fits that range, and that reading is then always taken. A time above zero that's written in full is kept as it is.
-- A short time is counted as it stands just when it's in the range, or when no reading fits and it's at most a quarter faster than the range. A wild last time can stretch that range a long way (see NOTES.md), but never to more than the tolerance under 1:20 per km.
+- A short time is counted as it stands just when it's in the range, or when no reading fits and it's at most a quarter faster than the range. A wild last time can stretch that range a long way, but never to more than the tolerance under 1:20 per km.
 - A number that may lack its colon is counted when exactly one of its two readings fits that range, and never otherwise.
 - A step has a time only if the runner gave one. It's missed only if they said so, and unreported only if it has no entry.
 

@@ -92,6 +92,7 @@ test "a recovery's time has to be possible too, if it has a distance" {
     Set 1: 2x400 @68: 67 (jog ?) 68 (rest 1!); avg 67.5; 1000 m
     Total: 1000 m, with 800 m of efforts; avg 67.5
     Set 1, jog: what is "jog 0:15" in full? No reading fits 42-4:00.
+    Is this the right step for "jog 0:15", "rest 0:01"? Write "missed" for an effort with no time, and "jog" before a recovery's.
     """
 }
 
@@ -372,7 +373,7 @@ test "a number that could mean two times is counted only when exactly one fits" 
   } else {
     match (allowed.has(in_seconds), allowed.has(on_the_clock)) {
       (true, false) => :written(in_seconds)
-      (false, true) => :restored(on_the_clock)
+      (false, true) => if on_the_clock < 80 { :unfit } else { :restored(on_the_clock) }
       (true, true) => :ambiguous
       (false, false) => :unfit
     }

@@ -10,7 +10,7 @@ pub type Outcome =
   | written(Time)   // It's taken just as the runner wrote it.
   | restored(Time)  // Its leading digits or its colon were filled in.
   | ambiguous       // More than one reading fits the allowed range.
-  | unfit           // No reading does.
+  | unfit           // No reading does, or it's a time that nobody could run.
 
 pub fn Outcome.time(self) -> Time? {
   match self {

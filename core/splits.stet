@@ -41,13 +41,27 @@ pub spec fn is_in_order(splits: [Split]) -> Bool {
 }
 
 // A split has a time only if the runner reported one, and then it's a fair reading of that entry.
+// A fair reading is only dropped if nobody could run it, and no other takes its place.
 pub spec fn is_faithful(split: Split, entries: [Entry]) -> Bool {
   report = split.report else return split.outcome == :unreported and not split.is_guess
   entry = entries.get(report.position) else return false
   report.text == entry.text and match entry.time {
     none => split.outcome == :missed
     some(written) => digits.is_fair(split.outcome, written, split.allowed)
+      or (split.outcome == :unfit and any outcome: Outcome {
+        digits.is_fair(outcome, written, split.allowed) and is_too_fast(outcome, split.step)
+      })
   }
+}
+
+// Whether there's a time that's faster than 1:20 per km.
+spec fn is_too_fast(outcome: Outcome, step: Step) -> Bool {
+  outcome is :written(time) | :restored(time)
+    and time.units * 1_000_000 < 80_00 * (step.distance?.units else 0)
+}
+
+pub spec fn are_runnable(splits: [Split]) -> Bool {
+  every split in splits { not is_too_fast(split.outcome, split.step) }
 }
 
 // An entry such as "jog 1:10" is never taken for an effort's.
@@ -110,20 +124,12 @@ pub spec fn doubts_recoveries(splits: [Split], entries: [Entry], paces: Paces) -
   }
 }
 
-// The runner's latest time for a step with the same kind, distance and target. One that's faster
-// than 1:20 per km doesn't count.
+// The runner's latest time for a step with the same kind, distance and target.
 pub spec fn last_time(splits: [Split], step: Step) -> Time? {
-  claim if result is some(time) {
-    time.units * 1_000_000 >= 80_00 * (step.distance?.units else 0)
-  }
+  claim if are_runnable(splits) and result is some(time) { not is_too_fast(:written(time), step) }
 
   latest = splits.last() else return none
-  if latest.step == step
-      and latest.outcome is :written(time) | :restored(time)
-      and time.units * 1_000_000 >= 80_00 * (step.distance?.units else 0) {
-    return time
-  }
-
+  if latest.step == step and latest.outcome is :written(time) | :restored(time) { return time }
   last_time(splits[..splits.size - 1], step)
 }
 
@@ -140,15 +146,6 @@ pub spec fn is_judged_by(split: Split, paces: Paces, last: Time?) -> Bool {
 pub spec fn are_judged_by(splits: [Split], paces: Paces) -> Bool {
   every at, split in splits {
     is_judged_by(split, paces, last_time(splits[..at], split.step))
-  }
-}
-
-// No step has a time that's faster than 1:20 per km.
-pub spec fn are_runnable(splits: [Split]) -> Bool {
-  every split in splits {
-    if split.outcome is :written(time) | :restored(time) {
-      time.units * 1_000_000 >= 80_00 * (split.step.distance?.units else 0)
-    }
   }
 }
 
@@ -184,11 +181,12 @@ pub fn fill(steps: [Step], entries: [Entry], paces: Paces) -> List<Split> {
 
     invariant every done, split in splits { split.is_guess == (placements[done]?.is_guess == true) }
     invariant every other: Step { last_times.get(other) == last_time(splits, other) }
+    invariant are_runnable(splits)
     invariant are_judged_by(splits, paces)
     invariant every split in splits { has_runnable_range(split, paces) }
 
     split = split_for(step, placements[at], entries, paces, last_times.get(step))
-    if split.outcome.time() is some(time) and step.could_take(time) { last_times[step] = time }
+    if split.outcome.time() is some(time) { last_times[step] = time }
     splits.push(split)
   }
 
@@ -212,6 +210,7 @@ fn split_for(
   claim result.step == step and result.report?.position == placement?.entry
   claim result.is_guess == (placement?.is_guess == true)
   claim is_faithful(result, entries)
+  claim not is_too_fast(result.outcome, step)
   claim is_judged_by(result, paces, last)
   claim if last is none or (last is some(time) and step.could_take(time)) {
     has_runnable_range(result, paces)
@@ -228,11 +227,14 @@ fn split_for(
   }
 
   entry = entries[placed.entry]
-  outcome: Outcome = if entry.time is some(written) {
+  var outcome: Outcome = if entry.time is some(written) {
     digits.read(written, allowed)
   } else {
     :missed
   }
+
+  // This comes after the reading is chosen, so that a slip is never turned into another time.
+  if outcome.time() is some(time) and not step.could_take(time) { outcome = :unfit }
 
   Split {
     step,

@@ -26,8 +26,8 @@ expect outcomes("2x400 @68", "74, 5") == [:written(74), :ambiguous]
 expect outcomes("2x400 @68", "67, 5") == [:written(67), :restored(65)]
 expect outcomes("2x400 @68", "71, 3") == [:written(71), :restored(73)]
 
-// A time is context from 1:20 per km on, however far it is from the target.
-expect outcomes("2x400 @68", "0:31.99, 8") == [:written(31.99), :restored(68)]
+// A time is counted, and is context, from 1:20 per km on, however far it is from the target.
+expect outcomes("2x400 @68", "0:31.99, 8") == [:unfit, :restored(68)]
 expect outcomes("2x400 @68", "0:32, 8") == [:written(32), :ambiguous]
 expect outcomes("2x400 @90", "66, 7") == [:written(66), :ambiguous]
 

@@ -41,7 +41,7 @@ const (
 	Written    Outcome = "written"    // It's taken just as the runner wrote it.
 	Restored   Outcome = "restored"   // Its leading digits or its colon were filled in.
 	Ambiguous  Outcome = "ambiguous"  // More than one reading fits the allowed range.
-	Unfit      Outcome = "unfit"      // No reading does.
+	Unfit      Outcome = "unfit"      // No reading does, or it's a time that nobody could run.
 )
 
 // Report is an entry as the runner wrote it, and its position in the reply, counting from 0.
