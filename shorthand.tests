@@ -101,6 +101,37 @@ test "a short time that nobody could run isn't turned into a longer one" {
   expect complete("2x750 @2:00", "60, 58", default_options()).splits[1].outcome == :unfit
 }
 
+test "a likely typo is counted and stretches the range, and the runner is asked about it" {
+  expect summarized("4x400", "67, 680, 08, 09") == """
+    Set 1: 4x400: 67 11:20! 11:08! 11:09!; avg 8:41; 1600 m
+    Total: 1600 m, with 1600 m of efforts; avg 8:41
+    Set 1, effort 2: is "680" right? It's counted, but it's far outside 62.31-71.69.
+    """
+
+  expect summarized("4x1000 @3:00", "3:01, 2:02, 3:00, 3:03") == """
+    Set 1: 4x1000 @3:00: 3:01 2:02! 3:00 3:03; avg 2:46.5; 4000 m
+    Total: 4000 m, with 4000 m of efforts; avg 2:46.5
+    Set 1, effort 2: is "2:02" right? It's counted, but it's far outside 2:47.4-3:13.67.
+    """
+}
+
+test "a time is asked about from just over a quarter outside the allowed range" {
+  (answer, questions) = each(("69.74", 1), ("69.75", 0), ("2:13.75", 0), ("2:13.76", 1))
+  session = complete("400 @100", answer, default_options())
+  expect session.splits[0].outcome is :written(_)
+  expect session.questions.size == questions
+}
+
+expect complete("1000 @3:00", "1:20", default_options()).questions
+  == [`Set 1, effort 1: is "1:20" right? It's counted, but it's far outside 2:47.4-3:12.6.`]
+
+test "only efforts are asked about as typos, each by its set and its place there" {
+  answer = "68, jog 20:00, 68, jog 80, 68, jog 80, 680"
+  session = complete("2x2x(400 @68, jog 200)", answer, default_options())
+  expect session.questions.filter(question => question.contains("right?"))
+    == [`Set 2, effort 2: is "680" right? It's counted, but it's far outside 63.24-72.76.`]
+}
+
 test "a question names the set, and the effort within it" {
   session = complete("2x(2x(400 @68, jog 200), 1k)", "20 68 3:00 68 0:00 3:00", default_options())
   expect session.questions.filter(question => question.contains("in full")) == [
