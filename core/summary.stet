@@ -101,6 +101,21 @@ pub spec fn asks_for_unread(questions: [Text], splits: [Split]) -> Bool {
   }
 }
 
+// An effort whose counted time is over a quarter outside its allowed range.
+pub spec fn is_far_off(split: Split) -> Bool {
+  split.report is not none
+    and split.step.kind == :effort
+    and split.outcome is :written(time) | :restored(time)
+    and (time.units * 100 < split.allowed.fastest.units * 75
+      or time.units * 100 > split.allowed.slowest.units * 125)
+}
+
+pub spec fn asks_about_far_off(questions: [Text], splits: [Split]) -> Bool {
+  every split in splits {
+    if is_far_off(split) and split.report is some(report) { asks(questions, "right?", report) }
+  }
+}
+
 pub spec fn is_guessed(split: Split) -> Bool { split.report is not none and split.is_guess }
 
 pub spec fn asks_for_steps(questions: [Text], splits: [Split], leftovers: [Report]) -> Bool {
