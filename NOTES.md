@@ -1,7 +1,6 @@
 # Notes
 
 ## Open questions
-- **Should the runner be asked about a wild time?** If anyone could have run it, it's counted and marked off pace, with no question. It also moves the allowed range: to `4x400`, the reply `67, 680, 08, 09` ends in 11:08 and 11:09. Ignoring every time that's far from the target isn't safe, since `66, 7` to `2x400 @90` would then end in 87.
 - **Should rule 7 cover short and dotted times too?** `58` could also mean 1:58, and `14.30` could mean 14:30. Rule 7 is taken to cover only numbers like `215`, since the owner asked for all others to be left alone. So a short or dotted time can be counted as written when several of its readings fit, or none.
 - **Should a label choose the kind of recovery?** To `400 @68, jog 200, rest 2:00`, the reply `67, rest 1:20` is filed as a jog, and nothing is asked. A label could prefer its own kind, though the questions tell runners to write `jog` for any recovery.
 - **Should `8.31` be able to mean 68.31?** It's only read as 8.31 seconds or 8:31, so that `1.07` can be 1:07. A runner who shortens times in hundredths is asked about most of them, and `1.20` for 31.20 can be filed as a jog of 1:20. With all three readings, `1.07` for a 400 would be asked about instead.
@@ -17,6 +16,7 @@
 6. If I send one entry for each effort, each effort gets its own, in order.
 7. A number that could mean two times, as `215` could mean 215 seconds or 2:15, is counted only when exactly one of them fits my pace.
 8. A time that nobody could run is never counted, and is never turned into another time.
+9. If an effort's counted time is over a quarter outside my allowed range, I'm asked about it.
 
 ## Other rules
 - In a short reply, a time that suits both a jog and the next effort goes to the effort, and the runner is asked to confirm it. So the `1:10` in the spec's example is a 400. A runner who means the jog writes `jog 1:10`.

@@ -63,8 +63,9 @@ go/session.go has the result's types, and go/cmd/camp is a small caller that kee
 3. **Digits.** The allowed range is 7% either side of the target, stretched to take in 7% either side of the runner's last time for the same step. With no target it's just the latter, or before there is a last time, 1:40 to 6:00 per km for an effort and 3:30 to 20:00 for a recovery. A short time that makes sense as it stands is left alone. Otherwise, if several readings fit, or none, the step gets no time and the runner is asked.
 4. **A missing colon.** A runner's number from 100 to 9959 whose last two whole digits are below 60 has two readings: `215` is 215 seconds or 2:15. Any decimals go with both, and either can make it suit a step. If exactly one fits the allowed range, it's taken, as written if it's the seconds and as restored if it's the other. If both fit, or neither, the step gets no time and the runner is asked. A number such as `181` is just seconds, and a coach's numbers never have a second reading.
 5. **A time that nobody could run.** If those rules give a time that's faster than 1:20 per km over its step's distance, the entry keeps its step, the step gets no time, and the runner is asked for it in full. No other reading is tried. This goes for a recovery with a distance too.
+6. **A likely typo.** If an effort's counted time is below three quarters of the fast end of its allowed range, or above five quarters of the slow end, the runner is asked whether it's right. It's still counted and stretches the range, so if it's right they needn't answer.
 
-The times alone can't always say what a runner meant. **A runner who stops early and also times the jogs should label them.** To `4x(400 @68, jog 200)`, the reply `67, 1:30, 68, 1:32` is four 400s, with a question, and `67, jog 1:30, 68, jog 1:32` is two.
+The times alone can't always say what a runner meant. **A runner who stops early and also times the jogs should label them.** To `4x(400 @68, jog 200)`, the reply `67, 1:30, 68, 1:32` is four 400s, with questions, and `67, jog 1:30, 68, jog 1:32` is two.
 
 ## What's proved, and what's tested
 These are proved of every session that the library returns.
@@ -90,7 +91,7 @@ These are proved of every session that the library returns.
 - Total times, averages and paces count only the efforts that have a time, and are absent if none has. There's a mean just when those efforts are of one distance.
 
 **The questions**
-- Each entry that couldn't be read, is marked as a guess or is handed back is quoted in a question about that. Nothing else is asked, and the summary has every question.
+- Each entry that couldn't be read, gives an effort a time that's over a quarter outside its allowed range, is marked as a guess or is handed back is quoted in a question about that. Nothing else is asked, and the summary has every question.
 
 It's also proved that two messages that can be parsed are refused only if one is over the step limit. In the shorthand, each count, distance and time is proved to be read exactly from its digits and its unit, and a pace to be scaled to within a hundredth. In both messages, the value of a single number is left to Stet's standard library.
 

@@ -28,7 +28,7 @@ pub data Session {
   // A line for each set, one for the total, and then the questions.
   summary: Text,
 
-  // What to ask the runner about. It's empty if nothing was guessed, unreadable or left over.
+  // What to ask the runner about: anything that's guessed, unreadable, a likely typo or left over.
   questions: List<Text>,
 }
 
@@ -187,7 +187,8 @@ fn questions_about(filled: [Split], sets: [SessionSet], leftovers: [Report]) -> 
     spec done = filled[..if at == 0 { 0 } else { sets[at - 1].end }]
 
     invariant summary.asks_for_unread(questions, done)
-    invariant questions.size == done.count(summary.is_unread)
+    invariant summary.asks_about_far_off(questions, done)
+    invariant questions.size == done.count(summary.is_unread) + done.count(summary.is_far_off)
 
     questions += summary.reading_questions(at + 1, filled[set.start..set.end])
   }

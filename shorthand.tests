@@ -166,6 +166,7 @@ test "a runner who stops halfway has to label their jogs" {
   expect summarized("4x(400 @68, jog 200)", "67, 1:30, 68, 1:32") == """
     Set 1: 4x400 @68: 67 90! 68 92!; avg 79.25; 2400 m
     Total: 2400 m, with 1600 m of efforts; avg 79.25
+    Set 1, effort 4: is "1:32" right? It's counted, but it's far outside 63.24-72.76.
     Is this the right step for "1:30", "68", "1:32"? Write "missed" for an effort with no time, and "jog" before a recovery's.
     """
 
@@ -411,7 +412,10 @@ test "a number that could mean two times is counted only when exactly one fits" 
   }
 
   expect session.splits[0].outcome == expected
-  expect session.questions.size == Int(expected.time() is none)
+
+  // A number with only one reading is counted wherever the range is, and may be a likely typo.
+  is_typo = expected.time() is some(time) and time * 4 > allowed.slowest * 5
+  expect session.questions.size == Int(expected.time() is none or is_typo)
 }
 
 test "no options or extreme times cause a panic" (paces: Paces, times: List<units.Face>) {

@@ -3,7 +3,7 @@
 import ./plan { Step }
 import ./splits { Report, Split }
 import ./totals { Totals }
-import ./units { Range, clock_text, meters_text, time_text }
+import ./units { Range, Time, clock_text, meters_text, time_text }
 
 // As in "4x400 @68: 67 68 69 missed (jog 80); avg 68, 3 of 4 timed; 1800 m".
 pub fn set_line(set: [Split], sums: Totals) -> Text {
@@ -124,28 +124,34 @@ pub spec fn asks_for_steps(questions: [Text], splits: [Split], leftovers: [Repor
   }) and every leftover in leftovers { asks(questions, "isn't counted", leftover) }
 }
 
-// Asks about each of a set's entries that couldn't be read.
+// Asks about each of a set's entries that couldn't be read, or is a likely typo.
 pub fn reading_questions(set_number: Int, set: [Split]) -> List<Text> {
   claim asks_for_unread(result, set)
-  claim result.size == set.count(is_unread)
+  claim asks_about_far_off(result, set)
+  claim result.size == set.count(is_unread) + set.count(is_far_off)
 
   var questions = List<Text>(), efforts = 0
   for split in set {
     efforts += Int(split.step.is_effort())
     report = split.report else continue
-    readings = match split.outcome {
-      :ambiguous => "More than one reading"
-      :unfit => "No reading"
+    question: Text = match split.outcome {
+      :ambiguous => "what is {quoted(report)} in full? More than one reading fits"
+      :unfit => "what is {quoted(report)} in full? No reading fits"
+      :written(time) | :restored(time) if is_likely_typo(split, time) =>
+        "is {quoted(report)} right? It's counted, but it's far outside"
       :unreported | :missed | :written(_) | :restored(_) => continue
     }
 
     step = if split.step.is_effort() { "effort {efforts}" } else { "{split.step.kind}" }
-    questions.push(
-      "Set {set_number}, {step}: what is {quoted(report)} in full? {readings} fits {range_text(split.allowed)}."
-    )
+    questions.push("Set {set_number}, {step}: {question} {range_text(split.allowed)}.")
   }
 
   questions
+}
+
+fn is_likely_typo(split: Split, time: Time) -> Bool {
+  split.step.is_effort()
+    and (time * 4 < split.allowed.fastest * 3 or time * 4 > split.allowed.slowest * 5)
 }
 
 // Asks about the entries whose step is a guess, and those that have none.

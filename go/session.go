@@ -94,7 +94,7 @@ type Session struct {
 	Totals    Totals
 	Leftovers []Report // The entries of the reply that have no step.
 	Summary   string   // A line for each set, one for the total, and then the questions.
-	Questions []string // It's empty if nothing was guessed, unreadable or left over.
+	Questions []string // About anything that's guessed, unreadable, a likely typo or left over.
 }
 
 // Source says whose message has to be sent again.
