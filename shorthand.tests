@@ -256,6 +256,20 @@ expect refusal("3x400", "67\nslow") == `reply: line 2, column 1: expected a time
 expect refusal("4x400", "") == "shorthand: more than 3 steps, which is the max_steps option"
 expect refusal("400", "1 2 3 4") == "reply: more than 3 entries, which is the max_steps option"
 
+test "a decimal comma is refused, and isn't filed as two times" {
+  answer = each("67,5 68,2", "67,5, 68,2", "1:07,5 1:08,2")
+  expect complete("4x400 @68", answer, default_options()) fails Problem {
+    source: :reply,
+    message: "line 1, column 1: write a decimal as 67.5, or two times as 67, 5",
+  }
+}
+
+test "other commas with no space still separate times" {
+  (answer, times) =
+    each(("67,8,9,8", "67 68 69 68"), ("67,68 69,70", "67 68 69 70"), ("67,8", "67 68 - -"))
+  expect summarized("4x400 @68", answer).starts_with("Set 1: 4x400 @68: {times};")
+}
+
 type Few = Int where 1 <= it <= 4
 type LapTime = Int where 65 <= it <= 71
 
