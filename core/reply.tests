@@ -84,3 +84,38 @@ test "a reply that's made of times and labels is accepted" (sent: List<Sent>) {
   expect entries.map(entry => (entry.text, entry.time?.face, entry.is_recovery))
     == sent.map(one => (one.spelled(), one.time, one.label != :no_label))
 }
+
+type Digit = Int where 0 <= it <= 9
+
+// What may follow a word before the next white space.
+type Ending = nothing | one_digit(Digit) | two_digits(Digit, Digit) | two_entries(Digit, Digit)
+
+// A piece of a reply that has no white space in it. With no time, it begins with "missed".
+data Piece { time: Face?, ending: Ending, ends_in_comma: Bool }
+
+fn Piece.words(self) -> List<Text> {
+  word = @time.map(time => units.time_text(time)) else "missed"
+  match @ending {
+    :nothing => [word]
+    :one_digit(digit) => [word, "{digit}"]
+    :two_digits(tens, ones) => [word, "{tens}{ones}"]
+    :two_entries(one, other) => [word, "{one}", "{other}"]
+  }
+}
+
+type Pieces = List<Piece> where it.size <= 4
+
+test "a reply in several pieces is refused just when one of them could be a decimal" (
+  pieces: Pieces,
+) {
+  space = each(" ", "\t", "\r\n")
+  spelled =
+    pieces.map(piece => piece.words().join(",") + if piece.ends_in_comma { "," } else { "" })
+  reply = space + spelled.join(space) + space
+  if pieces.size > 1
+      and pieces.any(piece => piece.time is not none and piece.ending is :one_digit(_)) {
+    expect parse(reply) fails scan.ParseError { .. }
+  } else {
+    expect parse(reply).map(entry => entry.text) == pieces.flat_map(piece => piece.words())
+  }
+}
