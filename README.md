@@ -57,6 +57,8 @@ go/session.go has the result's types, and go/cmd/camp is a small caller that kee
 | No time | `missed`, `x`, `-`, `?` |
 | A recovery's time | `1:10`, or `jog 1:10` to leave no doubt |
 
+**Write a decimal with a dot.** A reply such as `67,5 68,2` is refused: it has several pieces between white space, and one of them, apart from a comma at its end, is just a time, a comma and one digit. Any other comma separates times, as in `67,8,9`, `67,68 69,70` or a lone `67,8`.
+
 ## How it decides
 1. **One entry for each effort.** If the entries with no recovery label are exactly as many as the efforts, they go to the efforts in order, whatever their pace. `missed` counts as an entry. A labeled entry goes to a recovery at its place in that order, or is handed back if none is free. If the paces would have put an entry elsewhere, or can't settle it, the runner is asked.
 2. **Any other reply.** Times go to the steps in order, and recoveries needn't be timed. The alignment with the fewest surprises wins. A surprise is a time that's over 25% from its target, an effort that's passed over, a time with no step, or a reply that stops early. Then efforts come before recoveries, and then the most times on pace. If several alignments are equally good, the runner is asked, and one that gives an entry to every step from the first effort to the last is chosen if there is one. So the last jog needn't be timed. Otherwise one that passes over the fewest efforts is chosen. While steps remain, an entry is only handed back if it's labeled or doesn't suit the next effort. If any entry is a surprise for the effort that it went to, the runner is also asked about every unlabeled entry that went to a recovery, since those may be efforts too.
@@ -97,7 +99,7 @@ It's also proved that two messages that can be parsed are refused only if one is
 
 These are only tested:
 - The shorthand's grammar: which number is which, what each word and unit means, and what's refused. Drawn plans are written out in every spelling and read back.
-- That a good reply is accepted, and that one with two commas in a row is refused.
+- That a good reply is accepted, and that one with two commas in a row or a decimal comma is refused.
 - The choice among alignments with equally few surprises, that an entry isn't handed back while it suits the next effort, which recovery gets a labeled entry under rule 1, and which other steps are marked as guesses. These are compared with a model that tries every alignment.
 - Which effort begins a set, the default options, the rest of the summary's wording and figures, and the Go wrapper, which is also run under constant garbage collection.
 

@@ -26,6 +26,7 @@ fn could_lack_colon(face: Face) -> Bool { 100 <= face < 10_000 and face % Second
 pub data Entry { text: Text, time: Written?, is_recovery: Bool }
 
 const separators = ascii_set(", \t\r\n")
+const white_space = ascii_set(" \t\r\n\u{c}")
 
 // What the scanner passes over between entries, which takes in a form feed too.
 const gaps = ascii_set(", \t\r\n\u{c}")
@@ -88,6 +89,7 @@ spec fn form_of(word: [u8], hundredths: Int) -> Form {
 pub fn parse(reply: Str) -> List<Entry> fails scan.ParseError {
   claim if succeeds { has_entries(reply, result) }
 
+  refuse_decimal_commas(reply)
   var input = scan.new(reply), entries = List<Entry>()
   while input.skip_to_token() is not none {
     invariant input.text == reply and input.rest == reply[input.offset()..]
@@ -98,6 +100,26 @@ pub fn parse(reply: Str) -> List<Entry> fails scan.ParseError {
   }
 
   entries
+}
+
+// "67,5 68,2" may well be two times, and reading it as four would shift every time after them. In a
+// reply with no white space, such as "67,8", the commas are all that could separate the times.
+fn refuse_decimal_commas(reply: Str) fails scan.ParseError {
+  if reply.words().get(1) is none { return }
+
+  var input = scan.new(reply)
+  while input.skip_to_token() is not none {
+    start = input.offset()
+    if could_be_decimal(input.eat_until_one_of(white_space).trim_suffix(",")) {
+      fail input.error_at(start, "write a decimal as 67.5, or two times as 67, 5")
+    }
+  }
+}
+
+fn could_be_decimal(piece: Str) -> Bool {
+  (time, rest) = piece.cut(',')
+  tenths = rest else return false
+  tenths.size == 1 and tenths[0].is_digit() and units.read_time(time) is not none
 }
 
 fn parse_entry(edit input: Scanner) -> Entry {

@@ -25,7 +25,9 @@ expect times("9959.99 10000") == [written(9959.99, :no_colon), written(10_000, :
 expect times("059 160 9960") == [written(59, :whole), written(160, :whole), written(9960, :whole)]
 expect times("Missed miss X - ?") == [none, none, none, none, none]
 expect times(" \n").is_empty()
-expect parse("67,8 ,\r\n9\t70,").map(entry => entry.text) == ["67", "8", "9", "70"]
+expect parse("67,68 ,\r\n9\t70,").map(entry => entry.text) == ["67", "68", "9", "70"]
+expect parse("67,8 ,\r\n9\t70,") fails scan.ParseError { column: 1, .. }
+expect parse("67\njog 1:10,5") fails scan.ParseError { line: 2, column: 5, .. }
 
 test "a label marks a recovery's time" {
   entries = parse("67, Jog 1:10, rest missed")
