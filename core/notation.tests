@@ -70,6 +70,22 @@ test "a range's shortened end isn't taken for a much faster time" {
   expect refusal(shorthand).contains("write both ends in full")
 }
 
+test "a rest with no unit is refused if it looks like meters or minutes" {
+  shorthand = each("8x(400, 200 rec)", "4x(400, rest 2)", "4x(400, rest 1.30)")
+  expect refusal(shorthand)
+    .ends_with(": give the rest a unit, as in rest 2min, rest 200s or 200m rec")
+}
+
+expect only_step("200m rec") == Step { kind: :rest, distance: 200, target: none }
+
+test "any other rest is still in seconds" {
+  (shorthand, seconds) =
+    each(("rest 200s", 200), ("rec 90", 90), ("rest 120", 120), ("rest 0:05", 5))
+  length = Seconds(seconds)
+  expect only_step(shorthand)
+    == Step { kind: :rest, distance: none, target: between(length, length) }
+}
+
 type Pace = Int where 140 <= it <= 600
 type Lengths = Int where 1 <= it <= 20
 type Percent = Int where 1 <= it <= 25
