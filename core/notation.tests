@@ -86,6 +86,28 @@ test "any other rest is still in seconds" {
     == Step { kind: :rest, distance: none, target: between(length, length) }
 }
 
+type Hundreds = Int where 0 <= it <= 30
+type Beyond = Int where 0 <= it <= 99_99
+
+test "a rest needs a unit or a colon just when it's under 10 or a multiple of 100" (
+  hundreds: Hundreds,
+  beyond: Beyond,
+) {
+  hundredths = max(hundreds * 100_00 + each(beyond, 0, 1, 9_99, 10_00, 99_99), 1)
+  (number, clock) = (in_seconds(hundredths), units.clock_text(Seconds.units(hundredths)))
+  label = each("rest", "rec")
+  (before, after) = each(("{label} ", ""), ("", " {label}"))
+
+  rest = only_step("{before}{number}s{after}")
+  expect rest.target?.fastest == Seconds.units(hundredths)
+  expect only_step("{before}{clock}{after}") == rest
+  if hundredths < 10_00 or hundredths % 100_00 == 0 {
+    expect refusal("{before}{number}{after}").contains("give the rest a unit")
+  } else {
+    expect only_step("{before}{number}{after}") == rest
+  }
+}
+
 type Pace = Int where 140 <= it <= 600
 type Lengths = Int where 1 <= it <= 20
 type Percent = Int where 1 <= it <= 25
