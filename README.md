@@ -49,6 +49,12 @@ go/session.go has the result's types, and go/cmd/camp is a small caller that kee
 | Targets | `@68`, `@2:15`, `@66-70`, or a pace: `@3:00/km`, `@68/400` |
 | Recoveries | `jog 200`, `200 jog`, `walk 100`, `rest 90`, `jog 2min`, `warmup 2k` or `wu 2k`, `cooldown 10min` or `cd 10min` |
 
+These are refused as slips, with a message that shows how to write such a thing:
+
+| The slip | What's refused | Write |
+|-|-|-|
+| `200 rec`, `rest 2` | A number with no unit and no colon that goes with `rest` or `rec`, if it's under 10 or a multiple of 100 | `200m rec`, `rest 2min`, `rest 200s` |
+
 | The runner, with commas or spaces between | |
 |-|-|
 | A whole time | `67`, `67.5`, `1:07`, `1.07` |

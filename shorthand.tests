@@ -433,7 +433,7 @@ test "a number that could mean two times is counted only when exactly one fits" 
 }
 
 test "no options or extreme times cause a panic" (paces: Paces, times: List<units.Face>) {
-  shorthand = each("3x(10 @0.8, rest 0.01)", "3x(1000k, jog 10)", "3x(1mi @1000000, walk 1000k)")
+  shorthand = each("3x(10 @0.8, rest 0.01s)", "3x(1000k, jog 10)", "3x(1mi @1000000, walk 1000k)")
   session =
     complete(shorthand, times.map(time => units.time_text(time)).join(" "), Options { paces })
   expect session.splits.count(split => split.report is not none) + session.leftovers.size

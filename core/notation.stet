@@ -80,6 +80,13 @@ fn parse_step(edit input: Scanner) -> Step {
   match amount {
     :time(length) => {
       if kind == :effort { fail input.error_at(start, "an effort needs a distance") }
+      if unit is none and not number.has(':') and looks_like_another_unit(length) {
+        fail input.error_at(
+          amount_start,
+          "give the rest a unit or a colon, as in rest 2min, rest 1:30, rest 200s or 200m rec",
+        )
+      }
+
       Step { kind, distance: none, target: Range { fastest: length, slowest: length } }
     }
     :distance(distance) => {
@@ -94,6 +101,9 @@ fn parse_step(edit input: Scanner) -> Step {
     }
   }
 }
+
+// A rest's bare number is seconds, but "rest 2" means minutes, and "200 rec" means meters.
+fn looks_like_another_unit(length: Time) -> Bool { length < 10 or length % Seconds(100) == 0 }
 
 fn parse_recovery_word(edit input: Scanner) -> Kind? {
   var ahead = input

@@ -73,7 +73,7 @@ test "a range's shortened end isn't taken for a much faster time" {
 test "a rest with no unit is refused if it looks like meters or minutes" {
   shorthand = each("8x(400, 200 rec)", "4x(400, rest 2)", "4x(400, rest 1.30)")
   expect refusal(shorthand)
-    .ends_with(": give the rest a unit, as in rest 2min, rest 200s or 200m rec")
+    .ends_with("a unit or a colon, as in rest 2min, rest 1:30, rest 200s or 200m rec")
 }
 
 expect only_step("200m rec") == Step { kind: :rest, distance: 200, target: none }
@@ -281,7 +281,9 @@ fn Piece.spelled(self) -> (Text, List<Item>) {
       amount = if period is some(unit) {
         in_seconds(hundredths) + spaced(unit.name)
       } else if label.kind == :rest {
-        any_of([in_seconds(hundredths), with_colons(hundredths)])
+        // Without its unit, such a number would be refused as a slip.
+        suffix = if hundredths < 10_00 or hundredths % 100_00 == 0 { "s" } else { "" }
+        any_of([in_seconds(hundredths) + suffix, with_colons(hundredths)])
       } else {
         with_colons(hundredths) + any_of(["", "min"])
       }
@@ -329,7 +331,7 @@ test "a plan is read as the coach meant it, however it's spelled" (
 expect only_step("400 @4:34/mi").target == between(68.1, 68.11)
 
 // Each limit's last value is accepted, and the next is refused.
-expect refusal("10, 1000k, 1000 @80, 400 @1000000, rest 1000000") == "accepted"
+expect refusal("10, 1000k, 1000 @80, 400 @1000000, rest 1000000s") == "accepted"
 expect refusal("9.999") == "1: 9.999 m is too short to be meant"
 expect refusal("1000000.001") == "1: 1000000.001 isn't an exact distance or time"
 expect refusal("rest 16667min") == "6: 16667 isn't an exact distance or time"

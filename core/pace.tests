@@ -11,7 +11,7 @@ const usual = Paces {}
 
 expect usual.expected(step("400 @68")) == between(63.24, 72.76)
 expect usual.expected(step("400 @66-70")) == between(61.38, 74.9)
-expect usual.expected(step("rest 100")) == between(93, 107)
+expect usual.expected(step("rest 100s")) == between(93, 107)
 expect usual.expected(step("400")) == between(40, 144)
 expect usual.expected(step("jog 200")) == between(42, 240)
 expect Paces { tolerance: 0 }.expected(step("400 @66-70")) == between(66, 70)
