@@ -108,6 +108,39 @@ test "a rest needs a unit or a colon just when it's under 10 or a multiple of 10
   }
 }
 
+test "a count and a distance that look swapped are refused" {
+  shorthand = each("400x10 @68", "200x12", "400x8", "3x(400 × 10m)", "9223372036854775807x99")
+  expect refusal(shorthand).ends_with("too short to be meant; write the count first, as in 10x400")
+}
+
+test "a warm-up or a cool-down of under 100 m is refused" {
+  shorthand = each("wu 15m, 4x400", "4x400, cd 10", "wu 5m")
+  expect refusal(shorthand).ends_with("too short to be meant; write it as in wu 15min or cd 2k")
+}
+
+test "a decimal comma isn't taken for the end of a step" {
+  shorthand = each("21,1k", "13,1mi", "3x1,5k", "wu 2,5 km", "1k @63:00/21,1k")
+  expect refusal(shorthand).ends_with("; write a decimal as 21.1k, or two steps as 60, 1k")
+}
+
+fn distances(shorthand: Str) -> Text {
+  steps = plan.expand(parse(shorthand), 1000)
+  names = steps.map(step => step.distance.map(meters => units.meters_text(meters)) else "timed")
+  names.chunks_by(name => name).map(alike => "{alike.size} of {alike[0]}").join(", ")
+}
+
+test distances {
+  "20x20"          => "20 of 20"
+  "10x30"          => "10 of 30"
+  "200x100"        => "200 of 100"
+  "wu 15min, 400"  => "1 of timed, 1 of 400"
+  "60,80,100"      => "1 of 60, 1 of 80, 1 of 100"
+  "60, 1k"         => "1 of 60, 1 of 1000"
+  "400@68,1k@3:00" => "1 of 400, 1 of 1000"
+  "rest 60,1k"     => "1 of timed, 1 of 1000"
+  "60,2x1k"        => "1 of 60, 2 of 1000"
+}
+
 type Pace = Int where 140 <= it <= 600
 type Lengths = Int where 1 <= it <= 20
 type Percent = Int where 1 <= it <= 25
