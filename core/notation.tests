@@ -141,6 +141,43 @@ test distances {
   "60,2x1k"        => "1 of 60, 2 of 1000"
 }
 
+// In tenths of a meter. Each test also tries both sides of 100 m.
+type Short = Int where 100 <= it <= 1200
+type Repeats = Int where 1 <= it <= 1000
+
+fn in_meters(tenths: Int) -> Text { in_seconds(tenths * 10) }
+
+fn is_refused(shorthand: Str) -> Bool { refusal(shorthand) != "accepted" }
+
+test "a count is refused just when it's directly before a shorter effort of under 100 m" (
+  short: Short,
+  repeats: Repeats,
+) {
+  tenths = each(short, 999, 1000)
+  count = each(repeats, tenths / 10, tenths / 10 + 1)
+  far = in_meters(tenths) + each("", "m")
+  expect is_refused("{count}x{far}{each("", " @20")}") == (tenths < 1000 and count * 10 > tenths)
+  expect not is_refused("{count}x({far}), {count}x1x{far}, {count}x jog {far}, {count}x{far} walk")
+}
+
+test "of all recoveries, just a warm-up or a cool-down under 100 m is refused" (short: Short) {
+  (tenths, label) = (each(short, 999, 1000), each(Label.all))
+  far = "{in_meters(tenths)}m"
+  expect is_refused(each("{label.name} {far}", "{far} {label.name}"))
+    == (tenths < 1000 and label.kind is :warmup | :cooldown)
+}
+
+test "a comma is refused just when it could be the point in some kilometers or miles" (
+  short: Short,
+) {
+  (tenths, unit) = (each(short, 999, 1000), each(Length.all))
+  (first, second) = ("{each("", "2x", "jog ")}{in_meters(tenths)}", "25{each("", " ")}{unit.word}")
+  expect is_refused("{first},{second}") == (tenths < 1000 and unit.millimeters > 1000)
+  for between in ["m,", " ,", ", ", ",\n", "+", "@20,"] {
+    expect not is_refused("{first}{between}{second}")
+  }
+}
+
 type Pace = Int where 140 <= it <= 600
 type Lengths = Int where 1 <= it <= 20
 type Percent = Int where 1 <= it <= 25
