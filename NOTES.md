@@ -4,7 +4,6 @@
 - **Should rule 7 cover short and dotted times too?** `58` could also mean 1:58, and `14.30` could mean 14:30. Rule 7 is taken to cover only numbers like `215`, since the owner asked for all others to be left alone. So a short or dotted time can be counted as written when several of its readings fit, or none.
 - **Should a label choose the kind of recovery?** To `400 @68, jog 200, rest 2:00`, the reply `67, rest 1:20` is filed as a jog, and nothing is asked. A label could prefer its own kind, though the questions tell runners to write `jog` for any recovery.
 - **Should `8.31` be able to mean 68.31?** It's only read as 8.31 seconds or 8:31, so that `1.07` can be 1:07. A runner who shortens times in hundredths is asked about most of them, and `1.20` for 31.20 can be filed as a jog of 1:20. With all three readings, `1.07` for a 400 would be asked about instead.
-- **Should more of a coach's likely slips be refused?** These are all taken literally, which changes the totals or the steps: `400x10` is 400 repeats of 10 m, `21,1k` is 21 m and then 1 km, and `wu 15m` is 15 meters. A range such as `@1:45-50` is refused, and could be read as 1:45 to 1:50 instead.
 
 ## Rules that must always hold
 1. Each time that I report is used at most once, and my times stay in the order I sent them. None vanishes: one that has no step is handed back.
@@ -34,5 +33,5 @@
 - A time whose step is a guess counts in the averages. One that's left over doesn't.
 - An effort needs a distance, so `10x1min` is refused. A recovery that goes by the clock adds no meters, and the summary says how many there were, apart from rests.
 - `m` always means meters. A bare number does too, except before or after `rest`, where it's seconds. `rec` is another word for `rest`, and `easy` for `jog`.
-- These are refused as slips: a distance under 10 m (`3x1,200`), a target faster than 1:20 per km (`1000 @68`), a range whose end looks shortened, being one or two digits and over a quarter faster than its start (`@1:45-50`), and a distance that isn't a whole number of millimeters (`0.1mi`).
+- These are refused as slips, besides the README's: a distance under 10 m (`3x1,200`), a decimal comma in a pace's distance (`@63:00/21,1k`), a target faster than 1:20 per km (`1000 @68`), a range whose end looks shortened, being one or two digits and over a quarter faster than its start (`@1:45-50`), and a distance that isn't a whole number of millimeters (`0.1mi`).
 - A step is at most 1,000 km, a time at most 1,000,000 seconds, and brackets and repeats nest at most 63 deep.

@@ -54,6 +54,9 @@ These are refused as slips, with a message that shows how to write such a thing:
 | The slip | What's refused | Write |
 |-|-|-|
 | `200 rec`, `rest 2` | A number with no unit and no colon that goes with `rest` or `rec`, if it's under 10 or a multiple of 100 | `200m rec`, `rest 2min`, `rest 200s` |
+| `400x10` | A count that stands directly before an effort of under 100 m, and is larger than its meters | `10x400`, or `400x(10)` if it's meant |
+| `wu 15m` | A warm-up or cool-down of under 100 m | `wu 15min` |
+| `21,1k` | A distance of under 100 m with no unit, then a comma with no space on either side, then a number of kilometers or miles | `21.1k`, or `21, 1k` |
 
 | The runner, with commas or spaces between | |
 |-|-|

@@ -10,6 +10,11 @@ const numerals = ascii_set("0123456789:.")
 // Anything shorter is a slip that would otherwise pass for meters, as in "3x1,200" or "jog 2m".
 const shortest_distance: Distance = 10
 
+// Anything shorter than this is a slip if it looks like something else, as "400x10" does.
+const shortest_usual_distance: Distance = 100
+
+const decimal_advice = "write a decimal as 21.1k, or two steps as 60, 1k"
+
 type Amount = distance(Distance) | time(Time)
 
 pub fn parse(shorthand: Str) -> List<Item> fails scan.ParseError {
@@ -29,8 +34,9 @@ fn parse_items(edit input: Scanner) -> List<Item> {
   items
 }
 
-// Returns a list, since brackets may hold several items.
-fn parse_item(edit input: Scanner) -> List<Item> {
+// Returns a list, since brackets may hold several items. `count_before` is the count that stands
+// directly before the item, if there is one.
+fn parse_item(edit input: Scanner, count_before: Count? = none) -> List<Item> {
   max_depth 64  // This keeps a hostile message from overflowing the host's stack.
 
   if input.eat_token("(") {
@@ -39,8 +45,11 @@ fn parse_item(edit input: Scanner) -> List<Item> {
     return items
   }
 
-  if parse_count(edit input) is some(count) { return [:repeat(count, parse_item(edit input))] }
-  [:step(parse_step(edit input))]
+  if parse_count(edit input) is some(count) {
+    return [:repeat(count, parse_item(edit input, count))]
+  }
+
+  [:step(parse_step(edit input, count_before))]
 }
 
 // Consumes the "4x" of "4x400", if that's what comes next.
@@ -63,7 +72,7 @@ fn read_count(number: Str) -> Count? {
   Count.of(try number.to_int())
 }
 
-fn parse_step(edit input: Scanner) -> Step {
+fn parse_step(edit input: Scanner, count_before: Count?) -> Step {
   start = token_start(edit input)
   leading_kind = parse_recovery_word(edit input)
   amount_start = token_start(edit input)
@@ -72,6 +81,7 @@ fn parse_step(edit input: Scanner) -> Step {
     fail input.error("expected a distance, a repeat or a recovery")
   }
 
+  may_have_decimals = could_be_decimal_comma(input)
   unit = parse_unit(edit input)
   kind = leading_kind else parse_recovery_word(edit input) else Kind.effort
   amount = read_amount(number, unit else usual_unit(kind, number))
@@ -90,16 +100,44 @@ fn parse_step(edit input: Scanner) -> Step {
       Step { kind, distance: none, target: Range { fastest: length, slowest: length } }
     }
     :distance(distance) => {
-      if distance < shortest_distance {
-        fail input.error_at(
-          amount_start,
-          "{units.meters_text(distance)} m is too short to be meant",
-        )
+      if distance < shortest_usual_distance
+          and advice_on_short(kind, distance, count_before, may_have_decimals) is some(advice) {
+        fail input.error_at(amount_start, "{too_short(distance)}; {advice}")
       }
 
+      if distance < shortest_distance { fail input.error_at(amount_start, too_short(distance)) }
       Step { kind, distance, target: parse_target(edit input, distance) }
     }
   }
+}
+
+fn too_short(distance: Distance) -> Text {
+  "{units.meters_text(distance)} m is too short to be meant"
+}
+
+// If a step with a short distance looks like something else, says how to write that.
+fn advice_on_short(
+  kind: Kind,
+  distance: Distance,
+  count_before: Count?,
+  may_have_decimals: Bool,
+) -> Str? {
+  if may_have_decimals { return decimal_advice }
+  if kind is :warmup | :cooldown { return "write it as in wu 15min or cd 2k" }
+
+  // The 3 of "3x1,200" is too small to have been meant as a distance.
+  count = try count_before
+  is_swapped = count > distance.to_int(:down) and count >= shortest_distance.to_int(:down)
+  if kind == :effort and is_swapped { "write the count first, as in 10x400" } else { none }
+}
+
+// Whether what comes next is like the ",1k" of "21,1k".
+fn could_be_decimal_comma(input: Scanner) -> Bool {
+  var ahead = input
+  ahead.eat(",")
+    and not ahead.eat_while(numerals).is_empty()
+    and parse_unit(edit ahead) is some(:distance(one))
+    and one >= units.kilometer
 }
 
 // A rest's bare number is seconds, but "rest 2" means minutes, and "200 rec" means meters.
@@ -215,10 +253,15 @@ fn read_target_time(number: Str) -> Time? {
 fn parse_pace_distance(edit input: Scanner) -> Distance {
   start = token_start(edit input)
   number = input.eat_word(numerals)
+  may_have_decimals = could_be_decimal_comma(input)
   unit = parse_unit(edit input)
   amount = if number.is_empty() { unit } else { read_amount(number, unit else :distance(1)) }
   some(:distance(distance)) =
     amount else fail input.error_at(start, "expected a distance, such as km or 400")
+  if distance < shortest_usual_distance and may_have_decimals {
+    fail input.error_at(start, "{too_short(distance)}; {decimal_advice}")
+  }
+
   distance
 }
 

@@ -289,9 +289,14 @@ fn Far.thousandths(self) -> Int {
 
 fn Far.millimeters(self) -> Int { @thousandths() * @unit.millimeters / 1000 }
 
+fn Far.is_short(self) -> Bool { @millimeters() < 100_000 }
+
 fn Far.spelled(self) -> Text {
   number = "{@thousandths() / 1000}.{(@thousandths() % 1000).zero_pad(3)}"
-  "{number.without_trailing_zeros()}{spaced(@unit.word)}"
+
+  // A space keeps a comma after a short distance from looking like a decimal point.
+  gap = if @unit == :bare and @is_short() { " " } else { "" }
+  "{number.without_trailing_zeros()}{gap}{spaced(@unit.word)}"
 }
 
 fn in_seconds(hundredths: Int) -> Text {
@@ -342,7 +347,10 @@ fn measured(amount: Str, kind: Kind, far: Far, target: Target?) -> (Text, List<I
 fn Piece.spelled(self) -> (Text, List<Item>) {
   match self {
     :effort(far, target) => measured(far.spelled(), :effort, far, target)
-    :recovery(label, far, target) => {
+    :recovery(label, drawn, target) => {
+      is_too_short = label.kind is :warmup | :cooldown and drawn.is_short()
+      far = if is_too_short { Far { ..drawn, eighths: drawn.eighths + 9 } } else { drawn }
+
       // A rest's bare number would be seconds.
       unit = if label.kind == :rest and far.unit == :bare { "m" } else { "" }
       measured(labeled(label, far.spelled() + unit), label.kind, far, target)
@@ -364,7 +372,12 @@ fn Piece.spelled(self) -> (Text, List<Item>) {
     }
     :repeat(count, body) => {
       (text, items) = body.spelled()
-      ("{count}{spaced(any_of(["x", "×", "*"]))}{text}", [:repeat(count, items)])
+
+      // Without brackets, this would be refused for looking swapped.
+      looks_swapped =
+        body is :effort(far, _) and far.is_short() and count > far.millimeters() / 1000
+      repeated = if looks_swapped { "({text})" } else { text }
+      ("{count}{spaced(any_of(["x", "×", "*"]))}{repeated}", [:repeat(count, items)])
     }
     :brackets(first, second) => {
       (text, items) = listed([first, second])
