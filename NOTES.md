@@ -1,9 +1,7 @@
 # Notes
 
 ## Open questions
-- **Should rule 7 cover short and dotted times too?** `58` could also mean 1:58, and `14.30` could mean 14:30. Rule 7 is taken to cover only numbers like `215`, since the owner asked for all others to be left alone. So a short or dotted time can be counted as written when several of its readings fit, or none.
-- **Should a label choose the kind of recovery?** To `400 @68, jog 200, rest 2:00`, the reply `67, rest 1:20` is filed as a jog, and nothing is asked. A label could prefer its own kind, though the questions tell runners to write `jog` for any recovery.
-- **Should `8.31` be able to mean 68.31?** It's only read as 8.31 seconds or 8:31, so that `1.07` can be 1:07. A runner who shortens times in hundredths is asked about most of them, and `1.20` for 31.20 can be filed as a jog of 1:20. With all three readings, `1.07` for a 400 would be asked about instead.
+None.
 
 ## Rules that must always hold
 1. Each time that I report is used at most once, and my times stay in the order I sent them. None vanishes: one that has no step is handed back.
@@ -23,13 +21,15 @@
 - A time that nobody could run is `Unfit`, and its question says that no reading fits, even if a very fast target or last time has put it inside the allowed range. It's placed like any other time.
 - `missed` means that the step was run but not timed. Distance totals are those of the plan, and the distance that has times is given beside them.
 - If a tie remains after the README's rule 2, each effort takes the earliest entry that it can, and each recovery leaves its entry for a later step.
-- A label says that an entry is a recovery's, but not which kind. When there's one entry for each effort and several recoveries are free for a labeled one, the paces choose. When too few are free, the last labeled entries are handed back.
+- A label says that an entry is a recovery's, but not which kind, so `rest 1:20` can be filed as a jog. When there's one entry for each effort and several recoveries are free for a labeled one, the paces choose. When too few are free, the last labeled entries are handed back.
 - Repeats of one effort are one set, and so is a ladder such as `200, 400, 800`. In a repeat of several efforts, each round is a set. A recovery belongs to the set before it, and a warm-up to the first.
+- Rule 7 covers only numbers like `215`, and not short or dotted times such as `58` and `14.30`.
 - A short time that fits the allowed range as it stands is taken as written, even if a longer reading would fit too. If no reading fits, it's still taken as written, unless it's over a quarter faster than the range.
 - A runner who's outside the allowed range and writes `255` is asked for it in full, though `2:55` would have been counted and marked off pace.
 - `0:00` isn't a time, and the runner is asked about it.
 - A time with two decimals below .60, such as `2.15`, is either 2.15 seconds or 2:15. It's never the end of a longer time.
-- A label is a piece of the reply like any other, so `jog 67,5` is refused for its decimal comma. Two commas in a row, or any word that isn't a time, refuses the whole reply.
+- A label is a piece of the reply like any other, so `jog 67,5` is refused for its decimal comma.
+- Two commas in a row, or any word that isn't a time, refuses the whole reply.
 - A time whose step is a guess counts in the averages. One that's left over doesn't.
 - An effort needs a distance, so `10x1min` is refused. A recovery that goes by the clock adds no meters, and the summary says how many there were, apart from rests.
 - `m` always means meters. A bare number does too, except before or after `rest`, where it's seconds. `rec` is another word for `rest`, and `easy` for `jog`.

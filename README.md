@@ -66,6 +66,8 @@ These are refused as slips, with a message that shows how to write such a thing:
 | No time | `missed`, `x`, `-`, `?` |
 | A recovery's time | `1:10`, or `jog 1:10` to leave no doubt |
 
+**Write hundredths in full,** as in `68.31`. `8.31` means 8.31 seconds or 8:31, and never 68.31.
+
 **Write a decimal with a dot.** A reply such as `67,5 68,2` is refused: it has several pieces between white space, and one of them, apart from a comma at its end, is just a time, a comma and one digit. Any other comma separates times, as in `67,8,9`, `67,68 69,70` or a lone `67,8`.
 
 ## How it decides
@@ -77,6 +79,8 @@ These are refused as slips, with a message that shows how to write such a thing:
 6. **A likely typo.** If an effort's counted time is below three quarters of the fast end of its allowed range, or above five quarters of the slow end, the runner is asked whether it's right. It's still counted and stretches the range, so if it's right they needn't answer.
 
 The times alone can't always say what a runner meant. **A runner who stops early and also times the jogs should label them.** To `4x(400 @68, jog 200)`, the reply `67, 1:30, 68, 1:32` is four 400s, with questions, and `67, jog 1:30, 68, jog 1:32` is two.
+
+**A slip that's within the bounds above is taken as meant,** with no question. To `1000 @3:00`, a `2:20` that was typed for 3:20 is counted, and only marked off pace. To `6x(800 @2:15, jog 400)`, the reply `2:15, 2:56` is an 800 and a jog, even if the runner faded. A lone `67,5` is two times, and a coach's `rest 150` is 150 seconds.
 
 ## What's proved, and what's tested
 These are proved of every session that the library returns.

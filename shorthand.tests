@@ -256,6 +256,22 @@ expect refusal("3x400", "67\nslow") == `reply: line 2, column 1: expected a time
 expect refusal("4x400", "") == "shorthand: more than 3 steps, which is the max_steps option"
 expect refusal("400", "1 2 3 4") == "reply: more than 3 entries, which is the max_steps option"
 
+// A label doesn't choose the kind of recovery, and 8.31 never means 68.31.
+expect summarized("400 @68, jog 200, rest 2:00", "67, rest 1:20").contains(": 67 (jog 80);")
+expect complete("2x400 @68", "68.12, 8.31", default_options()).splits[1].outcome == :unfit
+
+test "a slip that's within the bounds is taken as meant" {
+  (shorthand, answer, times) = each(
+    ("1000 @3:00", "2:20", "2:20!"),
+    ("6x(800 @2:15, jog 400)", "2:15, 2:56", "2:15 (jog 2:56) - - - - -"),
+    ("2x400 @68", "67,5", "67 65"),
+    ("400 @68, rest 150", "67, 2:30", "67 (rest 2:30)"),
+  )
+
+  session = complete(shorthand, answer, default_options())
+  expect session.summary.contains(": {times};") and session.questions.is_empty()
+}
+
 test "a decimal comma is refused, and isn't filed as two times" {
   answer = each("67,5 68,2", "67,5, 68,2", "1:07,5 1:08,2")
   expect complete("4x400 @68", answer, default_options()) fails Problem {
