@@ -176,6 +176,24 @@ func TestTheLargestCompleteReplies(t *testing.T) {
 	expect(t, session.Leftovers, nil)
 }
 
+func TestTheLargestRepliesWithSlips(t *testing.T) {
+	options := DefaultOptions()
+	options.MaxSteps = 5000
+
+	// Each time is a likely typo, or one that nobody could run.
+	session := complete(t, "5000x400 @68", strings.Repeat("0:40 0:08 3:20 0:08 ", 1250), options)
+	expect(t, session.Totals.Timed.Time, 1250*240*second)
+	expect(t, session.Sets[0].Splits[1].Outcome, Unfit)
+	expect(t, len(session.Questions), 5000)
+
+	// A slow runner stops early, and every jog is in doubt.
+	session = complete(t, "2500x(800 @2:15, jog 400)", strings.Repeat("2:55 ", 2498), options)
+	expect(t, session.Sets[0].Splits[2497].IsGuess, true)
+
+	_, err := Complete("5000x400", strings.Repeat("67\n", 4998)+"67,5", options)
+	expect(t, err, error(&Problem{FromReply, "line 4999, column 1: write a decimal as 67.5, or two times as 67, 5"}))
+}
+
 func BenchmarkTheSpecsExample(b *testing.B) {
 	for range b.N {
 		Complete("3x(4x400 @68, jog 200)", "67, 8, 9, missed, 1:10", DefaultOptions())
