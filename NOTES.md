@@ -1,18 +1,22 @@
 # Notes
 
 ## Open questions
-None.
+- What should a runner do once they've reached the limit on messages or on entries? Replaced entries count toward it, so even `all:` is refused then. For now the refusal says how to send less, and the sample service keeps the session as it stands.
 
 ## Rules that must always hold
-1. Each time that I report is used at most once, and my times stay in the order I sent them. None vanishes: one that has no step is handed back.
+They hold after every message.
+
+1. Each time that I report is used at most once, and the times of one reply or heading stay in the order I sent them. None vanishes: every entry that I've sent is in exactly one place, which is on a step, left over or replaced.
 2. Digits that I left out are filled in only when exactly one reading fits the allowed pace range.
 3. A time that I wrote in full is never changed. A number such as `215` isn't in full.
 4. The distance totals are exactly what the coach wrote, in meters.
 5. A time that's missing never counts as zero, so it never makes me look faster.
-6. If I send one entry for each effort, each effort gets its own, in order.
+6. If a reply or a heading has one entry for each of its efforts, each effort gets its own, in order.
 7. A number that could mean two times, as `215` could mean 215 seconds or 2:15, is counted only when exactly one of them fits my pace.
 8. A time that nobody could run is never counted, and is never turned into another time.
-9. If an effort's counted time is over a quarter outside my allowed range, I'm asked about it.
+9. If an effort's counted time is over a quarter outside my allowed range, I'm asked about it until I confirm it.
+10. A later message never moves an entry to another step, and replaces only the entries that it names or answers.
+11. Saying `ok` never changes a time or a total.
 
 ## Other rules
 - In a short reply, a time that suits both a jog and the next effort goes to the effort, and the runner is asked to confirm it. So the `1:10` in the spec's example is a 400. A runner who means the jog writes `jog 1:10`.
@@ -35,3 +39,10 @@ None.
 - `m` always means meters. A bare number does too, except before or after `rest`, where it's seconds. `rec` is another word for `rest`, and `easy` for `jog`.
 - These are refused as slips, besides the README's: a distance under 10 m (`3x1,200`), a decimal comma in a pace's distance (`@63:00/21,1k`), a target faster than 1:20 per km (`1000 @68`), a range whose end looks shortened, being one or two digits and over a quarter faster than its start (`@1:45-50`), and a distance that isn't a whole number of millimeters (`0.1mi`).
 - A step is at most 1,000 km, a time at most 1,000,000 seconds, and brackets and repeats nest at most 63 deep.
+- A set's heading doesn't replace leftovers, even those of an earlier heading for that set. Only `all:` does.
+- An answer is a new entry, so one that repeats a likely typo is asked about again. Only `ok` or `yes` confirms it, with nothing but white space around it.
+- A confirmed likely typo is still read again after each message, so it can get an "in full?" question.
+- An empty message has no entries. So after the first entry, it's refused just when a question names a step.
+- White space inside a heading and after its colon is optional, as in `set2:68`. The rule on decimal commas looks at each heading's entries alone, so `set 1: 67,8` is two times.
+- An entry's position counts through its whole message, across headings.
+- If several messages are wrong, the first of them is refused. A problem's words give the message's number only if there's more than one message.
