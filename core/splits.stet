@@ -1,15 +1,18 @@
 // Gives each step its time.
 
-import ./align { Placement }
+import ./align
 import ./digits { Outcome }
 import ./pace { Paces }
 import ./plan { Step }
-import ./reply { Entry }
+import ./reply { Entry, Written }
 import ./surprises
 import ./units { Range, Time }
 
 // An entry as the runner wrote it, and its position in the reply, counting from 0.
 pub data Report { position: Size, text: Text }
+
+// An entry that has a step, but hasn't been read yet. `time` is none if the runner missed it.
+pub data Filed { report: Report, time: Written?, is_guess: Bool }
 
 // A step, with what the reply says about it.
 pub data Split {
@@ -41,11 +44,15 @@ pub spec fn is_in_order(splits: [Split]) -> Bool {
 }
 
 // A split has a time only if the runner reported one, and then it's a fair reading of that entry.
-// A fair reading is only dropped if nobody could run it, and no other takes its place.
 pub spec fn is_faithful(split: Split, entries: [Entry]) -> Bool {
   report = split.report else return split.outcome == :unreported and not split.is_guess
   entry = entries.get(report.position) else return false
-  report.text == entry.text and match entry.time {
+  report.text == entry.text and is_fair_to(split, entry.time)
+}
+
+// A fair reading is only dropped if nobody could run it, and no other takes its place.
+spec fn is_fair_to(split: Split, time: Written?) -> Bool {
+  match time {
     none => split.outcome == :missed
     some(written) => digits.is_fair(split.outcome, written, split.allowed)
       or (split.outcome == :unfit and any outcome: Outcome {
@@ -172,24 +179,13 @@ pub fn fill(steps: [Step], entries: [Entry], paces: Paces) -> List<Split> {
   claim every split in result { has_runnable_range(split, paces) }
 
   placements = align.align(steps, entries, paces)
-  var splits = List<Split>(), last_times = Map<Step, Time>()
-  for at, step in steps {
-    invariant splits.size == at
-    invariant every done, split in splits {
-      split.step == steps[done] and split.report?.position == placements[done]?.entry
-    }
+  filed = placements.map(placement => placement.map(placed => Filed {
+    report: Report { position: placed.entry, text: entries[placed.entry].text },
+    time: entries[placed.entry].time,
+    is_guess: placed.is_guess,
+  }))
 
-    invariant every done, split in splits { split.is_guess == (placements[done]?.is_guess == true) }
-    invariant every other: Step { last_times.get(other) == last_time(splits, other) }
-    invariant are_runnable(splits)
-    invariant are_judged_by(splits, paces)
-    invariant every split in splits { has_runnable_range(split, paces) }
-
-    split = split_for(step, placements[at], entries, paces, last_times.get(step))
-    if split.outcome.time() is some(time) { last_times[step] = time }
-    splits.push(split)
-  }
-
+  splits = read_all(steps, filed, paces)
   prove splits.map(split => split.report?.position) == placements.map(placement => placement?.entry)
   proof surprises.suited_entries_are_kept(
     splits.map(split => split.report?.position),
@@ -200,16 +196,44 @@ pub fn fill(steps: [Step], entries: [Entry], paces: Paces) -> List<Split> {
   splits
 }
 
-fn split_for(
-  step: Step,
-  placement: Placement?,
-  entries: [Entry],
-  paces: Paces,
-  last: Time?,
-) -> Split {
-  claim result.step == step and result.report?.position == placement?.entry
-  claim result.is_guess == (placement?.is_guess == true)
-  claim is_faithful(result, entries)
+// A split has what was filed on its step, and a fair reading of that.
+pub spec fn is_read_from(split: Split, filed: Filed?) -> Bool {
+  held =
+    filed else return split.report is none and split.outcome == :unreported and not split.is_guess
+  split.report == held.report and split.is_guess == held.is_guess and is_fair_to(split, held.time)
+}
+
+// Reads each step's entry in turn, with the times before it as its context.
+pub fn read_all(steps: [Step], filed: [Filed?], paces: Paces) -> List<Split> {
+  require filed.size == steps.size
+  claim result.map(split => split.step) == steps
+  claim every at, split in result { is_read_from(split, filed[at]) }
+  claim are_judged_by(result, paces)
+  claim are_runnable(result)
+  claim every split in result { has_runnable_range(split, paces) }
+
+  var splits = List<Split>(), last_times = Map<Step, Time>()
+  for at, step in steps {
+    invariant splits.size == at
+    invariant every done, split in splits {
+      split.step == steps[done] and is_read_from(split, filed[done])
+    }
+
+    invariant every other: Step { last_times.get(other) == last_time(splits, other) }
+    invariant are_runnable(splits)
+    invariant are_judged_by(splits, paces)
+    invariant every split in splits { has_runnable_range(split, paces) }
+
+    split = split_for(step, filed[at], paces, last_times.get(step))
+    if split.outcome.time() is some(time) { last_times[step] = time }
+    splits.push(split)
+  }
+
+  splits
+}
+
+fn split_for(step: Step, filed: Filed?, paces: Paces, last: Time?) -> Split {
+  claim result.step == step and is_read_from(result, filed)
   claim not is_too_fast(result.outcome, step)
   claim is_judged_by(result, paces, last)
   claim if last is none or (last is some(time) and step.could_take(time)) {
@@ -217,7 +241,7 @@ fn split_for(
   }
 
   allowed = paces.allowed(step, last)
-  placed = placement else return Split {
+  held = filed else return Split {
     step,
     report: none,
     outcome: :unreported,
@@ -226,8 +250,7 @@ fn split_for(
     is_guess: false,
   }
 
-  entry = entries[placed.entry]
-  var outcome: Outcome = if entry.time is some(written) {
+  var outcome: Outcome = if held.time is some(written) {
     digits.read(written, allowed)
   } else {
     :missed
@@ -238,11 +261,11 @@ fn split_for(
 
   Split {
     step,
-    report: Report { position: placed.entry, text: entry.text },
+    report: held.report,
     outcome,
     allowed,
     is_off_pace: outcome.time() is some(time) and not paces.expected(step).has(time),
-    is_guess: placed.is_guess,
+    is_guess: held.is_guess,
   }
 }
 
