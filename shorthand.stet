@@ -1,9 +1,10 @@
-// Completes a track session from a coach's shorthand and a runner's reply.
+// Completes a track session from a coach's shorthand and a runner's messages.
 
 import scan
+import ./core/conversation { Conversation }
 import ./core/notation
 import ./core/pace { Paces }
-import ./core/plan { Item, StepLimit }
+import ./core/plan { Item, Step, StepLimit }
 import ./core/reply { Entry }
 import ./core/splits { Report, Split }
 import ./core/summary
@@ -12,7 +13,8 @@ import ./core/totals { Totals }
 pub data Options {
   paces: Paces = Paces {},
 
-  // The most steps that a session may expand to, and the most entries in a reply.
+  // The most steps that a session may expand to, and the most entries in all of a runner's
+  // messages together.
   max_steps: StepLimit = 1000,
 }
 
@@ -22,8 +24,10 @@ pub data Session {
   sets: List<SessionSet>,
   totals: Totals,
 
-  // The entries of the reply that have no step.
+  // The entries that no step was found for, and those that a later one took the place of. Each list
+  // is in the order sent.
   leftovers: List<Report>,
+  replaced: List<Report>,
 
   // A line for each set, one for the total, and then the questions.
   summary: Text,
@@ -39,7 +43,8 @@ pub data SessionSet { start: Size, end: Size, totals: Totals, summary: Text }
 pub type Source = shorthand | reply
 
 // The message says what's wrong and where, in words for whoever wrote it.
-pub data Problem { source: Source, message: Text }
+// `message_index` says which of the runner's messages it is, counting from 0.
+pub data Problem { source: Source, message: Text, message_index: Size = 0 }
 
 Problem is Shown {
   fn text(self) -> Text { "{@source}: {@message}" }
@@ -101,21 +106,66 @@ export fn complete(shorthand: Str, reply_text: Str, options: Options) -> Session
     fails == (max(plan.planned_steps(planned).size, sent.size) > options.max_steps)
   }
 
+  (steps, set_numbers) = read_plan(shorthand, options)
+  entries = reply.parse(reply_text) catch e { fail unreadable(:reply, e) }
+  if entries.size > options.max_steps { fail too_long(:reply, "entries", options) }
+
+  filled = splits.fill(steps, entries, options.paces)
+  session_of(filled, set_numbers, splits.leftovers(filled, entries), replaced: [])
+}
+
+const max_messages = 100
+
+// Completes a session from all of a runner's messages about it, oldest first.
+export fn complete_conversation(shorthand: Str, messages: [Text], options: Options) -> Session
+    fails Problem {
+  (steps, set_numbers) = read_plan(shorthand, options)
+  var heard = Conversation.new(steps, options.paces)
+  for message_index, text in messages {
+    hear(edit heard, text, options) catch e {
+      which = if messages.size > 1 { "message {message_index + 1}: " } else { "" }
+      fail Problem { source: :reply, message: which + e.message, message_index }
+    }
+  }
+
+  session_of(heard.splits(), set_numbers, heard.reports_at(:left_over), heard.reports_at(:replaced))
+}
+
+// Returns the steps, and the number of each one's set.
+fn read_plan(shorthand: Str, options: Options) -> (List<Step>, List<Int>) fails Problem {
   items = notation.parse(shorthand) catch e { fail unreadable(:shorthand, e) }
   steps = plan.expand(items, options.max_steps) catch _ {
     fail too_long(:shorthand, "steps", options)
   }
 
-  entries = reply.parse(reply_text) catch e { fail unreadable(:reply, e) }
-  if entries.size > options.max_steps { fail too_long(:reply, "entries", options) }
+  set_numbers = plan.set_numbers(items, steps)
+  (steps, set_numbers)
+}
 
-  filled = splits.fill(steps, entries, options.paces)
-  leftovers = splits.leftovers(filled, entries)
-  sets = divide(filled, plan.set_numbers(items, steps))
+fn hear(edit heard: Conversation, text: Str, options: Options) fails Problem {
+  if heard.message_count == max_messages {
+    fail Problem { source: :reply, message: "more than {max_messages} messages" }
+  }
+
+  entries = reply.parse(text) catch e { fail unreadable(:reply, e) }
+  if entries.size > options.max_steps - heard.sent.size {
+    fail too_long(:reply, "entries", options)
+  }
+
+  heard.hear(entries) catch e { fail Problem { source: :reply, message: e.advice } }
+}
+
+fn session_of(
+  take filled: List<Split>,
+  set_numbers: [Int],
+  take leftovers: List<Report>,
+  take replaced: List<Report>,
+) -> Session {
+  sets = divide(filled, set_numbers)
   sums = totals.add_up(filled)
   questions = questions_about(filled, sets, leftovers)
   text = whole_summary(sets, sums, questions)
-  Session { splits: filled, sets, totals: sums, leftovers, summary: text, questions }
+  Session { splits: filled, sets, totals: sums, leftovers, replaced, summary: text, questions }
 }
 
 spec fn has_planned_distance(sums: Totals, items: [Item]) -> Bool {

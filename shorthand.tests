@@ -277,6 +277,7 @@ test "a decimal comma is refused, and isn't filed as two times" {
   expect complete("4x400 @68", answer, default_options()) fails Problem {
     source: :reply,
     message: "line 1, column 1: write a decimal as 67.5, or two times as 67, 5",
+    message_index: 0,
   }
 }
 

@@ -8,8 +8,9 @@ import ./reply { Entry, Written }
 import ./surprises
 import ./units { Range, Time }
 
-// An entry as the runner wrote it, and its position in the reply, counting from 0.
-pub data Report { position: Size, text: Text }
+// An entry as the runner wrote it, which of their messages it came from, and its position among
+// that message's entries. Both count from 0.
+pub data Report { message_index: Size = 0, position: Size, text: Text }
 
 // An entry that has a step, but hasn't been read yet. `time` is none if the runner missed it.
 pub data Filed { report: Report, time: Written?, is_guess: Bool }

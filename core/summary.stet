@@ -149,6 +149,12 @@ pub fn reading_questions(set_number: Int, set: [Split]) -> List<Text> {
   questions
 }
 
+// Whether one of `reading_questions` is about this split.
+pub fn awaits_answer(split: Split) -> Bool {
+  split.outcome is :ambiguous | :unfit
+    or (split.outcome.time() is some(time) and is_likely_typo(split, time))
+}
+
 fn is_likely_typo(split: Split, time: Time) -> Bool {
   split.step.is_effort()
     and (time * 4 < split.allowed.fastest * 3 or time * 4 > split.allowed.slowest * 5)
