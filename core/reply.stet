@@ -25,7 +25,7 @@ fn could_lack_colon(face: Face) -> Bool { 100 <= face < 10_000 and face % Second
 // `time` is none if the runner missed it. `is_recovery` is set by a label, as in "jog 1:10".
 pub data Entry { text: Text, time: Written?, is_recovery: Bool }
 
-const separators = ascii_set(", \t\r\n")
+pub const separators = ascii_set(", \t\r\n")
 const white_space = ascii_set(" \t\r\n\u{c}")
 
 // What the scanner passes over between entries, which takes in a form feed too.
