@@ -2,6 +2,7 @@
 
 import scan
 import ./core/conversation { Conversation }
+import ./core/message
 import ./core/notation
 import ./core/pace { Paces }
 import ./core/plan { Item, Step, StepLimit }
@@ -120,7 +121,7 @@ const max_messages = 100
 export fn complete_conversation(shorthand: Str, messages: [Text], options: Options) -> Session
     fails Problem {
   (steps, set_numbers) = read_plan(shorthand, options)
-  var heard = Conversation.new(steps, options.paces)
+  var heard = Conversation.new(steps, set_numbers, options.paces)
   for message_index, text in messages {
     hear(edit heard, text, options) catch e {
       which = if messages.size > 1 { "message {message_index + 1}: " } else { "" }
@@ -144,16 +145,23 @@ fn read_plan(shorthand: Str, options: Options) -> (List<Step>, List<Int>) fails 
 
 fn hear(edit heard: Conversation, text: Str, options: Options) fails Problem {
   if heard.message_count == max_messages {
-    fail Problem { source: :reply, message: "more than {max_messages} messages" }
+    fail refused("more than {max_messages} messages; send fewer, as in \"set 1: 67 8 set 2: 68 9\"")
   }
 
-  entries = reply.parse(text) catch e { fail unreadable(:reply, e) }
-  if entries.size > options.max_steps - heard.sent.size {
-    fail too_long(:reply, "entries", options)
+  said = message.parse(text) catch e { fail unreadable(:reply, e) }
+  room = options.max_steps - heard.sent.size
+  if said.entries().size > room {
+    problem = too_long(:reply, "entries", options)
+
+    // A plain reply is refused in just the words that `complete` uses.
+    if heard.message_count == 0 and said is :plain(_) { fail problem }
+    fail refused("{problem.message}; it's for all of your messages, so send at most {room} more")
   }
 
-  heard.hear(entries) catch e { fail Problem { source: :reply, message: e.advice } }
+  heard.hear(said) catch e { fail refused(e.advice) }
 }
+
+fn refused(advice: Str) -> Problem { Problem { source: :reply, message: advice } }
 
 fn session_of(
   take filled: List<Split>,

@@ -1,6 +1,7 @@
 // Keeps track of what becomes of each entry, as a runner's messages take effect in turn.
 
 import ./align
+import ./message { Message, Section }
 import ./pace { Paces }
 import ./plan { Step }
 import ./reply { Entry }
@@ -21,6 +22,7 @@ pub data Refusal { advice: Text }
 
 pub type Conversation {
   pub readonly steps: List<Step>,
+  pub readonly set_numbers: List<Int>,
   pub readonly paces: Paces,
   pub readonly message_count: Size = 0,
 
@@ -28,8 +30,12 @@ pub type Conversation {
   pub readonly sent: List<Sent> = [],
 }
 
-pub fn Conversation.new(take steps: List<Step>, paces: Paces) -> Conversation {
-  Conversation { steps, paces }
+pub fn Conversation.new(
+  take steps: List<Step>,
+  take set_numbers: List<Int>,
+  paces: Paces,
+) -> Conversation {
+  Conversation { steps, set_numbers, paces }
 }
 
 // Reads every entry that has a step. No reading is kept, since each depends on those before it.
@@ -49,16 +55,78 @@ pub fn Conversation.reports_at(self, place: Place) -> List<Report> {
 }
 
 // After a refusal, the conversation is of no further use.
-pub fn Conversation.hear(edit self, entries: [Entry]) fails Refusal {
+pub fn Conversation.hear(edit self, said: Message) fails Refusal {
   @message_count += 1
-  if @sent.is_empty() { @place(entries) } else { @answer(entries) }
+  match said {
+    :plain(entries) => if @sent.is_empty() {
+      @place(entries, 0, @steps.size)
+    } else {
+      @answer(entries)
+    }
+    :headed(sections) => for section in sections { @follow(section) }
+  }
 }
 
-fn Conversation.place(edit self, entries: [Entry]) {
-  placements = align.align(@steps, entries, @paces)
+fn Conversation.follow(edit self, section: Section) fails Refusal {
+  match section.heading {
+    :all => {
+      @replace(_ => true)
+      @place(section.entries, 0, @steps.size)
+    }
+    :set(number) => {
+      (start, end) = @find_set(number)
+      @replace(place => place is :step(at) and start <= at < end)
+      @place(section.entries, start, end)
+    }
+    :effort(set, number) => @give(@find_effort(set, number), section.entries[0], is_guess: false)
+  }
+}
+
+fn Conversation.set_count(self) -> Int { @set_numbers.last() else panic("a plan has a step") }
+
+// Returns where a set's steps start and end.
+fn Conversation.find_set(self, number: Int) -> (Size, Size) fails Refusal {
+  start = @set_numbers.find(number) else fail Refusal {
+    advice: "there's no set {number}; write {numbers_up_to(@set_count(), "set")}",
+  }
+
+  (start, start + @set_numbers.count(set => set == number))
+}
+
+fn Conversation.find_effort(self, set: Int?, number: Int) -> Size fails Refusal {
+  if set is none and @set_count() > 1 {
+    fail Refusal { advice: "say which set, as in \"set 1 effort {number}:\"" }
+  }
+
+  set_number = set else 1
+  (start, end) = @find_set(set_number)
+  var efforts = 0
+  for at in start..end {
+    if not @steps[at].is_effort() { continue }
+
+    efforts += 1
+    if efforts == number { return at }
+  }
+
+  instead = if efforts == 0 {
+    "just \"set {set_number}:\""
+  } else {
+    numbers_up_to(efforts, "effort")
+  }
+
+  fail Refusal { advice: "set {set_number} has no effort {number}; write {instead}" }
+}
+
+fn numbers_up_to(last: Int, noun: Str) -> Text {
+  if last == 1 { "{noun} 1" } else { "one from {noun} 1 to {noun} {last}" }
+}
+
+// Places entries as if the steps from `start` up to `end` were the whole plan.
+fn Conversation.place(edit self, entries: [Entry], start: Size, end: Size) {
+  placements = align.align(@steps[start..end], entries, @paces)
   for position, entry in entries {
     if placements.find_where(placement => placement?.entry == position) is some(at) {
-      @add(entry, :step(at), is_guess: placements[at]?.is_guess == true)
+      @add(entry, :step(start + at), is_guess: placements[at]?.is_guess == true)
     } else {
       @add(entry, :left_over, is_guess: false)
     }
@@ -74,8 +142,11 @@ fn Conversation.answer(edit self, entries: [Entry]) fails Refusal {
 }
 
 fn advice_on_answers(questions: Size) -> Text {
-  if questions == 0 { return "no question names a step" }
-  "send {questions.with_noun("entry", "entries")}, one for each question that names a step"
+  headings = `write a heading first, as in "set 1 effort 2: 68", "set 1: 67 8 9" or "all: 67 8 9"`
+  if questions == 0 { return "no question names a step; {headings}" }
+
+  entries = questions.with_noun("entry", "entries")
+  "send {entries}, one for each question that names a step, or {headings}"
 }
 
 // Gives a step an entry, in place of any that it had.

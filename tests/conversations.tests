@@ -14,6 +14,11 @@ fn refusal(shorthand: Str, messages: [Text], options: Options = Options {}) -> T
 
 fn texts(reports: [Report]) -> List<Text> { reports.map(report => report.text) }
 
+const three_sets = "3x(4x400 @68, jog 200)"
+
+const use_heading =
+  `write a heading first, as in "set 1 effort 2: 68", "set 1: 67 8 9" or "all: 67 8 9"`
+
 test "answers go to the steps that were asked about, and the other times stay" {
   expect after("4x1000 @3:00", ["3:01 2 3:00 4"]).questions.size == 2
 
@@ -34,11 +39,11 @@ test "answers go to the steps that were asked about, and the other times stay" {
 test "any other number of answers is refused" {
   answer = each("", "3:02", "3:01 3:02 3:00 3:04")
   expect refusal("4x1000 @3:00", ["3:01 2 3:00 4", answer])
-    == "reply: message 2: send 2 entries, one for each question that names a step"
+    == "reply: message 2: send 2 entries, one for each question that names a step, or {use_heading}"
 }
 
 test "mending a typo mends the short times after it" {
-  session = after("4x400", ["67, 680, 08, 09", "68"])
+  session = after("4x400", ["67, 680, 08, 09", each("68", "Set 1, effort 2: 68")])
   expect session.summary.starts_with("Set 1: 4x400: 67 68 68 69;")
   expect session.questions.is_empty() and texts(session.replaced) == ["680"]
 }
@@ -55,6 +60,82 @@ test "a labeled answer can go to a recovery, but not to an effort" {
   expect refusal("2x400 @68, jog 200", [messages[0], "jog 75, 95"])
     == "reply: message 2: write an effort's time with no label, as in 68"
 }
+
+test "one effort can be put right while another is still asked about" {
+  session = after("4x1000 @3:00", ["3:01 2 3:00 4", "effort 4: 3:04"])
+  expect session.summary == """
+    Set 1: 4x1000 @3:00: 3:01 ? 3:00 3:04; avg 3:01.67, 3 of 4 timed; 4000 m
+    Total: 4000 m, with 4000 m of efforts; avg 3:01.67, 3 of 4 timed
+    Set 1, effort 2: what is "2" in full? More than one reading fits 2:47.4-3:13.67.
+    """
+}
+
+test "sets can be sent one at a time, in any order" {
+  first = "set 1: 67 8 9 8 set 3: 66 7 7 5"
+  expect after(three_sets, [first]).summary == """
+    Set 1: 4x400 @68: 67 68 69 68; avg 68; 1800 m
+    Set 2: 4x400 @68: no times; 1800 m
+    Set 3: 4x400 @68: 66 67 67 65; avg 66.25; 1800 m
+    Total: 5400 m, with 4800 m of efforts; avg 67.13, 8 of 12 timed
+    """
+
+  session = after(three_sets, [first, "set 2: 68 9 70 9, 1:10"])
+  expect session.summary == """
+    Set 1: 4x400 @68: 67 68 69 68; avg 68; 1800 m
+    Set 2: 4x400 @68: 68 69 70 69 (jog 70); avg 69; 1800 m
+    Set 3: 4x400 @68: 66 67 67 65; avg 66.25; 1800 m
+    Total: 5400 m, with 4800 m of efforts; avg 67.75
+    """
+
+  expect session.replaced.is_empty()
+  expect session.splits[10].report == Report { message_index: 0, position: 4, text: "66" }
+}
+
+test "a set's heading replaces all of that set, and only `all` replaces a leftover" {
+  messages: List<Text> = ["set 2: 66", "set 1: 67 68 69", "set 1: 70", "all: 71"]
+  session = after("2x2x400 @68", messages[..3])
+  expect session.splits.map(split => split.outcome.time()) == [70, none, 66, none]
+  expect texts(session.leftovers) == ["69"] and texts(session.replaced) == ["67", "68"]
+
+  expect texts(after("2x2x400 @68", messages).replaced) == ["66", "67", "68", "69", "70"]
+}
+
+test "headings take effect in turn" {
+  session = after("2x400", ["effort 2: 60 all: 67 68 effort 1: 69"])
+  expect session.splits.map(split => split.report?.position) == [3, 2]
+  expect texts(session.replaced) == ["60", "67"]
+}
+
+test "an effort is numbered within its set, and its entry is never a guess" {
+  shorthand = "wu 2k, 2x(400, jog 200, 200, rest 90)"
+  expect after(shorthand, ["set 2 effort 2: 31"]).splits[7].outcome == :written(31)
+  expect after(three_sets, ["67, 8, 9, missed, 1:10", "set 2 effort 1: 1:10"]).questions.is_empty()
+}
+
+test "a later message that doesn't fit is refused, with what to write" {
+  (text, advice) = each(
+    ("set 4: 68", "there's no set 4; write one from set 1 to set 3"),
+    ("set 0: 68", "there's no set 0; write one from set 1 to set 3"),
+    ("set 4 effort 1: 68", "there's no set 4; write one from set 1 to set 3"),
+    ("set 1 effort 5: 68", "set 1 has no effort 5; write one from effort 1 to effort 4"),
+    ("set 2 effort 0: 68", "set 2 has no effort 0; write one from effort 1 to effort 4"),
+    ("effort 2: 68", `say which set, as in "set 1 effort 2:"`),
+    ("set 2:", `line 1, column 1: write a time or "missed" after the heading`),
+    (
+      "set 1 effort 2: 68 69",
+      `line 1, column 1: write just one entry for an effort, or a whole set as "set 2: 68 69"`,
+    ),
+    ("set 1 effort 2: jog 68", "write an effort's time with no label, as in 68"),
+    ("68 9 70 9", `no question names a step; ` + use_heading),
+  )
+
+  messages: List<Text> = ["set 1: 67 8 9 8", text]
+  expect after(three_sets, messages) fails Problem { message_index: 1, .. }
+  expect refusal(three_sets, messages) == "reply: message 2: {advice}"
+}
+
+expect refusal("400", ["set 2: 68"]) == "reply: there's no set 2; write set 1"
+expect refusal("jog 5k", ["effort 1: 25:00"]) == `reply: set 1 has no effort 1; write just "set 1:"`
 
 test "entries are a reply until there has been one" {
   expect after("2x400", []) == complete("2x400", "", Options {})
@@ -75,14 +156,17 @@ test "a problem says which message is the first that's wrong" {
 
 test "there can be 100 messages" {
   expect after("400", List.filled(100, "0:08")).replaced.size == 99
-  expect refusal("400", List.filled(101, "0:08")) == "reply: message 101: more than 100 messages"
+  expect refusal("400", List.filled(101, "0:08"))
+    == `reply: message 101: more than 100 messages; send fewer, as in "set 1: 67 8 set 2: 68 9"`
 }
 
 test "the limit on entries is for all the messages together" {
   options = Options { max_steps: 3 }
   expect refusal("2x400", ["67 0:08", "0:09"], options) == "accepted"
-  expect refusal("2x400", ["67 0:08", "0:09", "68"], options)
-    == "reply: message 3: more than 3 entries, which is the max_steps option"
+  expect refusal("2x400", ["67 0:08", "0:09", "68"], options).starts_with("reply: message 3: more")
+  expect refusal("2x400", ["67 68", "all: 67 effort 2: 69"], options)
+    == "reply: message 2: more than 3 entries, which is the max_steps option; "
+      + "it's for all of your messages, so send at most 1 more"
 }
 
 table Word | text: Str {
