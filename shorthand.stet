@@ -33,7 +33,8 @@ pub data Session {
   // A line for each set, one for the total, and then the questions.
   summary: Text,
 
-  // What to ask the runner about: anything that's guessed, unreadable, a likely typo or left over.
+  // What to ask the runner about: anything that's guessed, unreadable, a likely typo or left over,
+  // and that they haven't confirmed.
   questions: List<Text>,
 }
 
@@ -112,7 +113,8 @@ export fn complete(shorthand: Str, reply_text: Str, options: Options) -> Session
   if entries.size > options.max_steps { fail too_long(:reply, "entries", options) }
 
   filled = splits.fill(steps, entries, options.paces)
-  session_of(filled, set_numbers, splits.leftovers(filled, entries), replaced: [])
+  leftovers = splits.leftovers(filled, entries)
+  session_of(filled, set_numbers, leftovers, unconfirmed: leftovers, replaced: [])
 }
 
 const max_messages = 100
@@ -129,7 +131,13 @@ export fn complete_conversation(shorthand: Str, messages: [Text], options: Optio
     }
   }
 
-  session_of(heard.splits(), set_numbers, heard.reports_at(:left_over), heard.reports_at(:replaced))
+  session_of(
+    heard.splits(),
+    set_numbers,
+    leftovers: heard.reports_at(:left_over),
+    unconfirmed: heard.unconfirmed_leftovers(),
+    replaced: heard.reports_at(:replaced),
+  )
 }
 
 // Returns the steps, and the number of each one's set.
@@ -163,15 +171,17 @@ fn hear(edit heard: Conversation, text: Str, options: Options) fails Problem {
 
 fn refused(advice: Str) -> Problem { Problem { source: :reply, message: advice } }
 
+// Of the leftovers, only those in `unconfirmed` are asked about.
 fn session_of(
   take filled: List<Split>,
   set_numbers: [Int],
   take leftovers: List<Report>,
+  unconfirmed: [Report],
   take replaced: List<Report>,
 ) -> Session {
   sets = divide(filled, set_numbers)
   sums = totals.add_up(filled)
-  questions = questions_about(filled, sets, leftovers)
+  questions = questions_about(filled, sets, unconfirmed)
   text = whole_summary(sets, sums, questions)
   Session { splits: filled, sets, totals: sums, leftovers, replaced, summary: text, questions }
 }

@@ -11,7 +11,16 @@ import ./summary
 // `step` holds a position among the session's steps.
 pub type Place = step(Size) | left_over | replaced
 
-pub data Sent { message_index: Size, position: Size, entry: Entry, place: Place, is_guess: Bool }
+pub data Sent {
+  message_index: Size,
+  position: Size,
+  entry: Entry,
+  place: Place,
+  is_guess: Bool,
+
+  // The runner has said "ok" to it as a likely typo, or as a leftover.
+  is_confirmed: Bool = false,
+}
 
 pub fn Sent.report(self) -> Report {
   Report { message_index: @message_index, position: @position, text: @entry.text }
@@ -43,7 +52,12 @@ pub fn Conversation.splits(self) -> List<Split> {
   var filed: List<Filed?> = List.filled(@steps.size, none)
   for sent in @sent {
     if sent.place is :step(at) {
-      filed[at] = Filed { report: sent.report(), time: sent.entry.time, is_guess: sent.is_guess }
+      filed[at] = Filed {
+        report: sent.report(),
+        time: sent.entry.time,
+        is_guess: sent.is_guess,
+        is_confirmed: sent.is_confirmed,
+      }
     }
   }
 
@@ -52,6 +66,12 @@ pub fn Conversation.splits(self) -> List<Split> {
 
 pub fn Conversation.reports_at(self, place: Place) -> List<Report> {
   @sent.filter(sent => sent.place == place).map(sent => sent.report())
+}
+
+pub fn Conversation.unconfirmed_leftovers(self) -> List<Report> {
+  @sent
+    .filter(sent => sent.place == :left_over and not sent.is_confirmed)
+    .map(sent => sent.report())
 }
 
 // After a refusal, the conversation is of no further use.
@@ -64,6 +84,21 @@ pub fn Conversation.hear(edit self, said: Message) fails Refusal {
       @answer(entries)
     }
     :headed(sections) => for section in sections { @follow(section) }
+    :ok => @confirm()
+  }
+}
+
+fn Conversation.confirm(edit self) {
+  before = @splits()
+  for edit sent in @sent {
+    match sent.place {
+      :step(at) => {
+        sent.is_guess = false
+        if summary.could_be_typo(before[at]) { sent.is_confirmed = true }
+      }
+      :left_over => sent.is_confirmed = true
+      :replaced => {}
+    }
   }
 }
 

@@ -9,12 +9,13 @@ pub type Heading = all | set(Int) | effort(Int?, Int)
 pub data Section { heading: Heading, entries: List<Entry> }
   where if heading is :effort(_, _) { entries.size == 1 } else { entries.size >= 1 }
 
-pub type Message = plain(List<Entry>) | headed(List<Section>)
+pub type Message = plain(List<Entry>) | headed(List<Section>) | ok
 
 pub fn Message.entries(self) -> List<Entry> {
   match self {
     :plain(entries) => entries
     :headed(sections) => sections.flat_map(section => section.entries)
+    :ok => []
   }
 }
 
@@ -25,6 +26,12 @@ const heading_advice = `write a heading as "set 2:", "set 2 effort 3:" or "all:"
 
 pub fn parse(text: Str) -> Message fails scan.ParseError {
   var input = scan.new(text)
+  if next_word(input) is "ok" | "yes" {
+    word = input.eat_word(letters)
+    if input.skip_to_token() is none { return :ok }
+    fail input.error("send \"{word}\" alone, and any times in another message")
+  }
+
   if not is_at_heading(input) { return :plain(reply.parse(text)) }
 
   var sections = List<Section>()
@@ -32,9 +39,11 @@ pub fn parse(text: Str) -> Message fails scan.ParseError {
   :headed(sections)
 }
 
-fn is_at_heading(input: Scanner) -> Bool {
+fn is_at_heading(input: Scanner) -> Bool { next_word(input) is "all" | "set" | "effort" }
+
+fn next_word(input: Scanner) -> Text {
   var ahead = input
-  eat_lowered_word(edit ahead) is "all" | "set" | "effort"
+  eat_lowered_word(edit ahead)
 }
 
 fn eat_lowered_word(edit input: Scanner) -> Text { input.eat_word(letters).lower_ascii() }

@@ -9,6 +9,12 @@ fn refusal(text: Str) -> Text {
 }
 
 expect parse("67, jog 70") == :plain(reply.parse("67, jog 70"))
+expect parse(each("ok", "OK\n", " Yes ")) == :ok
+
+expect parse(each("ok 68", "ok,", "yes yes", "okay", "68 ok", "all: 68 ok")) fails scan.ParseError {
+  ..,
+}
+
 expect sections("ALL: 67 8") == [(:all, "67|8")]
 expect sections("effort 3: 1:08") == [(:effort(none, 3), "1:08")]
 
@@ -56,6 +62,7 @@ table Piece | text: Str {
   all       | "all"
   set       | "set"
   effort    | "Effort"
+  ok        | "ok"
   number    | "2"
   colon     | ":"
   comma     | ","

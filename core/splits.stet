@@ -13,7 +13,7 @@ import ./units { Range, Time }
 pub data Report { message_index: Size = 0, position: Size, text: Text }
 
 // An entry that has a step, but hasn't been read yet. `time` is none if the runner missed it.
-pub data Filed { report: Report, time: Written?, is_guess: Bool }
+pub data Filed { report: Report, time: Written?, is_guess: Bool, is_confirmed: Bool = false }
 
 // A step, with what the reply says about it.
 pub data Split {
@@ -29,6 +29,9 @@ pub data Split {
 
   // The report could as well belong to another step.
   is_guess: Bool,
+
+  // The runner was asked whether the report is a typo, and said that it's right.
+  is_confirmed: Bool,
 }
 
 pub fn Split.uses(self, position: Size) -> Bool { @report?.position == position }
@@ -201,7 +204,10 @@ pub fn fill(steps: [Step], entries: [Entry], paces: Paces) -> List<Split> {
 pub spec fn is_read_from(split: Split, filed: Filed?) -> Bool {
   held =
     filed else return split.report is none and split.outcome == :unreported and not split.is_guess
-  split.report == held.report and split.is_guess == held.is_guess and is_fair_to(split, held.time)
+  split.report == held.report
+    and split.is_guess == held.is_guess
+    and split.is_confirmed == held.is_confirmed
+    and is_fair_to(split, held.time)
 }
 
 // Reads each step's entry in turn, with the times before it as its context.
@@ -249,6 +255,7 @@ fn split_for(step: Step, filed: Filed?, paces: Paces, last: Time?) -> Split {
     allowed,
     is_off_pace: false,
     is_guess: false,
+    is_confirmed: false,
   }
 
   var outcome: Outcome = if held.time is some(written) {
@@ -267,6 +274,7 @@ fn split_for(step: Step, filed: Filed?, paces: Paces, last: Time?) -> Split {
     allowed,
     is_off_pace: outcome.time() is some(time) and not paces.expected(step).has(time),
     is_guess: held.is_guess,
+    is_confirmed: held.is_confirmed,
   }
 }
 

@@ -3,7 +3,7 @@
 import ./plan { Step }
 import ./splits { Report, Split }
 import ./totals { Totals }
-import ./units { Range, Time, clock_text, meters_text, time_text }
+import ./units { Range, clock_text, meters_text, time_text }
 
 // As in "4x400 @68: 67 68 69 missed (jog 80); avg 68, 3 of 4 timed; 1800 m".
 pub fn set_line(set: [Split], sums: Totals) -> Text {
@@ -101,9 +101,10 @@ pub spec fn asks_for_unread(questions: [Text], splits: [Split]) -> Bool {
   }
 }
 
-// An effort whose counted time is over a quarter outside its allowed range.
+// An effort whose counted time is over a quarter outside its allowed range, and isn't confirmed.
 pub spec fn is_far_off(split: Split) -> Bool {
   split.report is not none
+    and not split.is_confirmed
     and split.step.kind == :effort
     and split.outcome is :written(time) | :restored(time)
     and (time.units * 100 < split.allowed.fastest.units * 75
@@ -137,7 +138,7 @@ pub fn reading_questions(set_number: Int, set: [Split]) -> List<Text> {
     question: Text = match split.outcome {
       :ambiguous => "what is {quoted(report)} in full? More than one reading fits"
       :unfit => "what is {quoted(report)} in full? No reading fits"
-      :written(time) | :restored(time) if is_likely_typo(split, time) =>
+      :written(_) | :restored(_) if could_be_typo(split) =>
         "is {quoted(report)} right? It's counted, but it's far outside"
       :unreported | :missed | :written(_) | :restored(_) => continue
     }
@@ -151,12 +152,14 @@ pub fn reading_questions(set_number: Int, set: [Split]) -> List<Text> {
 
 // Whether one of `reading_questions` is about this split.
 pub fn awaits_answer(split: Split) -> Bool {
-  split.outcome is :ambiguous | :unfit
-    or (split.outcome.time() is some(time) and is_likely_typo(split, time))
+  split.outcome is :ambiguous | :unfit or could_be_typo(split)
 }
 
-fn is_likely_typo(split: Split, time: Time) -> Bool {
+// Whether the runner is asked if this split's time is right.
+pub fn could_be_typo(split: Split) -> Bool {
+  time = split.outcome.time() else return false
   split.step.is_effort()
+    and not split.is_confirmed
     and (time * 4 < split.allowed.fastest * 3 or time * 4 > split.allowed.slowest * 5)
 }
 

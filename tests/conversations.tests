@@ -112,6 +112,88 @@ test "an effort is numbered within its set, and its entry is never a guess" {
   expect after(three_sets, ["67, 8, 9, missed, 1:10", "set 2 effort 1: 1:10"]).questions.is_empty()
 }
 
+test "ok doesn't say what a time is in full" {
+  expect after("4x1000 @3:00", ["3:01 2 3:00 4", "ok"]) == after("4x1000 @3:00", ["3:01 2 3:00 4"])
+}
+
+test "a likely typo that's confirmed is still off pace" {
+  expect after("4x400", ["67, 680, 08, 09", "YES"]).summary == """
+    Set 1: 4x400: 67 11:20! 11:08! 11:09!; avg 8:41; 1600 m
+    Total: 1600 m, with 1600 m of efforts; avg 8:41
+    """
+}
+
+test "a guess outlasts a correction, until it's confirmed or replaced" {
+  var messages: List<Text> = ["67, 8, 9, missed, 1:10", "set 1 effort 4: 9"]
+  corrected = after(three_sets, messages)
+  expect corrected.splits[3].outcome == :restored(69) and texts(corrected.replaced) == ["missed"]
+  expect corrected.splits[5].report?.text == "1:10" and corrected.splits[5].is_guess
+  expect corrected.questions.size == 1
+  expect corrected.questions[0].starts_with(`Is this the right step for "1:10"?`)
+
+  messages.push("ok")
+  confirmed = after(three_sets, messages)
+  expect confirmed.summary.ends_with("; avg 68.6, 5 of 12 timed")
+  expect not confirmed.splits.any(split => split.is_guess)
+
+  messages.push("all: 67, 8, 9, missed, jog 1:10")
+  resent = after(three_sets, messages)
+  expect resent.summary.ends_with("; avg 68, 3 of 12 timed")
+  expect texts(resent.replaced) == ["67", "8", "9", "missed", "1:10", "9"]
+}
+
+test "a leftover that's confirmed is still left over" {
+  messages: List<Text> = ["67 68 69 70 71", "effort 2: 0:08", "ok", "missed"]
+  in_full = `Set 1, effort 2: what is "0:08" in full? No reading fits 62.31-72.76.`
+  slipped = after("4x400 @68", messages[..2])
+  expect slipped.summary.starts_with("Set 1: 4x400 @68: 67 ? 69 70;")
+  expect slipped.questions == [in_full, `Which step is "71" for? It isn't counted.`]
+
+  confirmed = after("4x400 @68", messages[..3])
+  expect confirmed.questions == [in_full] and texts(confirmed.leftovers) == ["71"]
+
+  answered = after("4x400 @68", messages)
+  expect answered.summary.ends_with("; avg 68.67, 3 of 4 timed")
+  expect texts(answered.replaced) == ["68", "0:08"]
+}
+
+test "ok only confirms what's being asked about just then" {
+  expect after("4x400", ["67 68 69 70", "ok"]) == after("4x400", ["67 68 69 70"])
+
+  session = after("4x400", ["67 68 69 70", "ok", "effort 1: 50"])
+  expect session.summary.starts_with("Set 1: 4x400: 50 68 69 70;")
+  expect session.questions
+    == [`Set 1, effort 2: is "68" right? It's counted, but it's far outside 46.5-53.5.`]
+}
+
+test "a confirmed typo needs no answer, but the same time is asked about if it's sent again" {
+  expect texts(after("3x400 @68", ["67 680 0:08", "ok", "x"]).replaced) == ["0:08"]
+  expect after("2x400 @68", ["67 680", each("680", "effort 2: 680")]).questions.size == 1
+  expect after("2x400 @68", ["67 680", "ok", "effort 2: 680"]).questions.size == 1
+}
+
+test "a confirmed typo can still become a time that can't be read" {
+  session = after("2x400", ["0:35 58", "ok", "effort 1: 1:40"])
+  expect session.splits[1].is_confirmed
+  expect session.questions == [`Set 1, effort 2: what is "58" in full? No reading fits 93-1:47.`]
+}
+
+test "a slow runner can take their times back from the jogs" {
+  messages: List<Text> = ["2:55, 2:56, 2:54, 2:57", "set 1: 2:55 2:56 2:54 2:57 x x", "ok"]
+  shorthand = "6x(800 @2:15, jog 400)"
+  guesses = after(shorthand, messages[..1]).splits.filter(split => split.is_guess)
+  expect guesses.map(split => split.step.kind) == [:jog, :jog]
+
+  session = after(shorthand, messages)
+  expect session.summary == """
+    Set 1: 6x800 @2:15: 2:55! 2:56! 2:54! 2:57! missed missed; avg 2:55.5, 4 of 6 timed; 7200 m
+    Total: 7200 m, with 4800 m of efforts; avg 2:55.5, 4 of 6 timed
+    """
+
+  expect session.replaced.map(report => (report.message_index, report.position))
+    == [(0, 0), (0, 1), (0, 2), (0, 3)]
+}
+
 test "a later message that doesn't fit is refused, with what to write" {
   (text, advice) = each(
     ("set 4: 68", "there's no set 4; write one from set 1 to set 3"),
@@ -126,6 +208,7 @@ test "a later message that doesn't fit is refused, with what to write" {
       `line 1, column 1: write just one entry for an effort, or a whole set as "set 2: 68 69"`,
     ),
     ("set 1 effort 2: jog 68", "write an effort's time with no label, as in 68"),
+    ("ok 68", `line 1, column 4: send "ok" alone, and any times in another message`),
     ("68 9 70 9", `no question names a step; ` + use_heading),
   )
 
@@ -139,7 +222,7 @@ expect refusal("jog 5k", ["effort 1: 25:00"]) == `reply: set 1 has no effort 1; 
 
 test "entries are a reply until there has been one" {
   expect after("2x400", []) == complete("2x400", "", Options {})
-  expect after("2x400", [" ", "67"]).splits[0].report
+  expect after("2x400", [each(" ", "ok"), "67"]).splits[0].report
     == Report { message_index: 1, position: 0, text: "67" }
   expect after("2x400", ["67", ""]) == after("2x400", ["67"])
 }
