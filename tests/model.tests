@@ -1,0 +1,223 @@
+// Compares drawn conversations with a plain model of the rules. The model keeps an entry on each
+// step, and only asks `complete` how one reply is placed and read.
+
+import ../core/splits { Report, Split }
+import ../shorthand { Options, Session, complete, complete_conversation }
+
+const whole_plan = "wu 400, 2x(400 @68, jog 200), 400, 400, rest 60, 2x400 @68"
+const step_count = 10
+
+table Group | number: Int | shorthand: Str                 | start: Size | efforts: List<Size> {
+  first     | 1           | "wu 400, 2x(400 @68, jog 200)" | 0           | [1, 3]
+  second    | 2           | "400, 400, rest 60"            | 5           | [5, 6]
+  third     | 3           | "2x400 @68"                    | 8           | [8, 9]
+}
+
+table Word | label: Str | time: Str {
+  lap      | ""         | "67"
+  digit    | ""         | "8"
+  seconds  | ""         | "58"
+  quick    | ""         | "0:35"
+  slow     | ""         | "1:45"
+  typo     | ""         | "680"
+  too_fast | ""         | "0:08"
+  missed   | ""         | "x"
+  jogged   | "jog "     | "70"
+}
+
+fn spelled(words: [Word]) -> Text { words.map(word => word.label + word.time).join(", ") }
+
+type Words = List<Word> where 1 <= it.size <= 7
+type Number = Int where 1 <= it <= 2
+type Part = all(Words) | set(Group, Words) | effort(Group, Number, Word)
+type Parts = List<Part> where 1 <= it.size <= 3
+
+// `answers` sends just as many of its words as there are questions for.
+type Turn = entries(Words) | answers([Word; 10]) | headed(Parts) | ok
+type Turns = List<Turn> where it.size <= 12
+
+fn Part.text(self) -> Text {
+  match self {
+    :all(words) => "all: {spelled(words)}"
+    :set(group, words) => "set {group.number}: {spelled(words)}"
+    :effort(group, number, word) => "set {group.number} effort {number}: {spelled([word])}"
+  }
+}
+
+data Held { report: Report, word: Word, is_guess: Bool = false, is_confirmed: Bool = false }
+data Refused {}
+
+data Model {
+  messages: List<Text> = [],
+  position: Size = 0,
+  steps: List<Held?> = List.filled(step_count, none),
+  leftovers: List<Held> = [],
+  replaced: List<Report> = [],
+}
+
+fn is_effort(step: Int) -> Bool { Group.all.any(group => group.efforts.any(at => at == step)) }
+
+// A reply with an entry for every step, and a label on each recovery's, can be placed in one way.
+fn Model.read(self) -> List<Split> {
+  words = List.filled_by(step_count, step => {
+    (if is_effort(step) { "" } else { "jog " }) + (@steps[step]?.word.time else "x")
+  })
+
+  complete(whole_plan, words.join(" "), Options {}).splits
+}
+
+fn is_far_off(split: Split) -> Bool {
+  time = split.outcome.time() else return false
+  split.step.is_effort()
+    and not (split.allowed.fastest * 75 <= time * 100 <= split.allowed.slowest * 125)
+}
+
+fn Model.asked_steps(self) -> List<Int> {
+  splits = @read()
+  List.filled_by(step_count, step => step).filter(step => {
+    splits[step].outcome is :ambiguous | :unfit
+      or (is_far_off(splits[step]) and @steps[step]?.is_confirmed == false)
+  })
+}
+
+fn Model.next(edit self, word: Word) -> Held {
+  report = Report { message_index: @messages.size, position: @position, text: spelled([word]) }
+  @position += 1
+  Held { report, word }
+}
+
+fn Model.put(edit self, step: Int, held: Held?) {
+  if @steps[step] is some(earlier) { @replaced.push(earlier.report) }
+  @steps[step] = held
+}
+
+fn Model.give(edit self, step: Int, word: Word, is_guess: Bool) {
+  if word == :jogged and is_effort(step) { fail Refused {} }
+  @put(step, Held { ..@next(word), is_guess })
+}
+
+fn Model.place(edit self, shorthand: Str, start: Size, words: [Word]) {
+  alone = complete(shorthand, spelled(words), Options {})
+  new = words.map(word => @next(word))
+  for at, split in alone.splits {
+    @put(start + at, split.report.map(report => Held {
+      ..new[report.position],
+      is_guess: split.is_guess,
+    }))
+  }
+
+  @leftovers += alone.leftovers.map(report => new[report.position])
+}
+
+fn Model.follow(edit self, part: Part) {
+  match part {
+    :all(words) => {
+      @replaced += @leftovers.map(held => held.report)
+      @leftovers.clear()
+      @place(whole_plan, 0, words)
+    }
+    :set(group, words) => @place(group.shorthand, group.start, words)
+    :effort(group, number, word) => @give(group.efforts[number - 1], word, is_guess: false)
+  }
+}
+
+fn Model.take_entries(edit self, words: [Word]) {
+  if @steps.all(held => held is none) and @leftovers.is_empty() {
+    return @place(whole_plan, 0, words)
+  }
+
+  asked = @asked_steps()
+  if words.size != asked.size { fail Refused {} }
+  for at, step in asked {
+    @give(step, words[at], is_guess: @steps[step]?.is_guess == true)
+  }
+}
+
+fn Model.confirm(edit self) {
+  for step, split in @read() {
+    if edit @steps[step] is some(held) {
+      held.is_guess = false
+      held.is_confirmed = held.is_confirmed or is_far_off(split)
+    }
+  }
+
+  for edit held in @leftovers { held.is_confirmed = true }
+}
+
+fn Model.text_of(self, turn: Turn) -> Text {
+  match turn {
+    :entries(words) => spelled(words)
+    :answers(words) => spelled(words[..@asked_steps().size])
+    :headed(parts) => parts.map(part => part.text()).join(" ")
+    :ok => "ok"
+  }
+}
+
+fn Model.after(self, turn: Turn) -> Model {
+  var next = Model { ..self, position: 0 }
+  match turn {
+    :entries(words) => next.take_entries(words)
+    :answers(words) => next.take_entries(words[..@asked_steps().size])
+    :headed(parts) => for part in parts { next.follow(part) }
+    :ok => next.confirm()
+  }
+
+  next.messages.push(@text_of(turn))
+  next
+}
+
+fn expect_same(session: Session, model: Model) {
+  for step, split in model.read() {
+    expect session.splits[step]
+      == if model.steps[step] is some(held) {
+        Split {
+          ..split,
+          report: held.report,
+          is_guess: held.is_guess,
+          is_confirmed: held.is_confirmed,
+        }
+      } else {
+        Split { ..split, report: none, outcome: :unreported, is_guess: false }
+      }
+  }
+
+  expect session.leftovers == model.leftovers.map(held => held.report)
+  expect session.replaced
+    == model.replaced.sorted_by(report => (report.message_index, report.position))
+
+  guesses = model.steps.filter_map(held => held).filter(held => held.is_guess)
+  unconfirmed = model.leftovers.filter(held => not held.is_confirmed)
+  var asked =
+    model.asked_steps().map(step => quoted(model.steps[step..=step].filter_map(held => held)))
+  if not guesses.is_empty() { asked.push("step for {quoted(guesses)}?") }
+  if not unconfirmed.is_empty() { asked.push("step is {quoted(unconfirmed)} for?") }
+
+  expect session.questions.size == asked.size
+  for at, words in asked { expect session.questions[at].contains(words) }
+}
+
+fn quoted(entries: [Held]) -> Text { entries.map(held => "\"{held.report.text}\"").join(", ") }
+
+// A refused message is dropped, as a service would drop it.
+test "a conversation is the model's after every message" (turns: Turns) {
+  var model = Model {}, before = complete(whole_plan, "", Options {})
+  for turn in turns {
+    messages = model.messages + [model.text_of(turn)]
+    model = model.after(turn) catch _ {
+      _ = complete_conversation(whole_plan, messages, Options {}) catch e {
+        expect e.source == :reply and e.message_index == messages.size - 1
+        continue
+      }
+
+      panic("the last message should have been refused")
+    }
+
+    session = complete_conversation(whole_plan, messages, Options {})
+    expect_same(session, model)
+    if turn == :ok {
+      expect session.totals == before.totals and session.sets == before.sets
+    }
+
+    before = session
+  }
+}
