@@ -44,23 +44,26 @@ const (
 	Unfit      Outcome = "unfit"      // No reading does, or it's a time that nobody could run.
 )
 
-// Report is an entry as the runner wrote it, and its position in the reply, counting from 0.
+// Report is an entry as the runner wrote it, which of their messages it came from, and its position
+// among that message's entries. Both count from 0.
 type Report struct {
-	Position int
-	Text     string
+	MessageIndex int
+	Position     int
+	Text         string
 }
 
 // Split is a step of the plan, with what the reply says about it.
 type Split struct {
-	Kind      Kind
-	Distance  *Distance // It's nil for a recovery that goes by the clock.
-	Target    *Range
-	Report    *Report
-	Outcome   Outcome
-	Time      *time.Duration // It's nil unless the outcome is Written or Restored.
-	Allowed   Range          // The range in which omitted digits were looked for.
-	IsOffPace bool
-	IsGuess   bool // The report could as well belong to another step.
+	Kind        Kind
+	Distance    *Distance // It's nil for a recovery that goes by the clock.
+	Target      *Range
+	Report      *Report
+	Outcome     Outcome
+	Time        *time.Duration // It's nil unless the outcome is Written or Restored.
+	Allowed     Range          // The range in which omitted digits were looked for.
+	IsOffPace   bool
+	IsGuess     bool // The report could as well belong to another step.
+	IsConfirmed bool // The runner was asked whether the report is a typo, and said that it's right.
 }
 
 // Totals adds up a set or a session. Its distances are the plan's, whether or not they were timed.
@@ -92,9 +95,10 @@ type Set struct {
 type Session struct {
 	Sets      []Set
 	Totals    Totals
-	Leftovers []Report // The entries of the reply that have no step.
+	Leftovers []Report // The entries that no step was found for, in the order sent.
+	Replaced  []Report // The entries that a later one took the place of, in the order sent.
 	Summary   string   // A line for each set, one for the total, and then the questions.
-	Questions []string // About anything that's guessed, unreadable, a likely typo or left over.
+	Questions []string // About anything that's guessed, unreadable, a likely typo or left over, until it's confirmed.
 }
 
 // Source says whose message has to be sent again.
@@ -107,8 +111,9 @@ const (
 
 // Problem is the error for a message that can't be read. Its Message is for whoever wrote it.
 type Problem struct {
-	Source  Source
-	Message string
+	Source       Source
+	Message      string
+	MessageIndex int // Which of the runner's messages it is, counting from 0.
 }
 
 func (p *Problem) Error() string { return string(p.Source) + ": " + p.Message }

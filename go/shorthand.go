@@ -1,4 +1,4 @@
-// Package shorthand completes a track session from a coach's shorthand and a runner's reply.
+// Package shorthand completes a track session from a coach's shorthand and a runner's messages.
 // It keeps no state, so any number of goroutines may call it at once.
 package shorthand
 
@@ -29,7 +29,8 @@ type Options struct {
 	// Times for a kilometer, which apply to steps that have no target. They count to the hundredth.
 	EffortPace, RecoveryPace Range
 
-	// The most steps that a session may expand to, and the most entries in a reply: 1 to 5,000.
+	// The most steps that a session may expand to, and the most entries in all of a runner's
+	// messages together: 1 to 5,000.
 	MaxSteps int
 }
 
@@ -48,13 +49,57 @@ func DefaultOptions() Options {
 // The error is a *Problem if either message can't be read. Any other error means bad options, or a
 // failure in the library.
 func Complete(plan, reply string, options Options) (*Session, error) {
-	if !utf8.ValidString(plan) {
-		return nil, &Problem{FromShorthand, "the text isn't UTF-8"}
+	if err := checkUTF8(plan, reply); err != nil {
+		return nil, err
 	}
-	if !utf8.ValidString(reply) {
-		return nil, &Problem{FromReply, "the text isn't UTF-8"}
+	return call(func(heap *C.shorthand_Heap, result *C.shorthand_SessionOrProblem) bool {
+		return C.shorthand_try_complete(heap, cStr(plan), cStr(reply), cOptions(options), result) == C.shorthand_RETURNED
+	})
+}
+
+// CompleteConversation completes a session from all of a runner's messages about it, oldest first.
+// Its errors are those of Complete. A message that's refused would be refused in every later call
+// too, so drop it.
+func CompleteConversation(plan string, messages []string, options Options) (*Session, error) {
+	if err := checkUTF8(plan, messages...); err != nil {
+		return nil, err
 	}
 
+	// C can only be given a list of Go's pointers if they're pinned.
+	var pinner runtime.Pinner
+	defer pinner.Unpin()
+	texts := make([]C.shorthand_Text, len(messages))
+	for at, message := range messages {
+		text := cStr(message)
+		pinner.Pin(text.data)
+		texts[at] = C.shorthand_Text{data: text.data, size: text.size}
+	}
+
+	list := C.shorthand_TextSlice{data: unsafe.SliceData(texts), size: C.size_t(len(texts))}
+	return call(func(heap *C.shorthand_Heap, result *C.shorthand_SessionOrProblem) bool {
+		return C.shorthand_try_complete_conversation(heap, cStr(plan), list, cOptions(options), result) == C.shorthand_RETURNED
+	})
+}
+
+func checkUTF8(plan string, messages ...string) error {
+	const advice = "the text isn't UTF-8"
+	if !utf8.ValidString(plan) {
+		return &Problem{FromShorthand, advice, 0}
+	}
+	for at, message := range messages {
+		if utf8.ValidString(message) {
+			continue
+		}
+		if len(messages) == 1 {
+			return &Problem{FromReply, advice, at}
+		}
+		return &Problem{FromReply, fmt.Sprintf("message %d: %s", at+1, advice), at}
+	}
+	return nil
+}
+
+// call runs one of the library's exports, which reports whether it returned.
+func call(export func(*C.shorthand_Heap, *C.shorthand_SessionOrProblem) bool) (*Session, error) {
 	// The reason that a call stopped is kept by its thread.
 	runtime.LockOSThread()
 	defer runtime.UnlockOSThread()
@@ -65,12 +110,12 @@ func Complete(plan, reply string, options Options) (*Session, error) {
 	defer C.shorthand_free_heap(heap)
 
 	var result C.shorthand_SessionOrProblem
-	if C.shorthand_try_complete(heap, cStr(plan), cStr(reply), cOptions(options), &result) != C.shorthand_RETURNED {
+	if !export(heap, &result) {
 		return nil, fmt.Errorf("completing a session: %s", C.GoString(C.shorthand_stopped()))
 	}
 	if result.kind == C.shorthand_SessionOrProblem_failed {
 		problem := (*C.shorthand_Problem)(unsafe.Pointer(&result.anon0))
-		return nil, &Problem{sources[problem.source], goString(&problem.message)}
+		return nil, &Problem{sources[problem.source], goString(&problem.message), int(problem.message_index)}
 	}
 	return goSession((*C.shorthand_Session)(unsafe.Pointer(&result.anon0))), nil
 }
@@ -133,6 +178,7 @@ func goSession(session *C.shorthand_Session) *Session {
 		}),
 		Totals:    goTotals(&session.totals),
 		Leftovers: convert(session.leftovers.data, session.leftovers.size, goReport),
+		Replaced:  convert(session.replaced.data, session.replaced.size, goReport),
 		Summary:   goString(&session.summary),
 		Questions: convert(session.questions.data, session.questions.size, goString),
 	}
@@ -142,15 +188,16 @@ func goSplit(split *C.shorthand_Split) Split {
 	step, outcome := &split.step, outcomes[split.outcome.kind]
 	hundredths := (*C.shorthand_Decimal2)(unsafe.Pointer(&split.outcome.anon0))
 	return Split{
-		Kind:      kinds[step.kind],
-		Distance:  optional(step.distance.is_some, &step.distance.value, goDistance),
-		Target:    optional(step.target.is_some, &step.target.value, goRange),
-		Report:    optional(split.report.is_some, &split.report.value, goReport),
-		Outcome:   outcome,
-		Time:      optional(outcome == Written || outcome == Restored, hundredths, goDuration),
-		Allowed:   goRange(&split.allowed),
-		IsOffPace: bool(split.is_off_pace),
-		IsGuess:   bool(split.is_guess),
+		Kind:        kinds[step.kind],
+		Distance:    optional(step.distance.is_some, &step.distance.value, goDistance),
+		Target:      optional(step.target.is_some, &step.target.value, goRange),
+		Report:      optional(split.report.is_some, &split.report.value, goReport),
+		Outcome:     outcome,
+		Time:        optional(outcome == Written || outcome == Restored, hundredths, goDuration),
+		Allowed:     goRange(&split.allowed),
+		IsOffPace:   bool(split.is_off_pace),
+		IsGuess:     bool(split.is_guess),
+		IsConfirmed: bool(split.is_confirmed),
 	}
 }
 
@@ -175,7 +222,7 @@ func goTimed(timed *C.shorthand_Timed) Timed {
 }
 
 func goReport(report *C.shorthand_Report) Report {
-	return Report{int(report.position), goString(&report.text)}
+	return Report{int(report.message_index), int(report.position), goString(&report.text)}
 }
 
 func goRange(times *C.shorthand_Range) Range {

@@ -38,7 +38,7 @@ func TestTheSpecsExample(t *testing.T) {
 		Kind:     Effort,
 		Distance: ref(400 * Meter),
 		Target:   &Range{68 * second, 68 * second},
-		Report:   &Report{1, "8"},
+		Report:   &Report{0, 1, "8"},
 		Outcome:  Restored,
 		Time:     ref(68 * second),
 		Allowed:  Range{6231 * hundredth, 7276 * hundredth},
@@ -70,7 +70,7 @@ func TestEveryKindOfStep(t *testing.T) {
 }
 
 func TestLeftoversAreHandedBack(t *testing.T) {
-	expect(t, complete(t, "400", "67 68", DefaultOptions()).Leftovers, []Report{{1, "68"}})
+	expect(t, complete(t, "400", "67 68", DefaultOptions()).Leftovers, []Report{{0, 1, "68"}})
 }
 
 func TestOptionsSetTheAllowedRange(t *testing.T) {
@@ -116,12 +116,12 @@ func TestAProblemSaysWhoseMessageItIs(t *testing.T) {
 		plan, reply string
 		want        error
 	}{
-		{"", "", &Problem{FromShorthand, "line 1, column 1: expected a distance, a repeat or a recovery"}},
-		{"400", "67, tired", &Problem{FromReply, `line 1, column 5: expected a time, or "missed"`}},
-		{"400\xff", "", &Problem{FromShorthand, "the text isn't UTF-8"}},
-		{"400", "\xff", &Problem{FromReply, "the text isn't UTF-8"}},
-		{"999x999x400", "", &Problem{FromShorthand, "more than 1000 steps, which is the max_steps option"}},
-		{strings.Repeat("(", 1<<20), "", &Problem{FromShorthand, "line 1, column 65: repeats are nested too deeply"}},
+		{"", "", &Problem{FromShorthand, "line 1, column 1: expected a distance, a repeat or a recovery", 0}},
+		{"400", "67, tired", &Problem{FromReply, `line 1, column 5: expected a time, or "missed"`, 0}},
+		{"400\xff", "", &Problem{FromShorthand, "the text isn't UTF-8", 0}},
+		{"400", "\xff", &Problem{FromReply, "the text isn't UTF-8", 0}},
+		{"999x999x400", "", &Problem{FromShorthand, "more than 1000 steps, which is the max_steps option", 0}},
+		{strings.Repeat("(", 1<<20), "", &Problem{FromShorthand, "line 1, column 65: repeats are nested too deeply", 0}},
 	} {
 		_, err := Complete(each.plan, each.reply, DefaultOptions())
 		expect(t, err, each.want)
@@ -191,7 +191,7 @@ func TestTheLargestRepliesWithSlips(t *testing.T) {
 	expect(t, session.Sets[0].Splits[2497].IsGuess, true)
 
 	_, err := Complete("5000x400", strings.Repeat("67\n", 4998)+"67,5", options)
-	expect(t, err, error(&Problem{FromReply, "line 4999, column 1: write a decimal as 67.5, or two times as 67, 5"}))
+	expect(t, err, error(&Problem{FromReply, "line 4999, column 1: write a decimal as 67.5, or two times as 67, 5", 0}))
 }
 
 func BenchmarkTheSpecsExample(b *testing.B) {

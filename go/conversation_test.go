@@ -1,0 +1,90 @@
+package shorthand
+
+import (
+	"fmt"
+	"runtime/debug"
+	"slices"
+	"strings"
+	"sync"
+	"testing"
+	"time"
+)
+
+func converse(t *testing.T, plan string, messages []string, options Options) *Session {
+	t.Helper()
+	session, err := CompleteConversation(plan, messages, options)
+	if err != nil {
+		t.Fatal(err)
+	}
+	return session
+}
+
+func TestEachEntrySaysWhereItCameFrom(t *testing.T) {
+	messages := []string{"", "67 68 69 70", "effort 3: 680 effort 2: 0:08", "ok", "missed"}
+	session := converse(t, "3x400 @68", messages, DefaultOptions())
+	splits := session.Sets[0].Splits
+	expect(t, splits[1].Report, &Report{4, 0, "missed"})
+	expect(t, splits[2].Report, &Report{2, 0, "680"})
+	expect(t, []bool{splits[0].IsConfirmed, splits[2].IsConfirmed}, []bool{false, true})
+	expect(t, session.Leftovers, []Report{{1, 3, "70"}})
+	expect(t, session.Replaced, []Report{{1, 1, "68"}, {1, 2, "69"}, {2, 1, "0:08"}})
+	expect(t, session.Questions, nil)
+}
+
+func TestNoMessagesGiveThePlan(t *testing.T) {
+	expect(t, converse(t, "4x400", nil, DefaultOptions()), complete(t, "4x400", "", DefaultOptions()))
+}
+
+func TestAProblemSaysWhichMessageItIs(t *testing.T) {
+	for wrong, want := range map[string]string{
+		"set 2: 68": "message 2: there's no set 2; write set 1",
+		"\xff":      "message 2: the text isn't UTF-8",
+	} {
+		_, err := CompleteConversation("400", []string{"67", wrong, "ok"}, DefaultOptions())
+		expect(t, err, error(&Problem{FromReply, want, 1}))
+	}
+}
+
+func TestManyConversationsSurviveGarbageCollection(t *testing.T) {
+	defer debug.SetGCPercent(debug.SetGCPercent(1))
+
+	var group sync.WaitGroup
+	for athlete := range 16 {
+		group.Add(1)
+		go func() {
+			defer group.Done()
+			for range 500 {
+				// The first message fills its 16 bytes, so its end is where another object begins.
+				messages := []string{strings.Clone("0:08, missed, x "), fmt.Sprint(60 + athlete), "ok"}
+				session, err := CompleteConversation("4x400", messages, DefaultOptions())
+				if err != nil || session.Totals.Timed.Time != time.Duration(60+athlete)*second {
+					t.Errorf("athlete %d got %+v, %v", athlete, session, err)
+					return
+				}
+			}
+		}()
+	}
+	group.Wait()
+}
+
+func TestTheLargestConversations(t *testing.T) {
+	options := DefaultOptions()
+	options.MaxSteps = 5000
+	const plan = "1000x(4x400 @68, jog 200)"
+
+	// The whole session is read again for each "ok".
+	messages := append([]string{strings.Repeat("67 8 9 680 1:10 ", 1000)}, slices.Repeat([]string{"ok"}, 99)...)
+	expect(t, converse(t, plan, messages, options).Replaced, nil)
+
+	// Every entry is asked about, and answered.
+	messages = []string{strings.Repeat("0:08 ", 2500), strings.Repeat("68 ", 2500)}
+	expect(t, converse(t, "2500x400 @68", messages, options).Totals.Timed.Time, 2500*68*second)
+
+	// Every entry has a heading of its own.
+	for _, heading := range []string{"set 1000 effort 4: ", "set 1000: ", "all: "} {
+		messages = slices.Repeat([]string{strings.Repeat(heading+"68 ", 50)}, 100)
+		session := converse(t, plan, messages, options)
+		expect(t, session.Totals.Timed.Time, 68*second)
+		expect(t, len(session.Replaced), 4999)
+	}
+}
