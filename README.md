@@ -1,6 +1,6 @@
 # Track Session Shorthand
 
-A library for Go that reads a coach's shorthand and a runner's abbreviated splits, and works out which time belongs to which effort. It's written in Stet, and keeps no state.
+A library for Go that reads a coach's shorthand and a runner's abbreviated splits, and works out which time belongs to which effort. The runner can then answer, correct and confirm. It's written in Stet, and keeps no state.
 
 ## Try it
 You need Stet, Go and a C compiler.
@@ -20,9 +20,27 @@ Set 2: 4x400 @68: 70 - - -; avg 70, 1 of 4 timed; 1800 m
 Set 3: 4x400 @68: no times; 1800 m
 Total: 5400 m, with 4800 m of efforts; avg 68.5, 4 of 12 timed
 Is this the right step for "1:10"? Write "missed" for an effort with no time, and "jog" before a recovery's.
-To answer, send all of your times again.
+To answer, send one time for each "in full?" or "right?", in order, or "ok" to confirm.
+To correct, write a heading first, as in "set 1 effort 2: 68", "set 1: 67 8 9" or "all: 67 8 9".
 ```
 In a summary, `-` is an effort that wasn't reported, `?` is a time that couldn't be read, and `!` marks one that's off pace.
+
+Here's a short conversation, without the lines for the total and for how to answer:
+```text
+> coach: 4x1000 @3:00
+Sent, with 4000 m of efforts.
+> Faith: 3:01 2 3:00 4
+Set 1: 4x1000 @3:00: 3:01 ? 3:00 ?; avg 3:00.5, 2 of 4 timed; 4000 m
+Set 1, effort 2: what is "2" in full? More than one reading fits 2:47.4-3:13.67.
+Set 1, effort 4: what is "4" in full? More than one reading fits 2:47.4-3:12.6.
+> Faith: 3:02 3:04
+Set 1: 4x1000 @3:00: 3:01 3:02 3:00 3:04; avg 3:01.75; 4000 m
+> Faith: effort 4: 4:10
+Set 1: 4x1000 @3:00: 3:01 3:02 3:00 4:10!; avg 3:18.25; 4000 m
+Set 1, effort 4: is "4:10" right? It's counted, but it's far outside 2:47.4-3:12.6.
+> Faith: ok
+Set 1: 4x1000 @3:00: 3:01 3:02 3:00 4:10!; avg 3:18.25; 4000 m
+```
 
 ## Call it from Go
 Add the module with `go mod edit -require shorthand@v0.0.0 -replace shorthand=PATH/go`, and import `"shorthand"`.
@@ -39,7 +57,15 @@ for _, split := range session.Sets[0].Splits {
 }
 fmt.Println(session.Summary) // It ends with session.Questions, if there's anything to ask.
 ```
-go/session.go has the result's types, and go/cmd/camp is a small caller that keeps diaries. A runner answers a question by sending their whole reply again, and your service has to tell them so. `Options` sets the tolerance, the paces for steps with no target, and the limit of 1,000 steps.
+`Complete` takes one plain reply. To let a runner answer, keep their messages about the session, and pass them all each time, oldest first:
+
+```go
+messages := []string{"3:01 2 3:00 4", "3:02 3:04"}
+session, err := shorthand.CompleteConversation("4x1000 @3:00", messages, shorthand.DefaultOptions())
+```
+Drop a message that's refused, which a `Problem`'s `MessageIndex` points to. Each entry in the result has its `MessageIndex` and its `Position` there, and is on a step, in `Leftovers` or in `Replaced`. Your service has to tell runners how to answer.
+
+go/session.go has the result's types, and go/cmd/camp is a small caller that keeps messages and diaries. `Options` sets the tolerance, the paces for steps with no target, and the limit of 1,000 steps, which is also the most entries in all of a runner's messages together. There can be 100 messages.
 
 ## What people can write
 | The coach | |
@@ -70,13 +96,26 @@ These are refused as slips, with a message that shows how to write such a thing:
 
 **Write a decimal with a dot.** A reply such as `67,5 68,2` is refused: it has several pieces between white space, and one of them, apart from a comma at its end, is just a time, a comma and one digit. Any other comma separates times, as in `67,8,9`, `67,68 69,70` or a lone `67,8`.
 
+| A runner's message, in any letter case | |
+|-|-|
+| `67 8 9`, before any other entry | The reply, which is placed as below. |
+| `3:02 3:04`, later | One answer for each "in full?" or "right?" question, in their order. Each replaces that step's entry, and is a guess only if that was. |
+| `set 2: 68 9 70 9` | Replaces the entries on that set's steps, and is placed as if they were the whole plan. |
+| `set 2 effort 3: 68` | Gives that effort one entry, which is never a guess. A comma may follow the set's number, and `effort 3: 68` is enough if there's one set. |
+| `all: 67 8 9` | Replaces every entry, leftovers too, and is placed as a reply. |
+| `ok` or `yes`, alone | Confirms every guess, likely typo and leftover that's being asked about. It doesn't answer "in full?". |
+
+A message that begins with a heading may have more, as in `set 1: 67 8 9 8 set 3: 66 7 7 5`, and they take effect in turn. These are refused: a set or effort that the plan doesn't have, `effort` with no set when there are several, a heading with no entries, an effort's heading with several, a labeled entry for an effort, and the wrong number of answers.
+
 ## How it decides
+Rules 1 and 2 place the entries of one reply or heading, and an entry never moves after that. The others read the whole session again after each message, so mending one time can mend, or put in doubt, the short times after it.
+
 1. **One entry for each effort.** If the entries with no recovery label are exactly as many as the efforts, they go to the efforts in order, whatever their pace. `missed` counts as an entry. A labeled entry goes to a recovery at its place in that order, or is handed back if none is free. If the paces would have put an entry elsewhere, or can't settle it, the runner is asked.
 2. **Any other reply.** Times go to the steps in order, and recoveries needn't be timed. The alignment with the fewest surprises wins. A surprise is a time that's over 25% from its target, an effort that's passed over, a time with no step, or a reply that stops early. Then efforts come before recoveries, and then the most times on pace. If several alignments are equally good, the runner is asked, and one that gives an entry to every step from the first effort to the last is chosen if there is one. So the last jog needn't be timed. Otherwise one that passes over the fewest efforts is chosen. While steps remain, an entry is only handed back if it's labeled or doesn't suit the next effort. If any entry is a surprise for the effort that it went to, the runner is also asked about every unlabeled entry that went to a recovery, since those may be efforts too.
 3. **Digits.** The allowed range is 7% either side of the target, stretched to take in 7% either side of the runner's last time for the same step. With no target it's just the latter, or before there is a last time, 1:40 to 6:00 per km for an effort and 3:30 to 20:00 for a recovery. A short time that makes sense as it stands is left alone. Otherwise, if several readings fit, or none, the step gets no time and the runner is asked.
 4. **A missing colon.** A runner's number from 100 to 9959 whose last two whole digits are below 60 has two readings: `215` is 215 seconds or 2:15. Any decimals go with both, and either can make it suit a step. If exactly one fits the allowed range, it's taken, as written if it's the seconds and as restored if it's the other. If both fit, or neither, the step gets no time and the runner is asked. A number such as `181` is just seconds, and a coach's numbers never have a second reading.
 5. **A time that nobody could run.** If those rules give a time that's faster than 1:20 per km over its step's distance, the entry keeps its step, the step gets no time, and the runner is asked for it in full. No other reading is tried. This goes for a recovery with a distance too.
-6. **A likely typo.** If an effort's counted time is below three quarters of the fast end of its allowed range, or above five quarters of the slow end, the runner is asked whether it's right. It's still counted and stretches the range, so if it's right they needn't answer.
+6. **A likely typo.** If an effort's counted time is below three quarters of the fast end of its allowed range, or above five quarters of the slow end, the runner is asked whether it's right. It's still counted and stretches the range. They're asked until they confirm or replace it.
 
 The times alone can't always say what a runner meant. **A runner who stops early and also times the jogs should label them.** To `4x(400 @68, jog 200)`, the reply `67, 1:30, 68, 1:32` is four 400s, with questions, and `67, jog 1:30, 68, jog 1:32` is two.
 

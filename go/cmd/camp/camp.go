@@ -16,9 +16,15 @@ import (
 	"shorthand"
 )
 
+const howToAnswer = `To answer, send one time for each "in full?" or "right?", in order, or "ok" to confirm.
+To correct, write a heading first, as in "set 1 effort 2: 68", "set 1: 67 8 9" or "all: 67 8 9".`
+
 type camp struct {
 	// The sessions that the coach has set, oldest first. Replies are to the last.
 	plans []string
+
+	// Each athlete's messages about the last session, oldest first, without any that were refused.
+	messages map[string][]string
 
 	// Each athlete's completed sessions, by their position in plans.
 	diaries map[string]map[int]*shorthand.Session
@@ -63,25 +69,27 @@ func (c *camp) setPlan(plan string) string {
 		return fmt.Sprintf("Not sent. %v", err)
 	}
 	c.plans = append(c.plans, plan)
+	c.messages = map[string][]string{}
 	return fmt.Sprintf("Sent, with %v of efforts.", session.Totals.EffortDistance)
 }
 
-// A second reply to the same session replaces the first, so that an athlete can answer a question.
-func (c *camp) record(athlete, reply string) string {
+func (c *camp) record(athlete, message string) string {
 	if len(c.plans) == 0 {
 		return "The coach hasn't set a session yet."
 	}
 	latest := len(c.plans) - 1
-	session, err := shorthand.Complete(c.plans[latest], reply, shorthand.DefaultOptions())
+	messages := append(c.messages[athlete], message)
+	session, err := shorthand.CompleteConversation(c.plans[latest], messages, shorthand.DefaultOptions())
 	if err != nil {
 		return fmt.Sprintf("Not saved. %v", err)
 	}
+	c.messages[athlete] = messages
 	if c.diaries[athlete] == nil {
 		c.diaries[athlete] = map[int]*shorthand.Session{}
 	}
 	c.diaries[athlete][latest] = session
 	if len(session.Questions) > 0 {
-		return session.Summary + "\nTo answer, send all of your times again."
+		return session.Summary + "\n" + howToAnswer
 	}
 	return session.Summary
 }

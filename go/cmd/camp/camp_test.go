@@ -18,12 +18,17 @@ Sent, with 800 m of efforts.
 Set 1: 2x400 @68: 74! ?; avg 74, 1 of 2 timed; 800 m
 Total: 800 m, with 800 m of efforts; avg 74, 1 of 2 timed
 Set 1, effort 2: what is "5" in full? More than one reading fits 63.24-79.18.
-To answer, send all of your times again.
-> Faith: 74, 75
+` + howToAnswer + `
+> Kip: effort 2: 66
+Set 1: 2x400 @68: - 66; avg 66, 1 of 2 timed; 800 m
+Total: 800 m, with 800 m of efforts; avg 66, 1 of 2 timed
+> Faith: set 2: 75
+Not saved. reply: message 2: there's no set 2; write set 1
+> Faith: 75
 Set 1: 2x400 @68: 74! 75!; avg 74.5; 800 m
 Total: 800 m, with 800 m of efforts; avg 74.5
 > Faith: so tired
-Not saved. reply: line 1, column 1: expected a time, or "missed"
+Not saved. reply: message 3: line 1, column 1: expected a time, or "missed"
 > coach: 1mi
 Sent, with 1609.344 m of efforts.
 > Faith: 4:40
@@ -35,8 +40,8 @@ Total: 1609.344 m, with 1609.344 m of efforts; avg 4:40
 1mi
   Set 1: 1609.344: 4:40; avg 4:40; 1609.344 m
 Faith has 2409.344 m of efforts.
-> Kip: diary
-Kip has 0 m of efforts.
+> Ruth: diary
+Ruth has 0 m of efforts.
 > hello
 Write "coach: SESSION", "NAME: TIMES" or "NAME: diary".
 `
@@ -71,17 +76,17 @@ func TestALongMessageIsOnlyRefused(t *testing.T) {
 	}
 }
 
-// A new reply replaces the last, so any question without this could cost an athlete their times.
 func TestEveryQuestionSaysHowToAnswer(t *testing.T) {
 	const plan = "3x(400 @68, jog 200)"
 	words := []string{"", "67", "5", "20", "1:45", "missed", "jog 90"}
-	state := camp{plans: []string{plan}, diaries: map[string]map[int]*shorthand.Session{}}
+	state := camp{diaries: map[string]map[int]*shorthand.Session{}}
 	for _, first := range words {
 		for _, second := range words {
 			for _, third := range words {
+				state.setPlan(plan)
 				answer := state.answer("Faith: 74 " + first + " " + second + " " + third)
-				isAsked := len(state.diaries["Faith"][0].Questions) > 0
-				if strings.HasSuffix(answer, "send all of your times again.") != isAsked {
+				isAsked := len(state.diaries["Faith"][len(state.plans)-1].Questions) > 0
+				if strings.HasSuffix(answer, howToAnswer) != isAsked {
 					t.Fatal(answer)
 				}
 			}
