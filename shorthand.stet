@@ -122,6 +122,53 @@ const max_messages = 100
 // Completes a session from all of a runner's messages about it, oldest first.
 export fn complete_conversation(shorthand: Str, messages: [Text], options: Options) -> Session
     fails Problem {
+  claim if succeeds {
+    result.splits.map(split => split.step) == plan.planned_steps(notation.parse(shorthand))
+  }
+
+  claim if succeeds {
+    has_planned_distance(result.totals, notation.parse(shorthand))
+  }
+
+  claim if succeeds { splits.are_judged_by(result.splits, options.paces) }
+  claim if succeeds { splits.are_runnable(result.splits) }
+  claim if succeeds {
+    every split in result.splits { splits.has_runnable_range(split, options.paces) }
+  }
+
+  claim if succeeds { is_added_up(result) }
+  claim if succeeds {
+    every set in result.sets { set.start == 0 or result.splits[set.start].step.is_effort() }
+  }
+
+  claim if succeeds {
+    are_questions_about(
+      result.questions,
+      result.splits,
+      conversation.open_leftovers(hear_all(shorthand, messages, options).sent),
+    )
+  }
+
+  claim if succeeds {
+    every question in result.questions { result.summary.contains(question) }
+  }
+
+  heard = hear_all(shorthand, messages, options)
+  session_of(
+    heard.splits(),
+    heard.set_numbers,
+    leftovers: heard.reports_at(:left_over),
+    unconfirmed: heard.unconfirmed_leftovers(),
+    replaced: heard.reports_at(:replaced),
+  )
+}
+
+fn hear_all(shorthand: Str, messages: [Text], options: Options) -> Conversation fails Problem {
+  claim if succeeds { result.paces == options.paces }
+  claim if succeeds {
+    (result.steps, result.set_numbers) == read_plan(shorthand, options)
+  }
+
   (steps, set_numbers) = read_plan(shorthand, options)
   var heard = Conversation.new(steps, set_numbers, options.paces)
   for message_index, text in messages {
@@ -131,13 +178,7 @@ export fn complete_conversation(shorthand: Str, messages: [Text], options: Optio
     }
   }
 
-  session_of(
-    heard.splits(),
-    set_numbers,
-    leftovers: heard.reports_at(:left_over),
-    unconfirmed: heard.unconfirmed_leftovers(),
-    replaced: heard.reports_at(:replaced),
-  )
+  heard
 }
 
 // Returns the steps, and the number of each one's set.

@@ -68,7 +68,15 @@ pub fn Conversation.reports_at(self, place: Place) -> List<Report> {
   @sent.filter(sent => sent.place == place).map(sent => sent.report())
 }
 
+pub spec fn open_leftovers(entries: [Sent]) -> List<Report> {
+  entries
+    .filter(sent => sent.place == :left_over and not sent.is_confirmed)
+    .map(sent => sent.report())
+}
+
 pub fn Conversation.unconfirmed_leftovers(self) -> List<Report> {
+  claim result == open_leftovers(@sent)
+
   @sent
     .filter(sent => sent.place == :left_over and not sent.is_confirmed)
     .map(sent => sent.report())
