@@ -1,5 +1,7 @@
 // Keeps track of what becomes of each entry, as a runner's messages take effect in turn.
 
+part conversation_rules
+
 import ./align
 import ./message { Message, Section }
 import ./pace { Paces }
@@ -26,6 +28,10 @@ pub fn Sent.report(self) -> Report {
   Report { message_index: @message_index, position: @position, text: @entry.text }
 }
 
+fn Sent.filed(self) -> Filed {
+  Filed { report: @report(), time: @entry.time, is_guess: @is_guess, is_confirmed: @is_confirmed }
+}
+
 // Why a message that can be read doesn't fit the session, and what to write instead.
 pub data Refusal { advice: Text }
 
@@ -37,28 +43,40 @@ pub type Conversation {
 
   // Every entry so far, in the order sent.
   pub readonly sent: List<Sent> = [],
+
+  // Where the latest message's entries start in `sent`.
+  latest_start: Size = 0,
 }
+  claim @set_numbers.size == @steps.size and @set_numbers.is_sorted()
+  claim is_numbered(@sent, @message_count, @latest_start)
+  claim is_in_order_sent(@sent)
+  claim fit_steps(@sent, @steps)
 
 pub fn Conversation.new(
   take steps: List<Step>,
   take set_numbers: List<Int>,
   paces: Paces,
 ) -> Conversation {
+  proved require set_numbers.size == steps.size and set_numbers.is_sorted()
+
   Conversation { steps, set_numbers, paces }
 }
 
 // Reads every entry that has a step. No reading is kept, since each depends on those before it.
 pub fn Conversation.splits(self) -> List<Split> {
+  claim is_reading_of(result, @sent)
+
   var filed: List<Filed?> = List.filled(@steps.size, none)
-  for sent in @sent {
-    if sent.place is :step(at) {
-      filed[at] = Filed {
-        report: sent.report(),
-        time: sent.entry.time,
-        is_guess: sent.is_guess,
-        is_confirmed: sent.is_confirmed,
-      }
+  for index, sent in @sent {
+    invariant every done in 0..index {
+      if @sent[done].place is :step(at) { filed[at] == @sent[done].filed() }
     }
+
+    invariant every at, held in filed {
+      held is none or any done in 0..index { @sent[done].place is :step(own) and own == at }
+    }
+
+    if sent.place is :step(at) { filed[at] = sent.filed() }
   }
 
   splits.read_all(@steps, filed, @paces)
@@ -66,12 +84,6 @@ pub fn Conversation.splits(self) -> List<Split> {
 
 pub fn Conversation.reports_at(self, place: Place) -> List<Report> {
   @sent.filter(sent => sent.place == place).map(sent => sent.report())
-}
-
-pub spec fn open_leftovers(entries: [Sent]) -> List<Report> {
-  entries
-    .filter(sent => sent.place == :left_over and not sent.is_confirmed)
-    .map(sent => sent.report())
 }
 
 pub fn Conversation.unconfirmed_leftovers(self) -> List<Report> {
@@ -84,19 +96,29 @@ pub fn Conversation.unconfirmed_leftovers(self) -> List<Report> {
 
 // After a refusal, the conversation is of no further use.
 pub fn Conversation.hear(edit self, said: Message) fails Refusal {
+  claim @message_count == old @message_count + 1 and @latest_start == (old @sent).size
+  claim if succeeds { is_extended(@sent, old @sent, said.entries()) }
+
   @message_count += 1
+  @latest_start = @sent.size
   match said {
     :plain(entries) => if @sent.is_empty() {
       @place(entries, 0, @steps.size)
     } else {
       @answer(entries)
     }
-    :headed(sections) => for section in sections { @follow(section) }
+    :headed(sections) => for done, section in sections {
+      invariant is_extended(@sent, old @sent, sections[..done].flat_map(each => each.entries))
+
+      @follow(section)
+    }
     :ok => @confirm()
   }
 }
 
 fn Conversation.confirm(edit self) {
+  claim is_extended(@sent, old @sent, [])
+
   before = @splits()
   for edit sent in @sent {
     match sent.place {
@@ -111,6 +133,8 @@ fn Conversation.confirm(edit self) {
 }
 
 fn Conversation.follow(edit self, section: Section) fails Refusal {
+  claim if succeeds { is_extended(@sent, old @sent, section.entries) }
+
   match section.heading {
     :all => {
       @replace(_ => true)
@@ -129,11 +153,17 @@ fn Conversation.set_count(self) -> Int { @set_numbers.last() else panic("a plan 
 
 // Returns where a set's steps start and end.
 fn Conversation.find_set(self, number: Int) -> (Size, Size) fails Refusal {
+  claim fails == not @set_numbers.has(number)
+  claim if succeeds {
+    result.0 < result.1 <= @steps.size
+      and every at, set in @set_numbers { (set == number) == (result.0 <= at < result.1) }
+  }
+
   start = @set_numbers.find(number) else fail Refusal {
     advice: "there's no set {number}; write {numbers_up_to(@set_count(), "set")}",
   }
 
-  (start, start + @set_numbers.count(set => set == number))
+  (start, @set_numbers.partition_point(set => set <= number))
 }
 
 fn Conversation.find_effort(self, set: Int?, number: Int) -> Size fails Refusal {
@@ -166,8 +196,18 @@ fn numbers_up_to(last: Int, noun: Str) -> Text {
 
 // Places entries as if the steps from `start` up to `end` were the whole plan.
 fn Conversation.place(edit self, entries: [Entry], start: Size, end: Size) {
+  proved require are_free(@sent, start, end)
+  claim is_extended(@sent, old @sent, entries)
+
   placements = align.align(@steps[start..end], entries, @paces)
   for position, entry in entries {
+    invariant is_extended(@sent, old @sent, entries[..position])
+    invariant every sent in @sent {
+      if sent.place is :step(at) and start <= at < end {
+        placements[at - start] is some(placed) and placed.entry < position
+      }
+    }
+
     if placements.find_where(placement => placement?.entry == position) is some(at) {
       @add(entry, :step(start + at), is_guess: placements[at]?.is_guess == true)
     } else {
@@ -177,11 +217,17 @@ fn Conversation.place(edit self, entries: [Entry], start: Size, end: Size) {
 }
 
 fn Conversation.answer(edit self, entries: [Entry]) fails Refusal {
+  claim if succeeds { is_extended(@sent, old @sent, entries) }
+
   before = @splits()
   asked = List.filled_by(before.size, at => at).filter(at => summary.awaits_answer(before[at]))
   if entries.size != asked.size { fail Refusal { advice: advice_on_answers(asked.size) } }
 
-  for number, at in asked { @give(at, entries[number], is_guess: before[at].is_guess) }
+  for number, at in asked {
+    invariant is_extended(@sent, old @sent, entries[..number])
+
+    @give(at, entries[number], is_guess: before[at].is_guess)
+  }
 }
 
 fn advice_on_answers(questions: Size) -> Text {
@@ -194,6 +240,9 @@ fn advice_on_answers(questions: Size) -> Text {
 
 // Gives a step an entry, in place of any that it had.
 fn Conversation.give(edit self, at: Size, entry: Entry, is_guess: Bool) fails Refusal {
+  require at < @steps.size
+  claim if succeeds { is_extended(@sent, old @sent, [entry]) }
+
   if entry.is_recovery and @steps[at].is_effort() {
     fail Refusal { advice: "write an effort's time with no label, as in 68" }
   }
@@ -202,7 +251,12 @@ fn Conversation.give(edit self, at: Size, entry: Entry, is_guess: Bool) fails Re
   @add(entry, :step(at), is_guess)
 }
 
-fn Conversation.replace(edit self, is_named: fn(Place) -> Bool) {
+fn Conversation.replace(edit self, is_named: pure fn(Place) -> Bool) {
+  claim @sent.size == (old @sent).size and every at, earlier in old @sent {
+    @sent[at]
+      == if is_named(earlier.place) { Sent { ..earlier, place: :replaced } } else { earlier }
+  }
+
   for edit sent in @sent {
     if is_named(sent.place) { sent.place = :replaced }
   }
@@ -210,12 +264,12 @@ fn Conversation.replace(edit self, is_named: fn(Place) -> Bool) {
 
 // Adds the next entry of the latest message.
 fn Conversation.add(edit self, entry: Entry, place: Place, is_guess: Bool) {
-  message_index = @message_count - 1
-  position = if @sent.last() is some(last) and last.message_index == message_index {
-    last.position + 1
-  } else {
-    0
+  proved require if place is :step(at) {
+    at < @steps.size
+      and are_free(@sent, at, at + 1)
+      and not (entry.is_recovery and @steps[at].is_effort())
   }
 
-  @sent.push(Sent { message_index, position, entry, place, is_guess })
+  position = @sent.size - @latest_start
+  @sent.push(Sent { message_index: @message_count - 1, position, entry, place, is_guess })
 }

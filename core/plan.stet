@@ -109,12 +109,14 @@ fn repeated(round: [Step], count: Count, room: Size) -> List<Step> fails TooMany
 // Returns the number of each step's set, counting from 1. A recovery is in the set of the effort
 // before it, and a warm-up is in the first. `steps` is the expansion of `items`.
 pub fn set_numbers(items: [Item], steps: [Step]) -> List<Int> {
-  claim result.size == steps.size
+  claim result.size == steps.size and result.is_sorted()
   claim every at in 1..steps.size { steps[at].is_effort() or result[at] == result[at - 1] }
 
   sizes = set_sizes(items)
   var numbers = List<Int>(), set = 0, efforts = 0
   for step in steps {
+    invariant numbers.is_sorted() and every number in numbers { number <= set + 1 }
+
     if step.is_effort() {
       if efforts == sizes[set] {
         set += 1

@@ -1,0 +1,80 @@
+// The terms for a conversation's claims. Only claims use these, so they can be slow and plain.
+
+part of conversation
+
+pub spec fn is_sent_before(one: Report, other: Report) -> Bool {
+  one.message_index < other.message_index
+    or (one.message_index == other.message_index and one.position < other.position)
+}
+
+spec fn is_in_order_sent(entries: [Sent]) -> Bool {
+  every at, later in entries {
+    every before in 0..at { is_sent_before(entries[before].report(), later.report()) }
+  }
+}
+
+// The entries from `start` on are the latest message's, and are numbered from 0.
+spec fn is_numbered(entries: [Sent], message_count: Int, start: Int) -> Bool {
+  start <= entries.size and every at, sent in entries {
+    if at < start {
+      sent.message_index < message_count - 1
+    } else {
+      sent.message_index == message_count - 1 and sent.position == at - start
+    }
+  }
+}
+
+// No step has two entries, and no effort has a labeled one.
+spec fn fit_steps(entries: [Sent], steps: [Step]) -> Bool {
+  every index, sent in entries {
+    if sent.place is :step(at) {
+      at < steps.size
+        and not (sent.entry.is_recovery and steps[at].kind == :effort)
+        and every before in 0..index { entries[before].place != sent.place }
+    }
+  }
+}
+
+spec fn are_free(entries: [Sent], start: Int, end: Int) -> Bool {
+  every sent in entries { not (sent.place is :step(at) and start <= at < end) }
+}
+
+// `after` has the entries of `before`, wherever they now are, and then just the new ones.
+spec fn is_extended(after: [Sent], before: [Sent], new: [Entry]) -> Bool {
+  after.size == before.size + new.size
+    and (every at, earlier in before {
+      after[at].report() == earlier.report() and after[at].entry == earlier.entry
+    })
+    and every at, entry in new { after[before.size + at].entry == entry }
+}
+
+// Whether these are just the entries that came from that message, each with its position there.
+pub spec fn has_message(all: [Sent], message_index: Int, entries: [Entry]) -> Bool {
+  (every sent in all {
+    if sent.message_index == message_index { entries.get(sent.position) == sent.entry }
+  })
+    and every position in 0..entries.size {
+      any sent in all {
+        sent.message_index == message_index and sent.position == position
+      }
+    }
+}
+
+// Each step's split is read from the entry that's on that step, if there is one.
+pub spec fn is_reading_of(filled: [Split], entries: [Sent]) -> Bool {
+  (every sent in entries {
+    if sent.place is :step(at) {
+      at < filled.size and splits.is_read_from(filled[at], sent.filed())
+    }
+  })
+    and every at, split in filled {
+      splits.is_read_from(split, none)
+        or any sent in entries { sent.place is :step(own) and own == at }
+    }
+}
+
+pub spec fn open_leftovers(entries: [Sent]) -> List<Report> {
+  entries
+    .filter(sent => sent.place == :left_over and not sent.is_confirmed)
+    .map(sent => sent.report())
+}
