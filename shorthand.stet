@@ -1,5 +1,7 @@
 // Completes a track session from a coach's shorthand and a runner's messages.
 
+part shorthand_proofs
+
 import scan
 import ./core/conversation { Conversation }
 import ./core/message
@@ -130,6 +132,13 @@ export fn complete_conversation(shorthand: Str, messages: [Text], options: Optio
     has_planned_distance(result.totals, notation.parse(shorthand))
   }
 
+  claim if succeeds {
+    every message_index, text in messages {
+      accounts_for(result, message_index, message.parse(text).entries())
+    }
+  }
+
+  claim if succeeds { has_nothing_else(result, messages.size) }
   claim if succeeds { splits.are_judged_by(result.splits, options.paces) }
   claim if succeeds { splits.are_runnable(result.splits) }
   claim if succeeds {
@@ -154,24 +163,45 @@ export fn complete_conversation(shorthand: Str, messages: [Text], options: Optio
   }
 
   heard = hear_all(shorthand, messages, options)
-  session_of(
+  session = session_of(
     heard.splits(),
     heard.set_numbers,
     leftovers: heard.reports_at(:left_over),
     unconfirmed: heard.unconfirmed_leftovers(),
     replaced: heard.reports_at(:replaced),
   )
+
+  prove every message_index, text in messages {
+    accounts_for(session, message_index, message.parse(text).entries())
+  } by {
+    message_is_shown(session, heard, message_index, message.parse(text).entries())
+  }
+
+  proof nothing_else_is_shown(session, heard)
+  session
 }
 
 fn hear_all(shorthand: Str, messages: [Text], options: Options) -> Conversation fails Problem {
   claim if succeeds { result.paces == options.paces }
   claim if succeeds {
-    (result.steps, result.set_numbers) == read_plan(shorthand, options)
+    is_plan_of(notation.parse(shorthand), result.steps, result.set_numbers)
+  }
+
+  claim if succeeds { result.message_count == messages.size }
+  claim if succeeds {
+    every message_index, text in messages {
+      conversation.has_message(result.sent, message_index, message.parse(text).entries())
+    }
   }
 
   (steps, set_numbers) = read_plan(shorthand, options)
   var heard = Conversation.new(steps, set_numbers, options.paces)
   for message_index, text in messages {
+    invariant heard.message_count == message_index
+    invariant every done in 0..message_index {
+      conversation.has_message(heard.sent, done, message.parse(messages[done]).entries())
+    }
+
     hear(edit heard, text, options) catch e {
       which = if messages.size > 1 { "message {message_index + 1}: " } else { "" }
       fail Problem { source: :reply, message: which + e.message, message_index }
@@ -181,8 +211,20 @@ fn hear_all(shorthand: Str, messages: [Text], options: Options) -> Conversation 
   heard
 }
 
+spec fn is_plan_of(items: [Item], steps: [Step], set_numbers: [Int]) -> Bool {
+  steps == plan.planned_steps(items)
+    and steps.sum(step => plan.millimeters(step, true)) == plan.planned_millimeters(items, true)
+    and steps.sum(step => plan.millimeters(step, false)) == plan.planned_millimeters(items, false)
+    and set_numbers.size == steps.size
+    and every at in 1..steps.size {
+      steps[at].is_effort() or set_numbers[at] == set_numbers[at - 1]
+    }
+}
+
 // Returns the steps, and the number of each one's set.
 fn read_plan(shorthand: Str, options: Options) -> (List<Step>, List<Int>) fails Problem {
+  claim if succeeds { is_plan_of(notation.parse(shorthand), result.0, result.1) }
+
   items = notation.parse(shorthand) catch e { fail unreadable(:shorthand, e) }
   steps = plan.expand(items, options.max_steps) catch _ {
     fail too_long(:shorthand, "steps", options)
@@ -193,6 +235,15 @@ fn read_plan(shorthand: Str, options: Options) -> (List<Step>, List<Int>) fails 
 }
 
 fn hear(edit heard: Conversation, text: Str, options: Options) fails Problem {
+  claim if succeeds { heard.message_count == (old heard).message_count + 1 }
+  claim if succeeds {
+    conversation.has_message(heard.sent, (old heard).message_count, message.parse(text).entries())
+  }
+
+  claim if succeeds {
+    conversation.keeps_earlier_messages(heard.sent, (old heard).sent, (old heard).message_count)
+  }
+
   if heard.message_count == max_messages {
     fail refused("more than {max_messages} messages; send fewer, as in \"set 1: 67 8 set 2: 68 9\"")
   }
@@ -220,6 +271,15 @@ fn session_of(
   unconfirmed: [Report],
   take replaced: List<Report>,
 ) -> Session {
+  claim result.splits == filled and result.leftovers == leftovers and result.replaced == replaced
+  claim is_added_up(result)
+  claim every set in result.sets {
+    set.start == 0 or set_numbers[set.start] != set_numbers[set.start - 1]
+  }
+
+  claim are_questions_about(result.questions, filled, unconfirmed)
+  claim every question in result.questions { result.summary.contains(question) }
+
   sets = divide(filled, set_numbers)
   sums = totals.add_up(filled)
   questions = questions_about(filled, sets, unconfirmed)

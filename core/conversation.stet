@@ -83,6 +83,8 @@ pub fn Conversation.splits(self) -> List<Split> {
 }
 
 pub fn Conversation.reports_at(self, place: Place) -> List<Report> {
+  claim are_reports_at(result, @sent, place)
+
   @sent.filter(sent => sent.place == place).map(sent => sent.report())
 }
 

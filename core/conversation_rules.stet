@@ -78,3 +78,24 @@ pub spec fn open_leftovers(entries: [Sent]) -> List<Report> {
     .filter(sent => sent.place == :left_over and not sent.is_confirmed)
     .map(sent => sent.report())
 }
+
+// The reports are those of just the entries in that place, in the order sent.
+pub spec fn are_reports_at(reports: [Report], entries: [Sent], place: Place) -> Bool {
+  (every sent in entries {
+    if sent.place == place { reports.has(sent.report()) }
+  })
+    and every at, report in reports {
+      (any sent in entries { sent.place == place and sent.report() == report })
+        and every before in 0..at { is_sent_before(reports[before], report) }
+    }
+}
+
+pub spec fn keeps_earlier_messages(after: [Sent], before: [Sent], message_count: Int) -> Bool {
+  before.size <= after.size and every at, sent in after {
+    if at < before.size {
+      sent.report() == before[at].report() and sent.entry == before[at].entry
+    } else {
+      sent.message_index == message_count
+    }
+  }
+}

@@ -12,6 +12,10 @@ import ./units { Range, Time }
 // that message's entries. Both count from 0.
 pub data Report { message_index: Size = 0, position: Size, text: Text }
 
+pub spec fn Report.is_at(self, message_index: Int, position: Int) -> Bool {
+  @message_index == message_index and @position == position
+}
+
 // An entry that has a step, but hasn't been read yet. `time` is none if the runner missed it.
 pub data Filed { report: Report, time: Written?, is_guess: Bool, is_confirmed: Bool = false }
 
