@@ -3,7 +3,7 @@
 part conversation_rules
 
 import ./align
-import ./message { Message, Section }
+import ./message { Heading, Message, Section }
 import ./pace { Paces }
 import ./plan { Step }
 import ./reply { Entry }
@@ -101,6 +101,29 @@ pub fn Conversation.hear(edit self, said: Message) fails Refusal {
   claim @message_count == old @message_count + 1 and @latest_start == (old @sent).size
   claim if succeeds { is_extended(@sent, old @sent, said.entries()) }
 
+  // An entry never moves to another step.
+  claim if succeeds {
+    every at, earlier in old @sent {
+      @sent[at].place == earlier.place or @sent[at].place == :replaced
+    }
+  }
+
+  // A message replaces just the entries that it answers or names, and "ok" replaces none.
+  claim if succeeds {
+    every at, earlier in old @sent {
+      match said {
+        :plain(_) =>
+          is_replaced_if(is_asked_about(earlier.place, (old self).splits()), @sent[at], earlier)
+        :headed(sections) => is_replaced_if(
+          sections.any(section => names(section.heading, earlier.place, @steps, @set_numbers)),
+          @sent[at],
+          earlier,
+        )
+        :ok => is_confirmed_from(@sent[at], earlier, (old self).splits())
+      }
+    }
+  }
+
   @message_count += 1
   @latest_start = @sent.size
   match said {
@@ -111,6 +134,13 @@ pub fn Conversation.hear(edit self, said: Message) fails Refusal {
     }
     :headed(sections) => for done, section in sections {
       invariant is_extended(@sent, old @sent, sections[..done].flat_map(each => each.entries))
+      invariant every at, earlier in old @sent {
+        is_replaced_if(
+          sections[..done].any(each => names(each.heading, earlier.place, @steps, @set_numbers)),
+          @sent[at],
+          earlier,
+        )
+      }
 
       @follow(section)
     }
@@ -120,6 +150,9 @@ pub fn Conversation.hear(edit self, said: Message) fails Refusal {
 
 fn Conversation.confirm(edit self) {
   claim is_extended(@sent, old @sent, [])
+  claim every at, earlier in old @sent {
+    is_confirmed_from(@sent[at], earlier, (old self).splits())
+  }
 
   before = @splits()
   for edit sent in @sent {
@@ -136,6 +169,15 @@ fn Conversation.confirm(edit self) {
 
 fn Conversation.follow(edit self, section: Section) fails Refusal {
   claim if succeeds { is_extended(@sent, old @sent, section.entries) }
+  claim if succeeds {
+    every at, earlier in old @sent {
+      is_replaced_if(
+        names(section.heading, earlier.place, @steps, @set_numbers),
+        @sent[at],
+        earlier,
+      )
+    }
+  }
 
   match section.heading {
     :all => {
@@ -169,24 +211,27 @@ fn Conversation.find_set(self, number: Int) -> (Size, Size) fails Refusal {
 }
 
 fn Conversation.find_effort(self, set: Int?, number: Int) -> Size fails Refusal {
+  claim if succeeds {
+    efforts_of(set else 1, @steps, @set_numbers).get(number - 1) == result
+  }
+
   if set is none and @set_count() > 1 {
     fail Refusal { advice: "say which set, as in \"set 1 effort {number}:\"" }
   }
 
   set_number = set else 1
-  (start, end) = @find_set(set_number)
-  var efforts = 0
-  for at in start..end {
-    if not @steps[at].is_effort() { continue }
+  _ = @find_set(set_number)
+  efforts = List
+    .filled_by(@steps.size, at => at)
+    .filter(at => @steps[at].is_effort() and @set_numbers[at] == set_number)
+  prove List.filled_by(@steps.size, at => at) == range_list(0, @steps.size)
+  prove efforts == efforts_of(set_number, @steps, @set_numbers)
+  if efforts.get(number - 1) is some(at) { return at }
 
-    efforts += 1
-    if efforts == number { return at }
-  }
-
-  instead = if efforts == 0 {
+  instead = if efforts.is_empty() {
     "just \"set {set_number}:\""
   } else {
-    numbers_up_to(efforts, "effort")
+    numbers_up_to(efforts.size, "effort")
   }
 
   fail Refusal { advice: "set {set_number} has no effort {number}; write {instead}" }
@@ -200,6 +245,7 @@ fn numbers_up_to(last: Int, noun: Str) -> Text {
 fn Conversation.place(edit self, entries: [Entry], start: Size, end: Size) {
   proved require are_free(@sent, start, end)
   claim is_extended(@sent, old @sent, entries)
+  claim @sent[..(old @sent).size] == old @sent
 
   placements = align.align(@steps[start..end], entries, @paces)
   for position, entry in entries {
@@ -220,13 +266,30 @@ fn Conversation.place(edit self, entries: [Entry], start: Size, end: Size) {
 
 fn Conversation.answer(edit self, entries: [Entry]) fails Refusal {
   claim if succeeds { is_extended(@sent, old @sent, entries) }
+  claim if succeeds {
+    every at, earlier in old @sent {
+      is_replaced_if(is_asked_about(earlier.place, (old self).splits()), @sent[at], earlier)
+    }
+  }
 
   before = @splits()
   asked = List.filled_by(before.size, at => at).filter(at => summary.awaits_answer(before[at]))
+  prove every at, split in before { asked.has(at) == summary.awaits_answer(split) }
+  prove every sent in @sent {
+    is_asked_about(sent.place, before) == (sent.place is :step(at) and asked.has(at))
+  }
+
   if entries.size != asked.size { fail Refusal { advice: advice_on_answers(asked.size) } }
 
   for number, at in asked {
     invariant is_extended(@sent, old @sent, entries[..number])
+    invariant every index, earlier in old @sent {
+      is_replaced_if(
+        earlier.place is :step(own) and asked[..number].has(own),
+        @sent[index],
+        earlier,
+      )
+    }
 
     @give(at, entries[number], is_guess: before[at].is_guess)
   }
@@ -244,6 +307,11 @@ fn advice_on_answers(questions: Size) -> Text {
 fn Conversation.give(edit self, at: Size, entry: Entry, is_guess: Bool) fails Refusal {
   require at < @steps.size
   claim if succeeds { is_extended(@sent, old @sent, [entry]) }
+  claim if succeeds {
+    every index, earlier in old @sent {
+      is_replaced_if(earlier.place == :step(at), @sent[index], earlier)
+    }
+  }
 
   if entry.is_recovery and @steps[at].is_effort() {
     fail Refusal { advice: "write an effort's time with no label, as in 68" }
@@ -255,8 +323,7 @@ fn Conversation.give(edit self, at: Size, entry: Entry, is_guess: Bool) fails Re
 
 fn Conversation.replace(edit self, is_named: pure fn(Place) -> Bool) {
   claim @sent.size == (old @sent).size and every at, earlier in old @sent {
-    @sent[at]
-      == if is_named(earlier.place) { Sent { ..earlier, place: :replaced } } else { earlier }
+    is_replaced_if(is_named(earlier.place), @sent[at], earlier)
   }
 
   for edit sent in @sent {

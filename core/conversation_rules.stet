@@ -39,13 +39,16 @@ spec fn are_free(entries: [Sent], start: Int, end: Int) -> Bool {
   every sent in entries { not (sent.place is :step(at) and start <= at < end) }
 }
 
-// `after` has the entries of `before`, wherever they now are, and then just the new ones.
+// `after` has the entries of `before`, wherever they now are, and then just the new ones, none
+// of which is confirmed.
 spec fn is_extended(after: [Sent], before: [Sent], new: [Entry]) -> Bool {
   after.size == before.size + new.size
     and (every at, earlier in before {
       after[at].report() == earlier.report() and after[at].entry == earlier.entry
     })
-    and every at, entry in new { after[before.size + at].entry == entry }
+    and every at, entry in new {
+      after[before.size + at].entry == entry and not after[before.size + at].is_confirmed
+    }
 }
 
 // Whether these are just the entries that came from that message, each with its position there.
@@ -97,5 +100,45 @@ pub spec fn keeps_earlier_messages(after: [Sent], before: [Sent], message_count:
     } else {
       sent.message_index == message_count
     }
+  }
+}
+
+// An entry stays just as it is, unless it's in a place that's named. Then it's replaced.
+spec fn is_replaced_if(is_named: Bool, after: Sent, before: Sent) -> Bool {
+  after == if is_named { Sent { ..before, place: :replaced } } else { before }
+}
+
+// Whether a heading names the entries in a place.
+spec fn names(heading: Heading, place: Place, steps: [Step], set_numbers: [Int]) -> Bool {
+  match heading {
+    :all => true
+    :set(number) => place is :step(at) and set_numbers.get(at) == number
+    :effort(set, number) =>
+      place is :step(at) and efforts_of(set else 1, steps, set_numbers).get(number - 1) == at
+  }
+}
+
+spec fn efforts_of(set: Int, steps: [Step], set_numbers: [Int]) -> List<Int> {
+  range_list(0, steps.size).filter(at => steps[at].kind == :effort and set_numbers.get(at) == set)
+}
+
+// Whether a place is a step that has an "in full?" or a "right?" question.
+spec fn is_asked_about(place: Place, filled: [Split]) -> Bool {
+  place is :step(at)
+    and filled.get(at) is some(split)
+    and (summary.is_unread(split) or summary.is_far_off(split))
+}
+
+// What "ok" makes of an entry, given the splits that were being asked about.
+spec fn is_confirmed_from(after: Sent, before: Sent, filled: [Split]) -> Bool {
+  after == match before.place {
+    :step(at) => Sent {
+      ..before,
+      is_guess: false,
+      is_confirmed: before.is_confirmed
+        or (filled.get(at) is some(split) and summary.is_far_off(split)),
+    }
+    :left_over => Sent { ..before, is_confirmed: true }
+    :replaced => before
   }
 }

@@ -152,6 +152,8 @@ pub fn reading_questions(set_number: Int, set: [Split]) -> List<Text> {
 
 // Whether one of `reading_questions` is about this split.
 pub fn awaits_answer(split: Split) -> Bool {
+  claim if split.report is not none { result == (is_unread(split) or is_far_off(split)) }
+
   split.outcome is :ambiguous | :unfit or could_be_typo(split)
 }
 
