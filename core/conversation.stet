@@ -9,6 +9,7 @@ import ./plan { Step }
 import ./reply { Entry }
 import ./splits { Filed, Report, Split }
 import ./summary
+import ./totals
 
 // `step` holds a position among the session's steps.
 pub type Place = step(Size) | left_over | replaced
@@ -64,7 +65,8 @@ pub fn Conversation.new(
 
 // Reads every entry that has a step. No reading is kept, since each depends on those before it.
 pub fn Conversation.splits(self) -> List<Split> {
-  claim is_reading_of(result, @sent)
+  claim result.map(split => split.step) == @steps and is_reading_of(result, @sent)
+  claim splits.are_judged_by(result, @paces) and splits.are_runnable(result)
 
   var filed: List<Filed?> = List.filled(@steps.size, none)
   for index, sent in @sent {
@@ -122,6 +124,17 @@ pub fn Conversation.hear(edit self, said: Message) fails Refusal {
         :ok => is_confirmed_from(@sent[at], earlier, (old self).splits())
       }
     }
+  }
+
+  // Saying "ok" never changes a time or a total.
+  claim if said is :ok { splits.have_same_times(@splits(), (old self).splits()) } by {
+    splits.reading_is_settled(@splits(), (old self).splits(), @paces, @steps.size)
+  }
+
+  claim if said is :ok {
+    totals.add_up(@splits()) == totals.add_up((old self).splits())
+  } by {
+    totals.follow_from_times(@splits(), (old self).splits())
   }
 
   @message_count += 1

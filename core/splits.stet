@@ -301,3 +301,45 @@ pub fn leftovers(splits: [Split], entries: [Entry]) -> List<Report> {
     List.filled_by(entries.size, position => Report { position, text: entries[position].text })
   reports.filter(report => not splits.any(split => split.uses(report.position)))
 }
+
+// Whether two sessions have the same steps, with the same times, ranges and off-pace marks.
+pub spec fn have_same_times(one: [Split], other: [Split]) -> Bool {
+  one.size == other.size and every at, split in one {
+    split.step == other[at].step
+      and split.outcome == other[at].outcome
+      and split.allowed == other[at].allowed
+      and split.is_off_pace == other[at].is_off_pace
+  }
+}
+
+// Whether two splits are of one step, and are fair readings of the same time or both have no entry.
+pub spec fn are_of_same_entry(one: Split, other: Split) -> Bool {
+  one.step == other.step
+    and ((one.outcome == :unreported and other.outcome == :unreported)
+      or any time: Written? { is_fair_to(one, time) and is_fair_to(other, time) })
+}
+
+// The rules leave no choice in how a session is read, so guesses and confirmations can't affect it.
+pub proof fn reading_is_settled(one: [Split], other: [Split], paces: Paces, count: Int) {
+  require 0 <= count <= one.size, one.size == other.size
+  require are_judged_by(one, paces), are_judged_by(other, paces)
+  require are_runnable(one), are_runnable(other)
+  require every at, split in one { are_of_same_entry(split, other[at]) }
+  decreases count
+
+  claim have_same_times(one[..count], other[..count])
+  claim every step: Step {
+    last_time(one[..count], step) == last_time(other[..count], step)
+  }
+
+  if count > 0 {
+    reading_is_settled(one, other, paces, count - 1)
+    outcome_is_settled(one[count - 1], other[count - 1])
+  }
+}
+
+proof fn outcome_is_settled(one: Split, other: Split) {
+  require are_of_same_entry(one, other), one.allowed == other.allowed
+  require not is_too_fast(one.outcome, one.step), not is_too_fast(other.outcome, other.step)
+  claim one.outcome == other.outcome
+}

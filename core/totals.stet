@@ -49,9 +49,9 @@ pub spec fn timed_millimeters(split: Split) -> Int {
   if counts_as_timed(split) { plan.millimeters(split.step, true) } else { 0 }
 }
 
-// Whether `quotient` is `dividend / divisor`, to the nearest whole number.
+// Whether `quotient` is `dividend / divisor`, to the nearest whole number. A half rounds up.
 pub spec fn is_nearest(quotient: Int, dividend: Int, divisor: Int) -> Bool {
-  -divisor <= 2 * (quotient * divisor - dividend) <= divisor
+  -divisor < 2 * (quotient * divisor - dividend) <= divisor
 }
 
 // A split with no time is left out of every figure, including those that are divided by.
@@ -134,9 +134,47 @@ pub fn add_up(splits: [Split]) -> Totals {
   }
 }
 
+pub proof fn follow_from_times(one: [Split], other: [Split]) {
+  require splits.have_same_times(one, other)
+  claim add_up(one) == add_up(other) by {
+    only_one_is_right(add_up(one), add_up(other), one, other)
+  }
+}
+
+proof fn only_one_is_right(a: Totals, b: Totals, one: [Split], other: [Split]) {
+  require splits.have_same_times(one, other), is_right(a, one), is_right(b, other)
+  claim a == b
+
+  prove one.sum(timed_hundredths) == other.sum(timed_hundredths)
+  prove one.sum(timed_millimeters) == other.sum(timed_millimeters)
+  prove one.count(counts_as_timed) == other.count(counts_as_timed)
+  prove are_alike(one) == are_alike(other)
+  prove a.effort_meters == b.effort_meters and a.recovery_meters == b.recovery_meters
+  prove a.efforts == b.efforts and a.unmeasured == b.unmeasured
+
+  if a.timed is some(x) and b.timed is some(y) {
+    one_is_nearest(
+      x.per_kilometer.units,
+      y.per_kilometer.units,
+      x.time.units * 1_000_000,
+      x.meters.units,
+    )
+    if x.mean is some(m) and y.mean is some(n) {
+      one_is_nearest(m.units, n.units, x.time.units, x.efforts)
+    }
+  }
+}
+
+proof fn one_is_nearest(one: Int, other: Int, dividend: Int, divisor: Int) {
+  require is_nearest(one, dividend, divisor), is_nearest(other, dividend, divisor)
+  claim one == other
+}
+
 fn time_runs(runs: [Run]) -> Timed {
   require not runs.is_empty()
   claim if result.mean is some(mean) { runs.any(run => run.time <= mean) }
+  claim if result.mean is some(mean) { is_nearest(mean.units, result.time.units, runs.size) }
+  claim is_nearest(result.per_kilometer.units, result.time.units * 1_000_000, result.meters.units)
 
   time = Seconds.units(runs.sum(run => run.time.units))
   meters = Meters.units(runs.sum(run => run.distance.units))
