@@ -2,7 +2,7 @@
 
 part conversation_rules
 
-import ./align
+import ./align { Placement }
 import ./message { Heading, Message, Section }
 import ./pace { Paces }
 import ./plan { Step }
@@ -183,6 +183,10 @@ fn Conversation.confirm(edit self) {
 fn Conversation.follow(edit self, section: Section) fails Refusal {
   claim if succeeds { is_extended(@sent, old @sent, section.entries) }
   claim if succeeds {
+    keeps_to(section.heading, @sent[(old @sent).size..], @steps, @set_numbers)
+  }
+
+  claim if succeeds {
     every at, earlier in old @sent {
       is_replaced_if(
         names(section.heading, earlier.place, @steps, @set_numbers),
@@ -259,10 +263,16 @@ fn Conversation.place(edit self, entries: [Entry], start: Size, end: Size) {
   proved require are_free(@sent, start, end)
   claim is_extended(@sent, old @sent, entries)
   claim @sent[..(old @sent).size] == old @sent
+  claim is_placed_as(
+    @sent[(old @sent).size..],
+    align.align(@steps[start..end], entries, @paces),
+    start,
+  )
 
   placements = align.align(@steps[start..end], entries, @paces)
   for position, entry in entries {
     invariant is_extended(@sent, old @sent, entries[..position])
+    invariant is_placed_as(@sent[(old @sent).size..], placements, start)
     invariant every sent in @sent {
       if sent.place is :step(at) and start <= at < end {
         placements[at - start] is some(placed) and placed.entry < position
@@ -320,6 +330,10 @@ fn advice_on_answers(questions: Size) -> Text {
 fn Conversation.give(edit self, at: Size, entry: Entry, is_guess: Bool) fails Refusal {
   require at < @steps.size
   claim if succeeds { is_extended(@sent, old @sent, [entry]) }
+  claim if succeeds {
+    @sent.last() is some(given) and given.place == :step(at) and given.is_guess == is_guess
+  }
+
   claim if succeeds {
     every index, earlier in old @sent {
       is_replaced_if(earlier.place == :step(at), @sent[index], earlier)

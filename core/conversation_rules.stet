@@ -142,3 +142,30 @@ spec fn is_confirmed_from(after: Sent, before: Sent, filled: [Split]) -> Bool {
     :replaced => before
   }
 }
+
+// The entries are just where an alignment put them, for the steps from `start` on, and are guesses
+// just when it said so.
+spec fn is_placed_as(entries: [Sent], placements: [Placement?], start: Int) -> Bool {
+  every position, sent in entries {
+    match sent.place {
+      :step(at) => placements.get(at - start) is some(some(placed))
+        and placed.entry == position
+        and placed.is_guess == sent.is_guess
+      :left_over => every placement in placements { placement?.entry != position }
+      :replaced => false
+    }
+  }
+}
+
+// A heading's entries go to steps that it names, in the order sent, or are left over.
+spec fn keeps_to(heading: Heading, entries: [Sent], steps: [Step], set_numbers: [Int]) -> Bool {
+  every index, sent in entries {
+    if sent.place is :step(at) {
+      names(heading, sent.place, steps, set_numbers) and every before in 0..index {
+        if entries[before].place is :step(earlier) { earlier < at }
+      }
+    } else {
+      sent.place == :left_over
+    }
+  }
+}
