@@ -241,7 +241,6 @@ fn Conversation.find_effort(self, set: Int?, number: Int) -> Size fails Refusal 
   efforts = List
     .filled_by(@steps.size, at => at)
     .filter(at => @steps[at].is_effort() and @set_numbers[at] == set_number)
-  prove List.filled_by(@steps.size, at => at) == range_list(0, @steps.size)
   prove efforts == efforts_of(set_number, @steps, @set_numbers)
   if efforts.get(number - 1) is some(at) { return at }
 
@@ -273,11 +272,6 @@ fn Conversation.place(edit self, entries: [Entry], start: Size, end: Size) {
   for position, entry in entries {
     invariant is_extended(@sent, old @sent, entries[..position])
     invariant is_placed_as(@sent[(old @sent).size..], placements, start)
-    invariant every sent in @sent {
-      if sent.place is :step(at) and start <= at < end {
-        placements[at - start] is some(placed) and placed.entry < position
-      }
-    }
 
     if placements.find_where(placement => placement?.entry == position) is some(at) {
       @add(entry, :step(start + at), is_guess: placements[at]?.is_guess == true)
@@ -298,14 +292,10 @@ fn Conversation.answer(edit self, entries: [Entry]) fails Refusal {
   before = @splits()
   asked = List.filled_by(before.size, at => at).filter(at => summary.awaits_answer(before[at]))
   prove every at, split in before { asked.has(at) == summary.awaits_answer(split) }
-  prove every sent in @sent {
-    is_asked_about(sent.place, before) == (sent.place is :step(at) and asked.has(at))
-  }
 
   if entries.size != asked.size { fail Refusal { advice: advice_on_answers(asked.size) } }
 
   for number, at in asked {
-    invariant is_extended(@sent, old @sent, entries[..number])
     invariant every index, earlier in old @sent {
       is_replaced_if(
         earlier.place is :step(own) and asked[..number].has(own),

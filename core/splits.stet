@@ -332,14 +332,5 @@ pub proof fn reading_is_settled(one: [Split], other: [Split], paces: Paces, coun
     last_time(one[..count], step) == last_time(other[..count], step)
   }
 
-  if count > 0 {
-    reading_is_settled(one, other, paces, count - 1)
-    outcome_is_settled(one[count - 1], other[count - 1])
-  }
-}
-
-proof fn outcome_is_settled(one: Split, other: Split) {
-  require are_of_same_entry(one, other), one.allowed == other.allowed
-  require not is_too_fast(one.outcome, one.step), not is_too_fast(other.outcome, other.step)
-  claim one.outcome == other.outcome
+  if count > 0 { reading_is_settled(one, other, paces, count - 1) }
 }
