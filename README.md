@@ -124,12 +124,18 @@ The times alone can't always say what a runner meant. **A runner who stops early
 ## What's proved, and what's tested
 These are proved of every session that the library returns.
 
-**The reply**
+**The reply,** from `Complete`
 - Its entries are the runner's words, all of them and in order. Each label, time and way of shortening a time is read as it's spelled.
 - Each entry is used at most once, and in order. Those that aren't used are handed back, once each, and nothing else is. No effort gets a labeled entry.
 - If there's one unlabeled entry for each effort, each effort gets its own, in order.
 - Any other reply has the fewest surprises that rule 2 allows, and each entry that's handed back is one. So if the entries suit the efforts in turn, none is handed back unless there are more than the efforts.
 - If any entry is a surprise for the effort that it went to, every unlabeled entry that went to a recovery is marked as a guess.
+
+**A conversation,** given how each message was parsed
+- Every entry is in exactly one place: on a step, left over or replaced. It has its own words, message and position, and no other entry is listed. Leftovers and replaced entries are in the order sent. No effort gets a labeled entry.
+- Taking in a message never moves an earlier entry to another step. Of the earlier entries, it replaces just those that it names, or that are on a step with an "in full?" or "right?" question if it's answers. It leaves the rest as they are, unless it's `ok`.
+- `ok` changes no time, off-pace mark or total. It confirms just the guesses, likely typos and leftovers that there are then, and nothing else confirms one.
+- A heading's entries go to steps that it names, in order, or are left over. A first reply, a set's entries and those of `all:` are placed by the alignment that `Complete` uses, which has the proofs above.
 
 **The times**
 - No step has a time that's faster than 1:20 per km. Where the rules below would count one, the step gets no time, and that's their only exception.
@@ -145,13 +151,15 @@ These are proved of every session that the library returns.
 - Total times, averages and paces count only the efforts that have a time, and are absent if none has. There's a mean just when those efforts are of one distance.
 
 **The questions**
-- Each entry that couldn't be read, gives an effort a time that's over a quarter outside its allowed range, is marked as a guess or is handed back is quoted in a question about that. Nothing else is asked, and the summary has every question.
+- Each entry that couldn't be read, gives an effort a time that's over a quarter outside its allowed range, is marked as a guess or is left over is quoted in a question about that, unless the runner has confirmed it in that way. Nothing else is asked, and the summary has every question.
 
-It's also proved that two messages that can be parsed are refused only if one is over the step limit. In the shorthand, each count, distance and time is proved to be read exactly from its digits and its unit, and a pace to be scaled to within a hundredth. In both messages, the value of a single number is left to Stet's standard library.
+It's also proved that `Complete` refuses two messages that can be parsed only if one is over the step limit. In the shorthand, each count, distance and time is proved to be read exactly from its digits and its unit, and a pace to be scaled to within a hundredth. In both messages, the value of a single number is left to Stet's standard library.
 
 These are only tested:
 - The shorthand's grammar: which number is which, what each word and unit means, and what's refused. Drawn plans are written out in every spelling and read back.
 - That a good reply is accepted, and that one with two commas in a row or a decimal comma is refused.
+- How a message is split into headings, which later messages are refused, and that a single plain reply gets the same answer from both calls.
+- That each answer goes to its own question's step and keeps its guess, that an effort's heading never makes a guess, and that a heading's numbers are those in the questions. Drawn conversations are compared with a plain model after every message.
 - The choice among alignments with equally few surprises, that an entry isn't handed back while it suits the next effort, which recovery gets a labeled entry under rule 1, and which other steps are marked as guesses. These are compared with a model that tries every alignment.
 - Which effort begins a set, the default options, the rest of the summary's wording and figures, and the Go wrapper, which is also run under constant garbage collection.
 
