@@ -1,7 +1,7 @@
 # Notes
 
 ## Open questions
-- What should a runner do once they've reached the limit on messages or on entries? Replaced entries count toward it, so even `all:` is refused then. For now the refusal says how to send less, and the sample service keeps the session as it stands.
+None.
 
 ## Rules that must always hold
 They hold after every message.

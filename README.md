@@ -65,7 +65,7 @@ session, err := shorthand.CompleteConversation("4x1000 @3:00", messages, shortha
 ```
 Drop a message that's refused, which a `Problem`'s `MessageIndex` points to. Each entry in the result has its `MessageIndex` and its `Position` there, and is on a step, in `Leftovers` or in `Replaced`. Your service has to tell runners how to answer.
 
-go/session.go has the result's types, and go/cmd/camp is a small caller that keeps messages and diaries. `Options` sets the tolerance, the paces for steps with no target, and the limit of 1,000 steps, which is also the most entries in all of a runner's messages together. There can be 100 messages.
+go/session.go has the result's types, and go/cmd/camp is a small caller that keeps messages and diaries. `Options` sets the tolerance, the paces for steps with no target, and the limit of 1,000 steps, which is also the most entries in all of a runner's messages together. There can be 100 messages. Replaced entries still count toward the limit on entries, so a runner who has reached either limit can't correct anything, even with `all:`.
 
 ## What people can write
 | The coach | |
