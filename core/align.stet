@@ -415,13 +415,13 @@ fn cost_to_set_aside(slot: Slot, entry: Entry, is_suited: Bool) -> Cost? {
 fn suits(slot: Slot, entry: Entry) -> Bool {
   claim result == surprises.is_suited(slot, entry)
 
-  written = entry.time else return true
+  :time(written) = entry.mark else return true
   digits.fitting(written, slot.plausible) is not :nothing
 }
 
 // A digit or two fit a jog's wide range in many ways, which is no sign that they belong to it.
 fn is_on_pace(slot: Slot, entry: Entry) -> Bool {
-  written = entry.time else return true
+  :time(written) = entry.mark else return true
   slot.expected.has(written.face) or digits.fitting(written, slot.expected) is :one(_)
 }
 

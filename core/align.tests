@@ -93,6 +93,7 @@ table Said | text: Str {
   jogged   | "jog 70"
   rested   | "rest 2:00"
   missed   | "missed"
+  stop     | "stop"
 }
 
 data Walk {
@@ -142,7 +143,7 @@ fn every_walk(runs: [Run], said: [Said], step: Int, walk: Walk) -> List<Walk> {
 
   passing = every_walk(runs, said, step + 1, passed)
 
-  is_on_pace = word == :missed or run.on_pace.has(word)
+  is_on_pace = word is :missed | :stop or run.on_pace.has(word)
   suits = is_on_pace or run.near.has(word)
   placed = Walk {
     ..walk,

@@ -30,7 +30,7 @@ pub fn Sent.report(self) -> Report {
 }
 
 fn Sent.filed(self) -> Filed {
-  Filed { report: @report(), time: @entry.time, is_guess: @is_guess, is_confirmed: @is_confirmed }
+  Filed { report: @report(), mark: @entry.mark, is_guess: @is_guess, is_confirmed: @is_confirmed }
 }
 
 // Why a message that can be read doesn't fit the session, and what to write instead.

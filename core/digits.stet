@@ -7,6 +7,7 @@ import ./units { Face, Range, Seconds, Time }
 pub type Outcome =
   | unreported      // The reply has nothing for this step.
   | missed          // The runner said that they have no time.
+  | stopped         // The runner said that they stopped before it.
   | written(Time)   // It's taken just as the runner wrote it.
   | restored(Time)  // Its leading digits or its colon were filled in.
   | ambiguous       // More than one reading fits the allowed range.
@@ -15,7 +16,7 @@ pub type Outcome =
 pub fn Outcome.time(self) -> Time? {
   match self {
     :written(time) | :restored(time) => time
-    :unreported | :missed | :ambiguous | :unfit => none
+    :unreported | :missed | :stopped | :ambiguous | :unfit => none
   }
 }
 
@@ -73,7 +74,7 @@ pub spec fn is_fair(outcome: Outcome, written: Written, allowed: Range) -> Bool 
     })
     // A time that the runner gave is only dropped for the reason that they're told.
     and match outcome {
-      :unreported | :missed => false
+      :unreported | :missed | :stopped => false
       :ambiguous => not has_no_fit(written, allowed)
       :unfit => has_no_fit(written, allowed)
       :restored(time) => time != written.face

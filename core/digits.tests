@@ -1,7 +1,7 @@
 import ./reply
 
 fn outcome(word: Str, fastest: Time, slowest: Time) -> Outcome {
-  written = reply.parse(word)[0].time else panic("expected a time")
+  :time(written) = reply.parse(word)[0].mark else panic("expected a time")
   read(written, Range { fastest, slowest })
 }
 

@@ -22,8 +22,12 @@ pub data Written { face: Face, form: Form }
 // Whether a number's digits are also those of a time from 1:00 to 99:59.
 fn could_lack_colon(face: Face) -> Bool { 100 <= face < 10_000 and face % Seconds(100) < 60 }
 
-// `time` is none if the runner missed it. `is_recovery` is set by a label, as in "jog 1:10".
-pub data Entry { text: Text, time: Written?, is_recovery: Bool }
+// What an entry says of its step: its time, that it was run but not timed, or that the runner
+// stopped before it.
+pub type Mark = time(Written) | missed | stop
+
+// `is_recovery` is set by a label, as in "jog 1:10".
+pub data Entry { text: Text, mark: Mark, is_recovery: Bool }
 
 pub const separators = ascii_set(", \t\r\n")
 const white_space = ascii_set(" \t\r\n\u{c}")
@@ -54,7 +58,7 @@ spec fn entry_end(reply: [u8], start: Int, entry: Entry) -> Int? {
   word_start = if is_labeled { reply.skip(first_end, gaps) } else { start }
   end = word_end(reply, word_start)
   is_same = entry.text == reply[start..end] and entry.is_recovery == is_labeled
-  if is_same and spells(reply[word_start..end], entry.time) { end } else { none }
+  if is_same and spells(reply[word_start..end], entry.mark) { end } else { none }
 }
 
 spec fn word_end(reply: [u8], start: Int) -> Int {
@@ -68,11 +72,13 @@ spec fn is_label(word: [u8]) -> Bool {
     | "cooldown" | "cd"
 }
 
-spec fn spells(word: [u8], time: Written?) -> Bool {
-  written =
-    time else return word.map(byte => byte.lower_ascii()) is "missed" | "miss" | "x" | "-" | "?"
-  units.spelled_time(word) == written.face.units
-    and written.form == form_of(word, written.face.units)
+spec fn spells(word: [u8], mark: Mark) -> Bool {
+  match mark {
+    :time(written) => units.spelled_time(word) == written.face.units
+      and written.form == form_of(word, written.face.units)
+    :missed => word.map(byte => byte.lower_ascii()) is "missed" | "miss" | "x" | "-" | "?"
+    :stop => word.map(byte => byte.lower_ascii()) is "stop" | "dnf"
+  }
 }
 
 spec fn form_of(word: [u8], hundredths: Int) -> Form {
@@ -131,17 +137,20 @@ fn parse_entry(edit input: Scanner) -> Entry {
     word = input.eat_until_one_of(separators)
   }
 
-  text = input.text_since(start)
-  if word.lower_ascii() is "missed" | "miss" | "x" | "-" | "?" {
-    return Entry { text, time: none, is_recovery }
-  }
+  mark = read_mark(word) else fail input.error_at(start, `expected a time, or "missed"`)
+  Entry { text: input.text_since(start), mark, is_recovery }
+}
 
-  time = read_written(word) else fail input.error_at(start, `expected a time, or "missed"`)
-  Entry { text, time, is_recovery }
+fn read_mark(word: Str) -> Mark? {
+  match word.lower_ascii() {
+    "missed" | "miss" | "x" | "-" | "?" => :missed
+    "stop" | "dnf" => :stop
+    else => :time(try read_written(word))
+  }
 }
 
 fn read_written(word: Str) -> Written? {
-  claim if result is not none { spells(word, result) }
+  claim if result is some(written) { spells(word, :time(written)) }
   claim (result is none) == (units.spelled_time(word) is none)
 
   face = try units.read_time(word)

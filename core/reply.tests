@@ -1,13 +1,17 @@
-fn written(face: Face, form: Form) -> Written? { Written { face, form } }
+fn written(face: Face, form: Form) -> Mark { :time(Written { face, form }) }
 
-fn times(reply: Str) -> List<Written?> { parse(reply).map(entry => entry.time) }
+fn times(reply: Str) -> List<Mark> { parse(reply).map(entry => entry.mark) }
+
+fn Mark.face(self) -> Face? {
+  if self is :time(time) { time.face } else { none }
+}
 
 test "the spec's reply has whole times, last digits and a missed time" {
   expect times("67, 8, 9, missed, 1:10") == [
     written(67, :whole),
     written(8, :last_digit),
     written(9, :last_digit),
-    none,
+    :missed,
     written(70, :whole),
   ]
 }
@@ -23,7 +27,8 @@ expect times("100 104 0215")
 
 expect times("9959.99 10000") == [written(9959.99, :no_colon), written(10_000, :whole)]
 expect times("059 160 9960") == [written(59, :whole), written(160, :whole), written(9960, :whole)]
-expect times("Missed miss X - ?") == [none, none, none, none, none]
+expect times("Missed miss X - ?") == [:missed, :missed, :missed, :missed, :missed]
+expect times("stop Stop dnf,DNF jog sTOP") == [:stop, :stop, :stop, :stop, :stop]
 expect times(" \n").is_empty()
 expect parse("67,68 ,\r\n9\t70,").map(entry => entry.text) == ["67", "68", "9", "70"]
 expect parse("67,8 ,\r\n9\t70,") fails scan.ParseError { column: 1, .. }
@@ -39,6 +44,7 @@ test "a word that isn't a time is refused where it stands" {
   reply = each(
     "67, , 69",
     "67, 6o",
+    "67, stopped",
     "67, -5",
     "67, 1:75",
     "67, jog",
@@ -83,7 +89,7 @@ fn Sent.spelled(self) -> Text {
 // The claim on `parse` would also hold if it refused a good reply.
 test "a reply that's made of times and labels is accepted" (sent: List<Sent>) {
   entries = parse(sent.map(one => one.spelled() + one.gap.text).join(""))
-  expect entries.map(entry => (entry.text, entry.time?.face, entry.is_recovery))
+  expect entries.map(entry => (entry.text, entry.mark.face(), entry.is_recovery))
     == sent.map(one => (one.spelled(), one.time, one.label != :no_label))
 }
 

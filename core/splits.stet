@@ -4,7 +4,7 @@ import ./align
 import ./digits { Outcome }
 import ./pace { Paces }
 import ./plan { Step }
-import ./reply { Entry, Written }
+import ./reply { Entry, Mark }
 import ./surprises
 import ./units { Range, Time }
 
@@ -16,8 +16,8 @@ pub spec fn Report.is_at(self, message_index: Int, position: Int) -> Bool {
   @message_index == message_index and @position == position
 }
 
-// An entry that has a step, but hasn't been read yet. `time` is none if the runner missed it.
-pub data Filed { report: Report, time: Written?, is_guess: Bool, is_confirmed: Bool = false }
+// An entry that has a step, but hasn't been read yet.
+pub data Filed { report: Report, mark: Mark, is_guess: Bool, is_confirmed: Bool = false }
 
 // A step, with what the reply says about it.
 pub data Split {
@@ -55,14 +55,15 @@ pub spec fn is_in_order(splits: [Split]) -> Bool {
 pub spec fn is_faithful(split: Split, entries: [Entry]) -> Bool {
   report = split.report else return split.outcome == :unreported and not split.is_guess
   entry = entries.get(report.position) else return false
-  report.text == entry.text and is_fair_to(split, entry.time)
+  report.text == entry.text and is_fair_to(split, entry.mark)
 }
 
 // A fair reading is only dropped if nobody could run it, and no other takes its place.
-spec fn is_fair_to(split: Split, time: Written?) -> Bool {
-  match time {
-    none => split.outcome == :missed
-    some(written) => digits.is_fair(split.outcome, written, split.allowed)
+spec fn is_fair_to(split: Split, mark: Mark) -> Bool {
+  match mark {
+    :missed => split.outcome == :missed
+    :stop => split.outcome == :stopped
+    :time(written) => digits.is_fair(split.outcome, written, split.allowed)
       or (split.outcome == :unfit and any outcome: Outcome {
         digits.is_fair(outcome, written, split.allowed) and is_too_fast(outcome, split.step)
       })
@@ -189,7 +190,7 @@ pub fn fill(steps: [Step], entries: [Entry], paces: Paces) -> List<Split> {
   placements = align.align(steps, entries, paces)
   filed = placements.map(placement => placement.map(placed => Filed {
     report: Report { position: placed.entry, text: entries[placed.entry].text },
-    time: entries[placed.entry].time,
+    mark: entries[placed.entry].mark,
     is_guess: placed.is_guess,
   }))
 
@@ -211,7 +212,7 @@ pub spec fn is_read_from(split: Split, filed: Filed?) -> Bool {
   split.report == held.report
     and split.is_guess == held.is_guess
     and split.is_confirmed == held.is_confirmed
-    and is_fair_to(split, held.time)
+    and is_fair_to(split, held.mark)
 }
 
 // Reads each step's entry in turn, with the times before it as its context.
@@ -262,10 +263,10 @@ fn split_for(step: Step, filed: Filed?, paces: Paces, last: Time?) -> Split {
     is_confirmed: false,
   }
 
-  var outcome: Outcome = if held.time is some(written) {
-    digits.read(written, allowed)
-  } else {
-    :missed
+  var outcome: Outcome = match held.mark {
+    :time(written) => digits.read(written, allowed)
+    :missed => :missed
+    :stop => :stopped
   }
 
   // This comes after the reading is chosen, so that a slip is never turned into another time.
@@ -312,11 +313,11 @@ pub spec fn have_same_times(one: [Split], other: [Split]) -> Bool {
   }
 }
 
-// Whether two splits are of one step, and are fair readings of the same time or both have no entry.
+// Whether two splits are of one step, and are fair readings of the same mark or both have no entry.
 pub spec fn are_of_same_entry(one: Split, other: Split) -> Bool {
   one.step == other.step
     and ((one.outcome == :unreported and other.outcome == :unreported)
-      or any time: Written? { is_fair_to(one, time) and is_fair_to(other, time) })
+      or any mark: Mark { is_fair_to(one, mark) and is_fair_to(other, mark) })
 }
 
 // The rules leave no choice in how a session is read, so guesses and confirmations can't affect it.

@@ -11,6 +11,8 @@ fn outcomes(shorthand: Str, answer: Str) -> List<Outcome> {
 expect outcomes("5x400 @68", "67, 8, 9, missed")
   == [:written(67), :restored(68), :restored(69), :missed, :unreported]
 
+expect outcomes("3x400 @68", "67, stop") == [:written(67), :stopped, :unreported]
+
 // With no target, the context is the runner's last time, which a missed one doesn't erase.
 expect outcomes("4x400", "89, 1, missed, 4")
   == [:written(89), :restored(91), :missed, :restored(94)]

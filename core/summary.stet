@@ -55,6 +55,7 @@ fn split_text(split: Split) -> Text? {
   text: Text = match split.outcome {
     :unreported => return if split.step.is_effort() { "-" } else { none }
     :missed => "missed"
+    :stopped => "stop"
     :written(time) | :restored(time) =>
       "{time_text(time)}{if split.is_off_pace { "!" } else { "" }}"
     :ambiguous | :unfit => "?"
@@ -140,7 +141,7 @@ pub fn reading_questions(set_number: Int, set: [Split]) -> List<Text> {
       :unfit => "what is {quoted(report)} in full? No reading fits"
       :written(_) | :restored(_) if could_be_typo(split) =>
         "is {quoted(report)} right? It's counted, but it's far outside"
-      :unreported | :missed | :written(_) | :restored(_) => continue
+      :unreported | :missed | :stopped | :written(_) | :restored(_) => continue
     }
 
     step = if split.step.is_effort() { "effort {efforts}" } else { "{split.step.kind}" }

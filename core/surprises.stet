@@ -14,9 +14,9 @@ pub spec fn slots_for(steps: [Step], paces: Paces) -> List<Slot> {
   })
 }
 
-// A missed time suits any step.
+// A missed time suits any step, and so does a stop.
 pub spec fn is_suited(slot: Slot, entry: Entry) -> Bool {
-  written = entry.time else return true
+  :time(written) = entry.mark else return true
   not digits.has_no_fit(written, slot.plausible)
 }
 

@@ -38,6 +38,7 @@ type Outcome string
 const (
 	Unreported Outcome = "unreported" // The reply has nothing for this step.
 	Missed     Outcome = "missed"     // The runner said that they have no time.
+	Stopped    Outcome = "stopped"    // The runner said that they stopped before it.
 	Written    Outcome = "written"    // It's taken just as the runner wrote it.
 	Restored   Outcome = "restored"   // Its leading digits or its colon were filled in.
 	Ambiguous  Outcome = "ambiguous"  // More than one reading fits the allowed range.

@@ -139,6 +139,7 @@ var kinds = [...]Kind{
 var outcomes = [...]Outcome{
 	C.shorthand_Outcome_unreported: Unreported,
 	C.shorthand_Outcome_missed:     Missed,
+	C.shorthand_Outcome_stopped:    Stopped,
 	C.shorthand_Outcome_written:    Written,
 	C.shorthand_Outcome_restored:   Restored,
 	C.shorthand_Outcome_ambiguous:  Ambiguous,

@@ -51,8 +51,8 @@ func TestTheSpecsExample(t *testing.T) {
 }
 
 func TestOnlyAKnownTimeHasAValue(t *testing.T) {
-	splits := complete(t, "7x400 @68", "74 5 20 missed 2", DefaultOptions()).Sets[0].Splits
-	for at, want := range []Outcome{Written, Ambiguous, Unfit, Missed, Restored, Unreported} {
+	splits := complete(t, "8x400 @68", "74 5 20 missed 2 stop", DefaultOptions()).Sets[0].Splits
+	for at, want := range []Outcome{Written, Ambiguous, Unfit, Missed, Restored, Stopped, Unreported} {
 		expect(t, splits[at].Outcome, want)
 		expect(t, splits[at].Time != nil, want == Written || want == Restored)
 		expect(t, splits[at].IsOffPace, at == 0)

@@ -259,6 +259,7 @@ table Word | text: Str {
   typo     | "680"
   too_fast | "0:08"
   missed   | "x"
+  stopped  | "stop"
   jogged   | "jog 70"
   decimal  | "67,5"
   no_time  | "tired"

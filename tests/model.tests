@@ -22,7 +22,9 @@ table Word | label: Str | time: Str {
   typo     | ""         | "680"
   too_fast | ""         | "0:08"
   missed   | ""         | "x"
+  stop     | ""         | "stop"
   jogged   | "jog "     | "70"
+  jog_stop | "jog "     | "DNF"
 }
 
 fn spelled(words: [Word]) -> Text { words.map(word => word.label + word.time).join(", ") }
@@ -92,7 +94,7 @@ fn Model.put(edit self, step: Int, held: Held?) {
 }
 
 fn Model.give(edit self, step: Int, word: Word, is_guess: Bool) {
-  if word == :jogged and is_effort(step) { fail Refused {} }
+  if word is :jogged | :jog_stop and is_effort(step) { fail Refused {} }
   @put(step, Held { ..@next(word), is_guess })
 }
 
