@@ -25,6 +25,9 @@ pub data Split {
   report: Report?,
   outcome: Outcome,
 
+  // Neither this step nor any before it has a stop.
+  was_run: Bool,
+
   // The range in which omitted digits were looked for.
   allowed: Range,
 
@@ -224,7 +227,7 @@ pub fn read_all(steps: [Step], filed: [Filed?], paces: Paces) -> List<Split> {
   claim are_runnable(result)
   claim every split in result { has_runnable_range(split, paces) }
 
-  var splits = List<Split>(), last_times = Map<Step, Time>()
+  var splits = List<Split>(), last_times = Map<Step, Time>(), was_run = true
   for at, step in steps {
     invariant splits.size == at
     invariant every done, split in splits {
@@ -236,7 +239,8 @@ pub fn read_all(steps: [Step], filed: [Filed?], paces: Paces) -> List<Split> {
     invariant are_judged_by(splits, paces)
     invariant every split in splits { has_runnable_range(split, paces) }
 
-    split = split_for(step, filed[at], paces, last_times.get(step))
+    if filed[at]?.mark == :stop { was_run = false }
+    split = split_for(step, filed[at], was_run, paces, last_times.get(step))
     if split.outcome.time() is some(time) { last_times[step] = time }
     splits.push(split)
   }
@@ -244,7 +248,7 @@ pub fn read_all(steps: [Step], filed: [Filed?], paces: Paces) -> List<Split> {
   splits
 }
 
-fn split_for(step: Step, filed: Filed?, paces: Paces, last: Time?) -> Split {
+fn split_for(step: Step, filed: Filed?, was_run: Bool, paces: Paces, last: Time?) -> Split {
   claim result.step == step and is_read_from(result, filed)
   claim not is_too_fast(result.outcome, step)
   claim is_judged_by(result, paces, last)
@@ -257,6 +261,7 @@ fn split_for(step: Step, filed: Filed?, paces: Paces, last: Time?) -> Split {
     step,
     report: none,
     outcome: :unreported,
+    was_run,
     allowed,
     is_off_pace: false,
     is_guess: false,
@@ -276,6 +281,7 @@ fn split_for(step: Step, filed: Filed?, paces: Paces, last: Time?) -> Split {
     step,
     report: held.report,
     outcome,
+    was_run,
     allowed,
     is_off_pace: outcome.time() is some(time) and not paces.expected(step).has(time),
     is_guess: held.is_guess,

@@ -5,9 +5,13 @@ import ./splits { Split }
 import ./units { Distance, Meters, Seconds, Time }
 
 pub data Totals {
-  // The distances of the plan, whether or not they were timed.
+  // The distances of the plan, whether or not they were run or timed.
   effort_meters: Meters,
   recovery_meters: Meters,
+
+  // The distances of just the steps that were run.
+  effort_meters_run: Meters,
+  recovery_meters_run: Meters,
 
   // Recoveries such as "jog 2min", which cover a distance that nobody knows. Rests aren't counted.
   unmeasured: Size,
@@ -108,6 +112,7 @@ pub fn add_up(splits: [Split]) -> Totals {
   }
 
   var effort_meters = Meters(0), recovery_meters = Meters(0), runs = List<Run>()
+  var effort_meters_run = Meters(0), recovery_meters_run = Meters(0)
   for at, split in splits {
     invariant effort_meters.units == splits[..at].sum(done => plan.millimeters(done.step, true))
     invariant recovery_meters.units == splits[..at].sum(done => plan.millimeters(done.step, false))
@@ -119,15 +124,19 @@ pub fn add_up(splits: [Split]) -> Totals {
     distance = split.step.distance else continue
     if split.step.is_effort() {
       effort_meters += distance
+      if split.was_run { effort_meters_run += distance }
       if split.outcome.time() is some(time) { runs.push(Run { distance, time }) }
     } else {
       recovery_meters += distance
+      if split.was_run { recovery_meters_run += distance }
     }
   }
 
   Totals {
     effort_meters,
     recovery_meters,
+    effort_meters_run,
+    recovery_meters_run,
     unmeasured: splits.count(split => split.step.distance is none and split.step.kind != :rest),
     efforts: splits.count(split => split.step.is_effort()),
     timed: if runs.is_empty() { none } else { time_runs(runs) },

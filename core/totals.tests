@@ -10,6 +10,8 @@ test "the spec's session" {
   expect totals("3x(4x400 @68, jog 200)", "67, 8, 9, missed, 1:10") == Totals {
     effort_meters: 4800,
     recovery_meters: 600,
+    effort_meters_run: 4800,
+    recovery_meters_run: 600,
     unmeasured: 0,
     efforts: 12,
     timed: Timed { efforts: 4, meters: 1600, time: 274, mean: 68.5, per_kilometer: 171.25 },

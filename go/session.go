@@ -60,6 +60,7 @@ type Split struct {
 	Target      *Range
 	Report      *Report
 	Outcome     Outcome
+	WasRun      bool           // Neither this step nor any before it has a stop.
 	Time        *time.Duration // It's nil unless the outcome is Written or Restored.
 	Allowed     Range          // The range in which omitted digits were looked for.
 	IsOffPace   bool
@@ -67,13 +68,17 @@ type Split struct {
 	IsConfirmed bool // The runner was asked whether the report is a typo, and said that it's right.
 }
 
-// Totals adds up a set or a session. Its distances are the plan's, whether or not they were timed.
+// Totals adds up a set or a session.
 type Totals struct {
-	EffortDistance   Distance
-	RecoveryDistance Distance
-	Unmeasured       int // Recoveries such as "jog 2min", whose distance nobody knows.
-	Efforts          int
-	Timed            *Timed // It's nil if no effort has a time.
+	// The distances of the plan, whether or not they were run or timed.
+	EffortDistance, RecoveryDistance Distance
+
+	// The distances of just the steps that were run.
+	EffortDistanceRun, RecoveryDistanceRun Distance
+
+	Unmeasured int // Recoveries such as "jog 2min", whose distance nobody knows.
+	Efforts    int
+	Timed      *Timed // It's nil if no effort has a time.
 }
 
 // Timed has the figures for just the efforts that have a time.

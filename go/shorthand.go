@@ -194,6 +194,7 @@ func goSplit(split *C.shorthand_Split) Split {
 		Target:      optional(step.target.is_some, &step.target.value, goRange),
 		Report:      optional(split.report.is_some, &split.report.value, goReport),
 		Outcome:     outcome,
+		WasRun:      bool(split.was_run),
 		Time:        optional(outcome == Written || outcome == Restored, hundredths, goDuration),
 		Allowed:     goRange(&split.allowed),
 		IsOffPace:   bool(split.is_off_pace),
@@ -204,11 +205,13 @@ func goSplit(split *C.shorthand_Split) Split {
 
 func goTotals(totals *C.shorthand_Totals) Totals {
 	return Totals{
-		EffortDistance:   goDistance(&totals.effort_meters),
-		RecoveryDistance: goDistance(&totals.recovery_meters),
-		Unmeasured:       int(totals.unmeasured),
-		Efforts:          int(totals.efforts),
-		Timed:            optional(totals.timed.is_some, &totals.timed.value, goTimed),
+		EffortDistance:      goDistance(&totals.effort_meters),
+		RecoveryDistance:    goDistance(&totals.recovery_meters),
+		EffortDistanceRun:   goDistance(&totals.effort_meters_run),
+		RecoveryDistanceRun: goDistance(&totals.recovery_meters_run),
+		Unmeasured:          int(totals.unmeasured),
+		Efforts:             int(totals.efforts),
+		Timed:               optional(totals.timed.is_some, &totals.timed.value, goTimed),
 	}
 }
 

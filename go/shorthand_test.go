@@ -40,12 +40,13 @@ func TestTheSpecsExample(t *testing.T) {
 		Target:   &Range{68 * second, 68 * second},
 		Report:   &Report{0, 1, "8"},
 		Outcome:  Restored,
+		WasRun:   true,
 		Time:     ref(68 * second),
 		Allowed:  Range{6231 * hundredth, 7276 * hundredth},
 	})
 	expect(t, session.Sets[1].Splits[0].IsGuess, true)
-	expect(t, session.Sets[2].Totals, Totals{1600 * Meter, 200 * Meter, 0, 4, nil})
-	expect(t, session.Totals, Totals{4800 * Meter, 600 * Meter, 0, 12,
+	expect(t, session.Sets[2].Totals, Totals{1600 * Meter, 200 * Meter, 1600 * Meter, 200 * Meter, 0, 4, nil})
+	expect(t, session.Totals, Totals{4800 * Meter, 600 * Meter, 4800 * Meter, 600 * Meter, 0, 12,
 		&Timed{4, 1600 * Meter, 274 * second, ref(6850 * hundredth), 17125 * hundredth}})
 	expect(t, len(session.Questions), 1)
 }
@@ -57,6 +58,16 @@ func TestOnlyAKnownTimeHasAValue(t *testing.T) {
 		expect(t, splits[at].Time != nil, want == Written || want == Restored)
 		expect(t, splits[at].IsOffPace, at == 0)
 	}
+}
+
+func TestAStopSaysWhatWasRun(t *testing.T) {
+	session := complete(t, "3x(2x400 @68, jog 200)", "67 8 jog 90 9 stop", DefaultOptions())
+	for at, split := range session.Sets[1].Splits {
+		expect(t, split.WasRun, at == 0)
+	}
+	expect(t, session.Sets[2].Totals, Totals{800 * Meter, 200 * Meter, 0, 0, 0, 2, nil})
+	expect(t, session.Totals.EffortDistanceRun, 1200*Meter)
+	expect(t, session.Totals.RecoveryDistanceRun, 200*Meter)
 }
 
 func TestEveryKindOfStep(t *testing.T) {

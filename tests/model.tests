@@ -2,10 +2,13 @@
 // step, and only asks `complete` how one reply is placed and read.
 
 import ../core/splits { Report, Split }
+import ../core/totals { Totals }
+import ../core/units { Meters }
 import ../shorthand { Options, Session, complete, complete_conversation }
 
 const whole_plan = "wu 400, 2x(400 @68, jog 200), 400, 400, rest 60, 2x400 @68"
 const step_count = 10
+const step_meters = [400, 400, 200, 400, 200, 400, 400, 0, 400, 400]
 
 table Group | number: Int | shorthand: Str                 | start: Size | efforts: List<Size> {
   first     | 1           | "wu 400, 2x(400 @68, jog 200)" | 0           | [1, 3]
@@ -72,6 +75,11 @@ fn is_far_off(split: Split) -> Bool {
   time = split.outcome.time() else return false
   split.step.is_effort()
     and not (split.allowed.fastest * 75 <= time * 100 <= split.allowed.slowest * 125)
+}
+
+// The runner did every step up to the first that has a stop.
+fn Model.steps_run(self) -> Int {
+  @steps.find_where(held => held is some(entry) and entry.word is :stop | :jog_stop) else step_count
 }
 
 fn Model.asked_steps(self) -> List<Int> {
@@ -198,6 +206,22 @@ fn expect_same(session: Session, model: Model) {
   for at, words in asked { expect session.questions[at].contains(words) }
 }
 
+fn expect_same_running(session: Session, model: Model) {
+  for step, split in session.splits { expect split.was_run == (step < model.steps_run()) }
+  for set in session.sets { expect_meters_run(set.totals, set.start, set.end, model) }
+  expect_meters_run(session.totals, 0, step_count, model)
+}
+
+fn expect_meters_run(sums: Totals, start: Size, end: Size, model: Model) {
+  var efforts = 0, recoveries = 0
+  for step in start..min(end, model.steps_run()) {
+    if is_effort(step) { efforts += step_meters[step] } else { recoveries += step_meters[step] }
+  }
+
+  expect sums.effort_meters_run == Meters(efforts)
+  expect sums.recovery_meters_run == Meters(recoveries)
+}
+
 fn quoted(entries: [Held]) -> Text { entries.map(held => "\"{held.report.text}\"").join(", ") }
 
 // A refused message is dropped, as a service would drop it.
@@ -216,6 +240,7 @@ test "a conversation is the model's after every message" (turns: Turns) {
 
     session = complete_conversation(whole_plan, messages, Options {})
     expect_same(session, model)
+    expect_same_running(session, model)
     if turn == :ok {
       expect session.totals == before.totals and session.sets == before.sets
     }

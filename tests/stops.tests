@@ -1,10 +1,16 @@
 // A runner who says that they stopped, as a caller sees it.
 
+import ../core/totals { Totals }
+import ../core/units { Meters }
 import ../shorthand { Options, Session, complete_conversation }
 
 fn after(shorthand: Str, messages: [Text]) -> Session {
   complete_conversation(shorthand, messages, Options {})
 }
+
+fn ran(sums: Totals) -> (Meters, Meters) { (sums.effort_meters_run, sums.recovery_meters_run) }
+
+fn steps_run(session: Session) -> List<Bool> { session.splits.map(split => split.was_run) }
 
 test "a stop can be written wherever missed can, and shows in its place" {
   word = each("stop", "STOP", "dnf", "Dnf")
@@ -18,4 +24,60 @@ test "a stop can be written wherever missed can, and shows in its place" {
   )
 
   expect after("2x400 @68, jog 200", [earlier, last]).summary.contains(": {times};")
+}
+
+test "a stop counts while it's a guess, and after it's confirmed" {
+  guessed = after("10x(400 @68, jog 200)", ["67 8 9 stop"])
+  expect ran(guessed.totals) == (1200, 600) and guessed.splits[6].is_guess
+  expect guessed.questions.size == 1
+  expect guessed.questions[0].starts_with(`Is this the right step for "stop"?`)
+
+  confirmed = after("10x(400 @68, jog 200)", ["67 8 9 stop", "ok"])
+  expect confirmed.questions.is_empty() and confirmed.totals == guessed.totals
+}
+
+test "a stop in one set ends the later sets too" {
+  session = after("3x(4x400 @68, jog 200)", ["set 1: 67 8 9 8 set 2: 70 x DNF", "ok"])
+  expect session.sets.map(set => ran(set.totals)) == [(1600, 200), (800, 0), (0, 0)]
+}
+
+test "a step before a stop was run even with no time, and a stop can be taken back" {
+  messages: List<Text> = ["3:01 3:02", "effort 4: Stop", "effort 4: 3:06"]
+  stopped = after("6x(1000 @3:00, jog 400)", messages[..2])
+  expect stopped.splits[4].outcome == :unreported and stopped.splits[4].was_run
+  expect ran(stopped.totals) == (3000, 1200)
+
+  resumed = after("6x(1000 @3:00, jog 400)", messages)
+  expect resumed.replaced.map(report => report.text) == ["Stop"]
+  expect not steps_run(resumed).has(false) and resumed.totals.timed?.mean == 183
+}
+
+test "a runner can leave out just the cool-down" {
+  session = after("wu 2k, 4x400 @68, cd 2k", ["67 68 69 70 stop"])
+  expect session.splits[5].outcome == :stopped and ran(session.totals) == (1600, 2000)
+  expect session.questions.is_empty()
+}
+
+test "a runner who never started has no meters and no average" {
+  session = after("4x400", ["stop"])
+  expect not steps_run(session).has(true) and ran(session.totals) == (0, 0)
+  expect session.totals.timed is none
+}
+
+test "the meters run are exact" {
+  session = after("2x1mi", ["5:00 dnf"])
+  expect ran(session.totals) == (1609.344, 0)
+  expect session.sets[0].summary.contains("; avg 5:00, 1 of 2 timed;")
+}
+
+test "a stop that's left over says nothing about what was run" {
+  session = after("4x400 @68", ["67 68 69 70 stop"])
+  expect session.questions == [`Which step is "stop" for? It isn't counted.`]
+  expect ran(session.totals) == (1600, 0)
+}
+
+test "the first stop in the plan counts, whichever was sent first" {
+  messages: List<Text> = ["effort 4: stop", "effort 2: dnf", "effort 2: 68"]
+  expect steps_run(after("4x400", messages[..2])) == [true, false, false, false]
+  expect steps_run(after("4x400", messages)) == [true, true, true, false]
 }
