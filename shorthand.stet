@@ -283,7 +283,7 @@ fn session_of(
   sets = divide(filled, set_numbers)
   sums = totals.add_up(filled)
   questions = questions_about(filled, sets, unconfirmed)
-  text = whole_summary(sets, sums, questions)
+  text = whole_summary(sets, summary.total_line(filled, sums), questions)
   Session { splits: filled, sets, totals: sums, leftovers, replaced, summary: text, questions }
 }
 
@@ -365,10 +365,10 @@ fn questions_about(filled: [Split], sets: [SessionSet], leftovers: [Report]) -> 
   questions + summary.placing_questions(filled, leftovers)
 }
 
-fn whole_summary(sets: [SessionSet], sums: Totals, questions: [Text]) -> Text {
+fn whole_summary(sets: [SessionSet], total_line: Str, questions: [Text]) -> Text {
   claim every question in questions { result.contains(question) }
 
-  lines = sets.map(set => set.summary) + ["Total: {summary.total_line(sums)}"] + questions
+  lines = sets.map(set => set.summary) + ["Total: {total_line}"] + questions
   prove every line in lines { lines.join("\n").contains(line) }
   lines.join("\n")
 }

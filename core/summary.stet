@@ -7,7 +7,9 @@ import ./units { Range, clock_text, meters_text, time_text }
 
 // As in "4x400 @68: 67 68 69 missed (jog 80); avg 68, 3 of 4 timed; 1800 m".
 pub fn set_line(set: [Split], sums: Totals) -> Text {
-  times = if set.all(split => split.report is none) {
+  times = if not set[0].was_run {
+    "not run"
+  } else if set.all(split => split.report is none) {
     "no times"
   } else {
     set.filter_map(split_text).join(" ")
@@ -16,12 +18,19 @@ pub fn set_line(set: [Split], sums: Totals) -> Text {
   var parts: List<Text> = ["{heading(set)}: {times}"]
   if sums.timed is not none { parts.push(timing(sums)) }
   parts.push(distance_text(sums))
-  parts.join("; ")
+  parts.join("; ") + ran_text(set, sums)
 }
 
 // As in "5400 m, with 4800 m of efforts; avg 68.5, 4 of 12 timed".
-pub fn total_line(sums: Totals) -> Text {
+pub fn total_line(session: [Split], sums: Totals) -> Text {
   "{distance_text(sums)}, with {meters_text(sums.effort_meters)} m of efforts; {timing(sums)}"
+    + ran_text(session, sums)
+}
+
+// Ends a line, as in "; ran 1800 m". It's empty if every step was run.
+fn ran_text(splits: [Split], sums: Totals) -> Text {
+  if splits.all(split => split.was_run) { return "" }
+  "; ran {meters_text(sums.effort_meters_run + sums.recovery_meters_run)} m"
 }
 
 // Names a set's efforts, as in "1000 + 2x200 @31".

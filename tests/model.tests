@@ -208,11 +208,16 @@ fn expect_same(session: Session, model: Model) {
 
 fn expect_same_running(session: Session, model: Model) {
   for step, split in session.splits { expect split.was_run == (step < model.steps_run()) }
-  for set in session.sets { expect_meters_run(set.totals, set.start, set.end, model) }
-  expect_meters_run(session.totals, 0, step_count, model)
+  for set in session.sets {
+    expect_meters_run(set.totals, set.summary, set.start, set.end, model)
+    expect set.summary.contains(": not run;") == (set.start >= model.steps_run())
+  }
+
+  total_line = session.summary.lines()[session.sets.size]
+  expect_meters_run(session.totals, total_line, 0, step_count, model)
 }
 
-fn expect_meters_run(sums: Totals, start: Size, end: Size, model: Model) {
+fn expect_meters_run(sums: Totals, line: Str, start: Size, end: Size, model: Model) {
   var efforts = 0, recoveries = 0
   for step in start..min(end, model.steps_run()) {
     if is_effort(step) { efforts += step_meters[step] } else { recoveries += step_meters[step] }
@@ -220,7 +225,36 @@ fn expect_meters_run(sums: Totals, start: Size, end: Size, model: Model) {
 
   expect sums.effort_meters_run == Meters(efforts)
   expect sums.recovery_meters_run == Meters(recoveries)
+  if end > model.steps_run() {
+    expect line.ends_with("; ran {efforts + recoveries} m")
+  } else {
+    expect not line.contains("ran")
+  }
 }
+
+// Apart from what was run, a session is just as it would be with "missed" for each stop.
+fn expect_same_as_missed(session: Session, messages: [Text]) {
+  missed = complete_conversation(whole_plan, messages.map(text => as_missed(text)), Options {})
+  expect missed.splits == session.splits.map(split => Split {
+    ..split,
+    report: split.report.map(report => Report { ..report, text: as_missed(report.text) }),
+    outcome: if split.outcome == :stopped { :missed } else { split.outcome },
+    was_run: true,
+  })
+
+  for at, line in session.summary.lines() {
+    expected = missed.summary.lines()[at]
+    (kept, _) = line.cut_text("; ran ")
+    (heading, figures) = kept.cut_text("not run")
+    if figures is some(rest) {
+      expect expected.starts_with(heading) and expected.ends_with(rest)
+    } else {
+      expect as_missed(kept) == expected
+    }
+  }
+}
+
+fn as_missed(text: Str) -> Text { text.replace("stop", "missed").replace("DNF", "missed") }
 
 fn quoted(entries: [Held]) -> Text { entries.map(held => "\"{held.report.text}\"").join(", ") }
 
@@ -241,6 +275,7 @@ test "a conversation is the model's after every message" (turns: Turns) {
     session = complete_conversation(whole_plan, messages, Options {})
     expect_same(session, model)
     expect_same_running(session, model)
+    expect_same_as_missed(session, messages)
     if turn == :ok {
       expect session.totals == before.totals and session.sets == before.sets
     }

@@ -29,6 +29,8 @@ test "a stop can be written wherever missed can, and shows in its place" {
 test "a stop counts while it's a guess, and after it's confirmed" {
   guessed = after("10x(400 @68, jog 200)", ["67 8 9 stop"])
   expect ran(guessed.totals) == (1200, 600) and guessed.splits[6].is_guess
+  expect guessed.sets[0].summary
+    == "Set 1: 10x400 @68: 67 68 69 stop - - - - - -; avg 68, 3 of 10 timed; 6000 m; ran 1800 m"
   expect guessed.questions.size == 1
   expect guessed.questions[0].starts_with(`Is this the right step for "stop"?`)
 
@@ -39,6 +41,12 @@ test "a stop counts while it's a guess, and after it's confirmed" {
 test "a stop in one set ends the later sets too" {
   session = after("3x(4x400 @68, jog 200)", ["set 1: 67 8 9 8 set 2: 70 x DNF", "ok"])
   expect session.sets.map(set => ran(set.totals)) == [(1600, 200), (800, 0), (0, 0)]
+  expect session.summary == """
+    Set 1: 4x400 @68: 67 68 69 68; avg 68; 1800 m
+    Set 2: 4x400 @68: 70 missed stop -; avg 70, 1 of 4 timed; 1800 m; ran 800 m
+    Set 3: 4x400 @68: not run; 1800 m; ran 0 m
+    Total: 5400 m, with 4800 m of efforts; avg 68.4, 5 of 12 timed; ran 2600 m
+    """
 }
 
 test "a step before a stop was run even with no time, and a stop can be taken back" {
@@ -50,34 +58,65 @@ test "a step before a stop was run even with no time, and a stop can be taken ba
   resumed = after("6x(1000 @3:00, jog 400)", messages)
   expect resumed.replaced.map(report => report.text) == ["Stop"]
   expect not steps_run(resumed).has(false) and resumed.totals.timed?.mean == 183
+  expect not resumed.summary.contains("ran")
 }
 
 test "a runner can leave out just the cool-down" {
   session = after("wu 2k, 4x400 @68, cd 2k", ["67 68 69 70 stop"])
   expect session.splits[5].outcome == :stopped and ran(session.totals) == (1600, 2000)
   expect session.questions.is_empty()
+  expect session.summary == """
+    Set 1: 4x400 @68: 67 68 69 70 (cooldown stop); avg 68.5; 5600 m; ran 3600 m
+    Total: 5600 m, with 1600 m of efforts; avg 68.5; ran 3600 m
+    """
 }
 
 test "a runner who never started has no meters and no average" {
   session = after("4x400", ["stop"])
   expect not steps_run(session).has(true) and ran(session.totals) == (0, 0)
   expect session.totals.timed is none
+  expect session.summary == """
+    Set 1: 4x400: not run; 1600 m; ran 0 m
+    Total: 1600 m, with 1600 m of efforts; 0 of 4 timed; ran 0 m
+    """
 }
 
 test "the meters run are exact" {
   session = after("2x1mi", ["5:00 dnf"])
   expect ran(session.totals) == (1609.344, 0)
-  expect session.sets[0].summary.contains("; avg 5:00, 1 of 2 timed;")
+  expect session.sets[0].summary.ends_with("; avg 5:00, 1 of 2 timed; 3218.688 m; ran 1609.344 m")
 }
 
 test "a stop that's left over says nothing about what was run" {
   session = after("4x400 @68", ["67 68 69 70 stop"])
   expect session.questions == [`Which step is "stop" for? It isn't counted.`]
-  expect ran(session.totals) == (1600, 0)
+  expect ran(session.totals) == (1600, 0) and not session.summary.contains("ran")
 }
 
 test "the first stop in the plan counts, whichever was sent first" {
   messages: List<Text> = ["effort 4: stop", "effort 2: dnf", "effort 2: 68"]
   expect steps_run(after("4x400", messages[..2])) == [true, false, false, false]
   expect steps_run(after("4x400", messages)) == [true, true, true, false]
+}
+
+test "a set whose warm-up was run shows its times" {
+  expect after("wu 2k, 2x400", ["effort 1: stop"]).sets[0].summary
+    == "Set 1: 2x400: stop -; 2800 m; ran 2000 m"
+}
+
+test "a line says what was run even if the step that wasn't has no distance" {
+  expect after("400 @68, cd 10min", ["67 cd stop"]).summary == """
+    Set 1: 400 @68: 67 (cooldown stop); avg 67; 400 m and 1 recovery by time; ran 400 m
+    Total: 400 m and 1 recovery by time, with 400 m of efforts; avg 67; ran 400 m
+    """
+}
+
+// NOTES.md has an open question about this.
+test "times after a stop are kept, and add no meters" {
+  expect after("2x3x400 @68", ["67 stop 69 70 1 0:08"]).summary == """
+    Set 1: 3x400 @68: 67 stop 69; avg 68, 2 of 3 timed; 1200 m; ran 400 m
+    Set 2: 3x400 @68: not run; avg 70.5, 2 of 3 timed; 1200 m; ran 0 m
+    Total: 2400 m, with 2400 m of efforts; avg 69.25, 4 of 6 timed; ran 400 m
+    Set 2, effort 3: what is "0:08" in full? No reading fits 63.24-75.97.
+    """
 }
