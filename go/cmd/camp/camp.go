@@ -103,7 +103,7 @@ func (c *camp) diary(athlete string) string {
 		for _, set := range session.Sets {
 			fmt.Fprintln(&pages, "  "+set.Summary)
 		}
-		distance += session.Totals.EffortDistance
+		distance += session.Totals.EffortDistanceRun
 	}
 	return fmt.Sprintf("%s%s has %v of efforts.", &pages, athlete, distance)
 }

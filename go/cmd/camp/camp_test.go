@@ -63,6 +63,24 @@ func TestAConversation(t *testing.T) {
 	}
 }
 
+func TestADiaryAddsUpTheEffortsThatWereRun(t *testing.T) {
+	state := camp{diaries: map[string]map[int]*shorthand.Session{}}
+	for _, turn := range []struct{ message, meters string }{
+		{"coach: 10x(400 @68, jog 200)", "0"},
+		{"Faith: 67 8 9 stop", "1200"},
+		{"Faith: ok", "1200"},
+		{"coach: 2x1mi", "1200"},
+		{"Faith: 5:00 dnf", "2809.344"},
+		{"Faith: effort 2: missed", "4418.688"},
+	} {
+		state.answer(turn.message)
+		diary := state.answer("Faith: diary")
+		if !strings.HasSuffix(diary, "Faith has "+turn.meters+" m of efforts.") {
+			t.Errorf("after %q, got:\n%s", turn.message, diary)
+		}
+	}
+}
+
 func TestALongMessageIsOnlyRefused(t *testing.T) {
 	messages := "coach: 400\nFaith: 67\nKip: " + strings.Repeat("67 ", 30_000) + "\nFaith: diary\n"
 	var got strings.Builder
