@@ -88,3 +88,19 @@ func TestTheLargestConversations(t *testing.T) {
 		expect(t, len(session.Replaced), 4999)
 	}
 }
+
+func TestTheLargestSessionsWithStops(t *testing.T) {
+	options := DefaultOptions()
+	options.MaxSteps = 5000
+
+	// Every entry is a stop, and every step is a set.
+	session := complete(t, strings.Repeat("1x1000k, ", 4999)+"1x1000k", strings.Repeat("stop ", 5000), options)
+	expect(t, session.Totals.EffortDistanceRun, 0)
+	expect(t, strings.Count(session.Summary, "not run"), 5000)
+
+	// The stop is on the last step, and the whole session is read again for each "ok".
+	messages := append([]string{strings.Repeat("x ", 4999) + "dnf"}, slices.Repeat([]string{"ok"}, 99)...)
+	session = converse(t, "5000x1000k", messages, options)
+	expect(t, session.Totals.EffortDistanceRun, 4_999_000_000*Meter)
+	expect(t, strings.HasSuffix(session.Summary, "; ran 4999000000 m"), true)
+}
