@@ -90,7 +90,9 @@ export fn complete(shorthand: Str, reply_text: Str, options: Options) -> Session
     every split in result.splits { splits.has_runnable_range(split, options.paces) }
   }
 
+  claim if succeeds { splits.are_run_until_stop(result.splits) }
   claim if succeeds { is_added_up(result) }
+  claim if succeeds { credits_running_fairly(result) }
 
   // A recovery stays with the set before it.
   claim if succeeds {
@@ -145,7 +147,9 @@ export fn complete_conversation(shorthand: Str, messages: [Text], options: Optio
     every split in result.splits { splits.has_runnable_range(split, options.paces) }
   }
 
+  claim if succeeds { splits.are_run_until_stop(result.splits) }
   claim if succeeds { is_added_up(result) }
+  claim if succeeds { credits_running_fairly(result) }
   claim if succeeds {
     every set in result.sets { set.start == 0 or result.splits[set.start].step.is_effort() }
   }
@@ -273,6 +277,7 @@ fn session_of(
 ) -> Session {
   claim result.splits == filled and result.leftovers == leftovers and result.replaced == replaced
   claim is_added_up(result)
+  claim if splits.are_run_until_stop(filled) { credits_running_fairly(result) }
   claim every set in result.sets {
     set.start == 0 or set_numbers[set.start] != set_numbers[set.start - 1]
   }
@@ -282,6 +287,7 @@ fn session_of(
 
   sets = divide(filled, set_numbers)
   sums = totals.add_up(filled)
+  proof totals.running_ends_at_stop(sums, filled)
   questions = questions_about(filled, sets, unconfirmed)
   text = whole_summary(sets, summary.total_line(filled, sums), questions)
   Session { splits: filled, sets, totals: sums, leftovers, replaced, summary: text, questions }
@@ -303,6 +309,14 @@ spec fn is_added_up(session: Session) -> Bool {
   totals.is_right(session.totals, session.splits) and are_sets_of(session.sets, session.splits)
 }
 
+// A runner is credited with the plan's meters up to their first stop, or all of them if there's
+// none. They never get more than the plan's, in the session or in a set.
+spec fn credits_running_fairly(session: Session) -> Bool {
+  totals.is_run_up_to_stop(session.totals, session.splits)
+    and totals.is_within_plan(session.totals)
+    and every set in session.sets { totals.is_within_plan(set.totals) }
+}
+
 // Each split is in just one set, and each set's totals are those of its own splits.
 spec fn are_sets_of(sets: [SessionSet], filled: [Split]) -> Bool {
   (sets.last()?.end else 0) == filled.size and every at, set in sets {
@@ -315,6 +329,7 @@ spec fn are_sets_of(sets: [SessionSet], filled: [Split]) -> Bool {
 fn divide(filled: [Split], set_numbers: [Int]) -> List<SessionSet> {
   require set_numbers.size == filled.size
   claim are_sets_of(result, filled)
+  claim every set in result { totals.is_within_plan(set.totals) }
   claim every set in result {
     set.start == 0 or set_numbers[set.start] != set_numbers[set.start - 1]
   }

@@ -129,19 +129,37 @@ fn could_be_decimal(piece: Str) -> Bool {
 }
 
 fn parse_entry(edit input: Scanner) -> Entry {
+  spec reply = (old input).text
+  spec from = (old input).offset()
+  spec is_at_entry = (old input).rest == reply[from..] and reply.skip(from, gaps) == from
+  claim if succeeds and is_at_entry { entry_end(reply, from, result) == input.offset() }
+
   start = input.offset()
   var word = input.eat_until_one_of(separators)
+  spec first_end = input.offset()
+  prove if is_at_entry {
+    first_end == word_end(reply, from) and word == reply[from..first_end]
+  }
+
   is_recovery = notation.recovery_named(word.lower_ascii()) is not none
+  prove is_recovery == is_label(word)
   if is_recovery {
-    _ = input.skip_to_token()
+    input.skip_while(white_space)
+    prove if is_at_entry { input.rest == reply[input.offset()..] }
     word = input.eat_until_one_of(separators)
   }
 
   mark = read_mark(word) else fail input.error_at(start, `expected a time, or "missed"`)
+  prove word.size > 0
+  spec word_start = if is_recovery { reply.skip(first_end, gaps) } else { from }
+  prove if is_at_entry { input.offset() == word_end(reply, word_start) }
+  prove if is_at_entry { word == reply[word_start..input.offset()] }
   Entry { text: input.text_since(start), mark, is_recovery }
 }
 
 fn read_mark(word: Str) -> Mark? {
+  claim if result is some(mark) { word.size > 0 and spells(word, mark) }
+
   match word.lower_ascii() {
     "missed" | "miss" | "x" | "-" | "?" => :missed
     "stop" | "dnf" => :stop

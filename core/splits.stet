@@ -83,6 +83,13 @@ pub spec fn are_runnable(splits: [Split]) -> Bool {
   every split in splits { not is_too_fast(split.outcome, split.step) }
 }
 
+// A step was run just when neither it nor any step before it has a stop.
+pub spec fn are_run_until_stop(splits: [Split]) -> Bool {
+  every at, split in splits {
+    split.was_run == every before in 0..at + 1 { splits[before].outcome != :stopped }
+  }
+}
+
 // An entry such as "jog 1:10" is never taken for an effort's.
 pub spec fn keeps_labels_off_efforts(splits: [Split], entries: [Entry]) -> Bool {
   every split in splits {
@@ -188,6 +195,7 @@ pub fn fill(steps: [Step], entries: [Entry], paces: Paces) -> List<Split> {
   claim doubts_recoveries(result, entries, paces)
   claim are_judged_by(result, paces)
   claim are_runnable(result)
+  claim are_run_until_stop(result)
   claim every split in result { has_runnable_range(split, paces) }
 
   placements = align.align(steps, entries, paces)
@@ -225,6 +233,7 @@ pub fn read_all(steps: [Step], filed: [Filed?], paces: Paces) -> List<Split> {
   claim every at, split in result { is_read_from(split, filed[at]) }
   claim are_judged_by(result, paces)
   claim are_runnable(result)
+  claim are_run_until_stop(result)
   claim every split in result { has_runnable_range(split, paces) }
 
   var splits = List<Split>(), last_times = Map<Step, Time>(), was_run = true
@@ -236,6 +245,8 @@ pub fn read_all(steps: [Step], filed: [Filed?], paces: Paces) -> List<Split> {
 
     invariant every other: Step { last_times.get(other) == last_time(splits, other) }
     invariant are_runnable(splits)
+    invariant are_run_until_stop(splits)
+    invariant was_run == every split in splits { split.outcome != :stopped }
     invariant are_judged_by(splits, paces)
     invariant every split in splits { has_runnable_range(split, paces) }
 
@@ -250,6 +261,7 @@ pub fn read_all(steps: [Step], filed: [Filed?], paces: Paces) -> List<Split> {
 
 fn split_for(step: Step, filed: Filed?, was_run: Bool, paces: Paces, last: Time?) -> Split {
   claim result.step == step and is_read_from(result, filed)
+  claim result.was_run == was_run
   claim not is_too_fast(result.outcome, step)
   claim is_judged_by(result, paces, last)
   claim if last is none or (last is some(time) and step.could_take(time)) {
@@ -309,11 +321,13 @@ pub fn leftovers(splits: [Split], entries: [Entry]) -> List<Report> {
   reports.filter(report => not splits.any(split => split.uses(report.position)))
 }
 
-// Whether two sessions have the same steps, with the same times, ranges and off-pace marks.
+// Whether two sessions have the same steps, with the same times, ranges and off-pace marks, and
+// the same ones were run.
 pub spec fn have_same_times(one: [Split], other: [Split]) -> Bool {
   one.size == other.size and every at, split in one {
     split.step == other[at].step
       and split.outcome == other[at].outcome
+      and split.was_run == other[at].was_run
       and split.allowed == other[at].allowed
       and split.is_off_pace == other[at].is_off_pace
   }
@@ -331,6 +345,7 @@ pub proof fn reading_is_settled(one: [Split], other: [Split], paces: Paces, coun
   require 0 <= count <= one.size, one.size == other.size
   require are_judged_by(one, paces), are_judged_by(other, paces)
   require are_runnable(one), are_runnable(other)
+  require are_run_until_stop(one), are_run_until_stop(other)
   require every at, split in one { are_of_same_entry(split, other[at]) }
   decreases count
 

@@ -53,6 +53,11 @@ pub spec fn timed_millimeters(split: Split) -> Int {
   if counts_as_timed(split) { plan.millimeters(split.step, true) } else { 0 }
 }
 
+// What a split adds to the meters run in efforts, or to those run in recoveries.
+pub spec fn millimeters_run(split: Split, of_efforts: Bool) -> Int {
+  if split.was_run { plan.millimeters(split.step, of_efforts) } else { 0 }
+}
+
 // Whether `quotient` is `dividend / divisor`, to the nearest whole number. A half rounds up.
 pub spec fn is_nearest(quotient: Int, dividend: Int, divisor: Int) -> Bool {
   -divisor < 2 * (quotient * divisor - dividend) <= divisor
@@ -89,11 +94,25 @@ pub spec fn are_alike(splits: [Split]) -> Bool {
 pub spec fn is_right(totals: Totals, splits: [Split]) -> Bool {
   totals.effort_meters.units == splits.sum(split => plan.millimeters(split.step, true))
     and totals.recovery_meters.units == splits.sum(split => plan.millimeters(split.step, false))
+    and totals.effort_meters_run.units == splits.sum(split => millimeters_run(split, true))
+    and totals.recovery_meters_run.units == splits.sum(split => millimeters_run(split, false))
     and totals.efforts == splits.count(split => split.step.kind == :effort)
     and totals.unmeasured
       == splits.count(split => split.step.distance is none and split.step.kind != :rest)
     and is_from_known_times(totals.timed, splits)
     and if totals.timed is some(figures) { (figures.mean is not none) == are_alike(splits) }
+}
+
+pub spec fn is_within_plan(totals: Totals) -> Bool {
+  0 <= totals.effort_meters_run <= totals.effort_meters
+    and 0 <= totals.recovery_meters_run <= totals.recovery_meters
+}
+
+// This goes by the stops themselves, and not by which steps are marked as run.
+pub spec fn is_run_up_to_stop(totals: Totals, session: [Split]) -> Bool {
+  done = session[..session.find_where(split => split.outcome == :stopped) else session.size]
+  totals.effort_meters_run.units == done.sum(split => plan.millimeters(split.step, true))
+    and totals.recovery_meters_run.units == done.sum(split => plan.millimeters(split.step, false))
 }
 
 spec fn run_of(split: Split) -> Run? {
@@ -103,6 +122,7 @@ spec fn run_of(split: Split) -> Run? {
 
 pub fn add_up(splits: [Split]) -> Totals {
   claim is_right(result, splits)
+  claim is_within_plan(result)
 
   // No average is faster than all the times that the runner has.
   claim if result.timed?.mean is some(mean) {
@@ -116,6 +136,8 @@ pub fn add_up(splits: [Split]) -> Totals {
   for at, split in splits {
     invariant effort_meters.units == splits[..at].sum(done => plan.millimeters(done.step, true))
     invariant recovery_meters.units == splits[..at].sum(done => plan.millimeters(done.step, false))
+    invariant effort_meters_run.units == splits[..at].sum(done => millimeters_run(done, true))
+    invariant recovery_meters_run.units == splits[..at].sum(done => millimeters_run(done, false))
     invariant runs.size == splits[..at].count(counts_as_timed)
     invariant runs.sum(run => run.time.units) == splits[..at].sum(timed_hundredths)
     invariant runs.sum(run => run.distance.units) == splits[..at].sum(timed_millimeters)
@@ -150,6 +172,30 @@ pub proof fn follow_from_times(one: [Split], other: [Split]) {
   }
 }
 
+pub proof fn running_ends_at_stop(totals: Totals, session: [Split]) {
+  require is_right(totals, session)
+  claim if splits.are_run_until_stop(session) { is_run_up_to_stop(totals, session) }
+
+  if splits.are_run_until_stop(session) {
+    spec end = session.find_where(split => split.outcome == :stopped) else session.size
+    only_steps_run_count(session, end, session.size)
+  }
+}
+
+proof fn only_steps_run_count(session: [Split], end: Int, count: Int) {
+  require 0 <= end <= session.size, 0 <= count <= session.size
+  require every at, split in session { split.was_run == (at < end) }
+  decreases count
+
+  spec done = session[..min(end, count)]
+  claim session[..count].sum(split => millimeters_run(split, true))
+    == done.sum(split => plan.millimeters(split.step, true))
+  claim session[..count].sum(split => millimeters_run(split, false))
+    == done.sum(split => plan.millimeters(split.step, false))
+
+  if count > 0 { only_steps_run_count(session, end, count - 1) }
+}
+
 proof fn only_one_is_right(a: Totals, b: Totals, one: [Split], other: [Split]) {
   require splits.have_same_times(one, other), is_right(a, one), is_right(b, other)
   claim a == b
@@ -159,6 +205,8 @@ proof fn only_one_is_right(a: Totals, b: Totals, one: [Split], other: [Split]) {
   prove one.count(counts_as_timed) == other.count(counts_as_timed)
   prove are_alike(one) == are_alike(other)
   prove a.effort_meters == b.effort_meters and a.recovery_meters == b.recovery_meters
+  prove a.effort_meters_run == b.effort_meters_run
+    and a.recovery_meters_run == b.recovery_meters_run
   prove a.efforts == b.efforts and a.unmeasured == b.unmeasured
 
   if a.timed is some(x) and b.timed is some(y) {
