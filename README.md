@@ -1,6 +1,6 @@
 # Track Session Shorthand
 
-A library for Go that reads a coach's shorthand and a runner's abbreviated splits, and works out which time belongs to which effort. The runner can then answer, correct and confirm. It's written in Stet, and keeps no state.
+A library for Go that reads a coach's shorthand and a runner's abbreviated splits, and works out which time belongs to which effort. The runner can then answer, correct and confirm, or say that they stopped. It's written in Stet, and keeps no state.
 
 ## Try it
 You need Stet, Go and a C compiler.
@@ -42,6 +42,16 @@ Set 1, effort 4: is "4:10" right? It's counted, but it's far outside 2:47.4-3:12
 Set 1: 4x1000 @3:00: 3:01 3:02 3:00 4:10!; avg 3:18.25; 4000 m
 ```
 
+A runner who pulls up writes `stop` or `dnf` for the first step that they didn't run:
+```text
+> coach: 10x(400 @68, jog 200)
+Sent, with 4000 m of efforts.
+> Faith: 67 8 9 stop
+Set 1: 10x400 @68: 67 68 69 stop - - - - - -; avg 68, 3 of 10 timed; 6000 m; ran 1800 m
+Is this the right step for "stop"? Write "missed" for an effort with no time, and "jog" before a recovery's.
+```
+The line's `ran` has efforts and recoveries together, and her diary gets the 1200 m of efforts. A set that she never began says `not run`.
+
 ## Call it from Go
 Add the module with `go mod edit -require shorthand@v0.0.0 -replace shorthand=PATH/go`, and import `"shorthand"`.
 
@@ -64,6 +74,8 @@ messages := []string{"3:01 2 3:00 4", "3:02 3:04"}
 session, err := shorthand.CompleteConversation("4x1000 @3:00", messages, shorthand.DefaultOptions())
 ```
 Drop a message that's refused, which a `Problem`'s `MessageIndex` points to. Each entry in the result has its `MessageIndex` and its `Position` there, and is on a step, in `Leftovers` or in `Replaced`. Your service has to tell runners how to answer.
+
+Each `Split` says whether it `WasRun`. The `Totals` of each set and of the session have `EffortDistanceRun` and `RecoveryDistanceRun`, beside the plan's distances.
 
 go/session.go has the result's types, and go/cmd/camp is a small caller that keeps messages and diaries. `Options` sets the tolerance, the paces for steps with no target, and the limit of 1,000 steps, which is also the most entries in all of a runner's messages together. There can be 100 messages. Replaced entries still count toward the limit on entries, so a runner who has reached either limit can't correct anything, even with `all:`.
 
@@ -89,7 +101,8 @@ These are refused as slips, with a message that shows how to write such a thing:
 | A whole time | `67`, `67.5`, `1:07`, `1.07` |
 | Without its colon | `107`, `215.5` |
 | Its last digit, or its seconds | `8`, `8.5`, `08` |
-| No time | `missed`, `x`, `-`, `?` |
+| Run, with no time | `missed`, `x`, `-`, `?` |
+| Not run, nor the rest of the session | `stop`, `dnf` |
 | A recovery's time | `1:10`, or `jog 1:10` to leave no doubt |
 
 **Write hundredths in full,** as in `68.31`. `8.31` means 8.31 seconds or 8:31, and never 68.31.
@@ -110,14 +123,15 @@ A message that begins with a heading may have more, as in `set 1: 67 8 9 8 set 3
 ## How it decides
 Rules 1 and 2 place the entries of one reply or heading, and an entry never moves after that. The others read the whole session again after each message, so mending one time can mend, or put in doubt, the short times after it.
 
-1. **One entry for each effort.** If the entries with no recovery label are exactly as many as the efforts, they go to the efforts in order, whatever their pace. `missed` counts as an entry. A labeled entry goes to a recovery at its place in that order, or is handed back if none is free. If the paces would have put an entry elsewhere, or can't settle it, the runner is asked.
+1. **One entry for each effort.** If the entries with no recovery label are exactly as many as the efforts, they go to the efforts in order, whatever their pace. `missed` and `stop` count as entries. A labeled entry goes to a recovery at its place in that order, or is handed back if none is free. If the paces would have put an entry elsewhere, or can't settle it, the runner is asked.
 2. **Any other reply.** Times go to the steps in order, and recoveries needn't be timed. The alignment with the fewest surprises wins. A surprise is a time that's over 25% from its target, an effort that's passed over, a time with no step, or a reply that stops early. Then efforts come before recoveries, and then the most times on pace. If several alignments are equally good, the runner is asked, and one that gives an entry to every step from the first effort to the last is chosen if there is one. So the last jog needn't be timed. Otherwise one that passes over the fewest efforts is chosen. While steps remain, an entry is only handed back if it's labeled or doesn't suit the next effort. If any entry is a surprise for the effort that it went to, the runner is also asked about every unlabeled entry that went to a recovery, since those may be efforts too.
 3. **Digits.** The allowed range is 7% either side of the target, stretched to take in 7% either side of the runner's last time for the same step. With no target it's just the latter, or before there is a last time, 1:40 to 6:00 per km for an effort and 3:30 to 20:00 for a recovery. A short time that makes sense as it stands is left alone. Otherwise, if several readings fit, or none, the step gets no time and the runner is asked.
 4. **A missing colon.** A runner's number from 100 to 9959 whose last two whole digits are below 60 has two readings: `215` is 215 seconds or 2:15. Any decimals go with both, and either can make it suit a step. If exactly one fits the allowed range, it's taken, as written if it's the seconds and as restored if it's the other. If both fit, or neither, the step gets no time and the runner is asked. A number such as `181` is just seconds, and a coach's numbers never have a second reading.
 5. **A time that nobody could run.** If those rules give a time that's faster than 1:20 per km over its step's distance, the entry keeps its step, the step gets no time, and the runner is asked for it in full. No other reading is tried. This goes for a recovery with a distance too.
 6. **A likely typo.** If an effort's counted time is below three quarters of the fast end of its allowed range, or above five quarters of the slow end, the runner is asked whether it's right. It's still counted and stretches the range. They're asked until they confirm or replace it.
+7. **A stop.** `stop` is placed, guessed, confirmed, left over and replaced just as `missed` is. Every step before the first one that has a `stop` was run, timed or not, and no other was. So a later time adds no meters, though it's still in the averages, until the `stop` is replaced. A `stop` that's left over or replaced says nothing.
 
-The times alone can't always say what a runner meant. **A runner who stops early and also times the jogs should label them.** To `4x(400 @68, jog 200)`, the reply `67, 1:30, 68, 1:32` is four 400s, with questions, and `67, jog 1:30, 68, jog 1:32` is two.
+The times alone can't always say what a runner meant. **A runner who stops early and also times the jogs should label them,** even with a `stop`. To `4x(400 @68, jog 200)`, the reply `67, 1:30, 68, 1:32` is four 400s, with questions, and `67, jog 1:30, 68, jog 1:32` is two.
 
 **A slip that's within the bounds above is taken as meant,** with no question. To `1000 @3:00`, a `2:20` that was typed for 3:20 is counted, and only marked off pace. To `6x(800 @2:15, jog 400)`, the reply `2:15, 2:56` is an 800 and a jog, even if the runner faded. A lone `67,5` is two times, and a coach's `rest 150` is 150 seconds.
 
@@ -125,7 +139,7 @@ The times alone can't always say what a runner meant. **A runner who stops early
 These are proved of every session that the library returns.
 
 **The reply,** from `Complete`
-- Its entries are the runner's words, all of them and in order. Each label, time and way of shortening a time is read as it's spelled.
+- Its entries are the runner's words, all of them and in order. Each label, time, `stop` and way of shortening a time is read as it's spelled.
 - Each entry is used at most once, and in order. Those that aren't used are handed back, once each, and nothing else is. No effort gets a labeled entry.
 - If there's one unlabeled entry for each effort, each effort gets its own, in order.
 - Any other reply has the fewest surprises that rule 2 allows, and each entry that's handed back is one. So if the entries suit the efforts in turn, none is handed back unless there are more than the efforts.
@@ -134,7 +148,7 @@ These are proved of every session that the library returns.
 **A conversation,** given how each message was parsed
 - Every entry is in exactly one place: on a step, left over or replaced. It has its own words, message and position, and no other entry is listed. Leftovers and replaced entries are in the order sent. No effort gets a labeled entry.
 - Taking in a message never moves an earlier entry to another step. Of the earlier entries, it replaces just those that it names, or that are on a step with an "in full?" or "right?" question if it's answers. It leaves the rest as they are, unless it's `ok`.
-- `ok` changes no time, off-pace mark or total. It confirms just the guesses, likely typos and leftovers that there are then, and nothing else confirms one.
+- `ok` changes no time, off-pace mark or total, nor which steps were run. It confirms just the guesses, likely typos and leftovers that there are then, and nothing else confirms one.
 - A heading's entries go to steps that it names, in order, or are left over. A first reply, a set's entries and those of `all:` are placed by the alignment that `Complete` uses, which has the proofs above.
 
 **The times**
@@ -143,11 +157,13 @@ These are proved of every session that the library returns.
 - Digits are restored only when exactly one reading fits that range, and that reading is then always taken. A time above zero that's written in full is kept as it is.
 - A short time is counted as it stands just when it's in the range, or when no reading fits and it's at most a quarter faster than the range. A wild last time can stretch that range a long way, but never to more than the tolerance under 1:20 per km.
 - A number that may lack its colon is counted when exactly one of its two readings fits that range, and never otherwise.
-- A step has a time only if the runner gave one. It's missed only if they said so, and unreported only if it has no entry.
+- A step has a time only if the runner gave one. It's missed or stopped only if they said so, and unreported only if it has no entry.
 
 **The plan and the totals,** given how the shorthand was parsed
-- The steps are the plan's, in its order, and the distances are exactly the plan's, multiplied out.
+- The steps are the plan's, in its order, and the planned distances are exactly the plan's, multiplied out.
 - Each step is in just one set, and each set's distances are those of its steps. Only the first set can begin with a recovery.
+- A step was run just when neither it nor any step before it has a `stop`. So if no step has one, every step was run.
+- The meters run in efforts and in recoveries are exactly those of the steps that were run, and never more than the plan's, in each set and in the session.
 - Total times, averages and paces count only the efforts that have a time, and are absent if none has. There's a mean just when those efforts are of one distance.
 
 **The questions**
@@ -161,6 +177,7 @@ These are only tested:
 - How a message is split into headings, which later messages are refused, and that a single plain reply gets the same answer from both calls.
 - That each answer goes to its own question's step and keeps its guess, that an effort's heading never makes a guess, and that a heading's numbers are those in the questions. Drawn conversations are compared with a plain model after every message.
 - The choice among alignments with equally few surprises, that an entry isn't handed back while it suits the next effort, which recovery gets a labeled entry under rule 1, and which other steps are marked as guesses. These are compared with a model that tries every alignment.
+- That a `stop` is otherwise treated just as `missed` is, and the summary's `stop`, `not run` and `ran`. Each drawn conversation is also sent with `missed` for every `stop`, and the steps and summaries are compared.
 - Which effort begins a set, the default options, the rest of the summary's wording and figures, and the Go wrapper, which is also run under constant garbage collection.
 
 The options' limits, indexes and sums are checked at run time, where a failure becomes a Go error.
