@@ -136,7 +136,7 @@ The times alone can't always say what a runner meant. **A runner who stops early
 **A slip that's within the bounds above is taken as meant,** with no question. To `1000 @3:00`, a `2:20` that was typed for 3:20 is counted, and only marked off pace. To `6x(800 @2:15, jog 400)`, the reply `2:15, 2:56` is an 800 and a jog, even if the runner faded. A lone `67,5` is two times, and a coach's `rest 150` is 150 seconds.
 
 ## What's proved, and what's tested
-These are proved of every session that the library returns.
+These are proved of every session that the library returns. Times and meters are proved for the steps that the entries were put on, and those may not be the steps that the runner meant, even when nothing is asked.
 
 **The reply,** from `Complete`
 - Its entries are the runner's words, all of them and in order. Each label, time, `stop` and way of shortening a time is read as it's spelled.
@@ -146,16 +146,16 @@ These are proved of every session that the library returns.
 - If any entry is a surprise for the effort that it went to, every unlabeled entry that went to a recovery is marked as a guess.
 
 **A conversation,** given how each message was parsed
-- Every entry is in exactly one place: on a step, left over or replaced. It has its own words, message and position, and no other entry is listed. Leftovers and replaced entries are in the order sent. No effort gets a labeled entry.
-- Taking in a message never moves an earlier entry to another step. Of the earlier entries, it replaces just those that it names, or that are on a step with an "in full?" or "right?" question if it's answers. It leaves the rest as they are, unless it's `ok`.
+- Every entry is in exactly one place: on a step, left over or replaced. It keeps its words, and says which message it came from and where. Nothing else is listed. Leftovers and replaced entries are in the order sent. No effort gets a labeled entry.
+- A message never moves an earlier entry to another step. A heading replaces just the entries that it names, and answers replace just those with an "in full?" or "right?" question. Other entries stay as they are, unless `ok` confirms them.
 - `ok` changes no time, off-pace mark or total, nor which steps were run. It confirms just the guesses, likely typos and leftovers that there are then, and nothing else confirms one.
-- A heading's entries go to steps that it names, in order, or are left over. A first reply, a set's entries and those of `all:` are placed by the alignment that `Complete` uses, which has the proofs above.
+- A heading's entries go to steps that it names, in order, or are left over. Which entries get a step, and which step, is only tested, for a first reply too. They should be placed just as `Complete` places them.
 
 **The times**
 - No step has a time that's faster than 1:20 per km. Where the rules below would count one, the step gets no time, and that's their only exception.
 - A step's allowed range is the one in rule 3, from its target, the options and the runner's last time for the same step. A time is marked off pace just when it's outside the range that its step would have with no last time.
 - Digits are restored only when exactly one reading fits that range, and that reading is then always taken. A time above zero that's written in full is kept as it is.
-- A short time is counted as it stands just when it's in the range, or when no reading fits and it's at most a quarter faster than the range. A wild last time can stretch that range a long way, but never to more than the tolerance under 1:20 per km.
+- A short time is counted as it stands just when it's in the range, or when no reading fits and it's at most a quarter faster than the range. A wild last time can stretch that range a long way, but its fast end stops at 1:20 per km, less the tolerance.
 - A number that may lack its colon is counted when exactly one of its two readings fits that range, and never otherwise.
 - A step has a time only if the runner gave one. It's missed or stopped only if they said so, and unreported only if it has no entry.
 
@@ -167,9 +167,10 @@ These are proved of every session that the library returns.
 - Total times, averages and paces count only the efforts that have a time, and are absent if none has. There's a mean just when those efforts are of one distance.
 
 **The questions**
-- Each entry that couldn't be read, gives an effort a time that's over a quarter outside its allowed range, is marked as a guess or is left over is quoted in a question about that, unless the runner has confirmed it in that way. Nothing else is asked, and the summary has every question.
+- Every entry that couldn't be read is quoted in a question. So is every guess, likely typo and leftover, until it's confirmed. That `Complete` treats nothing as confirmed is only tested.
+- There are no other questions, and the summary has them all. That a question quotes no other entries is only tested.
 
-It's also proved that `Complete` refuses two messages that can be parsed only if one is over the step limit. In the shorthand, each count, distance and time is proved to be read exactly from its digits and its unit, and a pace to be scaled to within a hundredth. In both messages, the value of a single number is left to Stet's standard library.
+It's also proved that if the shorthand and the reply can both be parsed, `Complete` refuses them only when one is over the step limit. In the shorthand, each count, distance and time is proved to be read exactly from its digits and its unit, and a pace to be scaled to within a hundredth. In both messages, the value of a single number is left to Stet's standard library.
 
 These are only tested:
 - The shorthand's grammar: which number is which, what each word and unit means, and what's refused. Drawn plans are written out in every spelling and read back.
