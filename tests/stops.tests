@@ -120,3 +120,38 @@ test "times after a stop are kept, and add no meters" {
     Set 2, effort 3: what is "0:08" in full? No reading fits 63.24-75.97.
     """
 }
+
+fn guesses(session: Session) -> List<Text> {
+  session.splits.filter(split => split.is_guess).filter_map(split => split.report?.text)
+}
+
+test "a runner who fades on a ladder and stops gets just the efforts that they ran" {
+  heading = each("", "set 1: ", "all: ")
+  short = after("200 @32, 1600 @4:40, 800 @2:28", ["{heading}35 stop"])
+  expect short.sets[0].summary
+    == "Set 1: 200 @32 + 1600 @4:40 + 800 @2:28: 35! stop -; avg 35, 1 of 3 timed; 2600 m; ran 200 m"
+  expect short.questions.is_empty()
+
+  long = after("800 @2:20, 1000 @2:55, 1200 @3:30, 1600 @4:45", ["{heading}2:21 3:20 stop"])
+  expect long.summary.contains(": 2:21 3:20! stop -;") and ran(long.totals) == (1800, 0)
+  expect long.questions.is_empty()
+}
+
+const ladder = "200 @30, 400 @64, 600 @1:40, 800 @2:20, 1000 @3:00"
+
+test "a very slow time keeps its effort if it's off pace for the next one too" {
+  session = after(ladder, ["31 66 2:10 stop"])
+  expect session.summary.contains(": 31 66 2:10! stop -;") and ran(session.totals) == (1200, 0)
+  expect guesses(session) == ["2:10", "stop"]
+}
+
+test "the entries after an effort that's passed over are guesses, with or without a stop" {
+  (shorthand, answer, times, doubted) = each(
+    (ladder, "31 66 2:15 stop", "31 66 - 2:15 stop", "2:15 stop"),
+    ("200 @30, 400 @64, 800 @2:20", "31 2:21", "31 - 2:21", "2:21"),
+  )
+
+  session = after(shorthand, [answer])
+  expect session.summary.contains(": {times};") and guesses(session).join(" ") == doubted
+  expect session.questions.size == 1 and after(shorthand, [answer, "ok"]).questions.is_empty()
+}
