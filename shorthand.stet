@@ -84,6 +84,7 @@ export fn complete(shorthand: Str, reply_text: Str, options: Options) -> Session
     splits.doubts_recoveries(result.splits, reply.parse(reply_text), options.paces)
   }
 
+  claim if succeeds { splits.doubts_entries_after_gap(result.splits) }
   claim if succeeds { splits.are_judged_by(result.splits, options.paces) }
   claim if succeeds { splits.are_runnable(result.splits) }
   claim if succeeds {

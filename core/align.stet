@@ -86,6 +86,12 @@ pub fn align(steps: [Step], entries: [Entry], paces: Paces) -> List<Placement?> 
     }
   }
 
+  claim every at, placement in result {
+    if placement is some(placed) and not placed.is_guess {
+      every before in 0..at { not steps[before].is_effort() or result[before] is not none }
+    }
+  }
+
   slots = steps.map(step => Slot {
     is_effort: step.is_effort(),
     expected: paces.expected(step),
@@ -333,7 +339,7 @@ fn choose_moves(
   var choices = List<List<Choice>>(), stopping = Cost {}
 
   for step, slot in reverse slots {
-    invariant stopping.surprises == Int(surprises.has_effort_from(slots, step))
+    invariant stopping.surprises == surprises.for_stopping(slots, entries, step)
     invariant if leftover_surprises == 1 {
       every at, cost in later { cost.surprises == fewest(slots, entries, step, at) }
     }

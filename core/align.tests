@@ -124,7 +124,7 @@ fn every_walk(runs: [Run], said: [Said], step: Int, walk: Walk) -> List<Walk> {
     return [
       Walk {
         ..walk,
-        surprises: walk.surprises + min(efforts, 1),
+        surprises: walk.surprises + Int(efforts > 0 and said.last() != :stop),
         unreported: walk.unreported + efforts,
       },
     ]
@@ -206,7 +206,11 @@ fn compare_with_model(runs: [Run], said: [Said]) {
     placed = placement else continue
     has_rival = rivals.any(walk => walk.fates[placed.entry] != fates[placed.entry])
     may_be_effort = not is_effort(runs[step]) and not is_labeled(said[placed.entry])
-    expect placed.is_guess == (has_rival or (may_be_effort and chosen.has_surprising_effort))
+    follows_gap = List
+      .filled_by(step, before => before)
+      .any(before => is_effort(runs[before]) and not chosen.fates.has(before))
+    expect placed.is_guess
+      == (has_rival or follows_gap or (may_be_effort and chosen.has_surprising_effort))
   }
 }
 

@@ -104,7 +104,7 @@ proof fn stopping_counts_once(positions: [Size?], slots: [Slot], entries: [Entry
 
   spec end = surprises.end_of(positions)
   claim surprises.count_before(positions, slots, entries, end)
-      + Int(surprises.has_effort_from(slots, end))
+      + surprises.for_stopping(slots, entries, end)
     <= surprises.count_before(positions, slots, entries, slots.size)
 
   spec after = range_list(end, slots.size)

@@ -127,6 +127,11 @@ pub fn Conversation.hear(edit self, said: Message) fails Refusal {
     }
   }
 
+  // A first reply is doubted as if it had the heading "all".
+  claim if said is :plain(_) and (old @sent).is_empty() {
+    doubts_after_gap(:all, @sent, @steps, @set_numbers)
+  }
+
   // Saying "ok" never changes a time or a total.
   claim if said is :ok { splits.have_same_times(@splits(), (old self).splits()) } by {
     splits.reading_is_settled(@splits(), (old self).splits(), @paces, @steps.size)
@@ -185,6 +190,10 @@ fn Conversation.follow(edit self, section: Section) fails Refusal {
   claim if succeeds { is_extended(@sent, old @sent, section.entries) }
   claim if succeeds {
     keeps_to(section.heading, @sent[(old @sent).size..], @steps, @set_numbers)
+  }
+
+  claim if succeeds {
+    doubts_after_gap(section.heading, @sent[(old @sent).size..], @steps, @set_numbers)
   }
 
   claim if succeeds {

@@ -169,3 +169,23 @@ spec fn keeps_to(heading: Heading, entries: [Sent], steps: [Step], set_numbers: 
     }
   }
 }
+
+// If a heading's entries pass over an effort that it names, each one on a later step is a guess.
+spec fn doubts_after_gap(
+  heading: Heading,
+  entries: [Sent],
+  steps: [Step],
+  set_numbers: [Int],
+) -> Bool {
+  every sent in entries {
+    if sent.place is :step(at) and not sent.is_guess {
+      every before, step in steps {
+        if before < at
+            and step.kind == :effort
+            and names(heading, :step(before), steps, set_numbers) {
+          any other in entries { other.place == :step(before) }
+        }
+      }
+    }
+  }
+}

@@ -150,6 +150,17 @@ pub spec fn doubts_recoveries(splits: [Split], entries: [Entry], paces: Paces) -
   }
 }
 
+// No entry is filed without doubt beyond an effort that has none.
+pub spec fn doubts_entries_after_gap(splits: [Split]) -> Bool {
+  every at, split in splits {
+    if split.report is not none and not split.is_guess {
+      every before in 0..at {
+        splits[before].step.kind != :effort or splits[before].report is not none
+      }
+    }
+  }
+}
+
 // The runner's latest time for a step with the same kind, distance and target.
 pub spec fn last_time(splits: [Split], step: Step) -> Time? {
   claim if are_runnable(splits) and result is some(time) { not is_too_fast(:written(time), step) }
@@ -193,6 +204,7 @@ pub fn fill(steps: [Step], entries: [Entry], paces: Paces) -> List<Split> {
   claim has_fewest_surprises(result, entries, paces)
   claim keeps_suited_entries(result, entries, paces)
   claim doubts_recoveries(result, entries, paces)
+  claim doubts_entries_after_gap(result)
   claim are_judged_by(result, paces)
   claim are_runnable(result)
   claim are_run_until_stop(result)

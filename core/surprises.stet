@@ -24,8 +24,7 @@ pub spec fn is_suited(slot: Slot, entry: Entry) -> Bool {
 pub spec fn count(positions: [Size?], slots: [Slot], entries: [Entry]) -> Int {
   end = end_of(positions)
   handed_back = entries.size - positions.count(position => position is not none)
-  stops_early = has_effort_from(slots, end)
-  handed_back + count_before(positions, slots, entries, end) + Int(stops_early)
+  handed_back + count_before(positions, slots, entries, end) + for_stopping(slots, entries, end)
 }
 
 // Where the last step that has an entry ends.
@@ -37,8 +36,10 @@ pub spec fn end_of(positions: [Size?]) -> Int {
   end_of(positions[..positions.size - 1])
 }
 
-pub spec fn has_effort_from(slots: [Slot], start: Int) -> Bool {
-  any step, slot in slots { step >= start and slot.is_effort }
+// A reply that ends with efforts left from `start` on is a surprise, unless it ends with a stop.
+pub spec fn for_stopping(slots: [Slot], entries: [Entry], start: Int) -> Int {
+  is_early = any step, slot in slots { step >= start and slot.is_effort }
+  Int(is_early and entries.last()?.mark != :stop)
 }
 
 // Counts the steps before `end` that have an entry which doesn't suit them, or are efforts with
@@ -69,7 +70,7 @@ pub spec fn fewest(slots: [Slot], entries: [Entry], step: Int, at: Int) -> Int {
   decreases slots.size - step + entries.size - at
 
   slot = slots.get(step) else return entries.size - at
-  entry = entries.get(at) else return Int(has_effort_from(slots, step))
+  entry = entries.get(at) else return for_stopping(slots, entries, step)
 
   var lowest = Int(slot.is_effort) + fewest(slots, entries, step + 1, at)
   if can_place(slot, entry) {
@@ -133,7 +134,11 @@ proof fn taking_turns(slots: [Slot], entries: [Entry], step: Int) {
 
   spec efforts = slots.count(slot => slot.is_effort)
   claim fewest(slots, entries, step, efforts_before(slots, step))
-    <= if entries.size < efforts { 1 } else { entries.size - efforts }
+    <= if entries.size < efforts {
+      Int(entries.last()?.mark != :stop)
+    } else {
+      entries.size - efforts
+    }
 
   if step < slots.size and efforts_before(slots, step) < entries.size {
     taking_turns(slots, entries, step + 1)
