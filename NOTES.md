@@ -19,6 +19,7 @@ They hold after every message.
 11. Saying `ok` never changes a time or a total.
 12. The meters that I ran are exactly those of the steps that I ran, and never more than the plan's.
 13. If no step has a `stop`, every step was run, and the times, totals and summary are the same as if there were no such word.
+14. If an effort is passed over, I'm asked about every later entry of that reply or heading that has a step, until I confirm or replace it.
 
 ## Other rules
 - In a short reply, a time that suits both a jog and the next effort goes to the effort, and the runner is asked to confirm it. So the `1:10` in the spec's example is a 400. A runner who means the jog writes `jog 1:10`.
@@ -26,7 +27,7 @@ They hold after every message.
 - The allowed pace range is 7% either side of the coach's target, stretched to take in 7% either side of the runner's last time for the same step. The caller can change the percentage.
 - A time that nobody could run is `Unfit`, and its question says that no reading fits, even if a very fast target or last time has put it inside the allowed range. It's placed like any other time.
 - `missed` means that the step was run but not timed. Distance totals are those of the plan, and the distance that was run and the distance that has times are given beside them.
-- `stop` or `dnf` is an entry, and is placed, guessed, confirmed, left over and replaced just as `missed` is. The step that it's on wasn't run, nor was any after it, and every step before it was. One that's left over or replaced says nothing about what was run.
+- `stop` or `dnf` is an entry, and is placed, guessed, confirmed, left over and replaced just as `missed` is, except that stopping early is no surprise when it's the last entry of a reply or heading. The step that it's on wasn't run, nor was any after it, and every step before it was. One that's left over or replaced says nothing about what was run.
 - If several steps have a `stop`, the first of them in the plan counts, whichever was sent first. One whose step is a guess counts before it's confirmed.
 - A set whose first step wasn't run says `not run` in place of its times. A set's line, or the total's, ends with the meters run just when one of its steps wasn't run, even a step with no distance.
 - If a tie remains after the README's rule 2, each effort takes the earliest entry that it can, and each recovery leaves its entry for a later step.

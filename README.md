@@ -124,14 +124,16 @@ A message that begins with a heading may have more, as in `set 1: 67 8 9 8 set 3
 Rules 1 and 2 place the entries of one reply or heading, and an entry never moves after that. The others read the whole session again after each message, so mending one time can mend, or put in doubt, the short times after it.
 
 1. **One entry for each effort.** If the entries with no recovery label are exactly as many as the efforts, they go to the efforts in order, whatever their pace. `missed` and `stop` count as entries. A labeled entry goes to a recovery at its place in that order, or is handed back if none is free. If the paces would have put an entry elsewhere, or can't settle it, the runner is asked.
-2. **Any other reply.** Times go to the steps in order, and recoveries needn't be timed. The alignment with the fewest surprises wins. A surprise is a time that's over 25% from its target, an effort that's passed over, a time with no step, or a reply that stops early. Then efforts come before recoveries, and then the most times on pace. If several alignments are equally good, the runner is asked, and one that gives an entry to every step from the first effort to the last is chosen if there is one. So the last jog needn't be timed. Otherwise one that passes over the fewest efforts is chosen. While steps remain, an entry is only handed back if it's labeled or doesn't suit the next effort. If any entry is a surprise for the effort that it went to, the runner is also asked about every unlabeled entry that went to a recovery, since those may be efforts too.
+2. **Any other reply.** Times go to the steps in order, and recoveries needn't be timed. The alignment with the fewest surprises wins. A surprise is a time that's over 25% from its target, an effort that's passed over, a time with no step, or a reply that stops early and doesn't end with `stop`. Then efforts come before recoveries, and then the most times on pace. If several alignments are equally good, the runner is asked, and one that gives an entry to every step from the first effort to the last is chosen if there is one. So the last jog needn't be timed. Otherwise one that passes over the fewest efforts is chosen. While steps remain, an entry is only handed back if it's labeled or doesn't suit the next effort. If any entry is a surprise for the effort that it went to, the runner is also asked about every unlabeled entry that went to a recovery, since those may be efforts too. If an effort is passed over, every later entry that gets a step is a guess, and the runner is asked about it.
 3. **Digits.** The allowed range is 7% either side of the target, stretched to take in 7% either side of the runner's last time for the same step. With no target it's just the latter, or before there is a last time, 1:40 to 6:00 per km for an effort and 3:30 to 20:00 for a recovery. A short time that makes sense as it stands is left alone. Otherwise, if several readings fit, or none, the step gets no time and the runner is asked.
 4. **A missing colon.** A runner's number from 100 to 9959 whose last two whole digits are below 60 has two readings: `215` is 215 seconds or 2:15. Any decimals go with both, and either can make it suit a step. If exactly one fits the allowed range, it's taken, as written if it's the seconds and as restored if it's the other. If both fit, or neither, the step gets no time and the runner is asked. A number such as `181` is just seconds, and a coach's numbers never have a second reading.
 5. **A time that nobody could run.** If those rules give a time that's faster than 1:20 per km over its step's distance, the entry keeps its step, the step gets no time, and the runner is asked for it in full. No other reading is tried. This goes for a recovery with a distance too.
 6. **A likely typo.** If an effort's counted time is below three quarters of the fast end of its allowed range, or above five quarters of the slow end, the runner is asked whether it's right. It's still counted and stretches the range. They're asked until they confirm or replace it.
-7. **A stop.** `stop` is placed, guessed, confirmed, left over and replaced just as `missed` is. Every step before the first one that has a `stop` was run, timed or not, and no other was. So a later time adds no meters, though it's still in the averages, until the `stop` is replaced. A `stop` that's left over or replaced says nothing.
+7. **A stop.** `stop` is placed, guessed, confirmed, left over and replaced just as `missed` is, apart from rule 2's surprise. Every step before the first one that has a `stop` was run, timed or not, and no other was. So a later time adds no meters, though it's still in the averages, until the `stop` is replaced. A `stop` that's left over or replaced says nothing.
 
 The times alone can't always say what a runner meant. **A runner who stops early and also times the jogs should label them,** even with a `stop`. To `4x(400 @68, jog 200)`, the reply `67, 1:30, 68, 1:32` is four 400s, with questions, and `67, jog 1:30, 68, jog 1:32` is two.
+
+**A very slow time can still be guessed onto a longer effort.** To `200 @30, 400 @64, 600 @1:40, 800 @2:20, 1000 @3:00`, the 2:15 of `31 66 2:15 stop` goes to the 800, even if it was the 600's. The runner is asked, but the 800's meters count unless they correct it.
 
 **A slip that's within the bounds above is taken as meant,** with no question. To `1000 @3:00`, a `2:20` that was typed for 3:20 is counted, and only marked off pace. To `6x(800 @2:15, jog 400)`, the reply `2:15, 2:56` is an 800 and a jog, even if the runner faded. A lone `67,5` is two times, and a coach's `rest 150` is 150 seconds.
 

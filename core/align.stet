@@ -15,13 +15,14 @@ import ./units { Range }
 
 // `entry` is a position in the reply. It's a guess if any alignment with the lowest cost would do
 // something else with that entry, whether or not that cost favors efforts over recoveries. So is an
-// unlabeled entry on a recovery, if any effort has an entry that doesn't suit it.
+// unlabeled entry on a recovery, if any effort has an entry that doesn't suit it, and so is every
+// entry after an effort that's passed over.
 pub data Placement { entry: Size, is_guess: Bool }
 
 // Each field only matters when those before it are tied.
 data Cost {
   // A time that doesn't suit its step or has none, an effort that's passed over, or a reply that
-  // stops early.
+  // stops early and doesn't end with a stop.
   surprises: Int = 0,
 
   // Efforts that get no entry. This gives an effort any time that would also suit a recovery.
@@ -113,12 +114,23 @@ pub fn align(steps: [Step], entries: [Entry], paces: Paces) -> List<Placement?> 
 
   // A runner who's that far off on one effort may have been on others, and those look like jogs.
   doubts_recoveries = has_surprising_effort(positions, slots, entries)
+  first_gap = find_first_gap(positions, slots)
   List.filled_by(steps.size, at => positions[at].map(entry => Placement {
     entry,
     is_guess: agreed[entry] != at
       or by_pace_alone[entry] != at
+      or at > first_gap
       or (doubts_recoveries and not slots[at].is_effort and not entries[entry].is_recovery),
   }))
+}
+
+// Returns the first effort that has no entry, or the number of steps if they all have one.
+fn find_first_gap(positions: [Size?], slots: [Slot]) -> Size {
+  for at, slot in slots {
+    if slot.is_effort and positions[at] is none { return at }
+  }
+
+  slots.size
 }
 
 fn has_surprising_effort(positions: [Size?], slots: [Slot], entries: [Entry]) -> Bool {
@@ -337,6 +349,7 @@ fn choose_moves(
   })
 
   var choices = List<List<Choice>>(), stopping = Cost {}
+  ends_with_stop = entries.last()?.mark == :stop
 
   for step, slot in reverse slots {
     invariant stopping.surprises == surprises.for_stopping(slots, entries, step)
@@ -356,9 +369,9 @@ fn choose_moves(
       Cost {}
     }
 
-    // Stopping early is one surprise, however many efforts are left.
+    // Stopping early is one surprise, however many efforts are left, unless the runner said so.
     if slot.is_effort {
-      stopping = Cost { ..stopping.plus(passing), surprises: 1, gaps: 0 }
+      stopping = Cost { ..stopping.plus(passing), surprises: Int(not ends_with_stop), gaps: 0 }
     }
 
     var costs = List.filled(entries.size + 1, stopping), row = List<Choice>()

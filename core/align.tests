@@ -50,7 +50,7 @@ expect aligned("3x(400 @68, jog 200)", "67, 78, 69") == "67 _ 78 _ 69 _"
 expect aligned("4x400 @68", "67, 680, 69, 68") == "67 680 69 68"
 
 // A forgotten lap doesn't pull a 200 into its place, though nobody can say which lap it was.
-expect aligned("3x400 @68, 2x200 @31", "67, 69, 31, 30") == "67~ 69~ _ 31 30"
+expect aligned("3x400 @68, 2x200 @31", "67, 69, 31, 30") == "67~ 69~ _ 31~ 30~"
 
 // With one entry for each effort, the efforts get them, and those that look like jogs are guesses.
 expect aligned("3x(400 @68, jog 200)", "missed, 1:45, 67") == "missed~ _ 1:45~ _ 67~ _"

@@ -30,6 +30,8 @@ table Word | label: Str | time: Str {
   jog_stop | "jog "     | "DNF"
 }
 
+fn Word.is_stop(self) -> Bool { self is :stop | :jog_stop }
+
 fn spelled(words: [Word]) -> Text { words.map(word => word.label + word.time).join(", ") }
 
 type Words = List<Word> where 1 <= it.size <= 7
@@ -58,6 +60,9 @@ data Model {
   steps: List<Held?> = List.filled(step_count, none),
   leftovers: List<Held> = [],
   replaced: List<Report> = [],
+
+  // Every reply and heading so far would be placed in the same way with "missed" for each stop.
+  is_placed_as_missed: Bool = true,
 }
 
 fn is_effort(step: Int) -> Bool { Group.all.any(group => group.efforts.any(at => at == step)) }
@@ -79,7 +84,7 @@ fn is_far_off(split: Split) -> Bool {
 
 // The runner did every step up to the first that has a stop.
 fn Model.steps_run(self) -> Int {
-  @steps.find_where(held => held is some(entry) and entry.word is :stop | :jog_stop) else step_count
+  @steps.find_where(held => held is some(entry) and entry.word.is_stop()) else step_count
 }
 
 fn Model.asked_steps(self) -> List<Int> {
@@ -106,8 +111,17 @@ fn Model.give(edit self, step: Int, word: Word, is_guess: Bool) {
   @put(step, Held { ..@next(word), is_guess })
 }
 
+fn placing(session: Session) -> List<(Size?, Bool)> {
+  session.splits.map(split => (split.report?.position, split.is_guess))
+}
+
 fn Model.place(edit self, shorthand: Str, start: Size, words: [Word]) {
   alone = complete(shorthand, spelled(words), Options {})
+  if placing(alone) != placing(complete(shorthand, as_missed(spelled(words)), Options {})) {
+    expect words[words.size - 1].is_stop()
+    @is_placed_as_missed = false
+  }
+
   new = words.map(word => @next(word))
   for at, split in alone.splits {
     @put(start + at, split.report.map(report => Held {
@@ -275,7 +289,7 @@ test "a conversation is the model's after every message" (turns: Turns) {
     session = complete_conversation(whole_plan, messages, Options {})
     expect_same(session, model)
     expect_same_running(session, model)
-    expect_same_as_missed(session, messages)
+    if model.is_placed_as_missed { expect_same_as_missed(session, messages) }
     if turn == :ok {
       expect session.totals == before.totals and session.sets == before.sets
     }
