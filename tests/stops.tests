@@ -155,3 +155,26 @@ test "the entries after an effort that's passed over are guesses, with or withou
   expect session.summary.contains(": {times};") and guesses(session).join(" ") == doubted
   expect session.questions.size == 1 and after(shorthand, [answer, "ok"]).questions.is_empty()
 }
+
+test "a last digit stays on its effort when several of its readings are on pace" {
+  session = after("3x(400 @68, 1000 @3:00, jog 400)", ["67 3:01 68 2 stop"])
+  expect session.splits[4].report?.text == "2" and session.splits[6].outcome == :stopped
+  expect session.questions[0].starts_with(`Set 2, effort 2: what is "2" in full?`)
+  expect guesses(session) == ["stop"] and ran(session.totals) == (2800, 800)
+
+  unfinished = after("2x(1000 @3:00, 400 @68, jog 400)", ["3:01 67 2"])
+  expect unfinished.questions[0].starts_with(`Set 2, effort 1: what is "2" in full?`)
+  expect guesses(unfinished) == ["2"]
+
+  two_sets = after("4x1000 @3:00, 4x400 @68", ["3:01 3:02 3:00 4 67 68 stop"])
+  expect two_sets.sets[0].summary.contains(": 3:01 3:02 3:00 ?;")
+  expect two_sets.sets[1].summary.contains(": 67 68 stop -;") and ran(two_sets.totals) == (4800, 0)
+  expect two_sets.questions.size == 1
+  expect two_sets.questions[0].starts_with(`Set 1, effort 4: what is "4" in full?`)
+}
+
+test "so do a time's seconds, on an effort with no target" {
+  session = after("3x(200, 800, jog 400)", ["31 2:25 32 26 stop"])
+  expect session.splits[4].outcome == :restored(146) and session.totals.effort_meters_run == 2000
+  expect after("2x(800, 200, jog 400)", ["2:25 31 26"]).splits[3].outcome == :restored(146)
+}
