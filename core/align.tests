@@ -79,6 +79,7 @@ expect aligned(two_sets, "") == "_ _ _ _ _ _"
 table Run  | shorthand: Str | on_pace: List<Said>        | near: List<Said> {
   lap      | "400 @68"      | [:even, :digit, :no_colon] | [:slow]
   half_lap | "200 @31"      | [:sprint]                  | [:digit]
+  long_lap | "1000 @3:00"   | [:digit]                   | [:sprint]
   jog      | "jog 200"      | [:even, :slow, :long, :no_colon, :jogged, :rested] | [:digit, :sprint]
   rest     | "rest 2:00"    | [:long, :rested]           | [:digit, :sprint, :no_colon]
 }
@@ -110,7 +111,7 @@ data Walk {
   has_surprising_effort: Bool = false,
 }
 
-fn is_effort(run: Run) -> Bool { run is :lap | :half_lap }
+fn is_effort(run: Run) -> Bool { run is :lap | :half_lap | :long_lap }
 
 fn is_labeled(word: Said) -> Bool { word is :jogged | :rested }
 

@@ -50,3 +50,10 @@ test "a runner who stops within a quarter of their targets gets just what they r
   session = expect_filed_in_turn(ladder, run.map(rung => rung.word(25)) + ["stop"])
   expect session.totals.effort_meters_run == Meters(run.sum(rung => rung.effort.meters))
 }
+
+test "a runner who's on pace has each time on its own effort, however they shorten it" (
+  ladder: Ladder,
+) {
+  run = ladder[..each(1..=ladder.size)]
+  _ = expect_filed_in_turn(ladder, run.map(rung => rung.word(7)))
+}
