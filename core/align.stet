@@ -438,10 +438,17 @@ fn suits(slot: Slot, entry: Entry) -> Bool {
   digits.fitting(written, slot.plausible) is not :nothing
 }
 
-// A digit or two fit a jog's wide range in many ways, which is no sign that they belong to it.
 fn is_on_pace(slot: Slot, entry: Entry) -> Bool {
   :time(written) = entry.mark else return true
-  slot.expected.has(written.face) or digits.fitting(written, slot.expected) is :one(_)
+  if slot.expected.has(written.face) { return true }
+
+  match digits.fitting(written, slot.expected) {
+    :nothing => false
+    :one(_) => true
+
+    // A digit or two fit a jog's wide range in many ways, which is no sign that they belong to it.
+    :several(_, _) => slot.is_effort
+  }
 }
 
 // Follows every walk that has the lowest cost, and returns each entry's step if they all agree on
