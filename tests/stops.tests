@@ -111,14 +111,40 @@ test "a line says what was run even if the step that wasn't has no distance" {
     """
 }
 
-// NOTES.md has an open question about this.
-test "times after a stop are kept, and add no meters" {
+test "a step with a time after a stop was run, even if the time is asked for in full" {
   expect after("2x3x400 @68", ["67 stop 69 70 1 0:08"]).summary == """
-    Set 1: 3x400 @68: 67 stop 69; avg 68, 2 of 3 timed; 1200 m; ran 400 m
-    Set 2: 3x400 @68: not run; avg 70.5, 2 of 3 timed; 1200 m; ran 0 m
-    Total: 2400 m, with 2400 m of efforts; avg 69.25, 4 of 6 timed; ran 400 m
+    Set 1: 3x400 @68: 67 stop 69; avg 68, 2 of 3 timed; 1200 m; ran 800 m
+    Set 2: 3x400 @68: 70 71 ?; avg 70.5, 2 of 3 timed; 1200 m
+    Total: 2400 m, with 2400 m of efforts; avg 69.25, 4 of 6 timed; ran 2000 m
     Set 2, effort 3: what is "0:08" in full? No reading fits 63.24-75.97.
     """
+}
+
+test "a runner who sits one out gets the later sets, and the jog between their times" {
+  session =
+    after("3x(4x400 @68, jog 200)", ["set 1: 67 68 69 stop set 2: 67 8 9 8 set 3: 66 7 7 5"])
+  expect session.sets.map(set => ran(set.totals)) == [(1200, 0), (1600, 200), (1600, 0)]
+  expect session.summary == """
+    Set 1: 4x400 @68: 67 68 69 stop; avg 68, 3 of 4 timed; 1800 m; ran 1200 m
+    Set 2: 4x400 @68: 67 68 69 68; avg 68; 1800 m
+    Set 3: 4x400 @68: 66 67 67 65; avg 66.25; 1800 m; ran 1600 m
+    Total: 5400 m, with 4800 m of efforts; avg 67.36, 11 of 12 timed; ran 4600 m
+    """
+}
+
+test "after a stop, an untimed step was run only between two times with no stop between them" {
+  expect ran(after("4x400 @68", ["67 stop 69 70"]).totals) == (1200, 0)
+  expect ran(after("4x400 @68", ["67 stop - -"]).totals) == (400, 0)
+  expect ran(after("6x(400 @68, jog 200)", ["67 stop 69 x 70"]).totals) == (1600, 600)
+  expect steps_run(after("7x400 @68", ["stop x 67 x dnf x 68"]))
+    == [false, false, true, false, false, false, true]
+}
+
+test "a set shows its times if any of its steps was run" {
+  expect after("4x400 @68", ["stop 68 69 70"]).sets[0].summary
+    == "Set 1: 4x400 @68: stop 68 69 70; avg 69, 3 of 4 timed; 1600 m; ran 1200 m"
+  expect after("3x2x400 @68", ["set 1: stop 68 set 3: 69 70"]).sets[1].summary
+    == "Set 2: 2x400 @68: no times; 800 m"
 }
 
 fn guesses(session: Session) -> List<Text> {
