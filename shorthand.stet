@@ -91,7 +91,8 @@ export fn complete(shorthand: Str, reply_text: Str, options: Options) -> Session
     every split in result.splits { splits.has_runnable_range(split, options.paces) }
   }
 
-  claim if succeeds { splits.are_run_until_stop(result.splits) }
+  claim if succeeds { splits.are_run_as_reported(result.splits) }
+  claim if succeeds { splits.believe_runner(result.splits) }
   claim if succeeds { is_added_up(result) }
   claim if succeeds { credits_running_fairly(result) }
 
@@ -148,7 +149,8 @@ export fn complete_conversation(shorthand: Str, messages: [Text], options: Optio
     every split in result.splits { splits.has_runnable_range(split, options.paces) }
   }
 
-  claim if succeeds { splits.are_run_until_stop(result.splits) }
+  claim if succeeds { splits.are_run_as_reported(result.splits) }
+  claim if succeeds { splits.believe_runner(result.splits) }
   claim if succeeds { is_added_up(result) }
   claim if succeeds { credits_running_fairly(result) }
   claim if succeeds {
@@ -278,7 +280,7 @@ fn session_of(
 ) -> Session {
   claim result.splits == filled and result.leftovers == leftovers and result.replaced == replaced
   claim is_added_up(result)
-  claim if splits.are_run_until_stop(filled) { credits_running_fairly(result) }
+  claim if splits.are_run_as_reported(filled) { credits_running_fairly(result) }
   claim every set in result.sets {
     set.start == 0 or set_numbers[set.start] != set_numbers[set.start - 1]
   }
@@ -310,8 +312,8 @@ spec fn is_added_up(session: Session) -> Bool {
   totals.is_right(session.totals, session.splits) and are_sets_of(session.sets, session.splits)
 }
 
-// A runner is credited with the plan's meters up to their first stop, or all of them if there's
-// none. They never get more than the plan's, in the session or in a set.
+// A runner with no time after their first stop is credited with the plan's meters up to it, or all
+// of them if there's none. Nobody gets more than the plan's, in the session or in a set.
 spec fn credits_running_fairly(session: Session) -> Bool {
   totals.is_run_up_to_stop(session.totals, session.splits)
     and totals.is_within_plan(session.totals)

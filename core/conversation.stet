@@ -67,7 +67,7 @@ pub fn Conversation.new(
 pub fn Conversation.splits(self) -> List<Split> {
   claim result.map(split => split.step) == @steps and is_reading_of(result, @sent)
   claim splits.are_judged_by(result, @paces) and splits.are_runnable(result)
-  claim splits.are_run_until_stop(result)
+  claim splits.are_run_as_reported(result)
 
   var filed: List<Filed?> = List.filled(@steps.size, none)
   for index, sent in @sent {

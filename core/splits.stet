@@ -83,10 +83,35 @@ pub spec fn are_runnable(splits: [Split]) -> Bool {
   every split in splits { not is_too_fast(split.outcome, split.step) }
 }
 
-// A step was run just when neither it nor any step before it has a stop.
-pub spec fn are_run_until_stop(splits: [Split]) -> Bool {
+// The runner gave a time for the step, whether or not it could be read.
+pub spec fn has_time(split: Split) -> Bool {
+  split.outcome is :written(_) | :restored(_) | :ambiguous | :unfit
+}
+
+// None of the steps from `first` to `last`, including both, has a stop.
+spec fn has_no_stop(splits: [Split], first: Int, last: Int) -> Bool {
   every at, split in splits {
-    split.was_run == every before in 0..at + 1 { splits[before].outcome != :stopped }
+    if first <= at <= last { split.outcome != :stopped }
+  }
+}
+
+// Every step before the first stop was run. After it, a step was run just when it has a time, or
+// lies between two times that have no stop between them.
+pub spec fn are_run_as_reported(splits: [Split]) -> Bool {
+  every at, split in splits {
+    split.was_run
+      == (has_no_stop(splits, 0, at)
+        or ((any first in 0..at + 1 { has_time(splits[first]) and has_no_stop(splits, first, at) })
+          and any last in at..splits.size {
+            has_time(splits[last]) and has_no_stop(splits, at, last)
+          }))
+  }
+}
+
+// No runner loses the meters of a step that they timed, or gets those of one that they sat out.
+pub spec fn believe_runner(splits: [Split]) -> Bool {
+  every split in splits {
+    (if has_time(split) { split.was_run }) and (if split.outcome == :stopped { not split.was_run })
   }
 }
 
@@ -207,7 +232,7 @@ pub fn fill(steps: [Step], entries: [Entry], paces: Paces) -> List<Split> {
   claim doubts_entries_after_gap(result)
   claim are_judged_by(result, paces)
   claim are_runnable(result)
-  claim are_run_until_stop(result)
+  claim are_run_as_reported(result)
   claim every split in result { has_runnable_range(split, paces) }
 
   placements = align.align(steps, entries, paces)
@@ -245,7 +270,7 @@ pub fn read_all(steps: [Step], filed: [Filed?], paces: Paces) -> List<Split> {
   claim every at, split in result { is_read_from(split, filed[at]) }
   claim are_judged_by(result, paces)
   claim are_runnable(result)
-  claim are_run_until_stop(result)
+  claim are_run_as_reported(result)
   claim every split in result { has_runnable_range(split, paces) }
 
   var splits = List<Split>(), last_times = Map<Step, Time>(), was_run = true
@@ -257,7 +282,7 @@ pub fn read_all(steps: [Step], filed: [Filed?], paces: Paces) -> List<Split> {
 
     invariant every other: Step { last_times.get(other) == last_time(splits, other) }
     invariant are_runnable(splits)
-    invariant are_run_until_stop(splits)
+    invariant are_run_as_reported(splits)
     invariant was_run == every split in splits { split.outcome != :stopped }
     invariant are_judged_by(splits, paces)
     invariant every split in splits { has_runnable_range(split, paces) }
@@ -357,7 +382,7 @@ pub proof fn reading_is_settled(one: [Split], other: [Split], paces: Paces, coun
   require 0 <= count <= one.size, one.size == other.size
   require are_judged_by(one, paces), are_judged_by(other, paces)
   require are_runnable(one), are_runnable(other)
-  require are_run_until_stop(one), are_run_until_stop(other)
+  require are_run_as_reported(one), are_run_as_reported(other)
   require every at, split in one { are_of_same_entry(split, other[at]) }
   decreases count
 

@@ -108,11 +108,21 @@ pub spec fn is_within_plan(totals: Totals) -> Bool {
     and 0 <= totals.recovery_meters_run <= totals.recovery_meters
 }
 
+spec fn first_stop(session: [Split]) -> Int {
+  session.find_where(split => split.outcome == :stopped) else session.size
+}
+
+spec fn joins_in_again(session: [Split]) -> Bool {
+  any at, split in session { at > first_stop(session) and splits.has_time(split) }
+}
+
 // This goes by the stops themselves, and not by which steps are marked as run.
 pub spec fn is_run_up_to_stop(totals: Totals, session: [Split]) -> Bool {
-  done = session[..session.find_where(split => split.outcome == :stopped) else session.size]
-  totals.effort_meters_run.units == done.sum(split => plan.millimeters(split.step, true))
-    and totals.recovery_meters_run.units == done.sum(split => plan.millimeters(split.step, false))
+  done = session[..first_stop(session)]
+  if not joins_in_again(session) {
+    totals.effort_meters_run.units == done.sum(split => plan.millimeters(split.step, true))
+      and totals.recovery_meters_run.units == done.sum(split => plan.millimeters(split.step, false))
+  }
 }
 
 spec fn run_of(split: Split) -> Run? {
@@ -174,11 +184,10 @@ pub proof fn follow_from_times(one: [Split], other: [Split]) {
 
 pub proof fn running_ends_at_stop(totals: Totals, session: [Split]) {
   require is_right(totals, session)
-  claim if splits.are_run_until_stop(session) { is_run_up_to_stop(totals, session) }
+  claim if splits.are_run_as_reported(session) { is_run_up_to_stop(totals, session) }
 
-  if splits.are_run_until_stop(session) {
-    spec end = session.find_where(split => split.outcome == :stopped) else session.size
-    only_steps_run_count(session, end, session.size)
+  if splits.are_run_as_reported(session) and not joins_in_again(session) {
+    only_steps_run_count(session, first_stop(session), session.size)
   }
 }
 

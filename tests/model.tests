@@ -82,9 +82,30 @@ fn is_far_off(split: Split) -> Bool {
     and not (split.allowed.fastest * 75 <= time * 100 <= split.allowed.slowest * 125)
 }
 
-// The runner did every step up to the first that has a stop.
-fn Model.steps_run(self) -> Int {
-  @steps.find_where(held => held is some(entry) and entry.word.is_stop()) else step_count
+fn is_stop(held: Held?) -> Bool { held is some(entry) and entry.word.is_stop() }
+
+fn is_time(held: Held?) -> Bool {
+  held is some(entry) and entry.word != :missed and not is_stop(held)
+}
+
+// The runner did every step before the first stop, and each stretch from a time to a time that has
+// no stop in it.
+fn Model.was_run(self, step: Int) -> Bool {
+  for first in 0..=step {
+    for last in step..step_count {
+      if is_time(@steps[first])
+          and is_time(@steps[last])
+          and not @steps[first..=last].any(is_stop) {
+        return true
+      }
+    }
+  }
+
+  not @steps[..=step].any(is_stop)
+}
+
+fn Model.steps_run(self, start: Size, end: Size) -> List<Int> {
+  List.filled_by(end - start, at => start + at).filter(step => @was_run(step))
 }
 
 fn Model.asked_steps(self) -> List<Int> {
@@ -221,10 +242,10 @@ fn expect_same(session: Session, model: Model) {
 }
 
 fn expect_same_running(session: Session, model: Model) {
-  for step, split in session.splits { expect split.was_run == (step < model.steps_run()) }
+  for step, split in session.splits { expect split.was_run == model.was_run(step) }
   for set in session.sets {
     expect_meters_run(set.totals, set.summary, set.start, set.end, model)
-    expect set.summary.contains(": not run;") == (set.start >= model.steps_run())
+    expect set.summary.contains(": not run;") == model.steps_run(set.start, set.end).is_empty()
   }
 
   total_line = session.summary.lines()[session.sets.size]
@@ -233,13 +254,14 @@ fn expect_same_running(session: Session, model: Model) {
 
 fn expect_meters_run(sums: Totals, line: Str, start: Size, end: Size, model: Model) {
   var efforts = 0, recoveries = 0
-  for step in start..min(end, model.steps_run()) {
+  run = model.steps_run(start, end)
+  for step in run {
     if is_effort(step) { efforts += step_meters[step] } else { recoveries += step_meters[step] }
   }
 
   expect sums.effort_meters_run == Meters(efforts)
   expect sums.recovery_meters_run == Meters(recoveries)
-  if end > model.steps_run() {
+  if run.size < end - start {
     expect line.ends_with("; ran {efforts + recoveries} m")
   } else {
     expect not line.contains("ran")
