@@ -1,7 +1,7 @@
 # Notes
 
 ## Open questions
-- What does a time after a `stop` mean, as in `67 stop 69 70`, or `set 3: 66 7 7 5` after a `stop` in set 2? The runner may have sat out and joined in again. For now the `stop` holds, so those steps weren't run and add no meters. Their times stay on their steps and in the averages, and nothing is asked about the clash. So a line can read `not run; avg 66.25; 1800 m; ran 0 m`.
+None.
 
 ## Rules that must always hold
 They hold after every message.
@@ -17,7 +17,7 @@ They hold after every message.
 9. If an effort's counted time is over a quarter outside my allowed range, I'm asked about it until I confirm it.
 10. A later message never moves an entry to another step, and replaces only the entries that it names or answers.
 11. Saying `ok` never changes a time or a total.
-12. The meters that I ran are exactly those of the steps that I ran, and never more than the plan's.
+12. A step that has a time was run. The meters that I ran are exactly those of the steps that I ran, and never more than the plan's.
 13. If no step has a `stop`, every step was run, and the times, totals and summary are the same as if there were no such word.
 14. If an effort is passed over, I'm asked about every later entry of that reply or heading that has a step, until I confirm or replace it.
 
@@ -27,9 +27,8 @@ They hold after every message.
 - The allowed pace range is 7% either side of the coach's target, stretched to take in 7% either side of the runner's last time for the same step. The caller can change the percentage.
 - A time that nobody could run is `Unfit`, and its question says that no reading fits, even if a very fast target or last time has put it inside the allowed range. It's placed like any other time.
 - `missed` means that the step was run but not timed. Distance totals are those of the plan, and the distance that was run and the distance that has times are given beside them.
-- `stop` or `dnf` is an entry, and is placed, guessed, confirmed, left over and replaced just as `missed` is, except that stopping early is no surprise when it's the last entry of a reply or heading. The step that it's on wasn't run, nor was any after it, and every step before it was. One that's left over or replaced says nothing about what was run.
-- If several steps have a `stop`, the first of them in the plan counts, whichever was sent first. One whose step is a guess counts before it's confirmed.
-- A set whose first step wasn't run says `not run` in place of its times. A set's line, or the total's, ends with the meters run just when one of its steps wasn't run, even a step with no distance.
+- What was run goes by the order of the steps, whichever entry was sent first. A `stop` or a time whose step is a guess counts before it's confirmed.
+- A set's line, or the total's, ends with the meters run just when one of its steps wasn't run, even a step with no distance.
 - If a tie remains after the README's rule 2, each effort takes the earliest entry that it can, and each recovery leaves its entry for a later step.
 - A label says that an entry is a recovery's, but not which kind, so `rest 1:20` can be filed as a jog. When there's one entry for each effort and several recoveries are free for a labeled one, the paces choose. When too few are free, the last labeled entries are handed back.
 - Repeats of one effort are one set, and so is a ladder such as `200, 400, 800`. In a repeat of several efforts, each round is a set. A recovery belongs to the set before it, and a warm-up to the first.

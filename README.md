@@ -50,7 +50,7 @@ Sent, with 4000 m of efforts.
 Set 1: 10x400 @68: 67 68 69 stop - - - - - -; avg 68, 3 of 10 timed; 6000 m; ran 1800 m
 Is this the right step for "stop"? Write "missed" for an effort with no time, and "jog" before a recovery's.
 ```
-The line's `ran` has efforts and recoveries together, and her diary gets the 1200 m of efforts. A set that she never began says `not run`.
+The line's `ran` has efforts and recoveries together, and her diary gets the 1200 m of efforts. If she sits one out and joins in again, her later times count, so `67 stop 69 70` is 1200 m of `4x400`. A set says `not run` just when none of its steps was run.
 
 ## Call it from Go
 Add the module with `go mod edit -require shorthand@v0.0.0 -replace shorthand=PATH/go`, and import `"shorthand"`.
@@ -102,7 +102,7 @@ These are refused as slips, with a message that shows how to write such a thing:
 | Without its colon | `107`, `215.5` |
 | Its last digit, or its seconds | `8`, `8.5`, `08` |
 | Run, with no time | `missed`, `x`, `-`, `?` |
-| Not run, nor the rest of the session | `stop`, `dnf` |
+| Not run, nor any step until the next time | `stop`, `dnf` |
 | A recovery's time | `1:10`, or `jog 1:10` to leave no doubt |
 
 **Write hundredths in full,** as in `68.31`. `8.31` means 8.31 seconds or 8:31, and never 68.31.
@@ -129,11 +129,13 @@ Rules 1 and 2 place the entries of one reply or heading, and an entry never move
 4. **A missing colon.** A runner's number from 100 to 9959 whose last two whole digits are below 60 has two readings: `215` is 215 seconds or 2:15. Any decimals go with both, and either can make it suit a step. If exactly one fits the allowed range, it's taken, as written if it's the seconds and as restored if it's the other. If both fit, or neither, the step gets no time and the runner is asked. A number such as `181` is just seconds, and a coach's numbers never have a second reading.
 5. **A time that nobody could run.** If those rules give a time that's faster than 1:20 per km over its step's distance, the entry keeps its step, the step gets no time, and the runner is asked for it in full. No other reading is tried. This goes for a recovery with a distance too.
 6. **A likely typo.** If an effort's counted time is below three quarters of the fast end of its allowed range, or above five quarters of the slow end, the runner is asked whether it's right. It's still counted and stretches the range. They're asked until they confirm or replace it.
-7. **A stop.** `stop` is placed, guessed, confirmed, left over and replaced just as `missed` is, apart from rule 2's surprise. Every step before the first one that has a `stop` was run, timed or not, and no other was. So a later time adds no meters, though it's still in the averages, until the `stop` is replaced. A `stop` that's left over or replaced says nothing.
+7. **A stop.** `stop` is placed, guessed, confirmed, left over and replaced just as `missed` is, apart from rule 2's surprise. Every step before the first one that has a `stop` was run, timed or not. After it, a step was run just when it has a time, or lies between two times that have no `stop` between them. Here a time is any entry but `missed` or `stop`, in any of their spellings, even one that's asked for in full. An entry that's left over or replaced says nothing about what was run.
 
 The times alone can't always say what a runner meant. **A runner who stops early and also times the jogs should label them,** even with a `stop`. To `4x(400 @68, jog 200)`, the reply `67, 1:30, 68, 1:32` is four 400s, with questions, and `67, jog 1:30, 68, jog 1:32` is two.
 
 **A very slow time can still be guessed onto a longer effort.** To `200 @30, 400 @64, 600 @1:40, 800 @2:20, 1000 @3:00`, the 2:15 of `31 66 2:15 stop` goes to the 800, even if it was the 600's. The runner is asked, but the 800's meters count unless they correct it.
+
+**After a `stop`, untimed steps beyond the last time add no meters,** even if they're `missed`. To `4x400 @68`, the reply `67 stop 69 x` gives 800 m. The same goes for a last jog or a cool-down with no time.
 
 **A slip that's within the bounds above is taken as meant,** with no question. To `1000 @3:00`, a `2:20` that was typed for 3:20 is counted, and only marked off pace. To `6x(800 @2:15, jog 400)`, the reply `2:15, 2:56` is an 800 and a jog, even if the runner faded. A lone `67,5` is two times, and a coach's `rest 150` is 150 seconds.
 
@@ -164,7 +166,7 @@ These are proved of every session that the library returns. Times and meters are
 **The plan and the totals,** given how the shorthand was parsed
 - The steps are the plan's, in its order, and the planned distances are exactly the plan's, multiplied out.
 - Each step is in just one set, and each set's distances are those of its steps. Only the first set can begin with a recovery.
-- A step was run just when neither it nor any step before it has a `stop`. So if no step has one, every step was run.
+- The steps that were run are just those in rule 7. So a step that has a time was run, one that has a `stop` wasn't, and if no step has a `stop`, every step was run.
 - The meters run in efforts and in recoveries are exactly those of the steps that were run, and never more than the plan's, in each set and in the session.
 - Total times, averages and paces count only the efforts that have a time, and are absent if none has. There's a mean just when those efforts are of one distance.
 

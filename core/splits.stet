@@ -5,6 +5,7 @@ import ./digits { Outcome }
 import ./pace { Paces }
 import ./plan { Step }
 import ./reply { Entry, Mark }
+import ./running { Sign }
 import ./surprises
 import ./units { Range, Time }
 
@@ -25,7 +26,7 @@ pub data Split {
   report: Report?,
   outcome: Outcome,
 
-  // Neither this step nor any before it has a stop.
+  // It's before the first stop, has a time, or lies between two times with no stop between them.
   was_run: Bool,
 
   // The range in which omitted digits were looked for.
@@ -88,24 +89,12 @@ pub spec fn has_time(split: Split) -> Bool {
   split.outcome is :written(_) | :restored(_) | :ambiguous | :unfit
 }
 
-// None of the steps from `first` to `last`, including both, has a stop.
-spec fn has_no_stop(splits: [Split], first: Int, last: Int) -> Bool {
-  every at, split in splits {
-    if first <= at <= last { split.outcome != :stopped }
-  }
+spec fn sign_of(split: Split) -> Sign {
+  if has_time(split) { :time } else if split.outcome == :stopped { :stop } else { :neither }
 }
 
-// Every step before the first stop was run. After it, a step was run just when it has a time, or
-// lies between two times that have no stop between them.
 pub spec fn are_run_as_reported(splits: [Split]) -> Bool {
-  every at, split in splits {
-    split.was_run
-      == (has_no_stop(splits, 0, at)
-        or ((any first in 0..at + 1 { has_time(splits[first]) and has_no_stop(splits, first, at) })
-          and any last in at..splits.size {
-            has_time(splits[last]) and has_no_stop(splits, at, last)
-          }))
-  }
+  every at, split in splits { split.was_run == running.was_run(splits.map(sign_of), at) }
 }
 
 // No runner loses the meters of a step that they timed, or gets those of one that they sat out.
@@ -273,27 +262,37 @@ pub fn read_all(steps: [Step], filed: [Filed?], paces: Paces) -> List<Split> {
   claim are_run_as_reported(result)
   claim every split in result { has_runnable_range(split, paces) }
 
-  var splits = List<Split>(), last_times = Map<Step, Time>(), was_run = true
+  was_run = running.steps_run(filed.map(sign_for))
+  var splits = List<Split>(), last_times = Map<Step, Time>()
   for at, step in steps {
     invariant splits.size == at
     invariant every done, split in splits {
-      split.step == steps[done] and is_read_from(split, filed[done])
+      split.step == steps[done]
+        and is_read_from(split, filed[done])
+        and split.was_run == was_run[done]
     }
 
     invariant every other: Step { last_times.get(other) == last_time(splits, other) }
     invariant are_runnable(splits)
-    invariant are_run_as_reported(splits)
-    invariant was_run == every split in splits { split.outcome != :stopped }
     invariant are_judged_by(splits, paces)
     invariant every split in splits { has_runnable_range(split, paces) }
 
-    if filed[at]?.mark == :stop { was_run = false }
-    split = split_for(step, filed[at], was_run, paces, last_times.get(step))
+    split = split_for(step, filed[at], was_run[at], paces, last_times.get(step))
     if split.outcome.time() is some(time) { last_times[step] = time }
     splits.push(split)
   }
 
+  prove splits.map(sign_of) == filed.map(sign_for)
   splits
+}
+
+fn sign_for(filed: Filed?) -> Sign {
+  held = filed else return :neither
+  match held.mark {
+    :time(_) => :time
+    :stop => :stop
+    :missed => :neither
+  }
 }
 
 fn split_for(step: Step, filed: Filed?, was_run: Bool, paces: Paces, last: Time?) -> Split {
@@ -390,6 +389,8 @@ pub proof fn reading_is_settled(one: [Split], other: [Split], paces: Paces, coun
   claim every step: Step {
     last_time(one[..count], step) == last_time(other[..count], step)
   }
+
+  prove one.map(sign_of) == other.map(sign_of)
 
   if count > 0 { reading_is_settled(one, other, paces, count - 1) }
 }

@@ -7,7 +7,7 @@ import ./units { Range, clock_text, meters_text, time_text }
 
 // As in "4x400 @68: 67 68 69 missed (jog 80); avg 68, 3 of 4 timed; 1800 m".
 pub fn set_line(set: [Split], sums: Totals) -> Text {
-  times = if not set[0].was_run {
+  times = if not set.any(split => split.was_run) {
     "not run"
   } else if set.all(split => split.report is none) {
     "no times"

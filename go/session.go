@@ -60,7 +60,7 @@ type Split struct {
 	Target      *Range
 	Report      *Report
 	Outcome     Outcome
-	WasRun      bool           // Neither this step nor any before it has a stop.
+	WasRun      bool           // It's before the first stop, has a time, or lies between two times with no stop between them.
 	Time        *time.Duration // It's nil unless the outcome is Written or Restored.
 	Allowed     Range          // The range in which omitted digits were looked for.
 	IsOffPace   bool
