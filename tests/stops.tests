@@ -2,7 +2,7 @@
 
 import ../core/totals { Totals }
 import ../core/units { Meters }
-import ../shorthand { Options, Session, complete_conversation }
+import ../shorthand { Options, Problem, Session, complete_conversation }
 
 fn after(shorthand: Str, messages: [Text]) -> Session {
   complete_conversation(shorthand, messages, Options {})
@@ -203,4 +203,27 @@ test "so do a time's seconds, on an effort with no target" {
   session = after("3x(200, 800, jog 400)", ["31 2:25 32 26 stop"])
   expect session.splits[4].outcome == :restored(146) and session.totals.effort_meters_run == 2000
   expect after("2x(800, 200, jog 400)", ["2:25 31 26"]).splits[3].outcome == :restored(146)
+}
+
+test "a later stop needs a heading, so that it isn't taken as an answer" {
+  sent = "3:01 2 3:00"
+  expect after("6x1000 @3:00", [sent, each("stop", "DNF", "jog stop", "3:02 stop")]) fails Problem {
+    source: :reply,
+    message: `message 2: say which step you stopped at, as in "set 1 effort 4: stop"`,
+    message_index: 1,
+  }
+
+  session = after("6x1000 @3:00", [sent, "effort 4: stop"])
+  expect ran(session.totals) == (3000, 0) and session.questions.size == 1
+  expect session.questions[0].starts_with(`Set 1, effort 2: what is "2" in full?`)
+}
+
+test "it needs one just when there's been an entry, whether or not anything is asked" {
+  _ = after("4x400", [each("", "ok"), "67 stop"])
+  _ = after("4x400", [each("67 68", "jog 90"), "stop"]) catch e {
+    expect e.message.contains("set 1 effort 4: stop")
+    return
+  }
+
+  panic("the stop should have been refused")
 }
