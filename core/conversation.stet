@@ -127,6 +127,11 @@ pub fn Conversation.hear(edit self, said: Message) fails Refusal {
     }
   }
 
+  // A stop only takes an entry's place if a heading puts it there.
+  claim if said is :plain(entries) and entries.any(entry => entry.mark == :stop) {
+    every at, earlier in old @sent { @sent[at] == earlier }
+  }
+
   // A first reply is doubted as if it had the heading "all".
   claim if said is :plain(_) and (old @sent).is_empty() {
     doubts_after_gap(:all, @sent, @steps, @set_numbers)

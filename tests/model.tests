@@ -172,7 +172,7 @@ fn Model.take_entries(edit self, words: [Word]) {
   }
 
   asked = @asked_steps()
-  if words.size != asked.size { fail Refused {} }
+  if words.size != asked.size or words.any(word => word.is_stop()) { fail Refused {} }
   for at, step in asked {
     @give(step, words[at], is_guess: @steps[step]?.is_guess == true)
   }
