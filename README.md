@@ -120,6 +120,8 @@ These are refused as slips, with a message that shows how to write such a thing:
 
 A message that begins with a heading may have more, as in `set 1: 67 8 9 8 set 3: 66 7 7 5`, and they take effect in turn. These are refused: a set or effort that the plan doesn't have, `effort` with no set when there are several, a heading with no entries, an effort's heading with several, a labeled entry for an effort, and the wrong number of answers.
 
+**A later `stop` needs a heading,** as in `set 1 effort 4: stop`. Once the runner has sent an entry, a message with a `stop` and no heading is refused, so that it can't be taken as an answer and wipe out a time.
+
 ## How it decides
 Rules 1 and 2 place the entries of one reply or heading, and an entry never moves after that. The others read the whole session again after each message, so mending one time can mend, or put in doubt, the short times after it.
 
@@ -129,7 +131,7 @@ Rules 1 and 2 place the entries of one reply or heading, and an entry never move
 4. **A missing colon.** A runner's number from 100 to 9959 whose last two whole digits are below 60 has two readings: `215` is 215 seconds or 2:15. Any decimals go with both, and either can make it suit a step. If exactly one fits the allowed range, it's taken, as written if it's the seconds and as restored if it's the other. If both fit, or neither, the step gets no time and the runner is asked. A number such as `181` is just seconds, and a coach's numbers never have a second reading.
 5. **A time that nobody could run.** If those rules give a time that's faster than 1:20 per km over its step's distance, the entry keeps its step, the step gets no time, and the runner is asked for it in full. No other reading is tried. This goes for a recovery with a distance too.
 6. **A likely typo.** If an effort's counted time is below three quarters of the fast end of its allowed range, or above five quarters of the slow end, the runner is asked whether it's right. It's still counted and stretches the range. They're asked until they confirm or replace it.
-7. **A stop.** `stop` is placed, guessed, confirmed, left over and replaced just as `missed` is, apart from rule 2's surprise. Every step before the first one that has a `stop` was run, timed or not. After it, a step was run just when it has a time, or lies between two times that have no `stop` between them. Here a time is any entry but `missed` or `stop`, in any of their spellings, even one that's asked for in full. An entry that's left over or replaced says nothing about what was run.
+7. **A stop.** `stop` is placed, guessed, confirmed, left over and replaced just as `missed` is, apart from rule 2's surprise, and it's never an answer. Every step before the first one that has a `stop` was run, timed or not. After it, a step was run just when it has a time, or lies between two times that have no `stop` between them. Here a time is any entry but `missed` or `stop`, in any of their spellings, even one that's asked for in full. An entry that's left over or replaced says nothing about what was run.
 
 The times alone can't always say what a runner meant. **A runner who stops early and also times the jogs should label them,** even with a `stop`. To `4x(400 @68, jog 200)`, the reply `67, 1:30, 68, 1:32` is four 400s, with questions, and `67, jog 1:30, 68, jog 1:32` is two.
 

@@ -297,11 +297,17 @@ fn Conversation.place(edit self, entries: [Entry], start: Size, end: Size) {
 }
 
 fn Conversation.answer(edit self, entries: [Entry]) fails Refusal {
+  claim if entries.any(entry => entry.mark == :stop) { fails and @sent == old @sent }
   claim if succeeds { is_extended(@sent, old @sent, entries) }
   claim if succeeds {
     every at, earlier in old @sent {
       is_replaced_if(is_asked_about(earlier.place, (old self).splits()), @sent[at], earlier)
     }
+  }
+
+  // A runner who sends a stop is saying where they ended, and not what an earlier time was.
+  if entries.any(entry => entry.mark == :stop) {
+    fail Refusal { advice: `say which step you stopped at, as in "set 1 effort 4: stop"` }
   }
 
   before = @splits()

@@ -12,12 +12,12 @@ fn ran(sums: Totals) -> (Meters, Meters) { (sums.effort_meters_run, sums.recover
 
 fn steps_run(session: Session) -> List<Bool> { session.splits.map(split => split.was_run) }
 
-test "a stop can be written wherever missed can, and shows in its place" {
+test "a stop can be written in a reply or under any heading, and shows in its place" {
   word = each("stop", "STOP", "dnf", "Dnf")
   (earlier, last, times) = each(
     ("", "67 {word}", "67 stop"),
     ("", "67 68 jog {word}", "67 68 (jog stop)"),
-    ("67 0:08", "{word}", "67 stop"),
+    ("67 0:08", "effort 2: {word}", "67 stop"),
     ("67 68", "effort 2: {word}", "67 stop"),
     ("67 68", "set 1: 66,{word}", "66 stop"),
     ("67 68", "all: x {word}", "missed stop"),
