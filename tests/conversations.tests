@@ -100,6 +100,27 @@ test "a set's heading replaces all of that set, and only `all` replaces a leftov
   expect texts(after("2x2x400 @68", messages).replaced) == ["66", "67", "68", "69", "70"]
 }
 
+const with_cooldown = "wu 2k, 4x400 @68, cd 2k"
+
+test "a heading with only labeled entries can't wipe out the efforts" {
+  earlier = each("67 68 69 70", "effort 4: missed")
+  text = each("set 1: cd stop", "set 1: cd 10:00", "all: cd 10:00", "all: wu 10:00 cd 10:00")
+  advice = `send the efforts too, as in "set 1: 67 68 69 70 cd 10:00"`
+  expect refusal(with_cooldown, [earlier, text]) == "reply: message 2: {advice}"
+  expect refusal(with_cooldown, ["all: 67 68 {text}"]) == "reply: {advice}"
+}
+
+test "a cool-down can be sent with the efforts" {
+  expect after(with_cooldown, ["67 68 69 70", "set 1: 67 68 69 70 cd stop"]).sets[0].summary
+    == "Set 1: 4x400 @68: 67 68 69 70 (cooldown stop); avg 68.5; 5600 m; ran 3600 m"
+}
+
+test "labeled entries can come alone while none of their heading's efforts has an entry" {
+  expect refusal(with_cooldown, ["set 1: wu 10:00"]) == "accepted"
+  expect texts(after(with_cooldown, ["set 1: wu 10:00", "all: wu 11:00"]).replaced) == ["wu 10:00"]
+  expect refusal(three_sets, ["set 1: 67 set 3: 68", "set 2: jog 90"]) == "accepted"
+}
+
 test "headings take effect in turn" {
   session = after("2x400", ["effort 2: 60 all: 67 68 effort 1: 69"])
   expect session.splits.map(split => split.report?.position) == [3, 2]
