@@ -132,6 +132,11 @@ pub fn Conversation.hear(edit self, said: Message) fails Refusal {
     every at, earlier in old @sent { @sent[at] == earlier }
   }
 
+  // Recoveries' entries alone never cost a runner an effort's.
+  claim if succeeds and said.entries().all(entry => entry.is_recovery) {
+    keeps_efforts(@sent, old @sent, @steps)
+  }
+
   // A first reply is doubted as if it had the heading "all".
   claim if said is :plain(_) and (old @sent).is_empty() {
     doubts_after_gap(:all, @sent, @steps, @set_numbers)
@@ -199,6 +204,10 @@ fn Conversation.follow(edit self, section: Section) fails Refusal {
 
   claim if succeeds {
     doubts_after_gap(section.heading, @sent[(old @sent).size..], @steps, @set_numbers)
+  }
+
+  claim if section.entries.all(entry => entry.is_recovery) {
+    keeps_efforts(@sent, old @sent, @steps)
   }
 
   claim if succeeds {

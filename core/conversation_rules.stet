@@ -189,3 +189,12 @@ spec fn doubts_after_gap(
     }
   }
 }
+
+// Each entry that was on an effort is still there.
+spec fn keeps_efforts(after: [Sent], before: [Sent], steps: [Step]) -> Bool {
+  every index, earlier in before {
+    if earlier.place is :step(at) and steps.get(at)?.kind == :effort {
+      after.get(index)?.place == earlier.place
+    }
+  }
+}

@@ -30,6 +30,8 @@ table Word | label: Str | time: Str {
   jog_stop | "jog "     | "DNF"
 }
 
+fn Word.is_labeled(self) -> Bool { self is :jogged | :jog_stop }
+
 fn Word.is_stop(self) -> Bool { self is :stop | :jog_stop }
 
 fn spelled(words: [Word]) -> Text { words.map(word => word.label + word.time).join(", ") }
@@ -128,7 +130,7 @@ fn Model.put(edit self, step: Int, held: Held?) {
 }
 
 fn Model.give(edit self, step: Int, word: Word, is_guess: Bool) {
-  if word is :jogged | :jog_stop and is_effort(step) { fail Refused {} }
+  if word.is_labeled() and is_effort(step) { fail Refused {} }
   @put(step, Held { ..@next(word), is_guess })
 }
 
@@ -145,6 +147,9 @@ fn Model.place(edit self, shorthand: Str, start: Size, words: [Word]) {
 
   new = words.map(word => @next(word))
   for at, split in alone.splits {
+    replaces_effort = is_effort(start + at) and @steps[start + at] is not none
+    if replaces_effort and words.all(word => word.is_labeled()) { fail Refused {} }
+
     @put(start + at, split.report.map(report => Held {
       ..new[report.position],
       is_guess: split.is_guess,
