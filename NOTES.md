@@ -20,6 +20,7 @@ They hold after every message.
 12. A step that has a time was run. The meters that I ran are exactly those of the steps that I ran, and never more than the plan's.
 13. If no step has a `stop`, every step was run, and the times, totals and summary are the same as if there were no such word.
 14. If an effort is passed over, I'm asked about every later entry of that reply or heading that has a step, until I confirm or replace it.
+15. A heading that has only labeled entries never takes an entry off an effort.
 
 ## Other rules
 - In a short reply, a time that suits both a jog and the next effort goes to the effort, and the runner is asked to confirm it. So the `1:10` in the spec's example is a 400. A runner who means the jog writes `jog 1:10`.

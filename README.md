@@ -122,6 +122,8 @@ A message that begins with a heading may have more, as in `set 1: 67 8 9 8 set 3
 
 **A later `stop` needs a heading,** as in `set 1 effort 4: stop`. Once the runner has sent an entry, a message with a `stop` and no heading is refused, so that it can't be taken as an answer and wipe out a time.
 
+**To add a recovery's time, send the efforts too,** as in `set 1: 67 68 69 70 cd 10:00`. A set's heading, or `all:`, whose entries are all labeled is refused if it would replace an effort's entry.
+
 ## How it decides
 Rules 1 and 2 place the entries of one reply or heading, and an entry never moves after that. The others read the whole session again after each message, so mending one time can mend, or put in doubt, the short times after it.
 

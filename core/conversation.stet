@@ -222,15 +222,28 @@ fn Conversation.follow(edit self, section: Section) fails Refusal {
 
   match section.heading {
     :all => {
+      @refuse_to_clear_efforts(section.entries, 0, @steps.size)
       @replace(_ => true)
       @place(section.entries, 0, @steps.size)
     }
     :set(number) => {
       (start, end) = @find_set(number)
+      @refuse_to_clear_efforts(section.entries, start, end)
       @replace(place => place is :step(at) and start <= at < end)
       @place(section.entries, start, end)
     }
     :effort(set, number) => @give(@find_effort(set, number), section.entries[0], is_guess: false)
+  }
+}
+
+// Labeled entries can't go to efforts. So if a heading has no others, the efforts from `start` up
+// to `end` would lose their entries and get none back.
+fn Conversation.refuse_to_clear_efforts(self, entries: [Entry], start: Size, end: Size)
+    fails Refusal {
+  if not entries.all(entry => entry.is_recovery) { return }
+
+  if @sent.any(sent => sent.place is :step(at) and start <= at < end and @steps[at].is_effort()) {
+    fail Refusal { advice: `send the efforts too, as in "set 1: 67 68 69 70 cd 10:00"` }
   }
 }
 
