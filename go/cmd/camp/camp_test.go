@@ -47,8 +47,37 @@ Write "coach: SESSION", "NAME: TIMES" or "NAME: diary".
 `
 
 func TestAConversation(t *testing.T) {
+	replay(t, conversation)
+}
+
+func TestOkIsNotSavedBeforeAnEntry(t *testing.T) {
+	replay(t, `> coach: 4x1000 @3:00
+Sent, with 4000 m of efforts.
+> Ben: ok
+Not saved. Send your times first.
+> Ben: diary
+Ben has 0 m of efforts.
+> Ben: 3:01 3:02 3:03 3:04
+Set 1: 4x1000 @3:00: 3:01 3:02 3:03 3:04; avg 3:02.5; 4000 m
+Total: 4000 m, with 4000 m of efforts; avg 3:02.5
+> Ben: ok
+Set 1: 4x1000 @3:00: 3:01 3:02 3:03 3:04; avg 3:02.5; 4000 m
+Total: 4000 m, with 4000 m of efforts; avg 3:02.5
+> coach: 4x400 @68
+Sent, with 1600 m of efforts.
+> Ben: yes
+Not saved. Send your times first.
+> Ben: diary
+4x1000 @3:00
+  Set 1: 4x1000 @3:00: 3:01 3:02 3:03 3:04; avg 3:02.5; 4000 m
+Ben has 4000 m of efforts.
+`)
+}
+
+func replay(t *testing.T, transcript string) {
+	t.Helper()
 	var messages, want, got strings.Builder
-	for _, line := range strings.SplitAfter(conversation, "\n") {
+	for _, line := range strings.SplitAfter(transcript, "\n") {
 		if message, isMessage := strings.CutPrefix(line, "> "); isMessage {
 			messages.WriteString(message)
 		} else {
