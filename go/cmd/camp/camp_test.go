@@ -110,6 +110,51 @@ func TestADiaryAddsUpTheEffortsThatWereRun(t *testing.T) {
 	}
 }
 
+// Tries every run of four messages, each from the coach or from one of two athletes.
+func TestASessionIsKeptJustWhenItsAthleteHasSentAnEntry(t *testing.T) {
+	turns := []struct {
+		sender, text string
+		hasEntry     bool
+	}{
+		{"coach", "2x400", false},
+		{"Ben", "ok", false},
+		{"Ben", "\tYES ", false},
+		{"Ben", "", false},
+		{"Ben", "thanks", false},
+		{"Ben", "diary", false},
+		{"Ben", "missed", true},
+		{"Ben", "jog 90", true}, // It's left over.
+		{"Ben", "effort 1: stop", true},
+		{"Faith", "ok", false},
+		{"Faith", "67", true},
+	}
+	n := len(turns)
+	for run := range n * n * n * n {
+		state := camp{diaries: map[string]map[int]*shorthand.Session{}}
+		state.setPlan("2x400")
+		hasSentEntry := map[string]bool{}
+		var history []string
+		for _, at := range []int{run % n, run / n % n, run / n / n % n, run / n / n / n} {
+			turn := turns[at]
+			history = append(history, turn.sender+": "+turn.text)
+			state.answer(history[len(history)-1])
+			if turn.sender == "coach" {
+				clear(hasSentEntry)
+			} else if turn.hasEntry {
+				hasSentEntry[turn.sender] = true
+			}
+
+			for _, athlete := range []string{"Ben", "Faith"} {
+				hasPage := state.diaries[athlete][len(state.plans)-1] != nil
+				hasMessages := len(state.messages[athlete]) > 0
+				if hasPage != hasSentEntry[athlete] || hasMessages != hasSentEntry[athlete] {
+					t.Fatalf("after %q, %s has a page: %v, messages: %v", history, athlete, hasPage, hasMessages)
+				}
+			}
+		}
+	}
+}
+
 func TestALongMessageIsOnlyRefused(t *testing.T) {
 	messages := "coach: 400\nFaith: 67\nKip: " + strings.Repeat("67 ", 30_000) + "\nFaith: diary\n"
 	var got strings.Builder
