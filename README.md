@@ -75,6 +75,8 @@ session, err := shorthand.CompleteConversation("4x1000 @3:00", messages, shortha
 ```
 Drop a message that's refused, which a `Problem`'s `MessageIndex` points to. Each entry in the result has its `MessageIndex` and its `Position` there, and is on a step, in `Leftovers` or in `Replaced`. Your service has to tell runners how to answer.
 
+**Don't save a session that has no entry.** For a lone `ok`, the library returns the plan, with every step run. So until a runner has sent an entry for the session, the sample service keeps nothing, and answers `ok` or `yes` with `Not saved. Send your times first.`
+
 Each `Split` says whether it `WasRun`. The `Totals` of each set and of the session have `EffortDistanceRun` and `RecoveryDistanceRun`, beside the plan's distances.
 
 go/session.go has the result's types, and go/cmd/camp is a small caller that keeps messages and diaries. `Options` sets the tolerance, the paces for steps with no target, and the limit of 1,000 steps, which is also the most entries in all of a runner's messages together. There can be 100 messages. Replaced entries still count toward the limit on entries, so a runner who has reached either limit can't correct anything, even with `all:`.

@@ -83,6 +83,9 @@ func (c *camp) record(athlete, message string) string {
 	if err != nil {
 		return fmt.Sprintf("Not saved. %v", err)
 	}
+	if !hasEntry(session) {
+		return "Not saved. Send your times first."
+	}
 	c.messages[athlete] = messages
 	if c.diaries[athlete] == nil {
 		c.diaries[athlete] = map[int]*shorthand.Session{}
@@ -92,6 +95,18 @@ func (c *camp) record(athlete, message string) string {
 		return session.Summary + "\n" + howToAnswer
 	}
 	return session.Summary
+}
+
+// A session with no entry is just the plan, which counts every step as run.
+func hasEntry(session *shorthand.Session) bool {
+	for _, set := range session.Sets {
+		for _, split := range set.Splits {
+			if split.Report != nil {
+				return true
+			}
+		}
+	}
+	return len(session.Leftovers) > 0
 }
 
 func (c *camp) diary(athlete string) string {
