@@ -103,4 +103,27 @@ func TestTheLargestSessionsWithStops(t *testing.T) {
 	session = converse(t, "5000x1000k", messages, options)
 	expect(t, session.Totals.EffortDistanceRun, 4_999_000_000*Meter)
 	expect(t, strings.HasSuffix(session.Summary, "; ran 4999000000 m"), true)
+
+	// The runner sits out the first step, and every other lies between their two times.
+	messages[0] = "stop 1000000 " + strings.Repeat("x ", 4997) + "1000000"
+	expect(t, converse(t, "5000x1000k", messages, options).Totals.EffortDistanceRun, 4_999_000_000*Meter)
+
+	// An effort is passed over, so every entry is a guess.
+	session = complete(t, "200 @30, 4999x1000 @3:00", strings.Repeat("3:00 ", 4997)+"stop", options)
+	expect(t, session.Sets[1].Splits[4997].IsGuess, true)
+}
+
+func TestTheMostHeadingsWithOnlyLabeledEntries(t *testing.T) {
+	options := DefaultOptions()
+	options.MaxSteps = 5000
+	const plan = "1000x(4x400 @68, jog 200)"
+
+	// Each heading looks through all the entries before it, which are left over.
+	messages := slices.Repeat([]string{strings.Repeat("set 1000: jog 90 ", 50)}, 100)
+	expect(t, len(converse(t, plan, messages, options).Leftovers), 5000)
+
+	messages = []string{strings.Repeat("68 ", 4000), "all: " + strings.Repeat("jog 90 ", 1000)}
+	_, err := CompleteConversation(plan, messages, options)
+	want := `message 2: send the efforts too, as in "set 1: 67 68 69 70 cd 10:00"`
+	expect(t, err, error(&Problem{FromReply, want, 1}))
 }
