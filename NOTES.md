@@ -1,7 +1,8 @@
 # Notes
 
 ## Open questions
-None.
+- Should a last `stop` that's left over still make stopping early no surprise? For now it does, since it's the last entry. So to `3x400 @68, cd 2k`, `67 68 cd stop` leaves "cd stop" over and asks about it, and the cool-down's meters count. `67 68 x cd stop` puts it on the cool-down.
+- Should a runner who's on pace be asked about their times just because they end with `stop`? To `4x(400 @68, jog 200)`, `67 68 69 stop` is placed rightly, but "68", "69" and "stop" are guesses, since 68 is on pace for a jog too and an earlier stop is no surprise. With `missed` for the `stop`, nothing is asked.
 
 ## Rules that must always hold
 They hold after every message.
@@ -45,6 +46,9 @@ They hold after every message.
 - `m` always means meters. A bare number does too, except before or after `rest`, where it's seconds. `rec` is another word for `rest`, and `easy` for `jog`.
 - These are refused as slips, besides the README's: a distance under 10 m (`3x1,200`), a decimal comma in a pace's distance (`@63:00/21,1k`), a target faster than 1:20 per km (`1000 @68`), a range whose end looks shortened, being one or two digits and over a quarter faster than its start (`@1:45-50`), and a distance that isn't a whole number of millimeters (`0.1mi`).
 - A step is at most 1,000 km, a time at most 1,000,000 seconds, and brackets and repeats nest at most 63 deep.
+- Replacing a `stop` doesn't undo how its reply or heading was placed. To `200 @32, 1600 @4:40, 800 @2:28`, the 35 of `35 stop` stays on the 200.
+- A leftover counts as an entry that's been sent. So after one, a `stop` needs a heading, and the sample service saves the session.
+- A `missed` or a `stop` on an effort is that effort's entry, so a heading with only labeled entries can't replace it. Nor can it replace one from an earlier heading in the same message.
 - A set's heading doesn't replace leftovers, even those of an earlier heading for that set. Only `all:` does.
 - An answer is a new entry, so one that repeats a likely typo is asked about again. Only `ok` or `yes` confirms it, with nothing but white space around it.
 - A confirmed likely typo is still read again after each message, so it can get an "in full?" question.

@@ -154,10 +154,13 @@ These are proved of every session that the library returns. Times and meters are
 - If there's one unlabeled entry for each effort, each effort gets its own, in order.
 - Any other reply has the fewest surprises that rule 2 allows, and each entry that's handed back is one. So if the entries suit the efforts in turn, none is handed back unless there are more than the efforts.
 - If any entry is a surprise for the effort that it went to, every unlabeled entry that went to a recovery is marked as a guess.
+- If an effort is passed over, every later entry that has a step is marked as a guess.
 
 **A conversation,** given how each message was parsed
 - Every entry is in exactly one place: on a step, left over or replaced. It keeps its words, and says which message it came from and where. Nothing else is listed. Leftovers and replaced entries are in the order sent. No effort gets a labeled entry.
 - A message never moves an earlier entry to another step. A heading replaces just the entries that it names, and answers replace just those with an "in full?" or "right?" question. Other entries stay as they are, unless `ok` confirms them.
+- If a first reply or a heading passes over one of its efforts, each of its later entries that has a step is marked as a guess.
+- A heading that has only labeled entries never takes an entry off an effort. A message that has a `stop` and no heading never replaces an entry.
 - `ok` changes no time, off-pace mark or total, nor which steps were run. It confirms just the guesses, likely typos and leftovers that there are then, and nothing else confirms one.
 - A heading's entries go to steps that it names, in order, or are left over. Which entries get a step, and which step, is only tested, for a first reply too. They should be placed just as `Complete` places them.
 
@@ -187,9 +190,10 @@ These are only tested:
 - That a good reply is accepted, and that one with two commas in a row or a decimal comma is refused.
 - How a message is split into headings, which later messages are refused, and that a single plain reply gets the same answer from both calls.
 - That each answer goes to its own question's step and keeps its guess, that an effort's heading never makes a guess, and that a heading's numbers are those in the questions. Drawn conversations are compared with a plain model after every message.
-- The choice among alignments with equally few surprises, that an entry isn't handed back while it suits the next effort, which recovery gets a labeled entry under rule 1, and which other steps are marked as guesses. These are compared with a model that tries every alignment.
-- That a `stop` is otherwise treated just as `missed` is, and the summary's `stop`, `not run` and `ran`. Each drawn conversation is also sent with `missed` for every `stop`, and the steps and summaries are compared.
-- Which effort begins a set, the default options, the rest of the summary's wording and figures, and the Go wrapper, which is also run under constant garbage collection.
+- The choice among alignments with equally few surprises, including which times are on pace, that an entry isn't handed back while it suits the next effort, which recovery gets a labeled entry under rule 1, and which other steps are marked as guesses. These are compared with a model that tries every alignment.
+- That a `stop` is otherwise treated just as `missed` is, and the summary's `stop`, `not run` and `ran`. Each drawn conversation is also sent with `missed` for every `stop`, and the steps and summaries are compared, until a reply or heading that ends with `stop` is placed differently.
+- That a runner who sends just their efforts' times, in order and shortened in any way, has each on its own effort. That's tried on drawn ladders, for runners who are on pace, and for those within a quarter of their targets who end early with a `stop`.
+- Which effort begins a set, the default options, the rest of the summary's wording and figures, the sample service, and the Go wrapper, which is also run under constant garbage collection.
 
 The options' limits, indexes and sums are checked at run time, where a failure becomes a Go error.
 
