@@ -163,6 +163,8 @@ pub fn Conversation.hear(edit self, said: Message) fails Refusal {
     }
     :headed(sections) => for done, section in sections {
       invariant is_extended(@sent, old @sent, sections[..done].flat_map(each => each.entries))
+
+      // The headings so far have replaced just the earlier entries that they name.
       invariant every at, earlier in old @sent {
         is_replaced_if(
           sections[..done].any(each => names(each.heading, earlier.place, @steps, @set_numbers)),
