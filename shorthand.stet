@@ -119,6 +119,13 @@ export fn complete(shorthand: Str, reply_text: Str, options: Options) -> Session
   if entries.size > options.max_steps { fail too_long(:reply, "entries", options) }
 
   filled = splits.fill(steps, entries, options.paces)
+
+  // The splits have the plan's steps, and so they have its distances.
+  prove filled.sum(split => plan.millimeters(split.step, true))
+    == steps.sum(step => plan.millimeters(step, true))
+  prove filled.sum(split => plan.millimeters(split.step, false))
+    == steps.sum(step => plan.millimeters(step, false))
+
   leftovers = splits.leftovers(filled, entries)
   session_of(filled, set_numbers, leftovers, unconfirmed: leftovers, replaced: [])
 }
