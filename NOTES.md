@@ -1,9 +1,5 @@
 # Notes
 
-## Open questions
-- Should a last `stop` that's left over still make stopping early no surprise? For now it does, since it's the last entry. So to `3x400 @68, cd 2k`, `67 68 cd stop` leaves "cd stop" over and asks about it, and the cool-down's meters count. `67 68 x cd stop` puts it on the cool-down.
-- Should a runner who's on pace be asked about their times just because they end with `stop`? To `4x(400 @68, jog 200)`, `67 68 69 stop` is placed rightly, but "68", "69" and "stop" are guesses, since 68 is on pace for a jog too and an earlier stop is no surprise. With `missed` for the `stop`, nothing is asked.
-
 ## Rules that must always hold
 They hold after every message.
 
