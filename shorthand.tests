@@ -264,7 +264,9 @@ test "a slip that's within the bounds is taken as meant" {
   (shorthand, answer, times) = each(
     ("1000 @3:00", "2:20", "2:20!"),
     ("6x(800 @2:15, jog 400)", "2:15, 2:56", "2:15 (jog 2:56) - - - - -"),
+    ("4x400 @75", "1:20 1:30 1:45 55", "80 90! 1:45! 55!"),
     ("2x400 @68", "67,5", "67 65"),
+    ("4x400 @68", "67,50 68,55", "67 50! 68 55!"),
     ("400 @68, rest 150", "67, 2:30", "67 (rest 2:30)"),
   )
 

@@ -36,3 +36,11 @@ test "a lap with no usable time changes no figure" {
   expect totals("2x400 @68", "74, {lap}").timed == totals("400 @68", "74").timed
   expect totals("400", "missed").timed is none
 }
+
+test "a coach's slip that makes a valid plan is added up as it's written" {
+  expect plan.expand(notation.parse("12,500"), 2) == plan.expand(notation.parse("12m, 500m"), 2)
+  expect totals("12,500", "").effort_meters == 512
+
+  jogged = totals("400, jog 10m", "")
+  expect jogged.effort_meters + jogged.recovery_meters == 410
+}

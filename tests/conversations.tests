@@ -301,3 +301,25 @@ test "a single plain reply is answered just as `complete` answers it" (words: Li
 
   expect complete_conversation(shorthand, [text], options) == session
 }
+
+test "`complete` refuses ok and a heading, which can begin a conversation" {
+  (text, times) = each(("ok", "no times"), ("set 1: 67", "67 - - -"))
+  expect complete("4x400 @68", text, Options {}) fails Problem {
+    source: :reply,
+    message: `line 1, column 1: expected a time, or "missed"`,
+    message_index: 0,
+  }
+
+  expect after("4x400 @68", [text]).summary.starts_with("Set 1: 4x400 @68: {times};")
+}
+
+test "a true time that's far too fast for its range is only counted once it has a colon" {
+  messages: List<Text> = ["22 21 22 14", "14", "0:14"]
+  expect after("8x100", messages[..each(1, 2)]).questions
+    == [`Set 1, effort 4: what is "14" in full? No reading fits 20.46-23.54.`]
+
+  counted = after("8x100", messages)
+  expect counted.totals.timed?.mean == 19.75
+  expect counted.questions
+    == [`Set 1, effort 4: is "0:14" right? It's counted, but it's far outside 20.46-23.54.`]
+}

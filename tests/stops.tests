@@ -227,3 +227,52 @@ test "it needs one just when there's been an entry, whether or not anything is a
 
   panic("the stop should have been refused")
 }
+
+test "a labeled stop is left over if an effort before it has no entry" {
+  session = after("3x400 @68, cd 2k", ["67 68 cd stop"])
+  expect session.summary.contains(": 67 68 -;") and guesses(session) == ["67", "68"]
+  expect session.leftovers.map(report => report.text) == ["cd stop"]
+  expect session.questions.has(`Which step is "cd stop" for? It isn't counted.`)
+  expect ran(session.totals) == (1200, 2000)
+
+  placed = after("3x400 @68, cd 2k", ["67 68 x cd stop"])
+  expect placed.summary.contains(": 67 68 missed (cooldown stop);") and placed.questions.is_empty()
+  expect ran(placed.totals) == (1200, 0)
+}
+
+test "times before a stop are guesses if they're on pace for the jogs too" {
+  line = "Set 1: 4x400 @68: 67 68 69 stop; avg 68, 3 of 4 timed; 2400 m; ran 1800 m"
+  guessed = after("4x(400 @68, jog 200)", ["67 68 69 stop"])
+  expect guessed.sets[0].summary == line and guesses(guessed) == ["68", "69", "stop"]
+
+  confirmed = after("4x(400 @68, jog 200)", ["67 68 69 stop", "ok"])
+  expect confirmed.sets[0].summary == line and confirmed.questions.is_empty()
+}
+
+test "a stop after a whole set is left over, and has to be sent for the next set" {
+  messages: List<Text> = ["set 1: 67 68 69 70 stop", "ok", "set 2: stop"]
+  expect after("3x(4x400 @68)", messages[..1]).questions
+    == [`Which step is "stop" for? It isn't counted.`]
+  expect ran(after("3x(4x400 @68)", messages[..2]).totals) == (4800, 0)
+
+  stopped = after("3x(4x400 @68)", messages)
+  expect ran(stopped.totals) == (1600, 0)
+  expect stopped.sets.map(set => set.summary.contains(": not run;")) == [false, true, true]
+}
+
+test "a stop can take a slow effort's step, and leave its time over" {
+  session = after("wu 2k, 4x400 @68, cd 2k", ["67 68 69 90 stop"])
+  expect session.summary.contains(": 67 68 69 stop;") and session.totals.effort_meters_run == 1200
+  expect session.questions == [`Which step is "90" for? It isn't counted.`]
+}
+
+test "a dash between times is a missed effort, which was run" {
+  session = after("10x400 @68", ["67 - 68 - 69 - stop"])
+  expect session.splits.count(split => split.outcome == :missed) == 3
+  expect ran(session.totals) == (2400, 0) and session.questions.is_empty()
+}
+
+test "any first entry with no stop counts the whole plan as run" {
+  session = after("wu 2k, 4x400 @68, cd 2k", [each("set 1: wu 10:00", "67")])
+  expect ran(session.totals) == (1600, 4000)
+}

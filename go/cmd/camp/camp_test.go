@@ -74,6 +74,30 @@ Ben has 4000 m of efforts.
 `)
 }
 
+func TestAPlanThatIsSentAgainIsAnotherSession(t *testing.T) {
+	const session = `> coach: 4x400 @68
+Sent, with 1600 m of efforts.
+> Faith: 67 8 9 8
+Set 1: 4x400 @68: 67 68 69 68; avg 68; 1600 m
+Total: 1600 m, with 1600 m of efforts; avg 68
+`
+	replay(t, session+session+`> Faith: diary
+4x400 @68
+  Set 1: 4x400 @68: 67 68 69 68; avg 68; 1600 m
+4x400 @68
+  Set 1: 4x400 @68: 67 68 69 68; avg 68; 1600 m
+Faith has 3200 m of efforts.
+`)
+}
+
+func TestANameNeedsASpaceAfterItsColon(t *testing.T) {
+	replay(t, `> coach: 4x400 @68
+Sent, with 1600 m of efforts.
+> Faith:67
+Write "coach: SESSION", "NAME: TIMES" or "NAME: diary".
+`)
+}
+
 func replay(t *testing.T, transcript string) {
 	t.Helper()
 	var messages, want, got strings.Builder
