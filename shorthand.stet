@@ -3,14 +3,16 @@
 part shorthand_proofs
 
 import scan
+import ./core/align { Placement }
 import ./core/conversation { Conversation }
-import ./core/message
+import ./core/message { Message }
 import ./core/notation
 import ./core/pace { Paces }
 import ./core/plan { Item, Step, StepLimit }
 import ./core/reply { Entry }
 import ./core/splits { Report, Split }
 import ./core/summary
+import ./core/surprises
 import ./core/totals { Totals }
 
 pub data Options {
@@ -114,20 +116,13 @@ export fn complete(shorthand: Str, reply_text: Str, options: Options) -> Session
     fails == (max(plan.planned_steps(planned).size, sent.size) > options.max_steps)
   }
 
-  (steps, set_numbers) = read_plan(shorthand, options)
+  var heard = begin(shorthand, options)
   entries = reply.parse(reply_text) catch e { fail unreadable(:reply, e) }
-  if entries.size > options.max_steps { fail too_long(:reply, "entries", options) }
-
-  filled = splits.fill(steps, entries, options.paces)
-
-  // The splits have the plan's steps, and so they have its distances.
-  prove filled.sum(split => plan.millimeters(split.step, true))
-    == steps.sum(step => plan.millimeters(step, true))
-  prove filled.sum(split => plan.millimeters(split.step, false))
-    == steps.sum(step => plan.millimeters(step, false))
-
-  leftovers = splits.leftovers(filled, entries)
-  session_of(filled, set_numbers, leftovers, unconfirmed: leftovers, replaced: [])
+  spec sent = entries
+  hear(edit heard, :plain(entries), options)
+  session = session_of(heard)
+  proof reply_is_shown(session, heard, sent)
+  session
 }
 
 const max_messages = 100
@@ -177,14 +172,7 @@ export fn complete_conversation(shorthand: Str, messages: [Text], options: Optio
   }
 
   heard = hear_all(shorthand, messages, options)
-  session = session_of(
-    heard.splits(),
-    heard.set_numbers,
-    leftovers: heard.reports_at(:left_over),
-    unconfirmed: heard.unconfirmed_leftovers(),
-    replaced: heard.reports_at(:replaced),
-  )
-
+  session = session_of(heard)
   prove every message_index, text in messages {
     accounts_for(session, message_index, message.parse(text).entries())
   } by {
@@ -208,15 +196,14 @@ fn hear_all(shorthand: Str, messages: [Text], options: Options) -> Conversation 
     }
   }
 
-  (steps, set_numbers) = read_plan(shorthand, options)
-  var heard = Conversation.new(steps, set_numbers, options.paces)
+  var heard = begin(shorthand, options)
   for message_index, text in messages {
     invariant heard.message_count == message_index
     invariant every done in 0..message_index {
       conversation.has_message(heard.sent, done, message.parse(messages[done]).entries())
     }
 
-    hear(edit heard, text, options) catch e {
+    hear_message(edit heard, text, options) catch e {
       which = if messages.size > 1 { "message {message_index + 1}: " } else { "" }
       fail Problem { source: :reply, message: which + e.message, message_index }
     }
@@ -235,9 +222,16 @@ spec fn is_plan_of(items: [Item], steps: [Step], set_numbers: [Int]) -> Bool {
     }
 }
 
-// Returns the steps, and the number of each one's set.
-fn read_plan(shorthand: Str, options: Options) -> (List<Step>, List<Int>) fails Problem {
-  claim if succeeds { is_plan_of(notation.parse(shorthand), result.0, result.1) }
+// Reads the plan, about which nothing has been said yet.
+fn begin(shorthand: Str, options: Options) -> Conversation fails Problem {
+  claim if succeeds {
+    is_plan_of(notation.parse(shorthand), result.steps, result.set_numbers)
+  }
+
+  claim if succeeds { result.paces == options.paces and result.message_count == 0 }
+  claim if notation.parse(shorthand) returns planned {
+    fails == (plan.planned_steps(planned).size > options.max_steps)
+  }
 
   items = notation.parse(shorthand) catch e { fail unreadable(:shorthand, e) }
   steps = plan.expand(items, options.max_steps) catch _ {
@@ -245,10 +239,10 @@ fn read_plan(shorthand: Str, options: Options) -> (List<Step>, List<Int>) fails 
   }
 
   set_numbers = plan.set_numbers(items, steps)
-  (steps, set_numbers)
+  Conversation.new(steps, set_numbers, options.paces)
 }
 
-fn hear(edit heard: Conversation, text: Str, options: Options) fails Problem {
+fn hear_message(edit heard: Conversation, text: Str, options: Options) fails Problem {
   claim if succeeds { heard.message_count == (old heard).message_count + 1 }
   claim if succeeds {
     conversation.has_message(heard.sent, (old heard).message_count, message.parse(text).entries())
@@ -263,11 +257,21 @@ fn hear(edit heard: Conversation, text: Str, options: Options) fails Problem {
   }
 
   said = message.parse(text) catch e { fail unreadable(:reply, e) }
+  hear(edit heard, said, options)
+}
+
+fn hear(edit heard: Conversation, said: Message, options: Options) fails Problem {
+  claim heard.paces == (old heard).paces
+  claim if said is :plain(entries) and (old heard).message_count == 0 {
+    fails == (entries.size > options.max_steps)
+      and if succeeds { conversation.is_just_reply(heard, entries) }
+  }
+
   room = options.max_steps - heard.sent.size
-  if said.entries().size > room {
+  if said.entry_count() > room {
     problem = too_long(:reply, "entries", options)
 
-    // A plain reply is refused in just the words that `complete` uses.
+    // A runner who has sent just one plain reply needn't be told how the limit is shared.
     if heard.message_count == 0 and said is :plain(_) { fail problem }
     fail refused("{problem.message}; it's for all of your messages, so send at most {room} more")
   }
@@ -277,30 +281,47 @@ fn hear(edit heard: Conversation, text: Str, options: Options) fails Problem {
 
 fn refused(advice: Str) -> Problem { Problem { source: :reply, message: advice } }
 
-// Of the leftovers, only those in `unconfirmed` are asked about.
-fn session_of(
-  take filled: List<Split>,
-  set_numbers: [Int],
-  take leftovers: List<Report>,
-  unconfirmed: [Report],
-  take replaced: List<Report>,
-) -> Session {
-  claim result.splits == filled and result.leftovers == leftovers and result.replaced == replaced
-  claim is_added_up(result)
-  claim if splits.are_run_as_reported(filled) { credits_running_fairly(result) }
-  claim every set in result.sets {
-    set.start == 0 or set_numbers[set.start] != set_numbers[set.start - 1]
+fn session_of(heard: Conversation) -> Session {
+  claim shows(result, heard)
+  claim if heard.sent.all(sent => not sent.is_confirmed) {
+    result.leftovers == conversation.open_leftovers(heard.sent)
   }
 
-  claim are_questions_about(result.questions, filled, unconfirmed)
+  claim result.totals.effort_meters.units == heard.steps.sum(step => plan.millimeters(step, true))
+  claim result.totals.recovery_meters.units
+    == heard.steps.sum(step => plan.millimeters(step, false))
+  claim splits.are_judged_by(result.splits, heard.paces) and splits.are_runnable(result.splits)
+  claim every split in result.splits { splits.has_runnable_range(split, heard.paces) }
+  claim splits.are_run_as_reported(result.splits)
+  claim is_added_up(result)
+  claim credits_running_fairly(result)
+  claim every set in result.sets {
+    set.start == 0 or heard.set_numbers[set.start] != heard.set_numbers[set.start - 1]
+  }
+
+  claim are_questions_about(
+    result.questions,
+    result.splits,
+    conversation.open_leftovers(heard.sent),
+  )
+
   claim every question in result.questions { result.summary.contains(question) }
 
-  sets = divide(filled, set_numbers)
+  filled = heard.splits()
+  sets = divide(filled, heard.set_numbers)
   sums = totals.add_up(filled)
   proof totals.running_ends_at_stop(sums, filled)
-  questions = questions_about(filled, sets, unconfirmed)
+  questions = questions_about(filled, sets, heard.unconfirmed_leftovers())
   text = whole_summary(sets, summary.total_line(filled, sums), questions)
-  Session { splits: filled, sets, totals: sums, leftovers, replaced, summary: text, questions }
+  Session {
+    splits: filled,
+    sets,
+    totals: sums,
+    leftovers: heard.reports_at(:left_over),
+    replaced: heard.reports_at(:replaced),
+    summary: text,
+    questions,
+  }
 }
 
 spec fn has_planned_distance(sums: Totals, items: [Item]) -> Bool {

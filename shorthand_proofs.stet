@@ -69,3 +69,52 @@ proof fn nothing_else_is_shown(session: Session, heard: Conversation) {
   require shows(session, heard)
   claim has_nothing_else(session, heard.message_count)
 }
+
+spec fn is_reply_placed(session: Session, entries: [Entry], paces: Paces) -> Bool {
+  uses_reply_fairly(session, entries)
+    and splits.gives_efforts_their_own(session.splits, entries)
+    and splits.has_fewest_surprises(session.splits, entries, paces)
+    and splits.keeps_suited_entries(session.splits, entries, paces)
+    and splits.doubts_recoveries(session.splits, entries, paces)
+    and splits.doubts_entries_after_gap(session.splits)
+}
+
+// A session with just a reply keeps the promises that `align` made of that reply.
+proof fn reply_is_shown(session: Session, heard: Conversation, entries: [Entry]) {
+  require shows(session, heard), conversation.is_just_reply(heard, entries)
+  claim is_reply_placed(session, entries, heard.paces)
+
+  prove every placements: List<Placement?> {
+    if align.is_right(placements, heard.steps, entries, heard.paces)
+        and conversation.is_placed_as(heard.sent, placements, 0) {
+      is_reply_placed(session, entries, heard.paces)
+    }
+  } by {
+    alignment_is_shown(session, heard, entries, placements)
+  }
+}
+
+proof fn alignment_is_shown(
+  session: Session,
+  heard: Conversation,
+  entries: [Entry],
+  placements: [Placement?],
+) {
+  require shows(session, heard), conversation.has_only(heard.sent, entries)
+  require align.is_right(placements, heard.steps, entries, heard.paces)
+  require conversation.is_placed_as(heard.sent, placements, 0)
+  claim is_reply_placed(session, entries, heard.paces)
+
+  prove every at, placement in placements {
+    if placement is some(placed) { heard.sent[placed.entry].place == :step(at) }
+  }
+
+  spec positions = session.splits.map(split => split.report?.position)
+  prove positions == placements.map(placement => placement?.entry)
+  prove every at, split in session.splits { split.is_guess == (placements[at]?.is_guess == true) }
+  surprises.suited_entries_are_kept(
+    positions,
+    surprises.slots_for(heard.steps, heard.paces),
+    entries,
+  )
+}

@@ -4,7 +4,7 @@
 // entry. Of all such walks, this finds the one with the lowest Cost. But if the reply has one
 // unlabeled entry for each effort, the efforts get those whatever it costs.
 
-part align_proofs
+part align_rules, align_proofs
 
 import ./digits
 import ./pace { Paces }
@@ -59,39 +59,7 @@ pub data Slot { is_effort: Bool, expected: Range, plausible: Range }
 
 // Returns what's placed on each step.
 pub fn align(steps: [Step], entries: [Entry], paces: Paces) -> List<Placement?> {
-  claim result.size == steps.size
-  claim is_in_order(result.map(placement => placement?.entry), entries.size)
-  claim every at, placement in result {
-    if steps[at].is_effort() and placement is some(placed) { not entries[placed.entry].is_recovery }
-  }
-
-  claim if has_entry_for_each_effort(steps, entries) {
-    is_by_count(result.map(placement => placement?.entry), steps, entries)
-  } else {
-    surprises.are_fewest(
-      result.map(placement => placement?.entry),
-      surprises.slots_for(steps, paces),
-      entries,
-    )
-  }
-
-  claim if surprises.has_surprising_effort(
-    result.map(placement => placement?.entry),
-    surprises.slots_for(steps, paces),
-    entries,
-  ) {
-    every at, placement in result {
-      if not steps[at].is_effort() and placement is some(placed) {
-        placed.is_guess or entries[placed.entry].is_recovery
-      }
-    }
-  }
-
-  claim every at, placement in result {
-    if placement is some(placed) and not placed.is_guess {
-      every before in 0..at { not steps[before].is_effort() or result[before] is not none }
-    }
-  }
+  claim is_right(result, steps, entries, paces)
 
   slots = steps.map(step => Slot {
     is_effort: step.is_effort(),
@@ -143,30 +111,6 @@ fn has_surprising_effort(positions: [Size?], slots: [Slot], entries: [Entry]) ->
   }
 
   false
-}
-
-// Each position is that of one of the entries, and of a later one than any position before it.
-pub spec fn is_in_order(positions: [Size?], entry_count: Int) -> Bool {
-  every at, position in positions {
-    if position is some(later) {
-      later < entry_count and every before in 0..at {
-        if positions[before] is some(earlier) { earlier < later }
-      }
-    }
-  }
-}
-
-// Each effort has an unlabeled entry, with as many of those before it as there are efforts before.
-spec fn is_by_count(positions: [Size?], steps: [Step], entries: [Entry]) -> Bool {
-  positions.size <= steps.size and every at, position in positions {
-    if steps[at].is_effort() {
-      position is some(own)
-        and own < entries.size
-        and not entries[own].is_recovery
-        and entries[..own].count(entry => not entry.is_recovery)
-          == steps[..at].count(step => step.is_effort())
-    }
-  }
 }
 
 fn has_entry_for_each_effort(steps: [Step], entries: [Entry]) -> Bool {

@@ -88,15 +88,15 @@ pub fn Conversation.splits(self) -> List<Split> {
 pub fn Conversation.reports_at(self, place: Place) -> List<Report> {
   claim are_reports_at(result, @sent, place)
 
-  @sent.filter(sent => sent.place == place).map(sent => sent.report())
+  @sent.filter_map(sent => if sent.place == place { sent.report() } else { none })
 }
 
 pub fn Conversation.unconfirmed_leftovers(self) -> List<Report> {
   claim result == open_leftovers(@sent)
 
-  @sent
-    .filter(sent => sent.place == :left_over and not sent.is_confirmed)
-    .map(sent => sent.report())
+  @sent.filter_map(sent => {
+    if sent.place == :left_over and not sent.is_confirmed { sent.report() } else { none }
+  })
 }
 
 // After a refusal, the conversation is of no further use.
@@ -135,6 +135,11 @@ pub fn Conversation.hear(edit self, said: Message) fails Refusal {
   // Recoveries' entries alone never cost a runner an effort's.
   claim if succeeds and said.entries().all(entry => entry.is_recovery) {
     keeps_efforts(@sent, old @sent, @steps)
+  }
+
+  // A reply that comes first is never refused, and is aligned with the whole plan.
+  claim if said is :plain(entries) and old @message_count == 0 {
+    succeeds and is_just_reply(self, entries)
   }
 
   // A first reply is doubted as if it had the heading "all".

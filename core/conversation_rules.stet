@@ -145,7 +145,7 @@ spec fn is_confirmed_from(after: Sent, before: Sent, filled: [Split]) -> Bool {
 
 // The entries are just where an alignment put them, for the steps from `start` on, and are guesses
 // just when it said so.
-spec fn is_placed_as(entries: [Sent], placements: [Placement?], start: Int) -> Bool {
+pub spec fn is_placed_as(entries: [Sent], placements: [Placement?], start: Int) -> Bool {
   every position, sent in entries {
     match sent.place {
       :step(at) => placements.get(at - start) is some(some(placed))
@@ -154,6 +154,23 @@ spec fn is_placed_as(entries: [Sent], placements: [Placement?], start: Int) -> B
       :left_over => every placement in placements { placement?.entry != position }
       :replaced => false
     }
+  }
+}
+
+// The conversation has just these entries, as its first message, and they're rightly aligned.
+pub spec fn is_just_reply(heard: Conversation, entries: [Entry]) -> Bool {
+  has_only(heard.sent, entries) and any placements: List<Placement?> {
+    align.is_right(placements, heard.steps, entries, heard.paces)
+      and is_placed_as(heard.sent, placements, 0)
+  }
+}
+
+pub spec fn has_only(all: [Sent], entries: [Entry]) -> Bool {
+  all.size == entries.size and every position, sent in all {
+    sent.message_index == 0
+      and sent.position == position
+      and sent.entry == entries[position]
+      and not sent.is_confirmed
   }
 }
 

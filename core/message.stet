@@ -19,6 +19,16 @@ pub fn Message.entries(self) -> List<Entry> {
   }
 }
 
+pub fn Message.entry_count(self) -> Int {
+  claim result == @entries().size
+
+  match self {
+    :plain(entries) => entries.size
+    :headed(sections) => sections.sum(section => section.entries.size)
+    :ok => 0
+  }
+}
+
 const letters = ascii_set_where(byte => byte.is_letter())
 const digits = ascii_set("0123456789")
 

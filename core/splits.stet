@@ -1,6 +1,5 @@
 // Gives each step its time.
 
-import ./align
 import ./digits { Outcome }
 import ./pace { Paces }
 import ./plan { Step }
@@ -41,8 +40,6 @@ pub data Split {
   // The runner was asked whether the report is a typo, and said that it's right.
   is_confirmed: Bool,
 }
-
-pub fn Split.uses(self, position: Size) -> Bool { @report?.position == position }
 
 // No entry is used twice, and the entries are in the order that they were sent.
 pub spec fn is_in_order(splits: [Split]) -> Bool {
@@ -209,39 +206,6 @@ pub spec fn has_runnable_range(split: Split, paces: Paces) -> Bool {
       >= 80_00 * distance.units * (100 - paces.tolerance)
 }
 
-pub fn fill(steps: [Step], entries: [Entry], paces: Paces) -> List<Split> {
-  claim result.map(split => split.step) == steps
-  claim is_in_order(result)
-  claim every split in result { is_faithful(split, entries) }
-  claim keeps_labels_off_efforts(result, entries)
-  claim gives_efforts_their_own(result, entries)
-  claim has_fewest_surprises(result, entries, paces)
-  claim keeps_suited_entries(result, entries, paces)
-  claim doubts_recoveries(result, entries, paces)
-  claim doubts_entries_after_gap(result)
-  claim are_judged_by(result, paces)
-  claim are_runnable(result)
-  claim are_run_as_reported(result)
-  claim every split in result { has_runnable_range(split, paces) }
-
-  placements = align.align(steps, entries, paces)
-  filed = placements.map(placement => placement.map(placed => Filed {
-    report: Report { position: placed.entry, text: entries[placed.entry].text },
-    mark: entries[placed.entry].mark,
-    is_guess: placed.is_guess,
-  }))
-
-  splits = read_all(steps, filed, paces)
-  prove splits.map(split => split.report?.position) == placements.map(placement => placement?.entry)
-  proof surprises.suited_entries_are_kept(
-    splits.map(split => split.report?.position),
-    surprises.slots_for(steps, paces),
-    entries,
-  )
-
-  splits
-}
-
 // A split has what was filed on its step, and a fair reading of that.
 pub spec fn is_read_from(split: Split, filed: Filed?) -> Bool {
   held =
@@ -347,14 +311,6 @@ pub spec fn is_all_accounted_for(splits: [Split], leftovers: [Report], entries: 
       entries.get(leftover.position)?.text == leftover.text
         and every earlier in leftovers[..at] { earlier.position < leftover.position }
     }
-}
-
-pub fn leftovers(splits: [Split], entries: [Entry]) -> List<Report> {
-  claim is_all_accounted_for(splits, result, entries)
-
-  reports =
-    List.filled_by(entries.size, position => Report { position, text: entries[position].text })
-  reports.filter(report => not splits.any(split => split.uses(report.position)))
 }
 
 // Whether two sessions have the same steps, with the same times, ranges and off-pace marks, and

@@ -1,7 +1,7 @@
-import ./notation
+import ../shorthand { Options, complete }
 
 fn filled(shorthand: Str, answer: Str) -> List<Split> {
-  fill(plan.expand(notation.parse(shorthand), 100), reply.parse(answer), Paces {})
+  complete(shorthand, answer, Options {}).splits
 }
 
 fn outcomes(shorthand: Str, answer: Str) -> List<Outcome> {
@@ -40,7 +40,6 @@ expect filled("4x400 @68", "63, 68, 73, missed").map(split => split.is_off_pace)
   == [true, false, true, false]
 
 test "entries that have no step are handed back" {
-  answer = "67, jog 70, 68, 69"
-  expect leftovers(filled("2x400 @68", answer), reply.parse(answer))
+  expect complete("2x400 @68", "67, jog 70, 68, 69", Options {}).leftovers
     == [Report { position: 1, text: "jog 70" }, Report { position: 3, text: "69" }]
 }

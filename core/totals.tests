@@ -1,9 +1,8 @@
 import ./notation
-import ./pace { Paces }
-import ./reply
+import ../shorthand { Options, complete }
 
 fn totals(shorthand: Str, answer: Str) -> Totals {
-  add_up(splits.fill(plan.expand(notation.parse(shorthand), 100), reply.parse(answer), Paces {}))
+  add_up(complete(shorthand, answer, Options {}).splits)
 }
 
 test "the spec's session" {
