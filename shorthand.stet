@@ -10,8 +10,8 @@ import ./core/notation
 import ./core/pace { Paces }
 import ./core/plan { Item, Step, StepLimit }
 import ./core/reply { Entry }
-import ./core/splits { Report, Split }
-import ./core/summary
+import ./core/session { Session, are_questions_about, credits_running_fairly, is_added_up, shows }
+import ./core/splits { Report }
 import ./core/surprises
 import ./core/totals { Totals }
 
@@ -22,28 +22,6 @@ pub data Options {
   // messages together.
   max_steps: StepLimit = 1000,
 }
-
-pub data Session {
-  // Every effort and recovery, in the order that they're run.
-  splits: List<Split>,
-  sets: List<SessionSet>,
-  totals: Totals,
-
-  // The entries that no step was found for, and those that a later one took the place of. Each list
-  // is in the order sent.
-  leftovers: List<Report>,
-  replaced: List<Report>,
-
-  // A line for each set, one for the total, and then the questions.
-  summary: Text,
-
-  // What to ask the runner about: anything that's guessed, unreadable, a likely typo or left over,
-  // and that they haven't confirmed.
-  questions: List<Text>,
-}
-
-// A set is the session's splits from `start` up to, but not including, `end`.
-pub data SessionSet { start: Size, end: Size, totals: Totals, summary: Text }
 
 // Whose message has to be sent again.
 pub type Source = shorthand | reply
@@ -120,7 +98,7 @@ export fn complete(shorthand: Str, reply_text: Str, options: Options) -> Session
   entries = reply.parse(reply_text) catch e { fail unreadable(:reply, e) }
   spec sent = entries
   hear(edit heard, :plain(entries), options)
-  session = session_of(heard)
+  session = Session.of(heard)
   proof reply_is_shown(session, heard, sent)
   session
 }
@@ -172,7 +150,7 @@ export fn complete_conversation(shorthand: Str, messages: [Text], options: Optio
   }
 
   heard = hear_all(shorthand, messages, options)
-  session = session_of(heard)
+  session = Session.of(heard)
   prove every message_index, text in messages {
     accounts_for(session, message_index, message.parse(text).entries())
   } by {
@@ -281,49 +259,6 @@ fn hear(edit heard: Conversation, said: Message, options: Options) fails Problem
 
 fn refused(advice: Str) -> Problem { Problem { source: :reply, message: advice } }
 
-fn session_of(heard: Conversation) -> Session {
-  claim shows(result, heard)
-  claim if heard.sent.all(sent => not sent.is_confirmed) {
-    result.leftovers == conversation.open_leftovers(heard.sent)
-  }
-
-  claim result.totals.effort_meters.units == heard.steps.sum(step => plan.millimeters(step, true))
-  claim result.totals.recovery_meters.units
-    == heard.steps.sum(step => plan.millimeters(step, false))
-  claim splits.are_judged_by(result.splits, heard.paces) and splits.are_runnable(result.splits)
-  claim every split in result.splits { splits.has_runnable_range(split, heard.paces) }
-  claim splits.are_run_as_reported(result.splits)
-  claim is_added_up(result)
-  claim credits_running_fairly(result)
-  claim every set in result.sets {
-    set.start == 0 or heard.set_numbers[set.start] != heard.set_numbers[set.start - 1]
-  }
-
-  claim are_questions_about(
-    result.questions,
-    result.splits,
-    conversation.open_leftovers(heard.sent),
-  )
-
-  claim every question in result.questions { result.summary.contains(question) }
-
-  filled = heard.splits()
-  sets = divide(filled, heard.set_numbers)
-  sums = totals.add_up(filled)
-  proof totals.running_ends_at_stop(sums, filled)
-  questions = questions_about(filled, sets, heard.unconfirmed_leftovers())
-  text = whole_summary(sets, summary.total_line(filled, sums), questions)
-  Session {
-    splits: filled,
-    sets,
-    totals: sums,
-    leftovers: heard.reports_at(:left_over),
-    replaced: heard.reports_at(:replaced),
-    summary: text,
-    questions,
-  }
-}
-
 spec fn has_planned_distance(sums: Totals, items: [Item]) -> Bool {
   sums.effort_meters.units == plan.planned_millimeters(items, true)
     and sums.recovery_meters.units == plan.planned_millimeters(items, false)
@@ -334,89 +269,6 @@ spec fn uses_reply_fairly(session: Session, entries: [Entry]) -> Bool {
     and splits.is_all_accounted_for(session.splits, session.leftovers, entries)
     and splits.keeps_labels_off_efforts(session.splits, entries)
     and every split in session.splits { splits.is_faithful(split, entries) }
-}
-
-spec fn is_added_up(session: Session) -> Bool {
-  totals.is_right(session.totals, session.splits) and are_sets_of(session.sets, session.splits)
-}
-
-// A runner with no time after their first stop is credited with the plan's meters up to it, or all
-// of them if there's none. Nobody gets more than the plan's, in the session or in a set.
-spec fn credits_running_fairly(session: Session) -> Bool {
-  totals.is_run_up_to_stop(session.totals, session.splits)
-    and totals.is_within_plan(session.totals)
-    and every set in session.sets { totals.is_within_plan(set.totals) }
-}
-
-// Each split is in just one set, and each set's totals are those of its own splits.
-spec fn are_sets_of(sets: [SessionSet], filled: [Split]) -> Bool {
-  (sets.last()?.end else 0) == filled.size and every at, set in sets {
-    set.start == (if at == 0 { 0 } else { sets[at - 1].end })
-      and set.start < set.end <= filled.size
-      and totals.is_right(set.totals, filled[set.start..set.end])
-  }
-}
-
-fn divide(filled: [Split], set_numbers: [Int]) -> List<SessionSet> {
-  require set_numbers.size == filled.size
-  claim are_sets_of(result, filled)
-  claim every set in result { totals.is_within_plan(set.totals) }
-  claim every set in result {
-    set.start == 0 or set_numbers[set.start] != set_numbers[set.start - 1]
-  }
-
-  var sets = List<SessionSet>(), start = 0
-  for at, number in set_numbers {
-    end = at + 1
-    if set_numbers.get(end) == number { continue }
-
-    sums = totals.add_up(filled[start..end])
-    line = "Set {number}: {summary.set_line(filled[start..end], sums)}"
-    sets.push(SessionSet { start, end, totals: sums, summary: line })
-    start = end
-  }
-
-  sets
-}
-
-// Each entry that's unread, far off, guessed or left over is quoted in a question that says which
-// it is. There's one for each of the first two kinds, one for all the guesses, one for all the
-// leftovers, and no other.
-spec fn are_questions_about(questions: [Text], filled: [Split], leftovers: [Report]) -> Bool {
-  summary.asks_for_unread(questions, filled)
-    and summary.asks_about_far_off(questions, filled)
-    and summary.asks_for_steps(questions, filled, leftovers)
-    and questions.size
-      == filled.count(summary.is_unread)
-        + filled.count(summary.is_far_off)
-        + Int(filled.any(summary.is_guessed))
-        + Int(leftovers.size > 0)
-}
-
-fn questions_about(filled: [Split], sets: [SessionSet], leftovers: [Report]) -> List<Text> {
-  proved require are_sets_of(sets, filled)
-  claim are_questions_about(result, filled, leftovers)
-
-  var questions = List<Text>()
-  for at, set in sets {
-    spec done = filled[..if at == 0 { 0 } else { sets[at - 1].end }]
-
-    invariant summary.asks_for_unread(questions, done)
-    invariant summary.asks_about_far_off(questions, done)
-    invariant questions.size == done.count(summary.is_unread) + done.count(summary.is_far_off)
-
-    questions += summary.reading_questions(at + 1, filled[set.start..set.end])
-  }
-
-  questions + summary.placing_questions(filled, leftovers)
-}
-
-fn whole_summary(sets: [SessionSet], total_line: Str, questions: [Text]) -> Text {
-  claim every question in questions { result.contains(question) }
-
-  lines = sets.map(set => set.summary) + ["Total: {total_line}"] + questions
-  prove every line in lines { lines.join("\n").contains(line) }
-  lines.join("\n")
 }
 
 fn unreadable(source: Source, error: scan.ParseError) -> Problem {

@@ -48,13 +48,6 @@ spec fn is_list_from(reports: [Report], message_count: Int) -> Bool {
   }
 }
 
-spec fn shows(session: Session, heard: Conversation) -> Bool {
-  session.splits.map(split => split.step) == heard.steps
-    and conversation.is_reading_of(session.splits, heard.sent)
-    and conversation.are_reports_at(session.leftovers, heard.sent, :left_over)
-    and conversation.are_reports_at(session.replaced, heard.sent, :replaced)
-}
-
 proof fn message_is_shown(
   session: Session,
   heard: Conversation,

@@ -1,7 +1,8 @@
 // Whole conversations, as a caller sees them.
 
+import ../core/session { Session }
 import ../core/splits { Report }
-import ../shorthand { Options, Problem, Session, complete, complete_conversation }
+import ../shorthand { Options, Problem, complete, complete_conversation }
 
 fn after(shorthand: Str, messages: [Text]) -> Session {
   complete_conversation(shorthand, messages, Options {})

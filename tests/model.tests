@@ -1,10 +1,11 @@
 // Compares drawn conversations with a plain model of the rules. The model keeps an entry on each
 // step, and only asks `complete` how one reply is placed and read.
 
+import ../core/session { Session }
 import ../core/splits { Report, Split }
 import ../core/totals { Totals }
 import ../core/units { Meters }
-import ../shorthand { Options, Session, complete, complete_conversation }
+import ../shorthand { Options, complete, complete_conversation }
 
 const whole_plan = "wu 400, 2x(400 @68, jog 200), 400, 400, rest 60, 2x400 @68"
 const step_count = 10

@@ -1,7 +1,8 @@
 // Starts from what a runner really did, and checks that the session says just that.
 
+import ../core/session { Session }
 import ../core/units { Meters, Seconds }
-import ../shorthand { Options, Session, complete }
+import ../shorthand { Options, complete }
 
 table Effort | meters: Int | target: Int {
   sprint     | 200         | 32

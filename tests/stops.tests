@@ -1,8 +1,9 @@
 // A runner who says that they stopped, as a caller sees it.
 
+import ../core/session { Session }
 import ../core/totals { Totals }
 import ../core/units { Meters }
-import ../shorthand { Options, Problem, Session, complete_conversation }
+import ../shorthand { Options, Problem, complete_conversation }
 
 fn after(shorthand: Str, messages: [Text]) -> Session {
   complete_conversation(shorthand, messages, Options {})
