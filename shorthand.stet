@@ -1,6 +1,7 @@
-// Completes a track session from a coach's shorthand and a runner's messages.
+// Completes a track session from a coach's shorthand and a runner's messages. Both calls take
+// one route: they begin a Conversation, have it hear the runner, and make a Session of it.
 
-part shorthand_proofs
+part shorthand_rules, shorthand_proofs
 
 import scan
 import ./core/align { Placement }
@@ -39,54 +40,18 @@ export fn default_options() -> Options { Options {} }
 // With an empty reply, this checks the shorthand and returns the session as it's planned.
 export fn complete(shorthand: Str, reply_text: Str, options: Options) -> Session fails Problem {
   claim if succeeds {
-    result.splits.map(split => split.step) == plan.planned_steps(notation.parse(shorthand))
+    keeps_common_promises(result, notation.parse(shorthand), options.paces)
   }
 
-  claim if succeeds {
-    has_planned_distance(result.totals, notation.parse(shorthand))
-  }
-
+  // The reply is read as it's spelled, and placed by the README's rules.
   claim if succeeds { reply.has_entries(reply_text, reply.parse(reply_text)) }
-  claim if succeeds { uses_reply_fairly(result, reply.parse(reply_text)) }
   claim if succeeds {
-    splits.gives_efforts_their_own(result.splits, reply.parse(reply_text))
+    is_reply_placed(result, reply.parse(reply_text), options.paces)
   }
 
-  claim if succeeds {
-    splits.has_fewest_surprises(result.splits, reply.parse(reply_text), options.paces)
-  }
-
-  claim if succeeds {
-    splits.keeps_suited_entries(result.splits, reply.parse(reply_text), options.paces)
-  }
-
-  claim if succeeds {
-    splits.doubts_recoveries(result.splits, reply.parse(reply_text), options.paces)
-  }
-
-  claim if succeeds { splits.doubts_entries_after_gap(result.splits) }
-  claim if succeeds { splits.are_judged_by(result.splits, options.paces) }
-  claim if succeeds { splits.are_runnable(result.splits) }
-  claim if succeeds {
-    every split in result.splits { splits.has_runnable_range(split, options.paces) }
-  }
-
-  claim if succeeds { splits.are_run_as_reported(result.splits) }
-  claim if succeeds { splits.believe_runner(result.splits) }
-  claim if succeeds { is_added_up(result) }
-  claim if succeeds { credits_running_fairly(result) }
-
-  // A recovery stays with the set before it.
-  claim if succeeds {
-    every set in result.sets { set.start == 0 or result.splits[set.start].step.is_effort() }
-  }
-
+  // Every leftover is asked about.
   claim if succeeds {
     are_questions_about(result.questions, result.splits, result.leftovers)
-  }
-
-  claim if succeeds {
-    every question in result.questions { result.summary.contains(question) }
   }
 
   // Two messages that can be read are only refused for their length.
@@ -109,13 +74,10 @@ const max_messages = 100
 export fn complete_conversation(shorthand: Str, messages: [Text], options: Options) -> Session
     fails Problem {
   claim if succeeds {
-    result.splits.map(split => split.step) == plan.planned_steps(notation.parse(shorthand))
+    keeps_common_promises(result, notation.parse(shorthand), options.paces)
   }
 
-  claim if succeeds {
-    has_planned_distance(result.totals, notation.parse(shorthand))
-  }
-
+  // Each entry of each message is in just one place. `Conversation.hear` says which.
   claim if succeeds {
     every message_index, text in messages {
       accounts_for(result, message_index, message.parse(text).entries())
@@ -123,30 +85,14 @@ export fn complete_conversation(shorthand: Str, messages: [Text], options: Optio
   }
 
   claim if succeeds { has_nothing_else(result, messages.size) }
-  claim if succeeds { splits.are_judged_by(result.splits, options.paces) }
-  claim if succeeds { splits.are_runnable(result.splits) }
-  claim if succeeds {
-    every split in result.splits { splits.has_runnable_range(split, options.paces) }
-  }
 
-  claim if succeeds { splits.are_run_as_reported(result.splits) }
-  claim if succeeds { splits.believe_runner(result.splits) }
-  claim if succeeds { is_added_up(result) }
-  claim if succeeds { credits_running_fairly(result) }
-  claim if succeeds {
-    every set in result.sets { set.start == 0 or result.splits[set.start].step.is_effort() }
-  }
-
+  // A leftover is only asked about until it's confirmed.
   claim if succeeds {
     are_questions_about(
       result.questions,
       result.splits,
       conversation.open_leftovers(hear_all(shorthand, messages, options).sent),
     )
-  }
-
-  claim if succeeds {
-    every question in result.questions { result.summary.contains(question) }
   }
 
   heard = hear_all(shorthand, messages, options)
@@ -188,16 +134,6 @@ fn hear_all(shorthand: Str, messages: [Text], options: Options) -> Conversation 
   }
 
   heard
-}
-
-spec fn is_plan_of(items: [Item], steps: [Step], set_numbers: [Int]) -> Bool {
-  steps == plan.planned_steps(items)
-    and steps.sum(step => plan.millimeters(step, true)) == plan.planned_millimeters(items, true)
-    and steps.sum(step => plan.millimeters(step, false)) == plan.planned_millimeters(items, false)
-    and set_numbers.size == steps.size
-    and every at in 1..steps.size {
-      steps[at].is_effort() or set_numbers[at] == set_numbers[at - 1]
-    }
 }
 
 // Reads the plan, about which nothing has been said yet.
@@ -258,18 +194,6 @@ fn hear(edit heard: Conversation, said: Message, options: Options) fails Problem
 }
 
 fn refused(advice: Str) -> Problem { Problem { source: :reply, message: advice } }
-
-spec fn has_planned_distance(sums: Totals, items: [Item]) -> Bool {
-  sums.effort_meters.units == plan.planned_millimeters(items, true)
-    and sums.recovery_meters.units == plan.planned_millimeters(items, false)
-}
-
-spec fn uses_reply_fairly(session: Session, entries: [Entry]) -> Bool {
-  splits.is_in_order(session.splits)
-    and splits.is_all_accounted_for(session.splits, session.leftovers, entries)
-    and splits.keeps_labels_off_efforts(session.splits, entries)
-    and every split in session.splits { splits.is_faithful(split, entries) }
-}
 
 fn unreadable(source: Source, error: scan.ParseError) -> Problem {
   Problem { source, message: "line {error.line}, column {error.column}: {error.message}" }
