@@ -160,12 +160,43 @@ fn place_labeled(recoveries: [Slot], entries: [Entry], start: Size) -> List<Size
     if position is some(entry) { entry >= start }
   }
 
-  labeled = entries[start..]
+  labeled = entries[start..].first_items(recoveries.size)
+  passes = choose_passes(recoveries, labeled)
+  var positions = List<Size?>(), next = 0
+  for at in 0..recoveries.size {
+    if next == labeled.size or passes[next][at - next] {
+      positions.push(none)
+    } else {
+      positions.push(start + next)
+      next += 1
+    }
+  }
 
-  // Leaving one entry out costs more than putting them all on steps that they don't suit.
-  choices =
-    choose_moves(recoveries, labeled, favors_efforts: false, leftover_surprises: labeled.size + 1)
-  follow(recoveries, choices, labeled).map(position => position.map(entry => start + entry))
+  positions
+}
+
+// Every entry is to get a recovery. For each entry, and each number of recoveries that have been
+// passed by before it, returns whether to pass one more. In a tie, the entry takes a later one.
+fn choose_passes(recoveries: [Slot], entries: [Entry]) -> List<List<Bool>> {
+  spare = recoveries.size - entries.size
+
+  // For each number that have been passed, the lowest cost of placing the entries that remain.
+  var costs = List.filled(spare + 1, Cost {}), passes = List<List<Bool>>()
+  for at, entry in reverse entries {
+    var row = List.filled(spare + 1, false)
+    for passed in reverse 0..spare + 1 {
+      slot = recoveries[at + passed]
+      own = cost_to_place(slot, entry, suits(slot, entry)) else panic("a recovery takes any entry")
+      place = costs[passed].plus(own)
+      row[passed] = passed < spare and costs[passed + 1] <= place
+      costs[passed] = if row[passed] { costs[passed + 1] } else { place }
+    }
+
+    passes.push(row)
+  }
+
+  passes.reverse()
+  passes
 }
 
 // Of the walks with the lowest cost, takes one that gives an entry to every step from the first
@@ -274,37 +305,29 @@ fn follow(slots: [Slot], choices: [List<Choice>], entries: [Entry]) -> List<Size
   positions
 }
 
-// Returns a Choice for each step and entry, working back from the end of the session. Each entry
-// that's left after the last step counts as `leftover_surprises`.
+// Returns a Choice for each step and entry, working back from the end of the session.
 fn choose_moves(
   slots: [Slot],
   entries: [Entry],
   favors_efforts: Bool,
-  leftover_surprises: Int = 1,
   counts_gaps: Bool = false,
 ) -> List<List<Choice>> {
   claim heed_labels(result, slots, entries)
   claim all_have_moves(result)
-  claim if leftover_surprises == 1 { are_best(result, slots, entries) }
+  claim are_best(result, slots, entries)
 
   // For each entry, the lowest cost of aligning the entries from it on with the later steps.
-  var later = List.filled_by(entries.size + 1, entry => Cost {
-    surprises: (entries.size - entry) * leftover_surprises,
-  })
+  var later = List.filled_by(entries.size + 1, entry => Cost { surprises: entries.size - entry })
 
   var choices = List<List<Choice>>(), stopping = Cost {}
   ends_with_stop = entries.last()?.mark == :stop
 
   for step, slot in reverse slots {
     invariant stopping.surprises == surprises.for_stopping(slots, entries, step)
-    invariant if leftover_surprises == 1 {
-      every at, cost in later { cost.surprises == fewest(slots, entries, step, at) }
-    }
+    invariant every at, cost in later { cost.surprises == fewest(slots, entries, step, at) }
 
-    invariant if leftover_surprises == 1 {
-      every back, done in choices {
-        every at, choice in done { is_best(choice, slots, entries, slots.size - 1 - back, at) }
-      }
+    invariant every back, done in choices {
+      every at, choice in done { is_best(choice, slots, entries, slots.size - 1 - back, at) }
     }
 
     passing = if slot.is_effort {
@@ -326,16 +349,12 @@ fn choose_moves(
       }
 
       invariant every choice in row { has_move(choice) }
-      invariant if leftover_surprises == 1 {
-        every done in at..entries.size + 1 {
-          costs[done].surprises == fewest(slots, entries, step, done)
-        }
+      invariant every done in at..entries.size + 1 {
+        costs[done].surprises == fewest(slots, entries, step, done)
       }
 
-      invariant if leftover_surprises == 1 {
-        every back, choice in row {
-          is_best(choice, slots, entries, step, entries.size - 1 - back)
-        }
+      invariant every back, choice in row {
+        is_best(choice, slots, entries, step, entries.size - 1 - back)
       }
 
       is_suited = suits(slot, entry)

@@ -65,6 +65,12 @@ expect aligned("2x(400 @68, jog 200)", "jog 90, 67, 68") == "67~ _ 68~ _"
 expect aligned("400 @68, jog 100, rest 3:00", "67, jog 45") == "67 jog 45 _"
 expect aligned("400 @68, jog 100, rest 3:00", "67, rest 3:00") == "67 _ rest 3:00"
 
+// If they can't, the entry takes the last one. Where too few are free, the first entries get them.
+expect aligned("400 @68, 3x(jog 200)", "67, jog 90") == "67 _ _ jog 90~"
+
+expect aligned("400 @68, jog 200, rest 3:00", "67, jog 90, jog 20:00, rest 3:00")
+  == "67 jog 90 jog 20:00~"
+
 // Times that the plan has no step for.
 expect aligned("2x400 @68", "67, 8, 9") == "67 8"
 expect aligned("3x400 @68", "67, 2:00, 68, jog 70, 69") == "67 68 69"
