@@ -3,6 +3,10 @@
 // An alignment walks through the steps and the entries together, so it can't reuse or reorder an
 // entry. Of all such walks, this finds the one with the lowest Cost. But if the reply has one
 // unlabeled entry for each effort, the efforts get those whatever it costs.
+//
+// A gap is an effort that's passed over before the entries end. A runner may have forgotten a lap,
+// or may not, so gaps never settle where an entry belongs. Of the walks that tie, one with the
+// fewest is taken, and every entry after a gap is a guess.
 
 part align_rules, align_proofs
 
@@ -30,10 +34,6 @@ data Cost {
 
   // Times that can't be read as on pace for their steps.
   off_pace: Int = 0,
-
-  // Efforts that are passed over before the reply ends. This is only counted to break a tie, since
-  // it can't show that the runner didn't forget one.
-  gaps: Int = 0,
 }
 
 Cost is Ordered
@@ -43,7 +43,6 @@ fn Cost.plus(self, other: Cost) -> Cost {
     surprises: @surprises + other.surprises,
     unreported: @unreported + other.unreported,
     off_pace: @off_pace + other.off_pace,
-    gaps: @gaps + other.gaps,
   }
 }
 
@@ -75,7 +74,7 @@ pub fn align(steps: [Step], entries: [Entry], paces: Paces) -> List<Placement?> 
     place_by_count(steps, slots, entries)
   } else if agreed.has(none) {
     // If every entry's step is agreed, there's no tie, and this would only take longer.
-    break_tie(slots, entries)
+    break_tie(slots, choices, entries)
   } else {
     follow(slots, choices, entries)
   }
@@ -202,19 +201,55 @@ fn choose_passes(recoveries: [Slot], entries: [Entry]) -> List<List<Bool>> {
 // Of the walks with the lowest cost, takes one that gives an entry to every step from the first
 // effort to the last, if any does. Most runners who time their jogs leave out only the last one.
 // Otherwise it takes one with the fewest gaps, so a runner who stops early has no effort skipped.
-fn break_tie(slots: [Slot], entries: [Entry]) -> List<Size?> {
+fn break_tie(slots: [Slot], take choices: List<List<Choice>>, entries: [Entry]) -> List<Size?> {
+  proved require heed_labels(choices, slots, entries)
+  proved require are_best(choices, slots, entries) and all_have_moves(choices)
   claim result.size == slots.size
   claim is_in_order(result, entries.size)
   claim has_no_label_on_effort(result, slots, entries)
   claim surprises.are_fewest(result, slots, entries)
 
-  var choices = choose_moves(slots, entries, favors_efforts: true, counts_gaps: true)
+  keep_fewest_gaps(slots, edit choices, entries.size)
   otherwise = follow(slots, choices, entries)
   if keep_unbroken(slots, edit choices, entries.size) {
     follow(slots, choices, entries)
   } else {
     otherwise
   }
+}
+
+// Removes each move that leads to more gaps than another from the same step and entry.
+fn keep_fewest_gaps(slots: [Slot], edit choices: List<List<Choice>>, entry_count: Size) {
+  proved require choices.size == slots.size and every row in choices { row.size == entry_count }
+  claim are_among(choices, old choices)
+  claim if all_have_moves(old choices) { all_have_moves(choices) }
+
+  // For each entry, the fewest gaps that a walk has from the next step on.
+  var later = List.filled(entry_count + 1, 0)
+  for step, slot in reverse slots {
+    var gaps = List.filled(entry_count + 1, 0)
+    for at in reverse 0..entry_count {
+      gaps[at] = choices[step][at].keep_lowest(
+        place: later[at + 1],
+        pass: later[at] + Int(slot.is_effort),
+        set_aside: gaps[at + 1],
+      )
+    }
+
+    later = gaps
+  }
+}
+
+// Given a number for each move, keeps just the moves that have the lowest, and returns it.
+fn Choice.keep_lowest(edit self, place: Int, pass: Int, set_aside: Int) -> Int {
+  var lowest = if @may_place { place } else if @may_pass { pass } else { set_aside }
+  if @may_pass { lowest = min(lowest, pass) }
+  if @may_set_aside { lowest = min(lowest, set_aside) }
+
+  @may_place = @may_place and place == lowest
+  @may_pass = @may_pass and pass == lowest
+  @may_set_aside = @may_set_aside and set_aside == lowest
+  lowest
 }
 
 // Removes each move after which some step from the first effort to the last must go without an
@@ -306,12 +341,7 @@ fn follow(slots: [Slot], choices: [List<Choice>], entries: [Entry]) -> List<Size
 }
 
 // Returns a Choice for each step and entry, working back from the end of the session.
-fn choose_moves(
-  slots: [Slot],
-  entries: [Entry],
-  favors_efforts: Bool,
-  counts_gaps: Bool = false,
-) -> List<List<Choice>> {
+fn choose_moves(slots: [Slot], entries: [Entry], favors_efforts: Bool) -> List<List<Choice>> {
   claim heed_labels(result, slots, entries)
   claim all_have_moves(result)
   claim are_best(result, slots, entries)
@@ -331,14 +361,14 @@ fn choose_moves(
     }
 
     passing = if slot.is_effort {
-      Cost { surprises: 1, unreported: Int(favors_efforts), gaps: Int(counts_gaps) }
+      Cost { surprises: 1, unreported: Int(favors_efforts) }
     } else {
       Cost {}
     }
 
     // Stopping early is one surprise, however many efforts are left, unless the runner said so.
     if slot.is_effort {
-      stopping = Cost { ..stopping.plus(passing), surprises: Int(not ends_with_stop), gaps: 0 }
+      stopping = Cost { ..stopping.plus(passing), surprises: Int(not ends_with_stop) }
     }
 
     var costs = List.filled(entries.size + 1, stopping), row = List<Choice>()
