@@ -17,10 +17,7 @@ import ./reply { Entry }
 import ./surprises { fewest }
 import ./units { Range }
 
-// `entry` is a position in the reply. It's a guess if any alignment with the lowest cost would do
-// something else with that entry, whether or not that cost favors efforts over recoveries. So is an
-// unlabeled entry on a recovery, if any effort has an entry that doesn't suit it, and so is every
-// entry after an effort that's passed over.
+// `entry` is a position in the reply. `mark_guesses` says when it's a guess.
 pub data Placement { entry: Size, is_guess: Bool }
 
 // Each field only matters when those before it are tied.
@@ -66,7 +63,12 @@ pub fn align(steps: [Step], entries: [Entry], paces: Paces) -> List<Placement?> 
     plausible: paces.plausible(step),
   })
 
+  prove slots == surprises.slots_for(steps, paces)
+
+  // A time that suits both an effort and a recovery goes to the effort, but the runner may not have
+  // meant that. So the search is also run without favoring efforts, to find what to ask about.
   by_pace_alone = agreed_steps(choose_moves(slots, entries, favors_efforts: false), entries.size)
+
   choices = choose_moves(slots, entries, favors_efforts: true)
   agreed = agreed_steps(choices, entries.size)
 
@@ -79,19 +81,41 @@ pub fn align(steps: [Step], entries: [Entry], paces: Paces) -> List<Placement?> 
     follow(slots, choices, entries)
   }
 
-  // A runner who's that far off on one effort may have been on others, and those look like jogs.
-  doubts_recoveries = has_surprising_effort(positions, slots, entries)
+  mark_guesses(positions, slots, entries, agreed, by_pace_alone)
+}
+
+// `agreed` and `by_pace_alone` have each entry's step, where their search left no doubt of it.
+fn mark_guesses(
+  positions: [Size?],
+  slots: [Slot],
+  entries: [Entry],
+  agreed: [Int?],
+  by_pace_alone: [Int?],
+) -> List<Placement?> {
+  require positions.size == slots.size
+  claim result.map(placement => placement?.entry) == positions
+
   first_gap = find_first_gap(positions, slots)
-  List.filled_by(steps.size, at => positions[at].map(entry => Placement {
-    entry,
-    is_guess: agreed[entry] != at
-      or by_pace_alone[entry] != at
-      or at > first_gap
-      or (doubts_recoveries and not slots[at].is_effort and not entries[entry].is_recovery),
+  is_far_off_target = has_surprising_effort(positions, slots, entries)
+  List.filled_by(slots.size, at => positions[at].map(entry => {
+    // Some walk with the lowest cost does something else with the entry.
+    has_rival = agreed[entry] != at
+
+    // The times alone wouldn't settle it here.
+    has_rival_by_pace = by_pace_alone[entry] != at
+
+    // The runner may not have forgotten that effort, and then this entry is on the wrong step.
+    follows_gap = at > first_gap
+
+    // A runner who's far off on one effort may have been on others, and those look like jogs.
+    may_be_effort = is_far_off_target and not slots[at].is_effort and not entries[entry].is_recovery
+
+    Placement { entry, is_guess: has_rival or has_rival_by_pace or follows_gap or may_be_effort }
   }))
 }
 
-// Returns the first effort that has no entry, or the number of steps if they all have one.
+// Returns the first effort that has no entry, which is a gap if a later step has one. If they all
+// have one, it returns the number of steps.
 fn find_first_gap(positions: [Size?], slots: [Slot]) -> Size {
   for at, slot in slots {
     if slot.is_effort and positions[at] is none { return at }
