@@ -11,7 +11,7 @@ import ./core/notation
 import ./core/pace { Paces }
 import ./core/plan { Item, Step, StepLimit }
 import ./core/reply { Entry }
-import ./core/session { Session, are_questions_about, credits_running_fairly, is_added_up, shows }
+import ./core/session { Session, are_questions_about, is_within_plan, is_added_up, shows }
 import ./core/splits { Report }
 import ./core/surprises
 import ./core/totals { Totals }

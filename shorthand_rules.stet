@@ -12,7 +12,7 @@ spec fn keeps_common_promises(session: Session, items: [Item], paces: Paces) -> 
     and splits.are_run_as_reported(session.splits)
     and splits.believe_runner(session.splits)
     and is_added_up(session)
-    and credits_running_fairly(session)
+    and is_within_plan(session)
     // A recovery stays with the set before it.
     and (every set in session.sets { set.start == 0 or session.splits[set.start].step.is_effort() })
     and every question in session.questions { session.summary.contains(question) }

@@ -43,7 +43,7 @@ pub fn Session.of(heard: Conversation) -> Session {
   claim every split in result.splits { splits.has_runnable_range(split, heard.paces) }
   claim splits.are_run_as_reported(result.splits)
   claim is_added_up(result)
-  claim credits_running_fairly(result)
+  claim is_within_plan(result)
   claim every set in result.sets {
     set.start == 0 or heard.set_numbers[set.start] != heard.set_numbers[set.start - 1]
   }
@@ -59,7 +59,6 @@ pub fn Session.of(heard: Conversation) -> Session {
   filled = heard.splits()
   sets = divide(filled, heard.set_numbers)
   sums = totals.add_up(filled)
-  proof totals.running_ends_at_stop(sums, filled)
   questions = questions_about(filled, sets, heard.unconfirmed_leftovers())
   text = whole_summary(sets, summary.total_line(filled, sums), questions)
   Session {

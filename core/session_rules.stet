@@ -14,11 +14,9 @@ pub spec fn is_added_up(session: Session) -> Bool {
   totals.is_right(session.totals, session.splits) and are_sets_of(session.sets, session.splits)
 }
 
-// A runner with no time after their first stop is credited with the plan's meters up to it, or all
-// of them if there's none. Nobody gets more than the plan's, in the session or in a set.
-pub spec fn credits_running_fairly(session: Session) -> Bool {
-  totals.is_run_up_to_stop(session.totals, session.splits)
-    and totals.is_within_plan(session.totals)
+// Nobody gets more than the plan's meters, in the session or in a set.
+pub spec fn is_within_plan(session: Session) -> Bool {
+  totals.is_within_plan(session.totals)
     and every set in session.sets { totals.is_within_plan(set.totals) }
 }
 

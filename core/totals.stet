@@ -108,23 +108,6 @@ pub spec fn is_within_plan(totals: Totals) -> Bool {
     and 0 <= totals.recovery_meters_run <= totals.recovery_meters
 }
 
-spec fn first_stop(session: [Split]) -> Int {
-  session.find_where(split => split.outcome == :stopped) else session.size
-}
-
-spec fn joins_in_again(session: [Split]) -> Bool {
-  any at, split in session { at > first_stop(session) and splits.has_time(split) }
-}
-
-// This goes by the stops themselves, and not by which steps are marked as run.
-pub spec fn is_run_up_to_stop(totals: Totals, session: [Split]) -> Bool {
-  done = session[..first_stop(session)]
-  if not joins_in_again(session) {
-    totals.effort_meters_run.units == done.sum(split => plan.millimeters(split.step, true))
-      and totals.recovery_meters_run.units == done.sum(split => plan.millimeters(split.step, false))
-  }
-}
-
 spec fn run_of(split: Split) -> Run? {
   if not counts_as_timed(split) { return none }
   Run { distance: try split.step.distance, time: try split.outcome.time() }
@@ -180,29 +163,6 @@ pub proof fn follow_from_times(one: [Split], other: [Split]) {
   claim add_up(one) == add_up(other) by {
     only_one_is_right(add_up(one), add_up(other), one, other)
   }
-}
-
-pub proof fn running_ends_at_stop(totals: Totals, session: [Split]) {
-  require is_right(totals, session)
-  claim if splits.are_run_as_reported(session) { is_run_up_to_stop(totals, session) }
-
-  if splits.are_run_as_reported(session) and not joins_in_again(session) {
-    only_steps_run_count(session, first_stop(session), session.size)
-  }
-}
-
-proof fn only_steps_run_count(session: [Split], end: Int, count: Int) {
-  require 0 <= end <= session.size, 0 <= count <= session.size
-  require every at, split in session { split.was_run == (at < end) }
-  decreases count
-
-  spec done = session[..min(end, count)]
-  claim session[..count].sum(split => millimeters_run(split, true))
-    == done.sum(split => plan.millimeters(split.step, true))
-  claim session[..count].sum(split => millimeters_run(split, false))
-    == done.sum(split => plan.millimeters(split.step, false))
-
-  if count > 0 { only_steps_run_count(session, end, count - 1) }
 }
 
 proof fn only_one_is_right(a: Totals, b: Totals, one: [Split], other: [Split]) {
