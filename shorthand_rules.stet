@@ -9,8 +9,8 @@ spec fn keeps_common_promises(session: Session, items: [Item], paces: Paces) -> 
     and splits.are_judged_by(session.splits, paces)
     and splits.are_runnable(session.splits)
     and (every split in session.splits { splits.has_runnable_range(split, paces) })
-    and splits.are_run_as_reported(session.splits)
-    and splits.believe_runner(session.splits)
+    and running.are_run_as_reported(session.splits)
+    and running.believe_runner(session.splits)
     and is_added_up(session)
     and is_within_plan(session)
     // A recovery stays with the set before it.

@@ -7,6 +7,7 @@ import ./message { Heading, Message, Section }
 import ./pace { Paces }
 import ./plan { Step }
 import ./reply { Entry }
+import ./running
 import ./splits { Filed, Report, Split }
 import ./summary
 import ./totals
@@ -67,7 +68,7 @@ pub fn Conversation.new(
 pub fn Conversation.splits(self) -> List<Split> {
   claim result.map(split => split.step) == @steps and is_reading_of(result, @sent)
   claim splits.are_judged_by(result, @paces) and splits.are_runnable(result)
-  claim splits.are_run_as_reported(result)
+  claim running.are_run_as_reported(result)
 
   var filed: List<Filed?> = List.filled(@steps.size, none)
   for index, sent in @sent {

@@ -1,32 +1,11 @@
 // Works out which steps were run, from where a runner's times and stops are.
 
+part running_rules
+
+import ./splits { Filed, Split }
+
 // What a step's entry says of whether it was run. A time needn't be one that can be read.
 pub type Sign = time | stop | neither
-
-// None of the steps from `first` to `last`, including both, has a stop.
-spec fn has_no_stop(signs: [Sign], first: Int, last: Int) -> Bool {
-  every at, sign in signs {
-    if first <= at <= last { sign != :stop }
-  }
-}
-
-spec fn has_time_behind(signs: [Sign], step: Int) -> Bool {
-  any first, sign in signs {
-    first <= step and sign == :time and has_no_stop(signs, first, step)
-  }
-}
-
-spec fn has_time_ahead(signs: [Sign], step: Int) -> Bool {
-  any last, sign in signs {
-    last >= step and sign == :time and has_no_stop(signs, step, last)
-  }
-}
-
-// Every step before the first stop was run. After it, a step was run just when it has a time, or
-// lies between two times that have no stop between them.
-pub spec fn was_run(signs: [Sign], step: Int) -> Bool {
-  has_no_stop(signs, 0, step) or (has_time_behind(signs, step) and has_time_ahead(signs, step))
-}
 
 // Returns whether each step was run.
 pub fn steps_run(signs: [Sign]) -> List<Bool> {
@@ -53,4 +32,13 @@ pub fn steps_run(signs: [Sign]) -> List<Bool> {
   }
 
   run
+}
+
+pub fn sign_for(filed: Filed?) -> Sign {
+  held = filed else return :neither
+  match held.mark {
+    :time(_) => :time
+    :stop => :stop
+    :missed => :neither
+  }
 }

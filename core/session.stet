@@ -4,6 +4,7 @@ part session_rules
 
 import ./conversation { Conversation }
 import ./plan
+import ./running
 import ./splits { Report, Split }
 import ./summary
 import ./totals { Totals }
@@ -41,7 +42,7 @@ pub fn Session.of(heard: Conversation) -> Session {
     == heard.steps.sum(step => plan.millimeters(step, false))
   claim splits.are_judged_by(result.splits, heard.paces) and splits.are_runnable(result.splits)
   claim every split in result.splits { splits.has_runnable_range(split, heard.paces) }
-  claim splits.are_run_as_reported(result.splits)
+  claim running.are_run_as_reported(result.splits)
   claim is_added_up(result)
   claim is_within_plan(result)
   claim every set in result.sets {

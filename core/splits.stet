@@ -4,7 +4,7 @@ import ./digits { Outcome }
 import ./pace { Paces }
 import ./plan { Step }
 import ./reply { Entry, Mark }
-import ./running { Sign }
+import ./running
 import ./surprises
 import ./units { Range, Time }
 
@@ -79,26 +79,6 @@ spec fn is_too_fast(outcome: Outcome, step: Step) -> Bool {
 
 pub spec fn are_runnable(splits: [Split]) -> Bool {
   every split in splits { not is_too_fast(split.outcome, split.step) }
-}
-
-// The runner gave a time for the step, whether or not it could be read.
-pub spec fn has_time(split: Split) -> Bool {
-  split.outcome is :written(_) | :restored(_) | :ambiguous | :unfit
-}
-
-spec fn sign_of(split: Split) -> Sign {
-  if has_time(split) { :time } else if split.outcome == :stopped { :stop } else { :neither }
-}
-
-pub spec fn are_run_as_reported(splits: [Split]) -> Bool {
-  every at, split in splits { split.was_run == running.was_run(splits.map(sign_of), at) }
-}
-
-// No runner loses the meters of a step that they timed, or gets those of one that they sat out.
-pub spec fn believe_runner(splits: [Split]) -> Bool {
-  every split in splits {
-    (if has_time(split) { split.was_run }) and (if split.outcome == :stopped { not split.was_run })
-  }
 }
 
 // An entry such as "jog 1:10" is never taken for an effort's.
@@ -223,10 +203,10 @@ pub fn read_all(steps: [Step], filed: [Filed?], paces: Paces) -> List<Split> {
   claim every at, split in result { is_read_from(split, filed[at]) }
   claim are_judged_by(result, paces)
   claim are_runnable(result)
-  claim are_run_as_reported(result)
+  claim running.are_run_as_reported(result)
   claim every split in result { has_runnable_range(split, paces) }
 
-  was_run = running.steps_run(filed.map(sign_for))
+  was_run = running.steps_run(filed.map(running.sign_for))
   var splits = List<Split>(), last_times = Map<Step, Time>()
   for at, step in steps {
     invariant splits.size == at
@@ -246,17 +226,8 @@ pub fn read_all(steps: [Step], filed: [Filed?], paces: Paces) -> List<Split> {
     splits.push(split)
   }
 
-  prove splits.map(sign_of) == filed.map(sign_for)
+  prove splits.map(running.sign_of) == filed.map(running.sign_for)
   splits
-}
-
-fn sign_for(filed: Filed?) -> Sign {
-  held = filed else return :neither
-  match held.mark {
-    :time(_) => :time
-    :stop => :stop
-    :missed => :neither
-  }
 }
 
 fn split_for(step: Step, filed: Filed?, was_run: Bool, paces: Paces, last: Time?) -> Split {
@@ -337,7 +308,7 @@ pub proof fn reading_is_settled(one: [Split], other: [Split], paces: Paces, coun
   require 0 <= count <= one.size, one.size == other.size
   require are_judged_by(one, paces), are_judged_by(other, paces)
   require are_runnable(one), are_runnable(other)
-  require are_run_as_reported(one), are_run_as_reported(other)
+  require running.are_run_as_reported(one), running.are_run_as_reported(other)
   require every at, split in one { are_of_same_entry(split, other[at]) }
   decreases count
 
@@ -346,7 +317,7 @@ pub proof fn reading_is_settled(one: [Split], other: [Split], paces: Paces, coun
     last_time(one[..count], step) == last_time(other[..count], step)
   }
 
-  prove one.map(sign_of) == other.map(sign_of)
+  prove one.map(running.sign_of) == other.map(running.sign_of)
 
   if count > 0 { reading_is_settled(one, other, paces, count - 1) }
 }
