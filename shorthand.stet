@@ -13,7 +13,7 @@ import ./core/plan { Item, Step, StepLimit }
 import ./core/reply { Entry }
 import ./core/running
 import ./core/session { Session, are_questions_about, is_within_plan, is_added_up, shows }
-import ./core/splits { Report }
+import ./core/splits { Report, Split }
 import ./core/surprises
 import ./core/totals { Totals }
 

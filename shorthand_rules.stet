@@ -36,18 +36,112 @@ spec fn is_plan_of(items: [Item], steps: [Step], set_numbers: [Int]) -> Bool {
 // What holds of a session from a single reply.
 spec fn is_reply_placed(session: Session, entries: [Entry], paces: Paces) -> Bool {
   uses_reply_fairly(session, entries)
-    and splits.gives_efforts_their_own(session.splits, entries)
-    and splits.has_fewest_surprises(session.splits, entries, paces)
-    and splits.keeps_suited_entries(session.splits, entries, paces)
-    and splits.doubts_recoveries(session.splits, entries, paces)
-    and splits.doubts_entries_after_gap(session.splits)
+    and gives_efforts_their_own(session.splits, entries)
+    and has_fewest_surprises(session.splits, entries, paces)
+    and keeps_suited_entries(session.splits, entries, paces)
+    and doubts_recoveries(session.splits, entries, paces)
+    and doubts_entries_after_gap(session.splits)
 }
 
 spec fn uses_reply_fairly(session: Session, entries: [Entry]) -> Bool {
-  splits.is_in_order(session.splits)
-    and splits.is_all_accounted_for(session.splits, session.leftovers, entries)
-    and splits.keeps_labels_off_efforts(session.splits, entries)
+  is_in_order(session.splits)
+    and is_all_accounted_for(session.splits, session.leftovers, entries)
+    and keeps_labels_off_efforts(session.splits, entries)
     and every split in session.splits { splits.is_faithful(split, entries) }
+}
+
+// No entry is used twice, and the entries are in the order that they were sent.
+spec fn is_in_order(splits: [Split]) -> Bool {
+  every at, split in splits {
+    every before in 0..at {
+      if split.report is some(later) and splits[before].report is some(earlier) {
+        earlier.position < later.position
+      }
+    }
+  }
+}
+
+// The leftovers are exactly the entries that no split uses, once each and in the reply's order.
+spec fn is_all_accounted_for(splits: [Split], leftovers: [Report], entries: [Entry]) -> Bool {
+  (every position, entry in entries {
+    leftovers.has(Report { position, text: entry.text })
+      == not splits.any(split => split.report?.position == position)
+  })
+    and every at, leftover in leftovers {
+      entries.get(leftover.position)?.text == leftover.text
+        and every earlier in leftovers[..at] { earlier.position < leftover.position }
+    }
+}
+
+// An entry such as "jog 1:10" is never taken for an effort's.
+spec fn keeps_labels_off_efforts(splits: [Split], entries: [Entry]) -> Bool {
+  every split in splits {
+    if split.step.kind == :effort and split.report is some(report) {
+      report.position < entries.size and not entries[report.position].is_recovery
+    }
+  }
+}
+
+spec fn has_entry_for_each_effort(splits: [Split], entries: [Entry]) -> Bool {
+  entries.count(entry => not entry.is_recovery) == splits.count(split => split.step.is_effort())
+}
+
+// If there's one unlabeled entry for each effort, the first effort has the first of them, the
+// second has the second, and so on.
+spec fn gives_efforts_their_own(splits: [Split], entries: [Entry]) -> Bool {
+  if has_entry_for_each_effort(splits, entries) {
+    every at, split in splits {
+      if split.step.is_effort() {
+        split.report is some(report)
+          and report.position < entries.size
+          and not entries[report.position].is_recovery
+          and entries[..report.position].count(entry => not entry.is_recovery)
+            == splits[..at].count(before => before.step.is_effort())
+      }
+    }
+  }
+}
+
+// Any other reply is aligned with as few surprises as it can be. Each entry that's handed back is
+// one of those.
+spec fn has_fewest_surprises(splits: [Split], entries: [Entry], paces: Paces) -> Bool {
+  positions = splits.map(split => split.report?.position)
+  slots = surprises.slots_for(splits.map(split => split.step), paces)
+  has_entry_for_each_effort(splits, entries) or surprises.are_fewest(positions, slots, entries)
+}
+
+// A runner whose times suit the efforts in turn has them all filed, up to the number of efforts.
+spec fn keeps_suited_entries(splits: [Split], entries: [Entry], paces: Paces) -> Bool {
+  slots = surprises.slots_for(splits.map(split => split.step), paces)
+  if surprises.suit_in_turn(slots, entries) {
+    splits.count(split => split.report is not none)
+      >= min(entries.size, splits.count(split => split.step.is_effort()))
+  }
+}
+
+// A runner with an effort that's far from its target may have run others like it. So none of their
+// times is taken for a recovery's without doubt, unless they labeled it.
+spec fn doubts_recoveries(splits: [Split], entries: [Entry], paces: Paces) -> Bool {
+  positions = splits.map(split => split.report?.position)
+  slots = surprises.slots_for(splits.map(split => split.step), paces)
+  if surprises.has_surprising_effort(positions, slots, entries) {
+    every split in splits {
+      if not split.step.is_effort() and split.report is some(report) {
+        split.is_guess or entries.get(report.position)?.is_recovery == true
+      }
+    }
+  }
+}
+
+// No entry is filed without doubt beyond an effort that has none.
+spec fn doubts_entries_after_gap(splits: [Split]) -> Bool {
+  every at, split in splits {
+    if split.report is not none and not split.is_guess {
+      every before in 0..at {
+        splits[before].step.kind != :effort or splits[before].report is not none
+      }
+    }
+  }
 }
 
 // Each of a message's entries is in exactly one place, and nothing else is said to be from it. One
