@@ -1,5 +1,7 @@
 // Adds up a set or a whole session.
 
+part totals_rules, totals_proofs
+
 import ./plan
 import ./splits { Split }
 import ./units { Distance, Meters, Seconds, Time }
@@ -35,83 +37,6 @@ pub data Timed {
 
 // An effort that has a time.
 pub data Run { distance: Distance, time: Time }
-
-pub spec fn counts_as_timed(split: Split) -> Bool {
-  split.step.kind == :effort and split.outcome is :written(_) | :restored(_)
-}
-
-// What a split adds to the time of the efforts, and to the distance that they're judged over.
-pub spec fn timed_hundredths(split: Split) -> Int {
-  if split.step.kind == :effort and split.outcome is :written(time) | :restored(time) {
-    time.units
-  } else {
-    0
-  }
-}
-
-pub spec fn timed_millimeters(split: Split) -> Int {
-  if counts_as_timed(split) { plan.millimeters(split.step, true) } else { 0 }
-}
-
-// What a split adds to the meters run in efforts, or to those run in recoveries.
-pub spec fn millimeters_run(split: Split, of_efforts: Bool) -> Int {
-  if split.was_run { plan.millimeters(split.step, of_efforts) } else { 0 }
-}
-
-// Whether `quotient` is `dividend / divisor`, to the nearest whole number. A half rounds up.
-pub spec fn is_nearest(quotient: Int, dividend: Int, divisor: Int) -> Bool {
-  -divisor < 2 * (quotient * divisor - dividend) <= divisor
-}
-
-// A split with no time is left out of every figure, including those that are divided by.
-pub spec fn is_from_known_times(timed: Timed?, splits: [Split]) -> Bool {
-  figures = timed else return splits.count(counts_as_timed) == 0
-  figures.efforts > 0
-    and figures.efforts == splits.count(counts_as_timed)
-    and figures.time.units == splits.sum(timed_hundredths)
-    and figures.meters.units == splits.sum(timed_millimeters)
-    and is_nearest(
-      figures.per_kilometer.units,
-      figures.time.units * 1_000_000,
-      figures.meters.units,
-    )
-    and if figures.mean is some(mean) {
-      is_nearest(mean.units, figures.time.units, figures.efforts)
-    }
-}
-
-// Whether the efforts that have a time are all of one distance.
-pub spec fn are_alike(splits: [Split]) -> Bool {
-  every one in splits {
-    every other in splits {
-      if counts_as_timed(one) and counts_as_timed(other) {
-        one.step.distance == other.step.distance
-      }
-    }
-  }
-}
-
-pub spec fn is_right(totals: Totals, splits: [Split]) -> Bool {
-  totals.effort_meters.units == splits.sum(split => plan.millimeters(split.step, true))
-    and totals.recovery_meters.units == splits.sum(split => plan.millimeters(split.step, false))
-    and totals.effort_meters_run.units == splits.sum(split => millimeters_run(split, true))
-    and totals.recovery_meters_run.units == splits.sum(split => millimeters_run(split, false))
-    and totals.efforts == splits.count(split => split.step.kind == :effort)
-    and totals.unmeasured
-      == splits.count(split => split.step.distance is none and split.step.kind != :rest)
-    and is_from_known_times(totals.timed, splits)
-    and if totals.timed is some(figures) { (figures.mean is not none) == are_alike(splits) }
-}
-
-pub spec fn is_within_plan(totals: Totals) -> Bool {
-  0 <= totals.effort_meters_run <= totals.effort_meters
-    and 0 <= totals.recovery_meters_run <= totals.recovery_meters
-}
-
-spec fn run_of(split: Split) -> Run? {
-  if not counts_as_timed(split) { return none }
-  Run { distance: try split.step.distance, time: try split.outcome.time() }
-}
 
 pub fn add_up(splits: [Split]) -> Totals {
   claim is_right(result, splits)
@@ -156,44 +81,6 @@ pub fn add_up(splits: [Split]) -> Totals {
     efforts: splits.count(split => split.step.is_effort()),
     timed: if runs.is_empty() { none } else { time_runs(runs) },
   }
-}
-
-pub proof fn follow_from_times(one: [Split], other: [Split]) {
-  require splits.have_same_times(one, other)
-  claim add_up(one) == add_up(other) by {
-    only_one_is_right(add_up(one), add_up(other), one, other)
-  }
-}
-
-proof fn only_one_is_right(a: Totals, b: Totals, one: [Split], other: [Split]) {
-  require splits.have_same_times(one, other), is_right(a, one), is_right(b, other)
-  claim a == b
-
-  prove one.sum(timed_hundredths) == other.sum(timed_hundredths)
-  prove one.sum(timed_millimeters) == other.sum(timed_millimeters)
-  prove one.count(counts_as_timed) == other.count(counts_as_timed)
-  prove are_alike(one) == are_alike(other)
-  prove a.effort_meters == b.effort_meters and a.recovery_meters == b.recovery_meters
-  prove a.effort_meters_run == b.effort_meters_run
-    and a.recovery_meters_run == b.recovery_meters_run
-  prove a.efforts == b.efforts and a.unmeasured == b.unmeasured
-
-  if a.timed is some(x) and b.timed is some(y) {
-    one_is_nearest(
-      x.per_kilometer.units,
-      y.per_kilometer.units,
-      x.time.units * 1_000_000,
-      x.meters.units,
-    )
-    if x.mean is some(m) and y.mean is some(n) {
-      one_is_nearest(m.units, n.units, x.time.units, x.efforts)
-    }
-  }
-}
-
-proof fn one_is_nearest(one: Int, other: Int, dividend: Int, divisor: Int) {
-  require is_nearest(one, dividend, divisor), is_nearest(other, dividend, divisor)
-  claim one == other
 }
 
 fn time_runs(runs: [Run]) -> Timed {
