@@ -10,9 +10,10 @@ import ./core/message { Message }
 import ./core/notation
 import ./core/pace { Paces }
 import ./core/plan { Item, Step, StepLimit }
+import ./core/questions { are_questions_about }
 import ./core/reply { Entry }
 import ./core/running
-import ./core/session { Session, are_questions_about, is_within_plan, is_added_up, shows }
+import ./core/session { Session, is_within_plan, is_added_up, shows }
 import ./core/splits { Report, Split }
 import ./core/surprises
 import ./core/totals { Totals }

@@ -6,10 +6,10 @@ import ./align { Placement }
 import ./message { Heading, Message, Section }
 import ./pace { Paces }
 import ./plan { Step }
+import ./questions
 import ./reply { Entry }
 import ./running
 import ./splits { Filed, Report, Split }
-import ./summary
 import ./totals
 
 // `step` holds a position among the session's steps.
@@ -196,7 +196,7 @@ fn Conversation.confirm(edit self) {
     match sent.place {
       :step(at) => {
         sent.is_guess = false
-        if summary.could_be_typo(before[at]) { sent.is_confirmed = true }
+        if questions.could_be_typo(before[at]) { sent.is_confirmed = true }
       }
       :left_over => sent.is_confirmed = true
       :replaced => {}
@@ -341,8 +341,8 @@ fn Conversation.answer(edit self, entries: [Entry]) fails Refusal {
   }
 
   before = @splits()
-  asked = List.filled_by(before.size, at => at).filter(at => summary.awaits_answer(before[at]))
-  prove every at, split in before { asked.has(at) == summary.awaits_answer(split) }
+  asked = List.filled_by(before.size, at => at).filter(at => questions.awaits_answer(before[at]))
+  prove every at, split in before { asked.has(at) == questions.awaits_answer(split) }
 
   if entries.size != asked.size { fail Refusal { advice: advice_on_answers(asked.size) } }
 

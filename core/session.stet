@@ -4,6 +4,7 @@ part session_rules
 
 import ./conversation { Conversation }
 import ./plan
+import ./questions { are_questions_about, questions_about }
 import ./running
 import ./splits { Report, Split }
 import ./summary
@@ -60,7 +61,7 @@ pub fn Session.of(heard: Conversation) -> Session {
   filled = heard.splits()
   sets = divide(filled, heard.set_numbers)
   sums = totals.add_up(filled)
-  questions = questions_about(filled, sets, heard.unconfirmed_leftovers())
+  questions = questions_about(filled, heard.set_numbers, heard.unconfirmed_leftovers())
   text = whole_summary(sets, summary.total_line(filled, sums), questions)
   Session {
     splits: filled,
@@ -93,24 +94,6 @@ fn divide(filled: [Split], set_numbers: [Int]) -> List<SessionSet> {
   }
 
   sets
-}
-
-fn questions_about(filled: [Split], sets: [SessionSet], leftovers: [Report]) -> List<Text> {
-  proved require are_sets_of(sets, filled)
-  claim are_questions_about(result, filled, leftovers)
-
-  var questions = List<Text>()
-  for at, set in sets {
-    spec done = filled[..if at == 0 { 0 } else { sets[at - 1].end }]
-
-    invariant summary.asks_for_unread(questions, done)
-    invariant summary.asks_about_far_off(questions, done)
-    invariant questions.size == done.count(summary.is_unread) + done.count(summary.is_far_off)
-
-    questions += summary.reading_questions(at + 1, filled[set.start..set.end])
-  }
-
-  questions + summary.placing_questions(filled, leftovers)
 }
 
 fn whole_summary(sets: [SessionSet], total_line: Str, questions: [Text]) -> Text {

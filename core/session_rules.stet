@@ -28,17 +28,3 @@ spec fn are_sets_of(sets: [SessionSet], filled: [Split]) -> Bool {
       and totals.is_right(set.totals, filled[set.start..set.end])
   }
 }
-
-// Each entry that's unread, far off, guessed or left over is quoted in a question that says which
-// it is. There's one for each of the first two kinds, one for all the guesses, one for all the
-// leftovers, and no other.
-pub spec fn are_questions_about(questions: [Text], filled: [Split], leftovers: [Report]) -> Bool {
-  summary.asks_for_unread(questions, filled)
-    and summary.asks_about_far_off(questions, filled)
-    and summary.asks_for_steps(questions, filled, leftovers)
-    and questions.size
-      == filled.count(summary.is_unread)
-        + filled.count(summary.is_far_off)
-        + Int(filled.any(summary.is_guessed))
-        + Int(leftovers.size > 0)
-}

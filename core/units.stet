@@ -153,3 +153,8 @@ pub fn meters_text(meters: Meters) -> Text { meters.text().without_trailing_zero
 pub data Range { fastest: Time, slowest: Time } where fastest <= slowest
 
 pub fn Range.has(self, time: Seconds) -> Bool { @fastest <= time <= @slowest }
+
+pub fn range_text(range: Range) -> Text {
+  if range.fastest == range.slowest { return time_text(range.fastest) }
+  "{time_text(range.fastest)}-{time_text(range.slowest)}"
+}
