@@ -1,12 +1,9 @@
 import ./core/digits { Outcome }
 import ./core/units { Range, Seconds }
+import ./tests/helpers { summarized }
 
-fn summarized(shorthand: Str, answer: Str) -> Text {
-  complete(shorthand, answer, default_options()).summary
-}
-
-fn refusal(shorthand: Str, answer: Str) -> Text {
-  _ = complete(shorthand, answer, Options { max_steps: 3 }) catch e { return "{e}" }
+fn refusal(shorthand: Str, answer: Str, options: Options = Options {}) -> Text {
+  _ = complete(shorthand, answer, options) catch e { return "{e}" }
   "accepted"
 }
 
@@ -250,11 +247,18 @@ expect summarized("jog 5k", "25:00") == """
 
 expect complete("2x400 @68", "65, 1", default_options()).splits[1].outcome == :ambiguous
 
-expect refusal("3x400", "67 68 69") == "accepted"
 expect refusal("3x(400", "67") == "shorthand: line 1, column 7: expected a comma or )"
 expect refusal("3x400", "67\nslow") == `reply: line 2, column 1: expected a time, or "missed"`
-expect refusal("4x400", "") == "shorthand: more than 3 steps, which is the max_steps option"
-expect refusal("400", "1 2 3 4") == "reply: more than 3 entries, which is the max_steps option"
+
+const three_steps = Options { max_steps: 3 }
+
+expect refusal("3x400", "67 68 69", three_steps) == "accepted"
+
+expect refusal("4x400", "", three_steps)
+  == "shorthand: more than 3 steps, which is the max_steps option"
+
+expect refusal("400", "1 2 3 4", three_steps)
+  == "reply: more than 3 entries, which is the max_steps option"
 
 // A label doesn't choose the kind of recovery, and 8.31 never means 68.31.
 expect summarized("400 @68, jog 200, rest 2:00", "67, rest 1:20").contains(": 67 (jog 80);")

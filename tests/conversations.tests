@@ -1,19 +1,13 @@
 // Whole conversations, as a caller sees them.
 
-import ../core/session { Session }
 import ../core/splits { Report }
 import ../shorthand { Options, Problem, complete, complete_conversation }
-
-fn after(shorthand: Str, messages: [Text]) -> Session {
-  complete_conversation(shorthand, messages, Options {})
-}
+import ./helpers { after, texts }
 
 fn refusal(shorthand: Str, messages: [Text], options: Options = Options {}) -> Text {
   _ = complete_conversation(shorthand, messages, options) catch e { return "{e}" }
   "accepted"
 }
-
-fn texts(reports: [Report]) -> List<Text> { reports.map(report => report.text) }
 
 const three_sets = "3x(4x400 @68, jog 200)"
 

@@ -1,15 +1,8 @@
 // A runner who says that they stopped, as a caller sees it.
 
 import ../core/session { Session }
-import ../core/totals { Totals }
-import ../core/units { Meters }
-import ../shorthand { Options, Problem, complete_conversation }
-
-fn after(shorthand: Str, messages: [Text]) -> Session {
-  complete_conversation(shorthand, messages, Options {})
-}
-
-fn ran(sums: Totals) -> (Meters, Meters) { (sums.effort_meters_run, sums.recovery_meters_run) }
+import ../shorthand { Problem }
+import ./helpers { after, guesses, ran, texts }
 
 fn steps_run(session: Session) -> List<Bool> { session.splits.map(split => split.was_run) }
 
@@ -57,7 +50,7 @@ test "a step before a stop was run even with no time, and a stop can be taken ba
   expect ran(stopped.totals) == (3000, 1200)
 
   resumed = after("6x(1000 @3:00, jog 400)", messages)
-  expect resumed.replaced.map(report => report.text) == ["Stop"]
+  expect texts(resumed.replaced) == ["Stop"]
   expect not steps_run(resumed).has(false) and resumed.totals.timed?.mean == 183
   expect not resumed.summary.contains("ran")
 }
@@ -148,10 +141,6 @@ test "a set shows its times if any of its steps was run" {
     == "Set 2: 2x400 @68: no times; 800 m"
 }
 
-fn guesses(session: Session) -> List<Text> {
-  session.splits.filter(split => split.is_guess).filter_map(split => split.report?.text)
-}
-
 test "a runner who fades on a ladder and stops gets just the efforts that they ran" {
   heading = each("", "set 1: ", "all: ")
   short = after("200 @32, 1600 @4:40, 800 @2:28", ["{heading}35 stop"])
@@ -232,7 +221,7 @@ test "it needs one just when there's been an entry, whether or not anything is a
 test "a labeled stop is left over if an effort before it has no entry" {
   session = after("3x400 @68, cd 2k", ["67 68 cd stop"])
   expect session.summary.contains(": 67 68 -;") and guesses(session) == ["67", "68"]
-  expect session.leftovers.map(report => report.text) == ["cd stop"]
+  expect texts(session.leftovers) == ["cd stop"]
   expect session.questions.has(`Which step is "cd stop" for? It isn't counted.`)
   expect ran(session.totals) == (1200, 2000)
 
