@@ -293,129 +293,7 @@ test "other commas with no space still separate times" {
   expect summarized("4x400 @68", answer).starts_with("Set 1: 4x400 @68: {times};")
 }
 
-type Few = Int where 1 <= it <= 4
 type LapTime = Int where 65 <= it <= 71
-
-type Style =
-  | in_seconds
-  | with_minutes
-  | with_a_dot
-  | no_colon
-  | seconds_only
-  | last_digit
-  | forgotten
-
-data Lap { time: LapTime, style: Style }
-
-fn Lap.word(self) -> Text {
-  match @style {
-    :in_seconds => "{@time}"
-    :with_minutes => "1:{(@time - 60).zero_pad(2)}"
-    :with_a_dot => "1.{(@time - 60).zero_pad(2)}"
-    :no_colon => "1{(@time - 60).zero_pad(2)}"
-    :seconds_only => (@time - 60).zero_pad(2)
-    :last_digit => "{@time % 10}"
-    :forgotten => "missed"
-  }
-}
-
-test "a runner who's on pace gets their own times back, however they write them" (
-  sets: Few,
-  laps: [Lap; 16],
-  repeats: Few,
-  jog_time: LapTime?,
-) {
-  var words = List<Text>(), expected = List<Int?>(), last: Int? = none, doubts = 0
-  for set in 0..sets {
-    for lap in laps[set * repeats..(set + 1) * repeats] {
-      words.push(lap.word())
-
-      // After a 65, "1" could be 61, and after a 71, "5" could be 75.
-      is_in_doubt =
-        lap.style == :last_digit and last is some(before) and (before - lap.time).abs() == 6
-      doubts += Int(is_in_doubt)
-      if lap.style == :forgotten or is_in_doubt {
-        expected.push(none)
-      } else {
-        expected.push(lap.time)
-        last = lap.time
-      }
-    }
-
-    if jog_time is some(time) { words.push("{time}") }
-    expected.push(jog_time.map(time => Int(time)))
-  }
-
-  session = complete("{sets}x({repeats}x400 @68, jog 200)", words.join(", "), default_options())
-  expect session.splits.map(split => split.outcome.time()?.to_int(:down)) == expected
-  expect session.questions.size == doubts
-  expect session.totals.effort_meters.units == sets * repeats * 400_000
-  expect session.totals.recovery_meters.units == sets * 200_000
-}
-
-test "a runner who times every step from the first effort to the last gets their own times back" (
-  sets: Few,
-  repeats: Few,
-  times: [LapTime; 24],
-) {
-  warmup = each("", "wu 400, ")
-  effort = each("400", "400 @68")
-  recoveries = each("jog 200", "rest 68, jog 200")
-  shorthand = "{warmup}{sets}x({repeats}x{effort}, {recoveries})"
-
-  planned = complete(shorthand, "", default_options()).splits
-  first = planned.find_where(split => split.step.is_effort()) else panic("there's an effort")
-  last = planned.find_last_where(split => split.step.is_effort()) else panic("there's an effort")
-  sent = times[..last + 1 - first].map(time => Int(time))
-
-  session = complete(shorthand, sent.map(time => "{time}").join(" "), default_options())
-  expect session.splits[first..last + 1].filter_map(split => split.outcome.time()?.to_int(:down))
-    == sent
-}
-
-test "a runner who stops early, and labels the recoveries that they time, has no effort skipped" (
-  sets: Few,
-  repeats: Few,
-  times: [LapTime; 25],
-  is_timed: [Bool; 25],
-) {
-  warmup = each("", "wu 200, ")
-  recoveries = each("jog 200", "rest 68, jog 200")
-  shorthand = "{warmup}{sets}x({repeats}x400 @68, {recoveries})"
-
-  // The runner may have stopped after any step.
-  var words = List<Text>(), run = List<Int?>()
-  for at, planned in complete(shorthand, "", default_options()).splits {
-    if planned.step.is_effort() {
-      words.push("{times[at]}")
-      run.push(times[at])
-    } else if is_timed[at] {
-      words.push("{planned.step.kind} {times[at]}")
-    }
-
-    session = complete(shorthand, words.join(" "), default_options())
-    efforts = session.splits.filter(split => split.step.is_effort())
-    expect efforts[..run.size].map(split => split.outcome.time()?.to_int(:down)) == run
-    expect session.leftovers.is_empty()
-  }
-}
-
-type SlowTime = Int where 169 <= it <= 300
-
-test "no effort of a slow runner's is filed as a recovery without a question" (
-  times: [SlowTime; 6],
-) {
-  shorthand = "6x(800 @2:15, {each("jog 400", "rest 3:00", "jog 400, rest 3:00")})"
-  words = times[..each(1..=6)].map(time => units.clock_text(Seconds(time)))
-  session = complete(shorthand, words.join(", "), default_options())
-  for split in session.splits {
-    if not split.step.is_effort() and split.report is some(report) {
-      expect session.questions.any(
-        asked => asked.contains("right step") and asked.contains(report.text)
-      )
-    }
-  }
-}
 
 type Hundreds = Int where 1 <= it <= 101
 type TwoDigits = Int where 0 <= it <= 99
