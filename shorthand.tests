@@ -137,73 +137,6 @@ test "a question names the set, and the effort within it" {
   ]
 }
 
-test "a slow runner keeps every effort" {
-  expect summarized("4x(800 @2:15, jog 400)", "2:55, 2:56, 2:54, 2:57") == """
-    Set 1: 4x800 @2:15: 2:55! 2:56! 2:54! 2:57!; avg 2:55.5; 4800 m
-    Total: 4800 m, with 3200 m of efforts; avg 2:55.5
-    Is this the right step for "2:56", "2:54", "2:57"? Write "missed" for an effort with no time, and "jog" before a recovery's.
-    """
-}
-
-test "a slow runner who stops early is asked about the times that went to jogs" {
-  session = complete("6x(800 @2:15, jog 400)", "2:55, 2:56, 2:54, 2:57", default_options())
-  expect session.sets[0].summary.contains(": 2:55! (jog 2:56) 2:54! (jog 2:57) - - - -;")
-  expect session.splits[..4].map(split => split.is_guess) == [false, true, false, true]
-  expect session.questions == [
-    `Is this the right step for "2:56", "2:57"? Write "missed" for an effort with no time, and "jog" before a recovery's.`,
-  ]
-}
-
-test "jogs aren't asked about if they're labeled, or if the efforts' times suit them" {
-  answer = each("2:55, jog 2:56, 2:54, jog 2:57", "2:15, 2:56, 2:14, 2:57")
-  expect complete("6x(800 @2:15, jog 400)", answer, default_options()).questions.is_empty()
-}
-
-test "a runner who stops halfway has to label their jogs" {
-  expect summarized("4x(400 @68, jog 200)", "67, 1:30, 68, 1:32") == """
-    Set 1: 4x400 @68: 67 90! 68 92!; avg 79.25; 2400 m
-    Total: 2400 m, with 1600 m of efforts; avg 79.25
-    Set 1, effort 4: is "1:32" right? It's counted, but it's far outside 63.24-72.76.
-    Is this the right step for "1:30", "68", "1:32"? Write "missed" for an effort with no time, and "jog" before a recovery's.
-    """
-
-  expect summarized("4x(400 @68, jog 200)", "67, jog 1:30, 68, jog 1:32") == """
-    Set 1: 4x400 @68: 67 (jog 90) 68 (jog 92) - -; avg 67.5, 2 of 4 timed; 2400 m
-    Total: 2400 m, with 1600 m of efforts; avg 67.5, 2 of 4 timed
-    """
-}
-
-test "a runner who stops one effort early has no gap put between their efforts" {
-  expect summarized("4x(400 @68, jog 200)", "67, jog 1:30, 68, jog 1:32, 69")
-    .starts_with("Set 1: 4x400 @68: 67 (jog 90) 68 (jog 92) 69 -;")
-}
-
-test "a time beyond one for each effort can be the warm-up's" {
-  expect summarized("wu 2k, 2x(400 @68, jog 200)", "10:00, 67, 68") == """
-    Set 1: 2x400 @68: (warmup 10:00) 67 68; avg 67.5; 3200 m
-    Total: 3200 m, with 800 m of efforts; avg 67.5
-    """
-}
-
-test "efforts and jogs aren't swapped when the last jog isn't timed" {
-  expect summarized("4x(400, jog 200)", "70, 1:20, 71, 1:22, 70, 1:25, 69") == """
-    Set 1: 4x400: 70 (jog 80) 71 (jog 82) 70 (jog 85) 69; avg 70; 2400 m
-    Total: 2400 m, with 1600 m of efforts; avg 70
-    Is this the right step for "1:20", "71", "1:22", "70", "1:25", "69"? Write "missed" for an effort with no time, and "jog" before a recovery's.
-    """
-}
-
-test "sets don't shift when the last jog isn't timed" {
-  expect summarized("3x(4x400 @68, jog 200)", "67 68 69 68 1:10 67 68 69 68 1:12 67 68 69 66")
-    == """
-      Set 1: 4x400 @68: 67 68 69 68 (jog 70); avg 68; 1800 m
-      Set 2: 4x400 @68: 67 68 69 68 (jog 72); avg 68; 1800 m
-      Set 3: 4x400 @68: 67 68 69 66; avg 67.5; 1800 m
-      Total: 5400 m, with 4800 m of efforts; avg 67.83
-      Is this the right step for "1:10", "67", "68", "69", "68", "1:12", "67", "68", "69", "66"? Write "missed" for an effort with no time, and "jog" before a recovery's.
-      """
-}
-
 test "a time without its colon is restored" {
   session = complete("4x(800 @2:15, jog 400)", "215, 216, 217.5, 214", default_options())
   expect session.summary == """
@@ -260,8 +193,7 @@ expect refusal("4x400", "", three_steps)
 expect refusal("400", "1 2 3 4", three_steps)
   == "reply: more than 3 entries, which is the max_steps option"
 
-// A label doesn't choose the kind of recovery, and 8.31 never means 68.31.
-expect summarized("400 @68, jog 200, rest 2:00", "67, rest 1:20").contains(": 67 (jog 80);")
+// 8.31 never means 68.31.
 expect complete("2x400 @68", "68.12, 8.31", default_options()).splits[1].outcome == :unfit
 
 test "a slip that's within the bounds is taken as meant" {

@@ -78,7 +78,7 @@ test "a rest with no unit is refused if it looks like meters or minutes" {
 
 expect only_step("200m rec") == Step { kind: :rest, distance: 200, target: none }
 
-test "any other rest is still in seconds" {
+test "a rest with no unit is in seconds if it doesn't look like meters or minutes" {
   (shorthand, seconds) =
     each(("rest 200s", 200), ("rec 90", 90), ("rest 120", 120), ("rest 0:05", 5))
   length = Seconds(seconds)

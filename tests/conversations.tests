@@ -31,7 +31,7 @@ test "answers go to the steps that were asked about, and the other times stay" {
   expect session.splits[3].report == Report { message_index: 1, position: 1, text: "3:04" }
 }
 
-test "any other number of answers is refused" {
+test "more or fewer answers than there are questions are refused" {
   answer = each("", "3:02", "3:01 3:02 3:00 3:04")
   expect refusal("4x1000 @3:00", ["3:01 2 3:00 4", answer])
     == "reply: message 2: send 2 entries, one for each question that names a step, or {use_heading}"

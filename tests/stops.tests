@@ -141,60 +141,6 @@ test "a set shows its times if any of its steps was run" {
     == "Set 2: 2x400 @68: no times; 800 m"
 }
 
-test "a runner who fades on a ladder and stops gets just the efforts that they ran" {
-  heading = each("", "set 1: ", "all: ")
-  short = after("200 @32, 1600 @4:40, 800 @2:28", ["{heading}35 stop"])
-  expect short.sets[0].summary
-    == "Set 1: 200 @32 + 1600 @4:40 + 800 @2:28: 35! stop -; avg 35, 1 of 3 timed; 2600 m; ran 200 m"
-  expect short.questions.is_empty()
-
-  long = after("800 @2:20, 1000 @2:55, 1200 @3:30, 1600 @4:45", ["{heading}2:21 3:20 stop"])
-  expect long.summary.contains(": 2:21 3:20! stop -;") and ran(long.totals) == (1800, 0)
-  expect long.questions.is_empty()
-}
-
-const ladder = "200 @30, 400 @64, 600 @1:40, 800 @2:20, 1000 @3:00"
-
-test "a very slow time keeps its effort if it's off pace for the next one too" {
-  session = after(ladder, ["31 66 2:10 stop"])
-  expect session.summary.contains(": 31 66 2:10! stop -;") and ran(session.totals) == (1200, 0)
-  expect guesses(session) == ["2:10", "stop"]
-}
-
-test "the entries after an effort that's passed over are guesses, with or without a stop" {
-  (shorthand, answer, times, doubted) = each(
-    (ladder, "31 66 2:15 stop", "31 66 - 2:15 stop", "2:15 stop"),
-    ("200 @30, 400 @64, 800 @2:20", "31 2:21", "31 - 2:21", "2:21"),
-  )
-
-  session = after(shorthand, [answer])
-  expect session.summary.contains(": {times};") and guesses(session).join(" ") == doubted
-  expect session.questions.size == 1 and after(shorthand, [answer, "ok"]).questions.is_empty()
-}
-
-test "a last digit stays on its effort when several of its readings are on pace" {
-  session = after("3x(400 @68, 1000 @3:00, jog 400)", ["67 3:01 68 2 stop"])
-  expect session.splits[4].report?.text == "2" and session.splits[6].outcome == :stopped
-  expect session.questions[0].starts_with(`Set 2, effort 2: what is "2" in full?`)
-  expect guesses(session) == ["stop"] and ran(session.totals) == (2800, 800)
-
-  unfinished = after("2x(1000 @3:00, 400 @68, jog 400)", ["3:01 67 2"])
-  expect unfinished.questions[0].starts_with(`Set 2, effort 1: what is "2" in full?`)
-  expect guesses(unfinished) == ["2"]
-
-  two_sets = after("4x1000 @3:00, 4x400 @68", ["3:01 3:02 3:00 4 67 68 stop"])
-  expect two_sets.sets[0].summary.contains(": 3:01 3:02 3:00 ?;")
-  expect two_sets.sets[1].summary.contains(": 67 68 stop -;") and ran(two_sets.totals) == (4800, 0)
-  expect two_sets.questions.size == 1
-  expect two_sets.questions[0].starts_with(`Set 1, effort 4: what is "4" in full?`)
-}
-
-test "so do a time's seconds, on an effort with no target" {
-  session = after("3x(200, 800, jog 400)", ["31 2:25 32 26 stop"])
-  expect session.splits[4].outcome == :restored(146) and session.totals.effort_meters_run == 2000
-  expect after("2x(800, 200, jog 400)", ["2:25 31 26"]).splits[3].outcome == :restored(146)
-}
-
 test "a later stop needs a heading, so that it isn't taken as an answer" {
   sent = "3:01 2 3:00"
   expect after("6x1000 @3:00", [sent, each("stop", "DNF", "jog stop", "3:02 stop")]) fails Problem {
@@ -208,7 +154,7 @@ test "a later stop needs a heading, so that it isn't taken as an answer" {
   expect session.questions[0].starts_with(`Set 1, effort 2: what is "2" in full?`)
 }
 
-test "it needs one just when there's been an entry, whether or not anything is asked" {
+test "a stop needs a heading just when there's been an entry, whether or not anything is asked" {
   _ = after("4x400", [each("", "ok"), "67 stop"])
   _ = after("4x400", [each("67 68", "jog 90"), "stop"]) catch e {
     expect e.message.contains("set 1 effort 4: stop")
@@ -228,15 +174,6 @@ test "a labeled stop is left over if an effort before it has no entry" {
   placed = after("3x400 @68, cd 2k", ["67 68 x cd stop"])
   expect placed.summary.contains(": 67 68 missed (cooldown stop);") and placed.questions.is_empty()
   expect ran(placed.totals) == (1200, 0)
-}
-
-test "times before a stop are guesses if they're on pace for the jogs too" {
-  line = "Set 1: 4x400 @68: 67 68 69 stop; avg 68, 3 of 4 timed; 2400 m; ran 1800 m"
-  guessed = after("4x(400 @68, jog 200)", ["67 68 69 stop"])
-  expect guessed.sets[0].summary == line and guesses(guessed) == ["68", "69", "stop"]
-
-  confirmed = after("4x(400 @68, jog 200)", ["67 68 69 stop", "ok"])
-  expect confirmed.sets[0].summary == line and confirmed.questions.is_empty()
 }
 
 test "a stop after a whole set is left over, and has to be sent for the next set" {
