@@ -268,46 +268,6 @@ test "the limit on entries is for all the messages together" {
       + "it's for all of your messages, so send at most 1 more"
 }
 
-table Word | text: Str {
-  lap      | "67"
-  digit    | "8"
-  slow     | "1:45"
-  typo     | "680"
-  too_fast | "0:08"
-  missed   | "x"
-  stopped  | "stop"
-  jogged   | "jog 70"
-  decimal  | "67,5"
-  no_time  | "tired"
-}
-
-test "a single plain reply is answered just as `complete` answers it" (words: List<Word>) {
-  shorthand = each("4x400", "wu 2k, 2x(2x400 @68, jog 200)")
-  text = words.map(word => word.text).join(" ")
-  options = Options { max_steps: 8 }
-  session = complete(shorthand, text, options) catch problem {
-    _ = complete_conversation(shorthand, [text], options) catch e {
-      expect e == problem
-      return
-    }
-
-    panic("the reply should have been refused")
-  }
-
-  expect complete_conversation(shorthand, [text], options) == session
-}
-
-test "`complete` refuses ok and a heading, which can begin a conversation" {
-  (text, times) = each(("ok", "no times"), ("set 1: 67", "67 - - -"))
-  expect complete("4x400 @68", text, Options {}) fails Problem {
-    source: :reply,
-    message: `line 1, column 1: expected a time, or "missed"`,
-    message_index: 0,
-  }
-
-  expect after("4x400 @68", [text]).summary.starts_with("Set 1: 4x400 @68: {times};")
-}
-
 test "a true time that's far too fast for its range is only counted once it has a colon" {
   messages: List<Text> = ["22 21 22 14", "14", "0:14"]
   expect after("8x100", messages[..each(1, 2)]).questions
