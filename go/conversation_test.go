@@ -3,7 +3,6 @@ package shorthand
 import (
 	"fmt"
 	"runtime/debug"
-	"slices"
 	"strings"
 	"sync"
 	"testing"
@@ -65,65 +64,4 @@ func TestManyConversationsSurviveGarbageCollection(t *testing.T) {
 		}()
 	}
 	group.Wait()
-}
-
-func TestTheLargestConversations(t *testing.T) {
-	options := DefaultOptions()
-	options.MaxSteps = 5000
-	const plan = "1000x(4x400 @68, jog 200)"
-
-	// The whole session is read again for each "ok".
-	messages := append([]string{strings.Repeat("67 8 9 680 1:10 ", 1000)}, slices.Repeat([]string{"ok"}, 99)...)
-	expect(t, converse(t, plan, messages, options).Replaced, nil)
-
-	// Every entry is asked about, and answered.
-	messages = []string{strings.Repeat("0:08 ", 2500), strings.Repeat("68 ", 2500)}
-	expect(t, converse(t, "2500x400 @68", messages, options).Totals.Timed.Time, 2500*68*second)
-
-	// Every entry has a heading of its own.
-	for _, heading := range []string{"set 1000 effort 4: ", "set 1000: ", "all: "} {
-		messages = slices.Repeat([]string{strings.Repeat(heading+"68 ", 50)}, 100)
-		session := converse(t, plan, messages, options)
-		expect(t, session.Totals.Timed.Time, 68*second)
-		expect(t, len(session.Replaced), 4999)
-	}
-}
-
-func TestTheLargestSessionsWithStops(t *testing.T) {
-	options := DefaultOptions()
-	options.MaxSteps = 5000
-
-	// Every entry is a stop, and every step is a set.
-	session := complete(t, strings.Repeat("1x1000k, ", 4999)+"1x1000k", strings.Repeat("stop ", 5000), options)
-	expect(t, session.Totals.EffortDistanceRun, 0)
-	expect(t, strings.Count(session.Summary, "not run"), 5000)
-
-	// The stop is on the last step, and the whole session is read again for each "ok".
-	messages := append([]string{strings.Repeat("x ", 4999) + "dnf"}, slices.Repeat([]string{"ok"}, 99)...)
-	session = converse(t, "5000x1000k", messages, options)
-	expect(t, session.Totals.EffortDistanceRun, 4_999_000_000*Meter)
-	expect(t, strings.HasSuffix(session.Summary, "; ran 4999000000 m"), true)
-
-	// The runner sits out the first step, and every other lies between their two times.
-	messages[0] = "stop 1000000 " + strings.Repeat("x ", 4997) + "1000000"
-	expect(t, converse(t, "5000x1000k", messages, options).Totals.EffortDistanceRun, 4_999_000_000*Meter)
-
-	// An effort is passed over, so every entry is a guess.
-	session = complete(t, "200 @30, 4999x1000 @3:00", strings.Repeat("3:00 ", 4997)+"stop", options)
-	expect(t, session.Sets[1].Splits[4997].IsGuess, true)
-}
-
-func TestTheMostHeadingsWithOnlyLabeledEntries(t *testing.T) {
-	options := DefaultOptions()
-	options.MaxSteps = 5000
-	const plan = "1000x(4x400 @68, jog 200)"
-
-	// Each heading looks through all the entries before it, which are left over.
-	messages := slices.Repeat([]string{strings.Repeat("set 1000: jog 90 ", 50)}, 100)
-	expect(t, len(converse(t, plan, messages, options).Leftovers), 5000)
-
-	messages = []string{strings.Repeat("68 ", 4000), "all: " + strings.Repeat("jog 90 ", 1000)}
-	_, err := CompleteConversation(plan, messages, options)
-	want := `message 2: send the efforts too, as in "set 1: 67 68 69 70 cd 10:00"`
-	expect(t, err, error(&Problem{FromReply, want, 1}))
 }

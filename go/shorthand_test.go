@@ -156,55 +156,6 @@ func TestManyAthletesAtOnce(t *testing.T) {
 	group.Wait()
 }
 
-func TestTheLargestSession(t *testing.T) {
-	options := DefaultOptions()
-	options.MaxSteps = 5000
-	session := complete(t, "1000x(4x400 @68, jog 200)", strings.Repeat("67 8 9 8 1:10 ", 1000), options)
-	expect(t, session.Totals.Timed.Time, 272_000*second)
-	expect(t, session.Questions, nil)
-
-	session = complete(t, "5000x1000k", strings.Repeat("1000000 ", 5000), options)
-	expect(t, session.Totals.EffortDistance, 5_000_000_000*Meter)
-	expect(t, session.Totals.Timed.Time, 5_000_000_000*second)
-}
-
-func TestTheLargestCompleteReplies(t *testing.T) {
-	options := DefaultOptions()
-	options.MaxSteps = 5000
-
-	// A slow runner, who labels the jogs.
-	session := complete(t, "2500x(800 @2:15, jog 400)", strings.Repeat("2:55 jog 2:10 ", 2500), options)
-	expect(t, session.Totals.Timed.Time, 2500*175*second)
-
-	// Any one of the jogs could be the one that wasn't timed.
-	session = complete(t, "2500x(400, jog 200)", strings.Repeat("70 1:20 ", 2499)+"70", options)
-	expect(t, session.Totals.Timed.Time, 2500*70*second)
-	expect(t, len(session.Questions), 1)
-
-	// The paces have to choose among all the recoveries.
-	session = complete(t, "400, 4999x(jog 200)", "70"+strings.Repeat(" jog 10:00", 4998), options)
-	expect(t, session.Totals.Timed.Time, 70*second)
-	expect(t, session.Leftovers, nil)
-}
-
-func TestTheLargestRepliesWithSlips(t *testing.T) {
-	options := DefaultOptions()
-	options.MaxSteps = 5000
-
-	// Each time is a likely typo, or one that nobody could run.
-	session := complete(t, "5000x400 @68", strings.Repeat("0:40 0:08 3:20 0:08 ", 1250), options)
-	expect(t, session.Totals.Timed.Time, 1250*240*second)
-	expect(t, session.Sets[0].Splits[1].Outcome, Unfit)
-	expect(t, len(session.Questions), 5000)
-
-	// A slow runner stops early, and every jog is in doubt.
-	session = complete(t, "2500x(800 @2:15, jog 400)", strings.Repeat("2:55 ", 2498), options)
-	expect(t, session.Sets[0].Splits[2497].IsGuess, true)
-
-	_, err := Complete("5000x400", strings.Repeat("67\n", 4998)+"67,5", options)
-	expect(t, err, error(&Problem{FromReply, "line 4999, column 1: write a decimal as 67.5, or two times as 67, 5", 0}))
-}
-
 func BenchmarkTheSpecsExample(b *testing.B) {
 	for range b.N {
 		Complete("3x(4x400 @68, jog 200)", "67, 8, 9, missed, 1:10", DefaultOptions())

@@ -30,6 +30,10 @@ type camp struct {
 	diaries map[string]map[int]*shorthand.Session
 }
 
+func newCamp() *camp {
+	return &camp{diaries: map[string]map[int]*shorthand.Session{}}
+}
+
 func main() {
 	if err := serve(os.Stdin, os.Stdout); err != nil {
 		log.Fatal(err)
@@ -37,7 +41,7 @@ func main() {
 }
 
 func serve(in io.Reader, out io.Writer) error {
-	state := camp{diaries: map[string]map[int]*shorthand.Session{}}
+	state := newCamp()
 	lines := bufio.NewScanner(in)
 	lines.Buffer(nil, math.MaxInt) // A line over the limit would end the scan, and lose the diaries.
 	for lines.Scan() {

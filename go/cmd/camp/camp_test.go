@@ -3,8 +3,6 @@ package main
 import (
 	"strings"
 	"testing"
-
-	"shorthand"
 )
 
 // Lines that begin with "> " are messages, and the rest are the answers.
@@ -117,7 +115,7 @@ func replay(t *testing.T, transcript string) {
 }
 
 func TestADiaryAddsUpTheEffortsThatWereRun(t *testing.T) {
-	state := camp{diaries: map[string]map[int]*shorthand.Session{}}
+	state := newCamp()
 	for _, turn := range []struct{ message, meters string }{
 		{"coach: 10x(400 @68, jog 200)", "0"},
 		{"Faith: 67 8 9 stop", "1200"},
@@ -154,7 +152,7 @@ func TestASessionIsKeptJustWhenItsAthleteHasSentAnEntry(t *testing.T) {
 	}
 	n := len(turns)
 	for run := range n * n * n * n {
-		state := camp{diaries: map[string]map[int]*shorthand.Session{}}
+		state := newCamp()
 		state.setPlan("2x400")
 		hasSentEntry := map[string]bool{}
 		var history []string
@@ -195,7 +193,7 @@ func TestALongMessageIsOnlyRefused(t *testing.T) {
 func TestEveryQuestionSaysHowToAnswer(t *testing.T) {
 	const plan = "3x(400 @68, jog 200)"
 	words := []string{"", "67", "5", "20", "1:45", "missed", "jog 90"}
-	state := camp{diaries: map[string]map[int]*shorthand.Session{}}
+	state := newCamp()
 	for _, first := range words {
 		for _, second := range words {
 			for _, third := range words {
