@@ -51,7 +51,7 @@ data Choice { may_place: Bool, may_pass: Bool, may_set_aside: Bool }
 fn Choice.places(self, slot: Slot) -> Bool { @may_place and (slot.is_effort or not @may_pass) }
 
 // A step, with the ranges that every entry is tried against.
-pub data Slot { is_effort: Bool, expected: Range, plausible: Range }
+pub data Slot { is_effort: Bool, on_pace: Range, suited: Range }
 
 // Returns what's placed on each step.
 pub fn align(steps: [Step], entries: [Entry], paces: Paces) -> List<Placement?> {
@@ -59,8 +59,8 @@ pub fn align(steps: [Step], entries: [Entry], paces: Paces) -> List<Placement?> 
 
   slots = steps.map(step => Slot {
     is_effort: step.is_effort(),
-    expected: paces.expected(step),
-    plausible: paces.plausible(step),
+    on_pace: paces.on_pace(step),
+    suited: paces.suited(step),
   })
 
   prove slots == surprises.slots_for(steps, paces)
@@ -96,7 +96,7 @@ fn mark_guesses(
   claim result.map(placement => placement?.entry) == positions
 
   first_gap = find_first_gap(positions, slots)
-  is_far_off_target = has_surprising_effort(positions, slots, entries)
+  has_surprise = has_surprising_effort(positions, slots, entries)
   List.filled_by(slots.size, at => positions[at].map(entry => {
     // Some walk with the lowest cost does something else with the entry.
     has_rival = agreed[entry] != at
@@ -108,7 +108,7 @@ fn mark_guesses(
     follows_gap = at > first_gap
 
     // A runner who's far off on one effort may have been on others, and those look like jogs.
-    may_be_effort = is_far_off_target and not slots[at].is_effort and not entries[entry].is_recovery
+    may_be_effort = has_surprise and not slots[at].is_effort and not entries[entry].is_recovery
 
     Placement { entry, is_guess: has_rival or has_rival_by_pace or follows_gap or may_be_effort }
   }))
@@ -452,14 +452,14 @@ fn suits(slot: Slot, entry: Entry) -> Bool {
   claim result == surprises.is_suited(slot, entry)
 
   :time(written) = entry.mark else return true
-  digits.fitting(written, slot.plausible) is not :nothing
+  digits.fitting(written, slot.suited) is not :nothing
 }
 
 fn is_on_pace(slot: Slot, entry: Entry) -> Bool {
   :time(written) = entry.mark else return true
-  if slot.expected.has(written.face) { return true }
+  if slot.on_pace.has(written.face) { return true }
 
-  match digits.fitting(written, slot.expected) {
+  match digits.fitting(written, slot.on_pace) {
     :nothing => false
     :one(_) => true
 

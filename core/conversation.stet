@@ -196,7 +196,7 @@ fn Conversation.confirm(edit self) {
     match sent.place {
       :step(at) => {
         sent.is_guess = false
-        if questions.could_be_typo(before[at]) { sent.is_confirmed = true }
+        if questions.is_likely_typo(before[at]) { sent.is_confirmed = true }
       }
       :left_over => sent.is_confirmed = true
       :replaced => {}

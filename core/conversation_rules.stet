@@ -126,7 +126,7 @@ spec fn efforts_of(set: Int, steps: [Step], set_numbers: [Int]) -> List<Int> {
 spec fn is_asked_about(place: Place, filled: [Split]) -> Bool {
   place is :step(at)
     and filled.get(at) is some(split)
-    and (questions.is_unread(split) or questions.is_far_off(split))
+    and (questions.is_unread(split) or questions.is_likely_typo_by_rule(split))
 }
 
 // What "ok" makes of an entry, given the splits that were being asked about.
@@ -136,7 +136,7 @@ spec fn is_confirmed_from(after: Sent, before: Sent, filled: [Split]) -> Bool {
       ..before,
       is_guess: false,
       is_confirmed: before.is_confirmed
-        or (filled.get(at) is some(split) and questions.is_far_off(split)),
+        or (filled.get(at) is some(split) and questions.is_likely_typo_by_rule(split)),
     }
     :left_over => Sent { ..before, is_confirmed: true }
     :replaced => before

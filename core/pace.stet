@@ -57,7 +57,7 @@ pub spec fn allowed_range(paces: Paces, step: Step, last: Time?) -> Range {
 }
 
 // The times that are on pace.
-pub fn Paces.expected(self, step: Step) -> Range {
+pub fn Paces.on_pace(self, step: Step) -> Range {
   claim result == on_pace_range(self, step)
 
   if step.target is some(target) { return widened(target, @tolerance) }
@@ -71,10 +71,10 @@ pub fn Paces.expected(self, step: Step) -> Range {
 }
 
 // The times that suit a step well enough to be placed on it.
-pub fn Paces.plausible(self, step: Step) -> Range {
+pub fn Paces.suited(self, step: Step) -> Range {
   claim result == suited_range(self, step)
 
-  target = step.target else return @expected(step)
+  target = step.target else return @on_pace(step)
   widened(target, max(bad_day, @tolerance))
 }
 
@@ -88,14 +88,14 @@ pub fn Paces.allowed(self, step: Step, last: Time?) -> Range {
   claim if step.target is some(target) { result.has(target.fastest) and result.has(target.slowest) }
   claim if last is some(time) { result.has(time) }
 
-  latest = last else return @expected(step)
+  latest = last else return @on_pace(step)
   recent = widened(Range { fastest: latest, slowest: latest }, @tolerance)
   if step.target is none { return recent }
 
-  expected = @expected(step)
+  on_pace = @on_pace(step)
   Range {
-    fastest: min(expected.fastest, recent.fastest),
-    slowest: max(expected.slowest, recent.slowest),
+    fastest: min(on_pace.fastest, recent.fastest),
+    slowest: max(on_pace.slowest, recent.slowest),
   }
 }
 

@@ -9,16 +9,16 @@ fn between(fastest: Time, slowest: Time) -> Range { Range { fastest, slowest } }
 
 const usual = Paces {}
 
-expect usual.expected(step("400 @68")) == between(63.24, 72.76)
-expect usual.expected(step("400 @66-70")) == between(61.38, 74.9)
-expect usual.expected(step("rest 100s")) == between(93, 107)
-expect usual.expected(step("400")) == between(40, 144)
-expect usual.expected(step("jog 200")) == between(42, 240)
-expect Paces { tolerance: 0 }.expected(step("400 @66-70")) == between(66, 70)
+expect usual.on_pace(step("400 @68")) == between(63.24, 72.76)
+expect usual.on_pace(step("400 @66-70")) == between(61.38, 74.9)
+expect usual.on_pace(step("rest 100s")) == between(93, 107)
+expect usual.on_pace(step("400")) == between(40, 144)
+expect usual.on_pace(step("jog 200")) == between(42, 240)
+expect Paces { tolerance: 0 }.on_pace(step("400 @66-70")) == between(66, 70)
 
-expect usual.plausible(step("400 @68")) == between(51, 85)
-expect usual.plausible(step("400")) == between(40, 144)
-expect Paces { tolerance: 50 }.plausible(step("400 @68")) == between(34, 102)
+expect usual.suited(step("400 @68")) == between(51, 85)
+expect usual.suited(step("400")) == between(40, 144)
+expect Paces { tolerance: 50 }.suited(step("400 @68")) == between(34, 102)
 
 expect usual.allowed(step("400 @68"), none) == between(63.24, 72.76)
 expect usual.allowed(step("400 @68"), 74) == between(63.24, 79.18)

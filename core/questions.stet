@@ -13,19 +13,23 @@ fn doubt_about(split: Split) -> Doubt? {
   match split.outcome {
     :ambiguous => :ambiguous
     :unfit => :unfit
-    :written(_) | :restored(_) => if could_be_typo(split) { :likely_typo } else { none }
+    :written(_) | :restored(_) => if is_likely_typo(split) { :likely_typo } else { none }
     :unreported | :missed | :stopped => none
   }
 }
 
 pub fn awaits_answer(split: Split) -> Bool {
-  claim if split.report is not none { result == (is_unread(split) or is_far_off(split)) }
+  claim if split.report is not none {
+    result == (is_unread(split) or is_likely_typo_by_rule(split))
+  }
 
   doubt_about(split) is not none
 }
 
 // Whether the runner is asked if this split's time is right.
-pub fn could_be_typo(split: Split) -> Bool {
+pub fn is_likely_typo(split: Split) -> Bool {
+  claim if split.report is not none { result == is_likely_typo_by_rule(split) }
+
   time = split.outcome.time() else return false
   split.step.is_effort()
     and not split.is_confirmed
@@ -43,8 +47,8 @@ pub fn questions_about(filled: [Split], set_numbers: [Int], leftovers: [Report])
 fn reading_questions(filled: [Split], set_numbers: [Int]) -> List<Text> {
   require set_numbers.size == filled.size
   claim asks_for_unread(result, filled)
-  claim asks_about_far_off(result, filled)
-  claim result.size == filled.count(is_unread) + filled.count(is_far_off)
+  claim asks_about_likely_typos(result, filled)
+  claim result.size == filled.count(is_unread) + filled.count(is_likely_typo_by_rule)
 
   var questions = List<Text>(), efforts = 0
   for at, split in filled {

@@ -2,16 +2,16 @@
 
 part of questions
 
-// Each entry that's unread, far off, guessed or left over is quoted in a question that says which
-// it is. There's one for each of the first two kinds, one for all the guesses, one for all the
-// leftovers, and no other.
+// Each entry that's unread, a likely typo, guessed or left over is quoted in a question that says
+// which it is. There's one for each of the first two kinds, one for all the guesses, one for all
+// the leftovers, and no other.
 pub spec fn are_questions_about(questions: [Text], filled: [Split], leftovers: [Report]) -> Bool {
   asks_for_unread(questions, filled)
-    and asks_about_far_off(questions, filled)
+    and asks_about_likely_typos(questions, filled)
     and asks_for_steps(questions, filled, leftovers)
     and questions.size
       == filled.count(is_unread)
-        + filled.count(is_far_off)
+        + filled.count(is_likely_typo_by_rule)
         + Int(filled.any(is_guessed))
         + Int(leftovers.size > 0)
 }
@@ -37,7 +37,7 @@ spec fn asks_for_unread(questions: [Text], splits: [Split]) -> Bool {
 }
 
 // An effort whose counted time is over a quarter outside its allowed range, and isn't confirmed.
-pub spec fn is_far_off(split: Split) -> Bool {
+pub spec fn is_likely_typo_by_rule(split: Split) -> Bool {
   split.report is not none
     and not split.is_confirmed
     and split.step.kind == :effort
@@ -46,9 +46,11 @@ pub spec fn is_far_off(split: Split) -> Bool {
       or time.units * 100 > split.allowed.slowest.units * 125)
 }
 
-spec fn asks_about_far_off(questions: [Text], splits: [Split]) -> Bool {
+spec fn asks_about_likely_typos(questions: [Text], splits: [Split]) -> Bool {
   every split in splits {
-    if is_far_off(split) and split.report is some(report) { asks(questions, "right?", report) }
+    if is_likely_typo_by_rule(split) and split.report is some(report) {
+      asks(questions, "right?", report)
+    }
   }
 }
 

@@ -108,7 +108,7 @@ fn split_for(step: Step, filed: Filed?, was_run: Bool, paces: Paces, last: Time?
     outcome,
     was_run,
     allowed,
-    is_off_pace: outcome.time() is some(time) and not paces.expected(step).has(time),
+    is_off_pace: outcome.time() is some(time) and not paces.on_pace(step).has(time),
     is_guess: held.is_guess,
     is_confirmed: held.is_confirmed,
   }

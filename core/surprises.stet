@@ -9,15 +9,15 @@ import ./reply { Entry }
 pub spec fn slots_for(steps: [Step], paces: Paces) -> List<Slot> {
   steps.map(step => Slot {
     is_effort: step.kind == :effort,
-    expected: pace.on_pace_range(paces, step),
-    plausible: pace.suited_range(paces, step),
+    on_pace: pace.on_pace_range(paces, step),
+    suited: pace.suited_range(paces, step),
   })
 }
 
 // A missed time suits any step, and so does a stop.
 pub spec fn is_suited(slot: Slot, entry: Entry) -> Bool {
   :time(written) = entry.mark else return true
-  not digits.has_no_fit(written, slot.plausible)
+  not digits.has_no_fit(written, slot.suited)
 }
 
 // The surprises in an alignment, given the position of each step's entry.

@@ -79,7 +79,7 @@ fn Model.read(self) -> List<Split> {
   complete(whole_plan, words.join(" "), Options {}).splits
 }
 
-fn is_far_off(split: Split) -> Bool {
+fn is_likely_typo(split: Split) -> Bool {
   time = split.outcome.time() else return false
   split.step.is_effort()
     and not (split.allowed.fastest * 75 <= time * 100 <= split.allowed.slowest * 125)
@@ -115,7 +115,7 @@ fn Model.asked_steps(self) -> List<Int> {
   splits = @read()
   List.filled_by(step_count, step => step).filter(step => {
     splits[step].outcome is :ambiguous | :unfit
-      or (is_far_off(splits[step]) and @steps[step]?.is_confirmed == false)
+      or (is_likely_typo(splits[step]) and @steps[step]?.is_confirmed == false)
   })
 }
 
@@ -188,7 +188,7 @@ fn Model.confirm(edit self) {
   for step, split in @read() {
     if edit @steps[step] is some(held) {
       held.is_guess = false
-      held.is_confirmed = held.is_confirmed or is_far_off(split)
+      held.is_confirmed = held.is_confirmed or is_likely_typo(split)
     }
   }
 
