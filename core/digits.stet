@@ -5,7 +5,7 @@ import ./units { Face, Range, Seconds, Time }
 
 // What's known of a step's time. A step has a time only if it's `written` or `restored`.
 pub type Outcome =
-  | unreported      // The reply has nothing for this step.
+  | unreported      // The runner has no entry on this step.
   | missed          // The runner said that they have no time.
   | stopped         // The runner said that they stopped before it.
   | written(Time)   // It's taken just as the runner wrote it.

@@ -32,6 +32,7 @@ pub data Session {
 // A set is the session's splits from `start` up to, but not including, `end`.
 pub data SessionSet { start: Size, end: Size, totals: Totals, summary: Text }
 
+// Reads the entries that have a step, adds them up, and says what's still to be asked.
 pub fn Session.of(heard: Conversation) -> Session {
   claim shows(result, heard)
   claim if heard.sent.all(sent => not sent.is_confirmed) {

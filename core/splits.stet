@@ -16,7 +16,7 @@ pub data Report { message_index: Size = 0, position: Size, text: Text }
 // An entry that has a step, but hasn't been read yet.
 pub data Filed { report: Report, mark: Mark, is_guess: Bool, is_confirmed: Bool = false }
 
-// A step, with what the reply says about it.
+// A step, with what the runner's messages say about it.
 pub data Split {
   step: Step,
   report: Report?,

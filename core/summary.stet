@@ -1,4 +1,4 @@
-// Writes a session in a few lines that fit a text message.
+// Writes a session's sets and its total in a few lines that fit a text message.
 
 import ./plan { Step }
 import ./splits { Split }

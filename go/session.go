@@ -36,7 +36,7 @@ const (
 type Outcome string
 
 const (
-	Unreported Outcome = "unreported" // The reply has nothing for this step.
+	Unreported Outcome = "unreported" // The runner has no entry on this step.
 	Missed     Outcome = "missed"     // The runner said that they have no time.
 	Stopped    Outcome = "stopped"    // The runner said that they stopped before it.
 	Written    Outcome = "written"    // It's taken just as the runner wrote it.
@@ -53,7 +53,7 @@ type Report struct {
 	Text         string
 }
 
-// Split is a step of the plan, with what the reply says about it.
+// Split is a step of the plan, with what the runner's messages say about it.
 type Split struct {
 	Kind        Kind
 	Distance    *Distance // It's nil for a recovery that goes by the clock.
@@ -115,7 +115,8 @@ const (
 	FromReply     Source = "reply"
 )
 
-// Problem is the error for a message that can't be read. Its Message is for whoever wrote it.
+// Problem is the error for a message that's refused, because it can't be read, doesn't fit the
+// session or is over a limit. Its Message is for whoever wrote it.
 type Problem struct {
 	Source       Source
 	Message      string

@@ -46,7 +46,7 @@ func DefaultOptions() Options {
 }
 
 // Complete aligns a reply with a plan. With an empty reply, it just checks and expands the plan.
-// The error is a *Problem if either message can't be read. Any other error means bad options, or a
+// The error is a *Problem if either message is refused. Any other error means bad options, or a
 // failure in the library.
 func Complete(plan, reply string, options Options) (*Session, error) {
 	if err := checkUTF8(plan, reply); err != nil {
