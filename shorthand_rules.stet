@@ -36,6 +36,7 @@ spec fn is_plan_of(items: [Item], steps: [Step], set_numbers: [Int]) -> Bool {
 // What holds of a session from a single reply.
 spec fn is_reply_placed(session: Session, entries: [Entry], paces: Paces) -> Bool {
   uses_reply_fairly(session, entries)
+    and session.replaced.is_empty()
     and gives_efforts_their_own(session.splits, entries)
     and has_fewest_surprises(session.splits, entries, paces)
     and keeps_suited_entries(session.splits, entries, paces)
