@@ -124,6 +124,7 @@ fn hear_all(shorthand: Str, messages: [Text], options: Options) -> Conversation 
 
   var heard = begin(shorthand, options)
   for message_index, text in messages {
+    // Each message so far is held under its own index.
     invariant heard.message_count == message_index
     invariant every done in 0..message_index {
       conversation.has_message(heard.sent, done, message.parse(messages[done]).entries())

@@ -50,6 +50,13 @@ proof fn alignment_is_shown(
   spec positions = session.splits.map(split => split.report?.position)
   prove positions == placements.map(placement => placement?.entry)
   prove every at, split in session.splits { split.is_guess == (placements[at]?.is_guess == true) }
+
+  // Taking these one at a time saves the prover a long search.
+  prove uses_reply_fairly(session, entries)
+  prove session.replaced.is_empty()
+  prove gives_efforts_their_own(session.splits, entries)
+  prove has_fewest_surprises(session.splits, entries, heard.paces)
+
   surprises.suited_entries_are_kept(
     positions,
     surprises.slots_for(heard.steps, heard.paces),

@@ -81,6 +81,13 @@ pub fn align(steps: [Step], entries: [Entry], paces: Paces) -> List<Placement?> 
     follow(slots, choices, entries)
   }
 
+  // Stating this of the positions alone saves the prover a long search.
+  prove if has_entry_for_each_effort(steps, entries) {
+    is_by_count(positions, steps, entries)
+  } else {
+    surprises.are_fewest(positions, slots, entries)
+  }
+
   mark_guesses(positions, slots, entries, agreed, by_pace_alone)
 }
 

@@ -68,6 +68,7 @@ pub fn Conversation.new(
 pub fn Conversation.splits(self) -> List<Split> {
   claim result.map(split => split.step) == @steps and is_reading_of(result, @sent)
   claim splits.are_judged_by(result, @paces) and splits.are_runnable(result)
+  claim every split in result { splits.has_runnable_range(split, @paces) }
   claim running.are_run_as_reported(result)
 
   var filed: List<Filed?> = List.filled(@steps.size, none)
