@@ -124,8 +124,10 @@ fn hear_all(shorthand: Str, messages: [Text], options: Options) -> Conversation 
 
   var heard = begin(shorthand, options)
   for message_index, text in messages {
-    // Each message so far is held under its own index.
+    // Each message is heard once, in turn.
     invariant heard.message_count == message_index
+
+    // Each one so far is held under its own index.
     invariant every done in 0..message_index {
       conversation.has_message(heard.sent, done, message.parse(messages[done]).entries())
     }

@@ -101,6 +101,11 @@ fn mark_guesses(
 ) -> List<Placement?> {
   require positions.size == slots.size
   claim result.map(placement => placement?.entry) == positions
+  claim every at, placement in result {
+    if placement is some(placed) and not placed.is_guess {
+      every before in 0..at { not slots[before].is_effort or result[before] is not none }
+    }
+  }
 
   first_gap = find_first_gap(positions, slots)
   has_surprise = has_surprising_effort(positions, slots, entries)
